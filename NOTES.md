@@ -1,0 +1,14 @@
+# Notes
+
+## Open questions about the spec
+- **In what order are goals tackled?** The spec only says "one at a time". By default the planner takes whichever goal it reaches first, and the caller can ask for the order of the list instead.
+- **Is a goal ever given back?** No. The actions that reached a goal stay in the plan, so an early goal can lead into a dead end. The planner then gives up, and returns the plan so far.
+- **Is the start a "kept" state?** No. It's always explored, even if it has no features, and it isn't counted. Otherwise a start with no features would either end the search or outnumber the combinations.
+- **How small is a "small combination"?** Up to three features, unless the caller sets another `max_width`.
+
+## Rules that must always hold
+1. Replaying a plan that was found reaches all of my goals, and they all hold together at its end.
+2. A state is pruned only when every combination of its features, up to the current width, has been seen.
+3. A state is kept only when it shows something new, so the states kept never outnumber the combinations.
+4. Failure is never called impossibility. I'm only told why the planner stopped, and it doesn't stop while a wider search that I allowed could help.
+5. The coverage counts say what really happened, and my step function is never called more often than I allowed.
