@@ -1,0 +1,49 @@
+// What one search has seen, and the rule that decides whether a state is kept or pruned.
+
+import ./trie { Id, Trie }
+
+// The most features that a combination may have.
+pub type Width = Int where it >= 1
+
+pub type Seen<Feature: Key + Owned + Copy> {
+  pub readonly width: Width,
+  pub readonly features: Set<Feature>,  // A feature's id is its position.
+  combinations: Trie,
+}
+
+// Begins with the features of the state that the search starts from.
+pub fn Seen.new(width: Width, start: [Feature]) -> Seen<Feature> {
+  var features = Set<Feature>(), combinations = Trie.new()
+  combinations.add_combinations(rising_ids(edit features, start), width)
+  Seen { width, features, combinations }
+}
+
+// Records a state's features, and returns whether any combination of them is new.
+pub fn Seen.admit(edit self, features: [Feature]) -> Bool {
+  ids = rising_ids(edit @features, features)
+  before = @combinations.size()
+  @combinations.add_combinations(ids, @width)
+  @combinations.size() > before
+}
+
+pub fn Seen.combination_count(self) -> Size { @combinations.size() }
+
+// Returns the features' ids with no repeats, so that a combination has only one spelling. A feature
+// that isn't known yet gets the next id.
+fn rising_ids<Feature: Key + Owned + Copy>(
+  edit known: Set<Feature>,
+  features: [Feature],
+) -> List<Id> {
+  var ids = List<Id>()
+  ids.reserve(features.size)
+  for feature in features { ids.push(id_for(edit known, feature)) }
+  ids.sort()
+  ids.dedup()
+  ids
+}
+
+fn id_for<Feature: Key + Owned + Copy>(edit known: Set<Feature>, feature: Feature) -> Id {
+  if known.position(feature) is some(at) { return Id(at) }
+  known.add(feature)
+  Id(known.size - 1)
+}

@@ -1,0 +1,47 @@
+import ./model
+
+test "at width 1, only a new feature is new" {
+  var seen = Seen<Text>.new(1, ["hall", "lamp"])
+  expect seen.admit(["cellar"])
+  expect not seen.admit(["cellar", "lamp"])
+  expect seen.combination_count() == 3
+}
+
+test "at width 2, a new pair of old features is new, but a new triple isn't" {
+  var seen = Seen<Int>.new(2, [1, 2])
+  expect seen.admit([2, 3]) and seen.admit([1, 3])
+  expect not seen.admit([1, 2, 3])
+  expect seen.features.size == 3 and seen.combination_count() == 6
+}
+
+test "a state with fewer features than the width can still be new" {
+  var seen = Seen<Int>.new(3, [])
+  expect seen.admit([7])
+  expect not seen.admit([7]) and not seen.admit([])
+}
+
+test "order and repeats don't make a combination new" {
+  var seen = Seen<Int>.new(2, [1, 2])
+  expect not seen.admit([2, 1]) and not seen.admit([2, 2, 1, 1])
+}
+
+// There are few features, so that states overlap.
+type FewFeatures = Int where 0 <= it < 7
+type SmallWidth = Int where 1 <= it <= 5
+
+test "it agrees with a plain set of combinations" (
+  width: SmallWidth,
+  start: List<FewFeatures>,
+  states: List<List<FewFeatures>>,
+) {
+  var seen = Seen<Int>.new(width, start.map(Int))
+  var expected = Set.of(model.combinations(start.map(Int), width))
+  for state in states {
+    features = state.map(Int)
+    shown = model.combinations(features, width)
+    expect seen.admit(features) == shown.any(combination => not expected.has(combination))
+    expected.extend(shown)
+    expect seen.combination_count() == expected.size
+    expect seen.features.size == expected.count(combination => combination.size == 1)
+  }
+}
