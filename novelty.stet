@@ -3,6 +3,9 @@
 
 pub module
 
+import ./search { Route, Search }
+import ./seen
+
 // What the planner needs to know about your game or system. The members can't use ports, so the
 // same actions always lead to the same state.
 pub trait Simulation {
@@ -24,6 +27,47 @@ pub trait Simulation {
   meets(self, state: Self.State, goal: Self.Goal) -> Bool uses nothing
 }
 
+pub type Width = seen.Width
+
+pub data Options {
+  // The most features in a combination. A state with n features has about n^width combinations.
+  max_width: Width = 3,
+}
+
+// There's no case for "impossible". Pruning can discard the only way to a goal, and so can the way
+// that an earlier goal was reached.
+pub type Outcome<S: Simulation> = found(Plan<S>) | gave_up(Reason, Plan<S>)
+
+// Why the planner stopped. None of these says that there's no plan.
+pub type Reason = width_limit | nothing_new
+
+Reason is Shown {
+  fn text(self) -> Text {
+    match self {
+      :width_limit => "no plan was found within max_width, but a wider search may find one"
+      :nothing_new =>
+        "these features showed nothing new, but other features or goals may find a plan"
+    }
+  }
+}
+
+// If the planner gave up, this goes as far as the last goal that it reached.
+pub data Plan<S: Simulation> {
+  actions: List<S.Action>,
+  end: S.State,  // The state that the actions lead to.
+  // The goals that were reached, in order. All of them hold at the end.
+  milestones: List<Milestone>,
+  coverage: Coverage<S.Feature>,
+}
+
+// The goal at position `goal` in your list was reached after this many of the plan's actions.
+pub data Milestone { goal: Size, after: Size }
+
+pub data Coverage<Feature: Key> {
+  features: Set<Feature>,        // Each feature of each state that the planner came across.
+  searches: List<SearchCounts>,  // In the order that they ran.
+}
+
 // What one search did, from one state and at one width. The state that it started from isn't
 // counted as kept, and the one that reached a goal is neither kept nor pruned.
 pub data SearchCounts {
@@ -36,9 +80,72 @@ pub data SearchCounts {
   combinations: Size = 0,  // Different sets of one to `width` features in those states.
 }
 
+// Looks for actions that lead from the start to a state that meets all the goals.
+//
+// It searches for one more goal at a time, from where the last one was reached. A search may undo
+// earlier goals on the way, but ends only where they hold again.
+pub fn plan<S: Simulation>(
+  simulation: S,
+  start: S.State,
+  goals: [S.Goal],
+  options: Options = Options {},
+) -> Outcome<S> {
+  var so_far = Plan<S> {
+    actions: [],
+    end: start,
+    milestones: [],
+    coverage: Coverage { features: Set.of(simulation.features(start)), searches: [] },
+  }
+
+  var pending = List.filled_by(goals.size, goal => Size(goal))
+  while not pending.is_empty() {
+    route = route_to_goal(simulation, so_far.end, options, edit so_far.coverage, state => {
+      goal = try pending.first_where(each => simulation.meets(state, goals[each]))
+      keeps_earlier = so_far.milestones.all(earlier => simulation.meets(state, goals[earlier.goal]))
+      if keeps_earlier { goal } else { none }
+    }) catch reason {
+      return :gave_up(reason, so_far)
+    }
+
+    so_far.actions.append(route.actions)
+    so_far.end = route.end
+    so_far.milestones.push(Milestone { goal: route.goal, after: so_far.actions.size })
+    pending.retain(goal => goal != route.goal)
+  }
+
+  :found(so_far)
+}
+
 // Returns the state that the actions lead to, or none if one of them is refused.
 pub fn replay<S: Simulation>(simulation: S, start: S.State, actions: [S.Action]) -> S.State? {
   var state = start
   for action in actions { state = try simulation.step(state, action) }
   state
+}
+
+// Searches at width 1, and starts again one wider each time that it gets stuck.
+fn route_to_goal<S: Simulation>(
+  simulation: S,
+  start: S.State,
+  options: Options,
+  edit coverage: Coverage<S.Feature>,
+  goal_reached: fn(S.State) -> Size?,
+) -> Route<S> fails Reason {
+  if goal_reached(start) is some(goal) { return Route { actions: [], end: start, goal } }
+
+  for width in 1..=options.max_width {
+    var search = Search<S>.new(simulation, start, width)
+    ending = search.run(simulation, goal_reached)
+    coverage.searches.push(search.counts())
+    coverage.features.add_all(search.seen.features)
+    match ending {
+      :reached(route) => {
+        coverage.features.extend(simulation.features(route.end))
+        return route
+      }
+      :stuck => if not search.seen.could_widening_help { fail Reason.nothing_new }
+    }
+  }
+
+  fail Reason.width_limit
 }

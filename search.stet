@@ -15,7 +15,7 @@ pub type Search<S: Simulation> {
   // The start, and then the kept states in the order that they were found, which is also the queue.
   states: List<S.State>,
   arrivals: List<Arrival<S.Action>>,  // The arrival at position n is for the state at n + 1.
-  seen: Seen<S.Feature>,
+  pub readonly seen: Seen<S.Feature>,
   steps: Size = 0,
   refused: Size = 0,
   pruned: Size = 0,

@@ -9,6 +9,10 @@ pub type Seen<Feature: Key + Owned + Copy> {
   pub readonly width: Width,
   pub readonly features: Set<Feature>,  // A feature's id is its position.
   combinations: Trie,
+
+  // Whether a state was pruned that has more features than the width. Any other pruned state was
+  // judged on all its features together, so a wider search would prune it too.
+  pub readonly could_widening_help: Bool = false,
 }
 
 // Begins with the features of the state that the search starts from.
@@ -23,7 +27,9 @@ pub fn Seen.admit(edit self, features: [Feature]) -> Bool {
   ids = rising_ids(edit @features, features)
   before = @combinations.size()
   @combinations.add_combinations(ids, @width)
-  @combinations.size() > before
+  is_new = @combinations.size() > before
+  if not is_new and ids.size > @width { @could_widening_help = true }
+  is_new
 }
 
 pub fn Seen.combination_count(self) -> Size { @combinations.size() }

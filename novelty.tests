@@ -1,0 +1,80 @@
+import ./worlds { Dials, Graph, Place }
+
+fn Plan.widths(self) -> List<Size> { @coverage.searches.map(search => search.width) }
+fn Plan.goal_order(self) -> List<Size> { @milestones.map(milestone => milestone.goal) }
+
+test "the search widens until it reaches the goal" {
+  :found(found) = plan(Dials { top: 2 }, [0, 0, 0], [[2, 2, 2]]) else panic("expected a plan")
+  expect found.actions == [0, 0, 1, 1, 2, 2] and found.end == [2, 2, 2]
+  expect found.widths() == [1, 2, 3]
+  expect found.coverage.features.size == 9
+}
+
+test "a goal that needs more width isn't called impossible" {
+  dials = Dials { top: 2 }
+  goals: List<List<Int>> = [[2, 2, 2, 2]]
+  :gave_up(reason, so_far) = plan(dials, [0, 0, 0, 0], goals) else panic("expected no plan")
+  expect reason == :width_limit and so_far.widths() == [1, 2, 3] and so_far.actions.is_empty()
+  expect plan(dials, [0, 0, 0, 0], goals, Options { max_width: 4 }) is :found(_)
+}
+
+test "widening stops once it can't change anything" {
+  options = Options { max_width: Int.max_value() }
+  :gave_up(reason, so_far) =
+    plan(Dials { top: 2 }, [0, 0], [[9, 9]], options) else panic("expected no plan")
+  expect reason == :nothing_new and so_far.widths() == [1, 2]
+}
+
+test "features that hide a difference lose a plan, which isn't called impossible" {
+  graph = Graph {
+    places: [
+      Place { exits: [1], features: [7] },
+      Place { exits: [2], features: [7] },
+      Place { flags: [0] },
+    ],
+  }
+
+  expect plan(graph, 0, [0]) is :gave_up(:nothing_new, _)
+  expect replay(graph, 0, [0, 0]) == 2
+  expect Reason.all.all(reason => "{reason}".contains("may find"))
+}
+
+test "a start with no features is still explored" {
+  graph = Graph {
+    places: [Place { exits: [1] }, Place { exits: [2], features: [7] }, Place { flags: [0] }],
+  }
+
+  expect plan(graph, 0, [0]) is :found(found) and found.actions == [0, 0]
+}
+
+test "no goals, or goals that already hold, take no search" {
+  graph = Graph { places: [Place { exits: [0], features: [7], flags: [0, 1] }] }
+  goals: List<Int> = each([], [1], [1, 0, 1])
+  :found(found) = plan(graph, 0, goals) else panic("expected a plan")
+  expect found.actions.is_empty() and found.milestones.size == goals.size
+  expect found.coverage == Coverage { features: Set.of([7]), searches: [] }
+}
+
+// A line of places, each of which has its own feature and the given flags.
+fn corridor(flags: List<List<Int>>) -> Graph {
+  Graph {
+    places: List.filled_by(flags.size, at => Place {
+      exits: if at + 1 < flags.size { [at + 1] } else { [] },
+      features: [at],
+      flags: flags[at],
+    }),
+  }
+}
+
+test "the nearest goal comes first, and may be undone on the way to the next" {
+  :found(found) =
+    plan(corridor([[], [1], [], [0], [0, 1]]), 0, [0, 1]) else panic("expected a plan")
+  expect found.milestones == [Milestone { goal: 1, after: 1 }, Milestone { goal: 0, after: 4 }]
+  expect found.end == 4 and found.widths() == [1, 1]
+}
+
+test "giving up returns the plan to the last goal that was reached" {
+  :gave_up(_, so_far) = plan(corridor([[], [], [0], [1]]), 0, [0, 1]) else panic("expected no plan")
+  expect so_far.actions == [0, 0] and so_far.end == 2 and so_far.goal_order() == [0]
+  expect so_far.coverage.features == Set.of([0, 1, 2, 3])
+}
