@@ -32,6 +32,11 @@ pub type Width = seen.Width
 pub data Options {
   // The most features in a combination. A state with n features has about n^width combinations.
   max_width: Width = 3,
+
+  // The most calls of the step function, over all the searches. Set this if a feature has no end of
+  // values, as a score or a clock has, since a search for a goal that it can't reach would never
+  // end.
+  max_steps: Size? = none,
 }
 
 // There's no case for "impossible". Pruning can discard the only way to a goal, and so can the way
@@ -39,12 +44,13 @@ pub data Options {
 pub type Outcome<S: Simulation> = found(Plan<S>) | gave_up(Reason, Plan<S>)
 
 // Why the planner stopped. None of these says that there's no plan.
-pub type Reason = width_limit | nothing_new
+pub type Reason = width_limit | step_limit | nothing_new
 
 Reason is Shown {
   fn text(self) -> Text {
     match self {
       :width_limit => "no plan was found within max_width, but a wider search may find one"
+      :step_limit => "no plan was found within max_steps, but a longer search may find one"
       :nothing_new =>
         "these features showed nothing new, but other features or goals may find a plan"
     }
@@ -67,6 +73,9 @@ pub data Coverage<Feature: Key> {
   features: Set<Feature>,        // Each feature of each state that the planner came across.
   searches: List<SearchCounts>,  // In the order that they ran.
 }
+
+// How many times the step function was called.
+pub fn Coverage.steps(self) -> Int { @searches.sum(search => search.steps) }
 
 // What one search did, from one state and at one width. The state that it started from isn't
 // counted as kept, and the one that reached a goal is neither kept nor pruned.
@@ -135,7 +144,8 @@ fn route_to_goal<S: Simulation>(
 
   for width in 1..=options.max_width {
     var search = Search<S>.new(simulation, start, width)
-    ending = search.run(simulation, goal_reached)
+    steps_left = options.max_steps.map(limit => limit - coverage.steps())
+    ending = search.run(simulation, steps_left, goal_reached)
     coverage.searches.push(search.counts())
     coverage.features.add_all(search.seen.features)
     match ending {
@@ -143,6 +153,7 @@ fn route_to_goal<S: Simulation>(
         coverage.features.extend(simulation.features(route.end))
         return route
       }
+      :out_of_steps => fail Reason.step_limit
       :stuck => if not search.seen.could_widening_help { fail Reason.nothing_new }
     }
   }

@@ -78,3 +78,19 @@ test "giving up returns the plan to the last goal that was reached" {
   expect so_far.actions == [0, 0] and so_far.end == 2 and so_far.goal_order() == [0]
   expect so_far.coverage.features == Set.of([0, 1, 2, 3])
 }
+
+test "the step limit ends a search that would go on and on" {
+  options = Options { max_steps: 500 }
+  :gave_up(reason, so_far) =
+    plan(Dials { top: Int.max_value() }, [0], [[-1]], options) else panic("expected no plan")
+  expect reason == :step_limit and so_far.coverage.steps() == 500
+}
+
+test "the step limit covers all the goals together, and may be used up exactly" {
+  graph = corridor([[], [], [0], [0], [0, 1]])
+  expect plan(graph, 0, [0, 1], Options { max_steps: 4 }) is :found(_)
+  limit = Size(each(0..4))
+  :gave_up(reason, so_far) =
+    plan(graph, 0, [0, 1], Options { max_steps: limit }) else panic("expected no plan")
+  expect reason == :step_limit and so_far.coverage.steps() == limit
+}

@@ -6,7 +6,7 @@ import ./seen { Seen, Width }
 // The actions that lead to a state, and the position of the goal that's reached there.
 pub data Route<S: Simulation> { actions: List<S.Action>, end: S.State, goal: Size }
 
-pub type Ending<S: Simulation> = reached(Route<S>) | stuck
+pub type Ending<S: Simulation> = reached(Route<S>) | stuck | out_of_steps
 
 // The last step on the way to a kept state.
 data Arrival<Action> { parent: Size, action: Action }
@@ -26,10 +26,16 @@ pub fn Search.new(simulation: S, start: S.State, width: Width) -> Search<S> {
 }
 
 // Explores until a step leads to a state for which `goal_reached` returns a goal.
-pub fn Search.run(edit self, simulation: S, goal_reached: fn(S.State) -> Size?) -> Ending<S> {
+pub fn Search.run(
+  edit self,
+  simulation: S,
+  max_steps: Int?,
+  goal_reached: fn(S.State) -> Size?,
+) -> Ending<S> {
   var parent: Size = 0
   while parent < @states.size {
     for action in simulation.actions(@states[parent]) {
+      if max_steps is some(limit) and @steps >= limit { return :out_of_steps }
       @steps += 1
       state = simulation.step(@states[parent], action) else {
         @refused += 1

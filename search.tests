@@ -3,7 +3,7 @@ import ./worlds { Dials }
 
 fn run(dials: Dials, goal: List<Int>, width: Width) -> (Ending<Dials>, SearchCounts) {
   var search = Search<Dials>.new(dials, List.filled(goal.size, 0), width)
-  ending = search.run(dials, state => if state == goal { 0 } else { none })
+  ending = search.run(dials, none, state => if state == goal { 0 } else { none })
   (ending, search.counts())
 }
 
