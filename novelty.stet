@@ -37,7 +37,13 @@ pub data Options {
   // values, as a score or a clock has, since a search for a goal that it can't reach would never
   // end.
   max_steps: Size? = none,
+
+  order: GoalOrder = :nearest_first,
 }
+
+// Which goal to tackle next: whichever a search reaches first, or the next in the list. Listing
+// them helps when the nearest goal leads into a dead end.
+pub type GoalOrder = nearest_first | as_listed
 
 // There's no case for "impossible". Pruning can discard the only way to a goal, and so can the way
 // that an earlier goal was reached.
@@ -108,8 +114,13 @@ pub fn plan<S: Simulation>(
 
   var pending = List.filled_by(goals.size, goal => Size(goal))
   while not pending.is_empty() {
+    wanted = match options.order {
+      :nearest_first => pending[..]
+      :as_listed => pending[..1]
+    }
+
     route = route_to_goal(simulation, so_far.end, options, edit so_far.coverage, state => {
-      goal = try pending.first_where(each => simulation.meets(state, goals[each]))
+      goal = try wanted.first_where(each => simulation.meets(state, goals[each]))
       keeps_earlier = so_far.milestones.all(earlier => simulation.meets(state, goals[earlier.goal]))
       if keeps_earlier { goal } else { none }
     }) catch reason {

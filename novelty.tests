@@ -94,3 +94,19 @@ test "the step limit covers all the goals together, and may be used up exactly" 
     plan(graph, 0, [0, 1], Options { max_steps: limit }) else panic("expected no plan")
   expect reason == :step_limit and so_far.coverage.steps() == limit
 }
+
+test "listing the goals avoids a dead end that the nearest one leads into" {
+  graph = Graph {
+    places: [
+      Place { exits: [1, 2], features: [0] },
+      Place { features: [1], flags: [1] },
+      Place { exits: [3], features: [2], flags: [0] },
+      Place { features: [3], flags: [0, 1] },
+    ],
+  }
+
+  expect plan(graph, 0, [0, 1]) is :gave_up(:nothing_new, so_far) and so_far.goal_order() == [1]
+  :found(found) =
+    plan(graph, 0, [0, 1], Options { order: :as_listed }) else panic("expected a plan")
+  expect found.actions == [1, 0] and found.goal_order() == [0, 1]
+}
