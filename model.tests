@@ -1,6 +1,116 @@
 // A slow, plain version of the planner, written from the spec's words. It calls none of the
 // package.
 
+import ./worlds { Graph }
+
+pub data Rules { max_width: Int, max_steps: Int?, is_in_order: Bool }
+
+pub data Counts {
+  width: Int,
+  steps: Int = 0,
+  refused: Int = 0,
+  kept: Int = 0,
+  pruned: Int = 0,
+  features: Int = 0,
+  combinations: Int = 0,
+}
+
+pub data Run {
+  actions: List<Int> = [],
+  end: Int = 0,
+  milestones: List<(Int, Int)> = [],
+  searches: List<Counts> = [],
+  features: Set<Int> = Set(),
+  stop: Stop? = none,
+}
+
+pub type Stop = width_limit | step_limit | nothing_new
+
+// A stuck search lists the places it pruned.
+type Ending = arrived | stuck(List<Int>) | out_of_steps
+
+// Plans from place 0.
+pub fn plan(graph: Graph, goals: [Int], rules: Rules) -> Run {
+  var run = Run { features: Set.of(graph.places[0].features) }
+  while run.milestones.size < goals.size {
+    var width = 1
+    while next_goal(graph, goals, rules, run, run.end) is none {
+      match search(graph, goals, rules, width, edit run) {
+        :arrived => {}
+        :out_of_steps => run.stop = :step_limit
+        :stuck(pruned) => if pruned.all(at => Set.of(graph.places[at].features).size <= width) {
+          run.stop = :nothing_new
+        } else if width == rules.max_width {
+          run.stop = :width_limit
+        }
+      }
+
+      if run.stop is not none { return run }
+      width += 1
+    }
+
+    goal = next_goal(graph, goals, rules, run, run.end) else panic("the loop above found one")
+    run.milestones.push((goal, run.actions.size))
+  }
+
+  run
+}
+
+fn next_goal(graph: Graph, goals: [Int], rules: Rules, run: Run, at: Int) -> Int? {
+  flags = graph.places[at].flags
+  done = run.milestones.map(((goal, _)) => goal)
+  if done.any(goal => not flags.has(goals[goal])) { return none }
+  for position, flag in goals {
+    is_allowed = if rules.is_in_order { position == done.size } else { not done.has(position) }
+    if is_allowed and flags.has(flag) { return position }
+  }
+
+  none
+}
+
+fn search(graph: Graph, goals: [Int], rules: Rules, width: Int, edit run: Run) -> Ending {
+  var counts = Counts { width }, pruned = List<Int>(), ending: Ending? = none
+  var seen = Set.of(combinations(graph.places[run.end].features, width))
+  var queue: List<(Int, List<Int>)> = [(run.end, run.actions)]
+  while ending is none and not queue.is_empty() {
+    (from, path) = queue.remove(0)
+    for action, exit in graph.places[from].exits {
+      if rules.max_steps == run.searches.sum(earlier => earlier.steps) + counts.steps {
+        ending = :out_of_steps
+        break
+      }
+
+      counts.steps += 1
+      to = exit else {
+        counts.refused += 1
+        continue
+      }
+
+      run.features.extend(graph.places[to].features)
+      if next_goal(graph, goals, rules, run, to) is not none {
+        (run.end, run.actions) = (to, path + [action])
+        ending = :arrived
+        break
+      }
+
+      shown = Set.of(combinations(graph.places[to].features, width))
+      if seen.has_all(shown) {
+        pruned.push(to)
+      } else {
+        seen.add_all(shown)
+        queue.push((to, path + [action]))
+        counts.kept += 1
+      }
+    }
+  }
+
+  counts.pruned = pruned.size
+  counts.combinations = seen.size
+  counts.features = seen.count(combination => combination.size == 1)
+  run.searches.push(counts)
+  ending else :stuck(pruned)
+}
+
 // Every set of one to `width` of the features, each as a sorted list.
 pub fn combinations(features: [Int], width: Int) -> List<List<Int>> {
   var subsets: List<List<Int>> = [[]]

@@ -1,3 +1,5 @@
+import random
+import ./model
 import ./worlds { Dials, Graph, Place }
 
 fn Plan.widths(self) -> List<Size> { @coverage.searches.map(search => search.width) }
@@ -109,4 +111,103 @@ test "listing the goals avoids a dead end that the nearest one leads into" {
   :found(found) =
     plan(graph, 0, [0, 1], Options { order: :as_listed }) else panic("expected a plan")
   expect found.actions == [1, 0] and found.goal_order() == [0, 1]
+}
+
+// Has few features and rare flags, so that searches often prune, widen and get stuck.
+fn random_graph(edit rng: random.Rng) -> Graph {
+  size = 1 + rng.below(40)
+  var places = List<Place>()
+  for _ in 0..size {
+    var place = Place {}
+    for _ in 0..rng.below(7) {
+      place.exits.push(if rng.below(8) == 0 { none } else { rng.below(size) })
+    }
+
+    for _ in 0..rng.below(7) { place.features.push(rng.below(6)) }
+    for _ in 0..rng.below(4) { place.flags.push(rng.below(5)) }
+    places.push(place)
+  }
+
+  Graph { places }
+}
+
+data Problem { graph: Graph, goals: List<Int>, options: Options }
+
+fn random_problem(seed: u64) -> Problem {
+  var rng = random.new(seed), goals = List<Int>()
+  for _ in 0..1 + rng.below(3) { goals.push(rng.below(5)) }
+  options = Options {
+    max_width: 1 + rng.below(4),
+    max_steps: if rng.below(3) == 0 { rng.below(60) } else { none },
+    order: GoalOrder.all[rng.below(2)],
+  }
+
+  Problem { graph: random_graph(edit rng), goals, options }
+}
+
+fn Outcome.parts(self) -> (Reason?, Plan<S>) {
+  match self {
+    :found(found) => (none, found)
+    :gave_up(reason, so_far) => (reason, so_far)
+  }
+}
+
+test "plans and counts agree with the model's, however planning ends" {
+  var endings = Map<Text, Int>()
+  for seed in 0..6000 {
+    Problem { graph, goals, options } = random_problem(u64(seed))
+    (reason, actual) = plan(graph, 0, goals, options).parts()
+    expected = model.plan(graph, goals, model.Rules {
+      max_width: options.max_width,
+      max_steps: options.max_steps,
+      is_in_order: options.order == :as_listed,
+    })
+
+    expect reason?.name == expected.stop?.name
+    expect actual.actions == expected.actions and actual.end == expected.end
+    expect actual.milestones.map(each => (Int(each.goal), Int(each.after))) == expected.milestones
+    expect actual.coverage.features == expected.features
+    expect actual.coverage.searches.map(as_model_counts) == expected.searches
+    endings.increment(reason?.name else if actual.widths().has(2) { "widened" } else { "found" })
+  }
+
+  expect endings.size == 5 and endings.all((_, count) => count >= 50)
+}
+
+fn as_model_counts(counts: SearchCounts) -> model.Counts {
+  SearchCounts { width, steps, refused, kept, pruned, features, combinations } = counts
+  model.Counts { width, steps, refused, kept, pruned, features, combinations }
+}
+
+test "a plan replays to its goals, and no search keeps more states than combinations" (seed: u64) {
+  Problem { graph, goals, options } = random_problem(seed)
+  (reason, actual) = plan(graph, 0, goals, options).parts()
+  expect replay(graph, 0, actual.actions) == actual.end
+  expect reason is not none or goals.all(goal => graph.places[actual.end].flags.has(goal))
+  expect actual.coverage.searches.all(search => search.kept <= search.combinations)
+}
+
+test "when widening stops early, no wider search would have gone further" {
+  for seed in 0..1000 {
+    graph = random_problem(u64(seed)).graph
+    :gave_up(:nothing_new, so_far) = plan(graph, 0, [-1]) else continue
+    last = so_far.coverage.searches.last() else panic("it searched before it gave up")
+    var widest = Search<Graph>.new(graph, 0, 6)
+    expect widest.run(graph, none, _ => none) is :stuck
+    expect widest.counts().kept == last.kept and widest.counts().steps == last.steps
+  }
+}
+
+test "if every state has its own feature, the plan is a shortest one" (seed: u64) {
+  var graph = random_problem(seed).graph
+  for at, edit place in graph.places { place.features.push(100 + at) }
+
+  var within: Set<Int> = Set.of([0]), distance: Int? = none
+  for steps in 0..graph.places.size {
+    if distance is none and within.any(at => graph.places[at].flags.has(0)) { distance = steps }
+    within.extend(within.keys().flat_map(at => graph.places[at].exits.filter_map(exit => exit)))
+  }
+
+  (reason, actual) = plan(graph, 0, [0], Options { max_width: 1 }).parts()
+  expect distance == if reason is none { actual.actions.size } else { none }
 }
