@@ -24,6 +24,8 @@ pub fn Trie.add_combinations(edit self, ids: [Id], width: Int) { @add_all(root, 
 
 // Adds each combination that extends the prefix by up to `room` of the ids from position `from` on.
 fn Trie.add_all(edit self, prefix: Node, ids: [Id], from: Size, room: Int) {
+  claim terminates
+
   for at in from..ids.size {
     node = @add(prefix, ids[at])
     if room > 1 { @add_all(node, ids, at + 1, room - 1) }
