@@ -23,6 +23,7 @@ pub fn Trie.size(self) -> Size { @links.size }
 pub fn Trie.add_combinations(edit self, ids: [Id], width: Int) { @add_all(root, ids, 0, width) }
 
 // Adds each combination that extends the prefix by up to `room` of the ids from position `from` on.
+// allow(deep-input): It's as deep as a combination is long, and a depth of n takes 2^n of those.
 fn Trie.add_all(edit self, prefix: Node, ids: [Id], from: Size, room: Int) {
   claim terminates
 
