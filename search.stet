@@ -74,7 +74,7 @@ fn Search.keep_if_new(
   take state: S.State,
   take arrival: Arrival<S.Action>,
 ) {
-  if @seen.admit(simulation.features(state)) {
+  if @seen.admit(simulation.features(state), like: arrival.parent) {
     @states.push(state)
     @arrivals.push(arrival)
   } else {

@@ -9,6 +9,7 @@ pub type Seen<Feature: Key + Owned + Copy> {
   pub readonly width: Width,
   pub readonly features: Set<Feature>,  // A feature's id is its position.
   combinations: Trie,
+  kept: List<List<Id>>,  // The features of the start, and then of each state that was admitted.
 
   // Whether a state was pruned that has more features than the width. Any other pruned state was
   // judged on all its features together, so a wider search would prune it too.
@@ -18,17 +19,22 @@ pub type Seen<Feature: Key + Owned + Copy> {
 // Begins with the features of the state that the search starts from.
 pub fn Seen.new(width: Width, start: [Feature]) -> Seen<Feature> {
   var features = Set<Feature>(), combinations = Trie.new()
-  combinations.add_combinations(rising_ids(edit features, start), width)
-  Seen { width, features, combinations }
+  ids = rising_ids(edit features, start)
+  combinations.add_combinations(ids, width)
+  Seen { width, features, combinations, kept: [ids] }
 }
 
-// Records a state's features, and returns whether any combination of them is new.
-pub fn Seen.admit(edit self, features: [Feature]) -> Bool {
+// Records a state's features, and returns whether any combination of them is new. `like` is the
+// position of a kept state that has mostly the same features. It only affects the speed.
+pub fn Seen.admit(edit self, features: [Feature], like: Size = 0) -> Bool {
+  require like < @kept.size
+
   ids = rising_ids(edit @features, features)
   before = @combinations.size()
-  @combinations.add_combinations(ids, @width)
+  @combinations.add_combinations_beyond(@kept[like], ids, @width)
   is_new = @combinations.size() > before
-  if not is_new and ids.size > @width { @could_widening_help = true }
+  if is_new { @kept.push(ids) } else if ids.size > @width { @could_widening_help = true }
+
   is_new
 }
 

@@ -32,14 +32,15 @@ type SmallWidth = Int where 1 <= it <= 5
 test "it agrees with a plain set of combinations" (
   width: SmallWidth,
   start: List<FewFeatures>,
-  states: List<List<FewFeatures>>,
+  states: List<(List<FewFeatures>, u8)>,
 ) {
   var seen = Seen<Int>.new(width, start.map(Int))
   var expected = Set.of(model.combinations(start.map(Int), width))
-  for state in states {
+  for (state, pick) in states {
     features = state.map(Int)
     shown = model.combinations(features, width)
-    expect seen.admit(features) == shown.any(combination => not expected.has(combination))
+    like = Int(pick) % seen.kept.size
+    expect seen.admit(features, like) == shown.any(combination => not expected.has(combination))
     expected.extend(shown)
     expect seen.combination_count() == expected.size
     expect seen.features.size == expected.count(combination => combination.size == 1)
