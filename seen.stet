@@ -1,6 +1,6 @@
 // What one search has seen, and the rule that decides whether a state is kept or pruned.
 
-import ./trie { Id, Trie }
+import ./trie { Id, Trie, extends, is_rising }
 
 // The most features that a combination may have.
 pub type Width = Int where it >= 1
@@ -15,6 +15,14 @@ pub type Seen<Feature: Key + Owned + Copy> {
   // judged on all its features together, so a wider search would prune it too.
   pub readonly could_widening_help: Bool = false,
 }
+  // The states that were admitted never outnumber the combinations.
+  claim 0 <= @kept.size - 1 <= @combinations.size()
+  claim every ids in @kept { is_rising(ids) }
+
+  // The combinations are those of the kept states, and no others.
+  claim every combination: List<Id> {
+    @combinations.has(combination) == any ids in @kept { extends(combination, [], ids, @width) }
+  }
 
 // Begins with the features of the state that the search starts from.
 pub fn Seen.new(width: Width, start: [Feature]) -> Seen<Feature> {
@@ -46,6 +54,8 @@ fn rising_ids<Feature: Key + Owned + Copy>(
   edit known: Set<Feature>,
   features: [Feature],
 ) -> List<Id> {
+  claim is_rising(result)
+
   var ids = List<Id>()
   ids.reserve(features.size)
   for feature in features { ids.push(id_for(edit known, feature)) }

@@ -3,6 +3,8 @@
 // A combination is stored as a shorter one plus its last id, so it takes the same room at any
 // width, and finding it from that prefix takes one lookup.
 
+part proofs/trie
+
 pub type Id = u32
 
 // Stands for one combination: the empty one is the root, and node n is the link at position n - 1.
@@ -12,69 +14,211 @@ const root: Node = 0
 
 data Link { prefix: Node, last: Id }
 
-pub type Trie { links: Set<Link> }
+pub type Trie { links: Set<Link>, spelled: ProofOnly<List<List<Id>>> }
+  // Each node spells out its own combination, so none is stored or counted twice.
+  claim @spelled.size == @links.size + 1 and @spelled[0].size == 0
+  claim every at in 0..@links.size {
+    link = @links.key_at(at)
+    link.prefix <= at and @spelled[at + 1] == @spelled[link.prefix] + [link.last]
+  }
 
-pub fn Trie.new() -> Trie { Trie { links: Set() } }
+  claim every node, combination in @spelled { combination.size <= node }
+  claim every later in 0..@spelled.size {
+    every earlier in 0..later { @spelled[earlier] != @spelled[later] }
+  }
+
+pub fn Trie.new() -> Trie {
+  claim every combination: List<Id> { result.has(combination) == combination.is_empty() }
+
+  Trie { links: Set(), spelled: proof_only([[]]) }
+}
 
 // The number of combinations, not counting the empty one.
 pub fn Trie.size(self) -> Size { @links.size }
 
-// Adds every combination of up to `width` of the ids, which have to be in rising order.
-pub fn Trie.add_combinations(edit self, ids: [Id], width: Int) { @add_all(root, ids, 0, width) }
+// Adds every combination of up to `width` of the ids.
+pub fn Trie.add_combinations(edit self, ids: [Id], width: Int) {
+  proved require is_rising(ids) and width >= 1
+  claim @has_gained(old self, [], ids, width)
+
+  @add_all(root, ids, width)
+}
 
 // Does the same, given that every combination of `known` is here already. A step usually changes
 // few features, so this skips most of the work.
 pub fn Trie.add_combinations_beyond(edit self, known: [Id], ids: [Id], width: Int) {
-  @add_fresh(root, ids, 0, without(ids, known), width)
+  proved require is_rising(known) and is_rising(ids) and width >= 1
+  proved require every combination: List<Id> {
+    if extends(combination, [], known, width) { @has(combination) }
+  }
+
+  claim @has_gained(old self, [], ids, width)
+  claim @size() >= (old self).size()
+  claim (@size() == (old self).size()) == every combination: List<Id> {
+    if extends(combination, [], ids, width) { (old self).has(combination) }
+  }
+
+  fresh = without(ids, known)
+  prove every combination: List<Id> {
+    if extends(combination, [], ids, width) and avoids(combination, 0, fresh) { @has(combination) }
+  } by {
+    unfold extends(combination, [], ids, width)
+    unfold extends(combination, [], known, width)
+  }
+
+  @add_fresh(root, ids, fresh, width)
+  proof if @size() > (old self).size() {
+    added = @spelled[(old @spelled).size]
+    prove @has(added) and not (old self).has(added)
+    prove extends(added, [], ids, width)
+  }
 }
 
-// Adds each combination that extends the prefix by up to `room` of the ids from position `from` on.
+// Adds each combination that extends the prefix by up to `room` of the ids.
 // allow(deep-input): It's as deep as a combination is long, and a depth of n takes 2^n of those.
-fn Trie.add_all(edit self, prefix: Node, ids: [Id], from: Size, room: Int) {
+fn Trie.add_all(edit self, prefix: Node, ids: [Id], room: Int) {
+  proved require prefix < @spelled.size and is_rising(ids) and room >= 1
+  spec start = (old @spelled)[prefix]
+
+  claim @has_gained(old self, start, ids, room)
   claim terminates
 
-  for at in from..ids.size {
-    node = @add(prefix, ids[at])
-    if room > 1 { @add_all(node, ids, at + 1, room - 1) }
+  for at, id in ids {
+    invariant @is_gaining(old self, start, ids, at, room)
+
+    spec before = self
+    node = @add(prefix, id)
+    spec between = self
+    if room > 1 { @add_all(node, ids[at + 1..], room - 1) }
+    proof if room == 1 { no_room_gains_nothing(self, start + [id], ids[at + 1..]) }
+    proof one_id_done(old self, before, between, self, start, ids, at, room)
   }
+
+  proof all_ids_done(old self, self, start, ids, room)
 }
 
-// Like `add_all`, but needs only the combinations that have a fresh id. `fresh` lists those of the
-// ids from position `from` on.
+// Like `add_all`, where only the combinations that have one of the `fresh` ids can be missing.
 // allow(deep-input): It's no deeper than `add_all`.
-fn Trie.add_fresh(edit self, prefix: Node, ids: [Id], from: Size, fresh: [Id], room: Int) {
+fn Trie.add_fresh(edit self, prefix: Node, ids: [Id], fresh: [Id], room: Int) {
+  proved require prefix < @spelled.size and is_rising(ids) and room >= 1
+  proved require is_rising(fresh) and every id in fresh { ids.has(id) }
+  spec start = (old @spelled)[prefix]
+
+  proved require @lacks_only(start, ids, fresh, room)
+  claim @has_gained(old self, start, ids, room)
   claim terminates
 
-  if room <= 1 { return @add_all(prefix, fresh, 0, 1) }
-
-  var passed: Size = 0
-  for at in from..ids.size {
-    if passed == fresh.size { return }
-    node = @add(prefix, ids[at])
-    if ids[at] == fresh[passed] {
-      passed += 1
-      @add_all(node, ids, at + 1, room - 1)
-    } else {
-      @add_fresh(node, ids, at + 1, fresh[passed..], room - 1)
-    }
+  if room == 1 {
+    @add_all(prefix, fresh, 1)
+    proof last_ids_done(old self, self, start, ids, fresh)
+    return
   }
+
+  var rest = fresh
+  for at, id in ids {
+    invariant @is_gaining(old self, start, ids, at, room)
+    invariant is_rising(rest) and every each in rest { ids[at..].has(each) }
+    invariant @lacks_only(start, ids[at..], rest, room)
+
+    if rest.is_empty() {
+      proof nothing_fresh_left(old self, self, start, ids, at, room)
+      return
+    }
+
+    spec before = self
+    spec rest_before = rest
+    node = @add(prefix, id)
+    spec between = self
+    if id == rest[0] {
+      rest = rest[1..]
+      @add_all(node, ids[at + 1..], room - 1)
+    } else {
+      proof longer_prefix_lacks_only(before, self, start, ids, at, rest, room)
+      @add_fresh(node, ids[at + 1..], rest, room - 1)
+    }
+
+    proof one_id_done(old self, before, between, self, start, ids, at, room)
+    proof later_ids_lack_only(before, self, start, ids, at, rest_before, rest, room)
+  }
+
+  proof all_ids_done(old self, self, start, ids, room)
 }
 
 // Returns the node for the prefix followed by `last`, and adds it if it's new.
 fn Trie.add(edit self, prefix: Node, last: Id) -> Node {
+  proved require prefix < @spelled.size
+  spec combination = (old @spelled)[prefix] + [last]
+
+  claim result < @spelled.size and @spelled[result] == combination
+  claim @spelled == old @spelled or @spelled == old @spelled + [combination]
+
   link = Link { prefix, last }
   if @links.position(link) is some(at) { return Node(at + 1) }
+  prove every at in 0..@links.size { @spelled[at + 1] != combination } by {
+    other = @links.key_at(at)
+    prove other != link
+    prove if @spelled[at + 1] == combination {
+      other.last == last and @spelled[other.prefix] == @spelled[prefix]
+    } by {
+      prove @spelled[at + 1][..combination.size - 1] == @spelled[other.prefix]
+      prove @spelled[at + 1][combination.size - 1] == other.last
+    }
+  }
+
   @links.add(link)
+  @spelled = proof_only(@spelled + [combination])
   Node(@links.size)
 }
 
-// Returns the ids that aren't among the others. Both lists are in rising order.
+// Returns the ids that aren't among the others.
 fn without(ids: [Id], others: [Id]) -> List<Id> {
+  proved require is_rising(ids) and is_rising(others)
+  claim is_rising(result)
+  claim every id: Id { result.has(id) == (ids.has(id) and not others.has(id)) }
+
   var rest = List<Id>(), at: Size = 0
-  for id in ids {
+  for done, id in ids {
+    invariant at <= others.size and is_rising(rest)
+    invariant every i in 0..at {
+      every j in done..ids.size { others[i] < ids[j] }
+    }
+
+    invariant every each: Id {
+      rest.has(each) == (ids[..done].has(each) and not others.has(each))
+    }
+
     while at < others.size and others[at] < id { at += 1 }
     if at == others.size or others[at] != id { rest.push(id) }
   }
 
   rest
+}
+
+// The claims above are written in terms of these definitions, which are never compiled.
+
+pub spec fn is_rising(ids: [Id]) -> Bool {
+  every later in 0..ids.size {
+    every earlier in 0..later { ids[earlier] < ids[later] }
+  }
+}
+
+// Whether a combination is `start` followed by up to `room` of the ids, in rising order.
+pub spec fn extends(combination: [Id], start: [Id], ids: [Id], room: Int) -> Bool {
+  opaque
+
+  start.size <= combination.size <= start.size + room
+    and (every at in 0..start.size { combination[at] == start[at] })
+    and every at in start.size..combination.size {
+      ids.has(combination[at])
+        and every earlier in start.size..at { combination[earlier] < combination[at] }
+    }
+}
+
+pub spec fn Trie.has(self, combination: [Id]) -> Bool { @spelled.has(combination) }
+
+// Whether this has just what it had before, and the extensions of `start`.
+pub spec fn Trie.has_gained(self, before: Trie, start: [Id], ids: [Id], room: Int) -> Bool {
+  before.spelled.is_prefix_of(@spelled) and every combination: List<Id> {
+    @has(combination) == (before.has(combination) or extends(combination, start, ids, room))
+  }
 }
