@@ -1,5 +1,7 @@
 // What one search has seen, and the rule that decides whether a state is kept or pruned.
 
+part proofs/seen
+
 import ./trie { Id, Trie, extends, is_rising }
 
 // The most features that a combination may have.
@@ -10,6 +12,7 @@ pub type Seen<Feature: Key + Owned + Copy> {
   pub readonly features: Set<Feature>,  // A feature's id is its position.
   combinations: Trie,
   kept: List<List<Id>>,  // The features of the start, and then of each state that was admitted.
+  pub readonly shown: ProofOnly<List<List<Feature>>>,  // The same, as the caller gave them.
 
   // Whether a state was pruned that has more features than the width. Any other pruned state was
   // judged on all its features together, so a wider search would prune it too.
@@ -18,6 +21,7 @@ pub type Seen<Feature: Key + Owned + Copy> {
   // The states that were admitted never outnumber the combinations.
   claim 0 <= @kept.size - 1 <= @combinations.size()
   claim every ids in @kept { is_rising(ids) }
+  claim are_all_ids_of(@features.keys(), @kept, @shown)
 
   // The combinations are those of the kept states, and no others.
   claim every combination: List<Id> {
@@ -26,27 +30,42 @@ pub type Seen<Feature: Key + Owned + Copy> {
 
 // Begins with the features of the state that the search starts from.
 pub fn Seen.new(width: Width, start: [Feature]) -> Seen<Feature> {
+  claim result.width == width and identical(result.shown, [start])
+
   var features = Set<Feature>(), combinations = Trie.new()
   ids = rising_ids(edit features, start)
   combinations.add_combinations(ids, width)
-  Seen { width, features, combinations, kept: [ids] }
+  Seen { width, features, combinations, kept: [ids], shown: proof_only([start]) }
 }
 
 // Records a state's features, and returns whether any combination of them is new. `like` is the
 // position of a kept state that has mostly the same features. It only affects the speed.
 pub fn Seen.admit(edit self, features: [Feature], like: Size = 0) -> Bool {
   require like < @kept.size
+  claim result == not has_seen_all(old @shown, features, @width)
+  claim identical(@shown, if result { old @shown + [features] } else { old @shown })
+  claim @width == old @width
 
   ids = rising_ids(edit @features, features)
+  proof ids_stay_valid((old @features).keys(), @features.keys(), @kept, @shown)
+  proof ids_stand_for_features(@features.keys(), @kept, @shown, ids, features, @width)
   before = @combinations.size()
   @combinations.add_combinations_beyond(@kept[like], ids, @width)
-  is_new = @combinations.size() > before
-  if is_new { @kept.push(ids) } else if ids.size > @width { @could_widening_help = true }
+  if @combinations.size() == before {
+    if ids.size > @width { @could_widening_help = true }
+    return false
+  }
 
-  is_new
+  @kept.push(ids)
+  @shown = proof_only(@shown + [features])
+  true
 }
 
-pub fn Seen.combination_count(self) -> Size { @combinations.size() }
+pub fn Seen.combination_count(self) -> Size {
+  claim result >= @shown.size - 1
+
+  @combinations.size()
+}
 
 // Returns the features' ids with no repeats, so that a combination has only one spelling. A feature
 // that isn't known yet gets the next id.
@@ -54,18 +73,50 @@ fn rising_ids<Feature: Key + Owned + Copy>(
   edit known: Set<Feature>,
   features: [Feature],
 ) -> List<Id> {
-  claim is_rising(result)
+  claim is_rising(result) and are_ids_of(known.keys(), result, features)
+  claim (old known).keys().is_prefix_of(known.keys())
 
   var ids = List<Id>()
   ids.reserve(features.size)
-  for feature in features { ids.push(id_for(edit known, feature)) }
+  for at, feature in features {
+    invariant (old known).keys().is_prefix_of(known.keys()) and ids.size == at
+    invariant every i, id in ids { id < known.size and known.keys()[id] == features[i] }
+
+    ids.push(id_for(edit known, feature))
+  }
+
+  prove are_ids_of(known.keys(), ids, features)
   ids.sort()
   ids.dedup()
   ids
 }
 
 fn id_for<Feature: Key + Owned + Copy>(edit known: Set<Feature>, feature: Feature) -> Id {
+  claim result < known.size and known.keys()[result] == feature
+  claim (old known).keys().is_prefix_of(known.keys())
+
   if known.position(feature) is some(at) { return Id(at) }
   known.add(feature)
   Id(known.size - 1)
+}
+
+// The claims above are written in terms of these definitions, which are never compiled.
+
+// Whether any `width` or fewer of the features have been together in one of the states.
+pub spec fn has_seen_all<Feature: Key>(
+  states: [List<Feature>],
+  features: [Feature],
+  width: Int,
+) -> Bool {
+  opaque
+
+  every combination: List<Feature> {
+    if combination.size <= width and includes(features, combination) {
+      any state in states { includes(state, combination) }
+    }
+  }
+}
+
+pub spec fn includes<Feature: Key>(features: [Feature], combination: [Feature]) -> Bool {
+  every feature in combination { features.has(feature) }
 }

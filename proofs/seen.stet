@@ -1,0 +1,142 @@
+part of seen
+
+// Whether the ids stand for just these features. `names` lists the known features by their ids.
+spec fn are_ids_of<Feature: Key>(names: [Feature], ids: [Id], features: [Feature]) -> Bool {
+  (every id in ids { id < names.size and features.has(names[id]) }) and every feature in features {
+    any id in ids { names[id] == feature }
+  }
+}
+
+spec fn are_all_ids_of<Feature: Key>(
+  names: [Feature],
+  kept: [List<Id>],
+  shown: [List<Feature>],
+) -> Bool {
+  kept.size == shown.size and every at, ids in kept { are_ids_of(names, ids, shown[at]) }
+}
+
+spec fn has_seen_all_ids(kept: [List<Id>], ids: [Id], width: Int) -> Bool {
+  every combination: List<Id> {
+    if extends(combination, [], ids, width) {
+      any earlier in kept { extends(combination, [], earlier, width) }
+    }
+  }
+}
+
+proof fn ids_stay_valid<Feature: Key>(
+  names: [Feature],
+  more: [Feature],
+  kept: [List<Id>],
+  shown: [List<Feature>],
+) {
+  require names.is_prefix_of(more), are_all_ids_of(names, kept, shown)
+  claim are_all_ids_of(more, kept, shown)
+}
+
+proof fn ids_stand_for_features<Feature: Key>(
+  names: [Feature],
+  kept: [List<Id>],
+  shown: [List<Feature>],
+  ids: [Id],
+  features: [Feature],
+  width: Int,
+) {
+  require names.all_distinct(name => name), are_all_ids_of(names, kept, shown)
+  require is_rising(ids), ids.size <= 1 << 48, are_ids_of(names, ids, features)
+  claim has_seen_all_ids(kept, ids, width) == has_seen_all(shown, features, width)
+
+  unfold has_seen_all(shown, features, width)
+  if has_seen_all_ids(kept, ids, width) {
+    prove every combination: List<Feature> {
+      if combination.size <= width and includes(features, combination) {
+        any state in shown { includes(state, combination) }
+      }
+    } by {
+      features_were_seen(names, kept, shown, ids, features, width, combination)
+    }
+  }
+
+  if has_seen_all(shown, features, width) {
+    prove every combination: List<Id> {
+      if extends(combination, [], ids, width) {
+        any earlier in kept { extends(combination, [], earlier, width) }
+      }
+    } by {
+      ids_were_seen(names, kept, shown, ids, features, width, combination)
+    }
+  }
+}
+
+proof fn features_were_seen<Feature: Key>(
+  names: [Feature],
+  kept: [List<Id>],
+  shown: [List<Feature>],
+  ids: [Id],
+  features: [Feature],
+  width: Int,
+  combination: [Feature],
+) {
+  require names.all_distinct(name => name), are_all_ids_of(names, kept, shown)
+  require is_rising(ids), ids.size <= 1 << 48, are_ids_of(names, ids, features)
+  require has_seen_all_ids(kept, ids, width)
+  require combination.size <= width, includes(features, combination)
+  claim any state in shown { includes(state, combination) }
+
+  chosen = ids_among(names, ids, combination)
+  prove chosen.all_distinct(id => names[id])
+  pigeonhole(chosen, id => names[id], combination)
+  unfold extends(chosen, [], ids, width)
+  prove extends(chosen, [], ids, width)
+  prove any earlier in kept { extends(chosen, [], earlier, width) }
+  if kept.find_where(earlier => extends(chosen, [], earlier, width)) is some(at) {
+    unfold extends(chosen, [], kept[at], width)
+    prove every id in chosen { kept[at].has(id) }
+    prove are_ids_of(names, kept[at], shown[at])
+    prove every feature in combination {
+      any id in chosen { names[id] == feature }
+    }
+
+    prove includes(shown[at], combination)
+  }
+}
+
+spec fn ids_among<Feature: Key>(names: [Feature], ids: [Id], combination: [Feature]) -> [Id] {
+  require is_rising(ids), every id in ids { id < names.size }
+  claim is_rising(result) and result.size <= ids.size
+  claim every id in result { ids.has(id) and combination.has(names[id]) }
+  claim every id in ids {
+    if combination.has(names[id]) { result.has(id) }
+  }
+
+  last = ids.last() else return []
+  before = ids_among(names, ids[..ids.size - 1], combination)
+  if combination.has(names[last]) { before + [last] } else { before }
+}
+
+proof fn ids_were_seen<Feature: Key>(
+  names: [Feature],
+  kept: [List<Id>],
+  shown: [List<Feature>],
+  ids: [Id],
+  features: [Feature],
+  width: Int,
+  combination: [Id],
+) {
+  require names.all_distinct(name => name), are_all_ids_of(names, kept, shown)
+  require are_ids_of(names, ids, features), has_seen_all(shown, features, width)
+  require combination.size <= 1 << 48, extends(combination, [], ids, width)
+  claim any earlier in kept { extends(combination, [], earlier, width) }
+
+  unfold extends(combination, [], ids, width)
+  unfold has_seen_all(shown, features, width)
+  prove every id in combination { id < names.size }
+  named = combination.map(id => names[id])
+  prove includes(features, named)
+  prove any state in shown { includes(state, named) }
+  if shown.find_where(state => includes(state, named)) is some(at) {
+    prove are_ids_of(names, kept[at], shown[at])
+    prove every i, id in combination { kept[at].has(id) } by { prove shown[at].has(named[i]) }
+    unfold extends(combination, [], kept[at], width)
+    prove extends(combination, [], kept[at], width)
+  }
+}
