@@ -105,6 +105,16 @@ pub fn plan<S: Simulation>(
   goals: [S.Goal],
   options: Options = Options {},
 ) -> Outcome<S> {
+  claim if result is :found(found) {
+    leads_to(simulation, start, found.actions, found.end)
+      and every goal in goals { simulation.meets(found.end, goal) }
+  }
+
+  claim if result is :gave_up(_, partial) {
+    leads_to(simulation, start, partial.actions, partial.end)
+      and holds_all(simulation, partial.end, goals, partial.milestones)
+  }
+
   var so_far = Plan<S> {
     actions: [],
     end: start,
@@ -114,6 +124,13 @@ pub fn plan<S: Simulation>(
 
   var pending = List.filled_by(goals.size, goal => Size(goal))
   while not pending.is_empty() {
+    invariant leads_to(simulation, start, so_far.actions, so_far.end)
+    invariant holds_all(simulation, so_far.end, goals, so_far.milestones)
+    invariant every goal in pending { goal < goals.size }
+    invariant every goal in 0..goals.size {
+      pending.has(goal) or any milestone in so_far.milestones { milestone.goal == goal }
+    }
+
     wanted = match options.order {
       :nearest_first => pending[..]
       :as_listed => pending[..1]
@@ -127,6 +144,7 @@ pub fn plan<S: Simulation>(
       return :gave_up(reason, so_far)
     }
 
+    proof replay_goes_on(simulation, start, so_far.actions, so_far.end, route.actions)
     so_far.actions.append(route.actions)
     so_far.end = route.end
     so_far.milestones.push(Milestone { goal: route.goal, after: so_far.actions.size })
@@ -138,8 +156,15 @@ pub fn plan<S: Simulation>(
 
 // Returns the state that the actions lead to, or none if one of them is refused.
 pub fn replay<S: Simulation>(simulation: S, start: S.State, actions: [S.Action]) -> S.State? {
+  claim identical(result, replayed(simulation, start, actions))
+
   var state = start
-  for action in actions { state = try simulation.step(state, action) }
+  for at, action in actions {
+    invariant leads_to(simulation, start, actions[..at], state)
+
+    state = try simulation.step(state, action)
+  }
+
   state
 }
 
@@ -151,6 +176,11 @@ fn route_to_goal<S: Simulation>(
   edit coverage: Coverage<S.Feature>,
   goal_reached: fn(S.State) -> Size?,
 ) -> Route<S> fails Reason {
+  claim if succeeds {
+    leads_to(simulation, start, result.actions, result.end)
+      and goal_reached(result.end) == result.goal
+  }
+
   if goal_reached(start) is some(goal) { return Route { actions: [], end: start, goal } }
 
   for width in 1..=options.max_width {
@@ -170,4 +200,57 @@ fn route_to_goal<S: Simulation>(
   }
 
   fail Reason.width_limit
+}
+
+// The claims above are written in terms of these definitions, which are never compiled.
+
+// What `replay` returns. It's none if a step panics, so that no proof needs your step to be safe.
+pub spec fn replayed<S: Simulation>(
+  simulation: S,
+  start: S.State,
+  actions: [S.Action],
+) -> S.State? {
+  last = actions.last() else return start
+  state = try replayed(simulation, start, actions[..actions.size - 1])
+  if simulation.step(state, last) returns next { return next }
+  none
+}
+
+pub spec fn leads_to<S: Simulation>(
+  simulation: S,
+  start: S.State,
+  actions: [S.Action],
+  end: S.State,
+) -> Bool {
+  identical(replayed(simulation, start, actions), some(end))
+}
+
+// Whether a state meets the goal of each milestone.
+pub spec fn holds_all<S: Simulation>(
+  simulation: S,
+  state: S.State,
+  goals: [S.Goal],
+  milestones: [Milestone],
+) -> Bool {
+  every milestone in milestones {
+    milestone.goal < goals.size and simulation.meets(state, goals[milestone.goal])
+  }
+}
+
+proof fn replay_goes_on<S: Simulation>(
+  simulation: S,
+  start: S.State,
+  first: [S.Action],
+  middle: S.State,
+  rest: [S.Action],
+) {
+  require leads_to(simulation, start, first, middle)
+  claim identical(replayed(simulation, start, first + rest), replayed(simulation, middle, rest))
+
+  if rest.size > 0 {
+    replay_goes_on(simulation, start, first, middle, rest[..rest.size - 1])
+    prove identical((first + rest)[..first.size + rest.size - 1], first + rest[..rest.size - 1])
+  } else {
+    prove identical(first + rest, first)
+  }
 }

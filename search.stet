@@ -1,6 +1,6 @@
 // One breadth-first search at one width.
 
-import ./novelty { SearchCounts, Simulation }
+import ./novelty { SearchCounts, Simulation, leads_to }
 import ./seen { Seen, Width }
 
 // The actions that lead to a state, and the position of the goal that's reached there.
@@ -13,15 +13,19 @@ data Arrival<Action> { parent: Size, action: Action }
 
 pub type Search<S: Simulation> {
   // The start, and then the kept states in the order that they were found, which is also the queue.
-  states: List<S.State>,
+  pub readonly states: List<S.State>,
   arrivals: List<Arrival<S.Action>>,  // The arrival at position n is for the state at n + 1.
   pub readonly seen: Seen<S.Feature>,
   steps: Size = 0,
   refused: Size = 0,
   pruned: Size = 0,
 }
+  claim @states.size == @arrivals.size + 1
+  claim every at, arrival in @arrivals { arrival.parent <= at }
 
 pub fn Search.new(simulation: S, start: S.State, width: Width) -> Search<S> {
+  claim result.is_of(simulation) and identical(result.states, [start])
+
   Search { states: [start], arrivals: [], seen: Seen.new(width, simulation.features(start)) }
 }
 
@@ -32,9 +36,20 @@ pub fn Search.run(
   max_steps: Int?,
   goal_reached: fn(S.State) -> Size?,
 ) -> Ending<S> {
+  proved require @is_of(simulation)
+  claim if result is :reached(route) {
+    leads_to(simulation, (old @states)[0], route.actions, route.end)
+      and goal_reached(route.end) == route.goal
+  }
+
   var parent: Size = 0
   while parent < @states.size {
+    invariant @is_of(simulation) and identical(@states[0], (old @states)[0])
+
     for action in simulation.actions(@states[parent]) {
+      invariant @is_of(simulation) and identical(@states[0], (old @states)[0])
+      invariant parent < @states.size
+
       if max_steps is some(limit) and @steps >= limit { return :out_of_steps }
       @steps += 1
       state = simulation.step(@states[parent], action) else {
@@ -44,7 +59,10 @@ pub fn Search.run(
 
       // This comes before pruning, since a state can reach a goal and show nothing new.
       if goal_reached(state) is some(goal) {
-        return :reached(Route { actions: @actions_to(parent) + [action], end: state, goal })
+        actions = @actions_to(parent) + [action]
+        proof path_leads_there(simulation, self, parent)
+        prove identical(actions[..actions.size - 1], @path_to(parent))
+        return :reached(Route { actions, end: state, goal })
       }
 
       @keep_if_new(simulation, state, Arrival { parent, action })
@@ -74,6 +92,11 @@ fn Search.keep_if_new(
   take state: S.State,
   take arrival: Arrival<S.Action>,
 ) {
+  proved require @is_of(simulation) and arrival.parent < @states.size
+  proved require identical(simulation.step(@states[arrival.parent], arrival.action), some(state))
+  claim @is_of(simulation)
+  claim identical(@states, old @states) or identical(@states, old @states + [old state])
+
   if @seen.admit(simulation.features(state), like: arrival.parent) {
     @states.push(state)
     @arrivals.push(arrival)
@@ -84,8 +107,14 @@ fn Search.keep_if_new(
 
 // Returns the actions that lead from the start to the state at a position.
 fn Search.actions_to(self, position: Size) -> List<S.Action> {
+  proved require position < @states.size
+  claim identical(result, @path_to(position))
+
   var actions = List<S.Action>(), at = position
   while at > 0 {
+    invariant at < @states.size and identical(@path_to(at) + actions.reversed(), @path_to(position))
+    decreases at
+
     arrival = @arrivals[at - 1]
     actions.push(arrival.action)
     at = arrival.parent
@@ -93,4 +122,35 @@ fn Search.actions_to(self, position: Size) -> List<S.Action> {
 
   actions.reverse()
   actions
+}
+
+// The claims above are written in terms of these definitions, which are never compiled.
+
+// Whether each kept state came from a step of this simulation.
+pub spec fn Search.is_of(self, simulation: S) -> Bool {
+  every at, arrival in @arrivals {
+    identical(simulation.step(@states[arrival.parent], arrival.action), some(@states[at + 1]))
+  }
+}
+
+spec fn Search.path_to(self, position: Size) -> [S.Action] {
+  require position < @states.size
+  decreases position
+
+  if position == 0 { return [] }
+  arrival = @arrivals[position - 1]
+  @path_to(arrival.parent) + [arrival.action]
+}
+
+proof fn path_leads_there<S: Simulation>(simulation: S, search: Search<S>, position: Size) {
+  require search.is_of(simulation), position < search.states.size
+  decreases position
+  claim leads_to(simulation, search.states[0], search.path_to(position), search.states[position])
+
+  if position > 0 {
+    parent = search.arrivals[position - 1].parent
+    path = search.path_to(position)
+    path_leads_there(simulation, search, parent)
+    prove identical(path[..path.size - 1], search.path_to(parent))
+  }
 }
