@@ -86,7 +86,7 @@ pub fn Coverage.steps(self) -> Int { @searches.sum(search => search.steps) }
 // What one search did, from one state and at one width. The state that it started from isn't
 // counted as kept, and the one that reached a goal is neither kept nor pruned.
 pub data SearchCounts {
-  width: Size,
+  width: Width,
   steps: Size = 0,    // Calls of the step function.
   refused: Size = 0,  // Steps that returned none.
   kept: Size = 0,

@@ -2,7 +2,7 @@ import random
 import ./model
 import ./worlds { Dials, Graph, Place }
 
-fn Plan.widths(self) -> List<Size> { @coverage.searches.map(search => search.width) }
+fn Plan.widths(self) -> List<Int> { @coverage.searches.map(search => Int(search.width)) }
 fn Plan.goal_order(self) -> List<Size> { @milestones.map(milestone => milestone.goal) }
 
 test "the search widens until it reaches the goal" {

@@ -1,7 +1,9 @@
 // One breadth-first search at one width.
 
+part proofs/search
+
 import ./novelty { SearchCounts, Simulation, leads_to }
-import ./seen { Seen, Width }
+import ./seen { Seen, Width, has_seen_all }
 
 // The actions that lead to a state, and the position of the goal that's reached there.
 pub data Route<S: Simulation> { actions: List<S.Action>, end: S.State, goal: Size }
@@ -20,11 +22,12 @@ pub type Search<S: Simulation> {
   refused: Size = 0,
   pruned: Size = 0,
 }
-  claim @states.size == @arrivals.size + 1
+  claim @states.size == @arrivals.size + 1 and @states.size == @seen.shown.size
   claim every at, arrival in @arrivals { arrival.parent <= at }
 
 pub fn Search.new(simulation: S, start: S.State, width: Width) -> Search<S> {
   claim result.is_of(simulation) and identical(result.states, [start])
+  claim result.seen.width == width
 
   Search { states: [start], arrivals: [], seen: Seen.new(width, simulation.features(start)) }
 }
@@ -42,13 +45,32 @@ pub fn Search.run(
       and goal_reached(route.end) == route.goal
   }
 
+  // It isn't stuck while any step from a kept state would reach a goal or show something new.
+  claim if result is :stuck {
+    every state in @states {
+      @has_tried(simulation, state, simulation.actions(state), goal_reached)
+    }
+  }
+
+  claim @is_of(simulation) and @seen.width == old @seen.width
+
   var parent: Size = 0
   while parent < @states.size {
     invariant @is_of(simulation) and identical(@states[0], (old @states)[0])
+    invariant parent <= @states.size and @seen.width == old @seen.width
+    invariant every state in @states[..parent] {
+      @has_tried(simulation, state, simulation.actions(state), goal_reached)
+    }
 
-    for action in simulation.actions(@states[parent]) {
-      invariant @is_of(simulation) and identical(@states[0], (old @states)[0])
-      invariant parent < @states.size
+    offered = simulation.actions(@states[parent])
+    spec expanded = @states[..=parent]
+    for tried, action in offered {
+      invariant @is_of(simulation) and expanded.is_prefix_of(@states)
+      invariant @seen.width == old @seen.width
+      invariant @has_tried(simulation, expanded[parent], offered[..tried], goal_reached)
+      invariant every state in expanded[..parent] {
+        @has_tried(simulation, state, simulation.actions(state), goal_reached)
+      }
 
       if max_steps is some(limit) and @steps >= limit { return :out_of_steps }
       @steps += 1
@@ -75,6 +97,8 @@ pub fn Search.run(
 }
 
 pub fn Search.counts(self) -> SearchCounts {
+  claim result.kept == @states.size - 1 and result.kept <= result.combinations
+
   SearchCounts {
     width: @seen.width,
     steps: @steps,
@@ -95,7 +119,14 @@ fn Search.keep_if_new(
   proved require @is_of(simulation) and arrival.parent < @states.size
   proved require identical(simulation.step(@states[arrival.parent], arrival.action), some(state))
   claim @is_of(simulation)
-  claim identical(@states, old @states) or identical(@states, old @states + [old state])
+  spec features = simulation.features(old state)
+  spec is_pruned = has_seen_all(old @seen.shown, features, old @seen.width)
+
+  claim identical(@states, if is_pruned { old @states } else { old @states + [old state] })
+  claim @has_seen(features) and @seen.width == old @seen.width
+  claim every other: List<S.Feature> {
+    if (old self).has_seen(other) { @has_seen(other) }
+  }
 
   if @seen.admit(simulation.features(state), like: arrival.parent) {
     @states.push(state)
@@ -103,6 +134,8 @@ fn Search.keep_if_new(
   } else {
     @pruned += 1
   }
+
+  proof if not is_pruned { seen_stays_seen(old @seen.shown, features, @seen.width) }
 }
 
 // Returns the actions that lead from the start to the state at a position.
@@ -126,31 +159,29 @@ fn Search.actions_to(self, position: Size) -> List<S.Action> {
 
 // The claims above are written in terms of these definitions, which are never compiled.
 
-// Whether each kept state came from a step of this simulation.
+// Whether each kept state came from a step of this simulation, and was recorded by its features.
 pub spec fn Search.is_of(self, simulation: S) -> Bool {
-  every at, arrival in @arrivals {
-    identical(simulation.step(@states[arrival.parent], arrival.action), some(@states[at + 1]))
-  }
+  (every at, state in @states { identical(@seen.shown[at], simulation.features(state)) })
+    and every at, arrival in @arrivals {
+      identical(simulation.step(@states[arrival.parent], arrival.action), some(@states[at + 1]))
+    }
 }
 
-spec fn Search.path_to(self, position: Size) -> [S.Action] {
-  require position < @states.size
-  decreases position
-
-  if position == 0 { return [] }
-  arrival = @arrivals[position - 1]
-  @path_to(arrival.parent) + [arrival.action]
+pub spec fn Search.has_seen(self, features: [S.Feature]) -> Bool {
+  has_seen_all(@seen.shown, features, @seen.width)
 }
 
-proof fn path_leads_there<S: Simulation>(simulation: S, search: Search<S>, position: Size) {
-  require search.is_of(simulation), position < search.states.size
-  decreases position
-  claim leads_to(simulation, search.states[0], search.path_to(position), search.states[position])
-
-  if position > 0 {
-    parent = search.arrivals[position - 1].parent
-    path = search.path_to(position)
-    path_leads_there(simulation, search, parent)
-    prove identical(path[..path.size - 1], search.path_to(parent))
+// Whether none of these actions leads from the state to a goal, or to anything new.
+pub spec fn Search.has_tried(
+  self,
+  simulation: S,
+  state: S.State,
+  actions: [S.Action],
+  goal_reached: fn(S.State) -> Size?,
+) -> Bool {
+  every action in actions {
+    if simulation.step(state, action) is some(next) {
+      goal_reached(next) is none and @has_seen(simulation.features(next))
+    }
   }
 }

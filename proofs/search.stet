@@ -1,0 +1,33 @@
+part of search
+
+spec fn Search.path_to(self, position: Size) -> [S.Action] {
+  require position < @states.size
+  decreases position
+
+  if position == 0 { return [] }
+  arrival = @arrivals[position - 1]
+  @path_to(arrival.parent) + [arrival.action]
+}
+
+proof fn path_leads_there<S: Simulation>(simulation: S, search: Search<S>, position: Size) {
+  require search.is_of(simulation), position < search.states.size
+  decreases position
+  claim leads_to(simulation, search.states[0], search.path_to(position), search.states[position])
+
+  if position > 0 {
+    parent = search.arrivals[position - 1].parent
+    path = search.path_to(position)
+    path_leads_there(simulation, search, parent)
+    prove identical(path[..path.size - 1], search.path_to(parent))
+  }
+}
+
+proof fn seen_stays_seen<Feature: Key>(states: [List<Feature>], features: [Feature], width: Int) {
+  claim has_seen_all(states + [features], features, width)
+  claim every other: List<Feature> {
+    if has_seen_all(states, other, width) { has_seen_all(states + [features], other, width) }
+  }
+
+  prove identical((states + [features])[states.size], features)
+  prove every at, state in states { identical((states + [features])[at], state) }
+}
