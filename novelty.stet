@@ -3,6 +3,8 @@
 
 pub module
 
+part proofs/novelty
+
 import ./search { Route, Search }
 import ./seen
 
@@ -105,15 +107,19 @@ pub fn plan<S: Simulation>(
   goals: [S.Goal],
   options: Options = Options {},
 ) -> Outcome<S> {
-  claim if result is :found(found) {
-    leads_to(simulation, start, found.actions, found.end)
-      and every goal in goals { simulation.meets(found.end, goal) }
+  spec made = match result {
+    :found(whole) => whole
+    :gave_up(_, partial) => partial
   }
 
-  claim if result is :gave_up(_, partial) {
-    leads_to(simulation, start, partial.actions, partial.end)
-      and holds_all(simulation, partial.end, goals, partial.milestones)
+  claim leads_to(simulation, start, made.actions, made.end)
+  claim holds_all(simulation, made.end, goals, made.milestones)
+  claim if result is :found(_) {
+    every goal in goals { simulation.meets(made.end, goal) }
   }
+
+  claim made.coverage.is_within(options)
+  claim if result is :gave_up(reason, _) { made.coverage.bears_out(reason, options) }
 
   var so_far = Plan<S> {
     actions: [],
@@ -126,6 +132,7 @@ pub fn plan<S: Simulation>(
   while not pending.is_empty() {
     invariant leads_to(simulation, start, so_far.actions, so_far.end)
     invariant holds_all(simulation, so_far.end, goals, so_far.milestones)
+    invariant so_far.coverage.is_within(options)
     invariant every goal in pending { goal < goals.size }
     invariant every goal in 0..goals.size {
       pending.has(goal) or any milestone in so_far.milestones { milestone.goal == goal }
@@ -176,6 +183,9 @@ fn route_to_goal<S: Simulation>(
   edit coverage: Coverage<S.Feature>,
   goal_reached: fn(S.State) -> Size?,
 ) -> Route<S> fails Reason {
+  proved require coverage.is_within(options)
+  claim coverage.is_within(options)
+  claim if fails reason { coverage.bears_out(reason, options) }
   claim if succeeds {
     leads_to(simulation, start, result.actions, result.end)
       and goal_reached(result.end) == result.goal
@@ -183,7 +193,11 @@ fn route_to_goal<S: Simulation>(
 
   if goal_reached(start) is some(goal) { return Route { actions: [], end: start, goal } }
 
-  for width in 1..=options.max_width {
+  var width: Width = 1
+  loop {
+    invariant width <= options.max_width and coverage.is_within(options)
+    decreases options.max_width - width
+
     var search = Search<S>.new(simulation, start, width)
     steps_left = options.max_steps.map(limit => limit - coverage.steps())
     ending = search.run(simulation, steps_left, goal_reached)
@@ -197,9 +211,10 @@ fn route_to_goal<S: Simulation>(
       :out_of_steps => fail Reason.step_limit
       :stuck => if not search.seen.could_widening_help { fail Reason.nothing_new }
     }
-  }
 
-  fail Reason.width_limit
+    if width == options.max_width { fail Reason.width_limit }
+    width += 1
+  }
 }
 
 // The claims above are written in terms of these definitions, which are never compiled.
@@ -237,20 +252,19 @@ pub spec fn holds_all<S: Simulation>(
   }
 }
 
-proof fn replay_goes_on<S: Simulation>(
-  simulation: S,
-  start: S.State,
-  first: [S.Action],
-  middle: S.State,
-  rest: [S.Action],
-) {
-  require leads_to(simulation, start, first, middle)
-  claim identical(replayed(simulation, start, first + rest), replayed(simulation, middle, rest))
+// Whether no search kept more states than it saw combinations, and the caller's limits were kept.
+pub spec fn Coverage.is_within(self, options: Options) -> Bool {
+  (every search in @searches {
+    search.kept <= search.combinations and search.width <= options.max_width
+  }) and if options.max_steps is some(limit) { @searches.sum(search => search.steps) <= limit }
+}
 
-  if rest.size > 0 {
-    replay_goes_on(simulation, start, first, middle, rest[..rest.size - 1])
-    prove identical((first + rest)[..first.size + rest.size - 1], first + rest[..rest.size - 1])
-  } else {
-    prove identical(first + rest, first)
+// Whether a limit that's blamed was really reached.
+pub spec fn Coverage.bears_out(self, reason: Reason, options: Options) -> Bool {
+  match reason {
+    :width_limit => @searches.last() is some(search) and search.width == options.max_width
+    :step_limit =>
+      options.max_steps is some(limit) and @searches.sum(search => search.steps) == limit
+    :nothing_new => true
   }
 }

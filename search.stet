@@ -18,7 +18,7 @@ pub type Search<S: Simulation> {
   pub readonly states: List<S.State>,
   arrivals: List<Arrival<S.Action>>,  // The arrival at position n is for the state at n + 1.
   pub readonly seen: Seen<S.Feature>,
-  steps: Size = 0,
+  pub readonly steps: Size = 0,
   refused: Size = 0,
   pruned: Size = 0,
 }
@@ -27,7 +27,7 @@ pub type Search<S: Simulation> {
 
 pub fn Search.new(simulation: S, start: S.State, width: Width) -> Search<S> {
   claim result.is_of(simulation) and identical(result.states, [start])
-  claim result.seen.width == width
+  claim result.seen.width == width and result.steps == 0
 
   Search { states: [start], arrivals: [], seen: Seen.new(width, simulation.features(start)) }
 }
@@ -52,11 +52,14 @@ pub fn Search.run(
     }
   }
 
+  claim if max_steps is some(limit) { @steps <= max(limit, old @steps) }
+  claim if result is :out_of_steps { max_steps is some(limit) and @steps >= limit }
   claim @is_of(simulation) and @seen.width == old @seen.width
 
   var parent: Size = 0
   while parent < @states.size {
     invariant @is_of(simulation) and identical(@states[0], (old @states)[0])
+    invariant if max_steps is some(limit) { @steps <= max(limit, old @steps) }
     invariant parent <= @states.size and @seen.width == old @seen.width
     invariant every state in @states[..parent] {
       @has_tried(simulation, state, simulation.actions(state), goal_reached)
@@ -66,6 +69,7 @@ pub fn Search.run(
     spec expanded = @states[..=parent]
     for tried, action in offered {
       invariant @is_of(simulation) and expanded.is_prefix_of(@states)
+      invariant if max_steps is some(limit) { @steps <= max(limit, old @steps) }
       invariant @seen.width == old @seen.width
       invariant @has_tried(simulation, expanded[parent], offered[..tried], goal_reached)
       invariant every state in expanded[..parent] {
@@ -97,6 +101,7 @@ pub fn Search.run(
 }
 
 pub fn Search.counts(self) -> SearchCounts {
+  claim result.width == @seen.width and result.steps == @steps
   claim result.kept == @states.size - 1 and result.kept <= result.combinations
 
   SearchCounts {

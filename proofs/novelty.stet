@@ -1,0 +1,19 @@
+part of novelty
+
+proof fn replay_goes_on<S: Simulation>(
+  simulation: S,
+  start: S.State,
+  first: [S.Action],
+  middle: S.State,
+  rest: [S.Action],
+) {
+  require leads_to(simulation, start, first, middle)
+  claim identical(replayed(simulation, start, first + rest), replayed(simulation, middle, rest))
+
+  if rest.size > 0 {
+    replay_goes_on(simulation, start, first, middle, rest[..rest.size - 1])
+    prove identical((first + rest)[..first.size + rest.size - 1], first + rest[..rest.size - 1])
+  } else {
+    prove identical(first + rest, first)
+  }
+}
