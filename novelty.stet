@@ -166,12 +166,7 @@ pub fn replay<S: Simulation>(simulation: S, start: S.State, actions: [S.Action])
   claim identical(result, replayed(simulation, start, actions))
 
   var state = start
-  for at, action in actions {
-    invariant leads_to(simulation, start, actions[..at], state)
-
-    state = try simulation.step(state, action)
-  }
-
+  for action in actions { state = try simulation.step(state, action) }
   state
 }
 

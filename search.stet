@@ -59,8 +59,6 @@ pub fn Search.run(
   var parent: Size = 0
   while parent < @states.size {
     invariant @is_of(simulation) and identical(@states[0], (old @states)[0])
-    invariant if max_steps is some(limit) { @steps <= max(limit, old @steps) }
-    invariant parent <= @states.size and @seen.width == old @seen.width
     invariant every state in @states[..parent] {
       @has_tried(simulation, state, simulation.actions(state), goal_reached)
     }
@@ -69,8 +67,6 @@ pub fn Search.run(
     spec expanded = @states[..=parent]
     for tried, action in offered {
       invariant @is_of(simulation) and expanded.is_prefix_of(@states)
-      invariant if max_steps is some(limit) { @steps <= max(limit, old @steps) }
-      invariant @seen.width == old @seen.width
       invariant @has_tried(simulation, expanded[parent], offered[..tried], goal_reached)
       invariant every state in expanded[..parent] {
         @has_tried(simulation, state, simulation.actions(state), goal_reached)
@@ -87,7 +83,6 @@ pub fn Search.run(
       if goal_reached(state) is some(goal) {
         actions = @actions_to(parent) + [action]
         proof path_leads_there(simulation, self, parent)
-        prove identical(actions[..actions.size - 1], @path_to(parent))
         return :reached(Route { actions, end: state, goal })
       }
 
@@ -115,6 +110,7 @@ pub fn Search.counts(self) -> SearchCounts {
   }
 }
 
+// This is the only place where a state is pruned.
 fn Search.keep_if_new(
   edit self,
   simulation: S,

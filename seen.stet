@@ -47,7 +47,6 @@ pub fn Seen.admit(edit self, features: [Feature], like: Size = 0) -> Bool {
   claim @width == old @width
 
   ids = rising_ids(edit @features, features)
-  proof ids_stay_valid((old @features).keys(), @features.keys(), @kept, @shown)
   proof ids_stand_for_features(@features.keys(), @kept, @shown, ids, features, @width)
   before = @combinations.size()
   @combinations.add_combinations_beyond(@kept[like], ids, @width)

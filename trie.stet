@@ -14,6 +14,7 @@ const root: Node = 0
 
 data Link { prefix: Node, last: Id }
 
+// For proofs, `spelled` lists the ids in each node's combination.
 pub type Trie { links: Set<Link>, spelled: ProofOnly<List<List<Id>>> }
   // Each node spells out its own combination, so none is stored or counted twice.
   claim @spelled.size == @links.size + 1 and @spelled[0].size == 0
@@ -59,18 +60,10 @@ pub fn Trie.add_combinations_beyond(edit self, known: [Id], ids: [Id], width: In
   }
 
   fresh = without(ids, known)
-  prove every combination: List<Id> {
-    if extends(combination, [], ids, width) and avoids(combination, 0, fresh) { @has(combination) }
-  } by {
-    unfold extends(combination, [], ids, width)
-    unfold extends(combination, [], known, width)
-  }
-
   @add_fresh(root, ids, fresh, width)
   proof if @size() > (old self).size() {
     added = @spelled[(old @spelled).size]
     prove @has(added) and not (old self).has(added)
-    prove extends(added, [], ids, width)
   }
 }
 
@@ -110,7 +103,6 @@ fn Trie.add_fresh(edit self, prefix: Node, ids: [Id], fresh: [Id], room: Int) {
 
   if room == 1 {
     @add_all(prefix, fresh, 1)
-    proof last_ids_done(old self, self, start, ids, fresh)
     return
   }
 
@@ -118,12 +110,11 @@ fn Trie.add_fresh(edit self, prefix: Node, ids: [Id], fresh: [Id], room: Int) {
   for at, id in ids {
     invariant @is_gaining(old self, start, ids, at, room)
     invariant is_rising(rest) and every each in rest { ids[at..].has(each) }
+
+    // This is why the loop can stop once no fresh ids are left.
     invariant @lacks_only(start, ids[at..], rest, room)
 
-    if rest.is_empty() {
-      proof nothing_fresh_left(old self, self, start, ids, at, room)
-      return
-    }
+    if rest.is_empty() { return }
 
     spec before = self
     spec rest_before = rest
@@ -154,17 +145,6 @@ fn Trie.add(edit self, prefix: Node, last: Id) -> Node {
 
   link = Link { prefix, last }
   if @links.position(link) is some(at) { return Node(at + 1) }
-  prove every at in 0..@links.size { @spelled[at + 1] != combination } by {
-    other = @links.key_at(at)
-    prove other != link
-    prove if @spelled[at + 1] == combination {
-      other.last == last and @spelled[other.prefix] == @spelled[prefix]
-    } by {
-      prove @spelled[at + 1][..combination.size - 1] == @spelled[other.prefix]
-      prove @spelled[at + 1][combination.size - 1] == other.last
-    }
-  }
-
   @links.add(link)
   @spelled = proof_only(@spelled + [combination])
   Node(@links.size)
@@ -178,13 +158,8 @@ fn without(ids: [Id], others: [Id]) -> List<Id> {
 
   var rest = List<Id>(), at: Size = 0
   for done, id in ids {
-    invariant at <= others.size and is_rising(rest)
     invariant every i in 0..at {
       every j in done..ids.size { others[i] < ids[j] }
-    }
-
-    invariant every each: Id {
-      rest.has(each) == (ids[..done].has(each) and not others.has(each))
     }
 
     while at < others.size and others[at] < id { at += 1 }

@@ -1,3 +1,5 @@
+// Why the routes to the goals can be joined into one plan.
+
 part of novelty
 
 proof fn replay_goes_on<S: Simulation>(
@@ -12,8 +14,5 @@ proof fn replay_goes_on<S: Simulation>(
 
   if rest.size > 0 {
     replay_goes_on(simulation, start, first, middle, rest[..rest.size - 1])
-    prove identical((first + rest)[..first.size + rest.size - 1], first + rest[..rest.size - 1])
-  } else {
-    prove identical(first + rest, first)
   }
 }

@@ -1,3 +1,5 @@
+// Why following the arrivals back gives a route that replays, and why what was seen stays seen.
+
 part of search
 
 spec fn Search.path_to(self, position: Size) -> [S.Action] {
@@ -16,9 +18,7 @@ proof fn path_leads_there<S: Simulation>(simulation: S, search: Search<S>, posit
 
   if position > 0 {
     parent = search.arrivals[position - 1].parent
-    path = search.path_to(position)
     path_leads_there(simulation, search, parent)
-    prove identical(path[..path.size - 1], search.path_to(parent))
   }
 }
 
@@ -27,7 +27,4 @@ proof fn seen_stays_seen<Feature: Key>(states: [List<Feature>], features: [Featu
   claim every other: List<Feature> {
     if has_seen_all(states, other, width) { has_seen_all(states + [features], other, width) }
   }
-
-  prove identical((states + [features])[states.size], features)
-  prove every at, state in states { identical((states + [features])[at], state) }
 }

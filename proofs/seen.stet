@@ -1,3 +1,6 @@
+// Why rising lists of ids can stand for combinations of features, in any order and with any
+// repeats.
+
 part of seen
 
 // Whether the ids stand for just these features. `names` lists the known features by their ids.
@@ -23,16 +26,6 @@ spec fn has_seen_all_ids(kept: [List<Id>], ids: [Id], width: Int) -> Bool {
   }
 }
 
-proof fn ids_stay_valid<Feature: Key>(
-  names: [Feature],
-  more: [Feature],
-  kept: [List<Id>],
-  shown: [List<Feature>],
-) {
-  require names.is_prefix_of(more), are_all_ids_of(names, kept, shown)
-  claim are_all_ids_of(more, kept, shown)
-}
-
 proof fn ids_stand_for_features<Feature: Key>(
   names: [Feature],
   kept: [List<Id>],
@@ -45,7 +38,6 @@ proof fn ids_stand_for_features<Feature: Key>(
   require is_rising(ids), ids.size <= 1 << 48, are_ids_of(names, ids, features)
   claim has_seen_all_ids(kept, ids, width) == has_seen_all(shown, features, width)
 
-  unfold has_seen_all(shown, features, width)
   if has_seen_all_ids(kept, ids, width) {
     prove every combination: List<Feature> {
       if combination.size <= width and includes(features, combination) {
@@ -83,23 +75,16 @@ proof fn features_were_seen<Feature: Key>(
   claim any state in shown { includes(state, combination) }
 
   chosen = ids_among(names, ids, combination)
-  prove chosen.all_distinct(id => names[id])
   pigeonhole(chosen, id => names[id], combination)
   unfold extends(chosen, [], ids, width)
-  prove extends(chosen, [], ids, width)
-  prove any earlier in kept { extends(chosen, [], earlier, width) }
   if kept.find_where(earlier => extends(chosen, [], earlier, width)) is some(at) {
-    unfold extends(chosen, [], kept[at], width)
-    prove every id in chosen { kept[at].has(id) }
-    prove are_ids_of(names, kept[at], shown[at])
     prove every feature in combination {
       any id in chosen { names[id] == feature }
     }
-
-    prove includes(shown[at], combination)
   }
 }
 
+// The ids that stand for a combination's features.
 spec fn ids_among<Feature: Key>(names: [Feature], ids: [Id], combination: [Feature]) -> [Id] {
   require is_rising(ids), every id in ids { id < names.size }
   claim is_rising(result) and result.size <= ids.size
@@ -127,16 +112,8 @@ proof fn ids_were_seen<Feature: Key>(
   require combination.size <= 1 << 48, extends(combination, [], ids, width)
   claim any earlier in kept { extends(combination, [], earlier, width) }
 
-  unfold extends(combination, [], ids, width)
-  unfold has_seen_all(shown, features, width)
-  prove every id in combination { id < names.size }
   named = combination.map(id => names[id])
-  prove includes(features, named)
-  prove any state in shown { includes(state, named) }
   if shown.find_where(state => includes(state, named)) is some(at) {
-    prove are_ids_of(names, kept[at], shown[at])
     prove every i, id in combination { kept[at].has(id) } by { prove shown[at].has(named[i]) }
-    unfold extends(combination, [], kept[at], width)
-    prove extends(combination, [], kept[at], width)
   }
 }

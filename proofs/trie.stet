@@ -1,3 +1,5 @@
+// Why the trie's two walks add every combination of the ids, and nothing else.
+
 part of trie
 
 // Partway through `has_gained`: the extensions by the ids from position `at` on are still to come.
@@ -27,29 +29,16 @@ proof fn split_extension(combination: [Id], start: [Id], ids: [Id], room: Int) {
   claim extends(combination, start, ids, room)
     == (extends(combination, start + [ids[0]], ids[1..], room - 1)
       or extends(combination, start, ids[1..], room))
-
-  unfold extends(combination, start, ids, room)
-  unfold extends(combination, start + [ids[0]], ids[1..], room - 1)
-  unfold extends(combination, start, ids[1..], room)
-  cases combination.size > start.size and combination[start.size] == ids[0]
 }
 
 proof fn empty_extension(combination: [Id], start: [Id], ids: [Id], room: Int) {
   require room >= 0, room == 0 or ids.size == 0
   claim extends(combination, start, ids, room) == (combination == start)
-
-  unfold extends(combination, start, ids, room)
 }
 
 proof fn no_room_gains_nothing(trie: Trie, start: [Id], ids: [Id]) {
   require trie.has(start)
   claim trie.has_gained(trie, start, ids, 0)
-
-  prove every combination: List<Id> {
-    if extends(combination, start, ids, 0) { trie.has(combination) }
-  } by {
-    empty_extension(combination, start, ids, 0)
-  }
 }
 
 proof fn one_id_done(
@@ -69,8 +58,6 @@ proof fn one_id_done(
   require after.has_gained(between, start + [ids[at]], ids[at + 1..], room - 1)
   claim after.is_gaining(first, start, ids, at + 1, room)
 
-  prove ids[at..][1..] == ids[at + 1..]
-  prove extends(start + [ids[at]], start + [ids[at]], ids[at + 1..], room - 1)
   prove every combination: List<Id> {
     (after.has(combination) or extends(combination, start, ids[at + 1..], room))
       == (before.has(combination) or extends(combination, start, ids[at..], room))
@@ -90,25 +77,6 @@ proof fn all_ids_done(first: Trie, last: Trie, start: [Id], ids: [Id], room: Int
   }
 }
 
-proof fn last_ids_done(first: Trie, last: Trie, start: [Id], ids: [Id], fresh: [Id]) {
-  require every id in fresh { ids.has(id) }
-  require first.lacks_only(start, ids, fresh, 1), last.has_gained(first, start, fresh, 1)
-  claim last.has_gained(first, start, ids, 1)
-
-  prove every combination: List<Id> {
-    last.has(combination) == (first.has(combination) or extends(combination, start, ids, 1))
-  } by {
-    unfold extends(combination, start, ids, 1)
-    unfold extends(combination, start, fresh, 1)
-    cases avoids(combination, start.size, fresh)
-  }
-}
-
-proof fn nothing_fresh_left(first: Trie, last: Trie, start: [Id], ids: [Id], at: Int, room: Int) {
-  require last.is_gaining(first, start, ids, at, room), last.lacks_only(start, ids[at..], [], room)
-  claim last.has_gained(first, start, ids, room)
-}
-
 proof fn longer_prefix_lacks_only(
   before: Trie,
   after: Trie,
@@ -122,19 +90,6 @@ proof fn longer_prefix_lacks_only(
   require before.spelled.is_prefix_of(after.spelled),
     before.lacks_only(start, ids[at..], fresh, room)
   claim after.lacks_only(start + [ids[at]], ids[at + 1..], fresh, room - 1)
-
-  prove ids[at..][1..] == ids[at + 1..]
-  prove every combination: List<Id> {
-    if extends(combination, start + [ids[at]], ids[at + 1..], room - 1)
-        and avoids(combination, start.size + 1, fresh) {
-      after.has(combination)
-    }
-  } by {
-    split_extension(combination, start, ids[at..], room)
-    unfold extends(combination, start + [ids[at]], ids[at + 1..], room - 1)
-    prove avoids(combination, start.size, fresh)
-    prove before.has(combination)
-  }
 }
 
 proof fn later_ids_lack_only(
@@ -152,16 +107,4 @@ proof fn later_ids_lack_only(
   require before.spelled.is_prefix_of(after.spelled),
     before.lacks_only(start, ids[at..], fresh, room)
   claim after.lacks_only(start, ids[at + 1..], rest, room)
-
-  prove ids[at..][1..] == ids[at + 1..]
-  prove every combination: List<Id> {
-    if extends(combination, start, ids[at + 1..], room) and avoids(combination, start.size, rest) {
-      after.has(combination)
-    }
-  } by {
-    split_extension(combination, start, ids[at..], room)
-    unfold extends(combination, start, ids[at + 1..], room)
-    prove avoids(combination, start.size, fresh)
-    prove before.has(combination)
-  }
 }
