@@ -178,9 +178,10 @@ fn route_to_goal<S: Simulation>(
   edit coverage: Coverage<S.Feature>,
   goal_reached: fn(S.State) -> Size?,
 ) -> Route<S> fails Reason {
-  proved require coverage.is_within(options)
-  claim coverage.is_within(options)
-  claim if fails reason { coverage.bears_out(reason, options) }
+  spec was_within = (old coverage).is_within(options)
+
+  claim if was_within { coverage.is_within(options) }
+  claim if was_within and fails reason { coverage.bears_out(reason, options) }
   claim if succeeds {
     leads_to(simulation, start, result.actions, result.end)
       and goal_reached(result.end) == result.goal
@@ -190,7 +191,7 @@ fn route_to_goal<S: Simulation>(
 
   var width: Width = 1
   loop {
-    invariant width <= options.max_width and coverage.is_within(options)
+    invariant width <= options.max_width and if was_within { coverage.is_within(options) }
     decreases options.max_width - width
 
     var search = Search<S>.new(simulation, start, width)

@@ -39,8 +39,11 @@ pub fn Search.run(
   max_steps: Int?,
   goal_reached: fn(S.State) -> Size?,
 ) -> Ending<S> {
-  proved require @is_of(simulation)
-  claim if result is :reached(route) {
+  // This isn't a `proved require`, since each user's release would have to prove that again.
+  spec was_sound = (old self).is_of(simulation)
+
+  claim if was_sound { @is_of(simulation) }
+  claim if was_sound and result is :reached(route) {
     leads_to(simulation, (old @states)[0], route.actions, route.end)
       and goal_reached(route.end) == route.goal
   }
@@ -54,11 +57,12 @@ pub fn Search.run(
 
   claim if max_steps is some(limit) { @steps <= max(limit, old @steps) }
   claim if result is :out_of_steps { max_steps is some(limit) and @steps >= limit }
-  claim @is_of(simulation) and @seen.width == old @seen.width
+  claim @seen.width == old @seen.width
 
   var parent: Size = 0
   while parent < @states.size {
-    invariant @is_of(simulation) and identical(@states[0], (old @states)[0])
+    invariant if was_sound { @is_of(simulation) }
+    invariant identical(@states[0], (old @states)[0])
     invariant every state in @states[..parent] {
       @has_tried(simulation, state, simulation.actions(state), goal_reached)
     }
@@ -66,7 +70,8 @@ pub fn Search.run(
     offered = simulation.actions(@states[parent])
     spec expanded = @states[..=parent]
     for tried, action in offered {
-      invariant @is_of(simulation) and expanded.is_prefix_of(@states)
+      invariant if was_sound { @is_of(simulation) }
+      invariant expanded.is_prefix_of(@states)
       invariant @has_tried(simulation, expanded[parent], offered[..tried], goal_reached)
       invariant every state in expanded[..parent] {
         @has_tried(simulation, state, simulation.actions(state), goal_reached)
@@ -82,7 +87,7 @@ pub fn Search.run(
       // This comes before pruning, since a state can reach a goal and show nothing new.
       if goal_reached(state) is some(goal) {
         actions = @actions_to(parent) + [action]
-        proof path_leads_there(simulation, self, parent)
+        proof if was_sound { path_leads_there(simulation, self, parent) }
         return :reached(Route { actions, end: state, goal })
       }
 
@@ -117,11 +122,14 @@ fn Search.keep_if_new(
   take state: S.State,
   take arrival: Arrival<S.Action>,
 ) {
-  proved require @is_of(simulation) and arrival.parent < @states.size
-  proved require identical(simulation.step(@states[arrival.parent], arrival.action), some(state))
-  claim @is_of(simulation)
+  require arrival.parent < @states.size
+  spec stepped = simulation.step((old @states)[old arrival.parent], old arrival.action)
   spec features = simulation.features(old state)
   spec is_pruned = has_seen_all(old @seen.shown, features, old @seen.width)
+
+  claim if (old self).is_of(simulation) and identical(stepped, some(old state)) {
+    @is_of(simulation)
+  }
 
   claim identical(@states, if is_pruned { old @states } else { old @states + [old state] })
   claim @has_seen(features) and @seen.width == old @seen.width
@@ -141,7 +149,7 @@ fn Search.keep_if_new(
 
 // Returns the actions that lead from the start to the state at a position.
 fn Search.actions_to(self, position: Size) -> List<S.Action> {
-  proved require position < @states.size
+  require position < @states.size
   claim identical(result, @path_to(position))
 
   var actions = List<S.Action>(), at = position
