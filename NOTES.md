@@ -12,3 +12,12 @@
 3. A state is kept only when it shows something new, so the states kept never outnumber the combinations.
 4. Failure is never called impossibility. I'm only told why the planner stopped, and it doesn't stop while a wider search that I allowed could help.
 5. The coverage counts say what really happened, and my step function is never called more often than I allowed.
+
+## Other rules that a user would notice
+- A state is tested for the next goal before it can be pruned, so a goal is noticed even in a state that shows nothing new. That state counts as neither kept nor pruned.
+- A search may undo earlier goals on its way, but only ends where they all hold again.
+- A goal that already holds when its turn comes takes no search and no actions. With `:nearest_first`, that includes each goal that holds at the start.
+- Each search, whether for a new goal or at a new width, starts with nothing seen but its own start. Each goal starts again at width 1.
+- Ties go to the earlier action in the list, and then to the earlier goal, so the same problem always gives the same plan.
+- A refused step counts toward `max_steps`.
+- `replay` calls only `step`, and doesn't ask whether an action was offered.

@@ -1,2 +1,79 @@
 # novelty
-A Stet package that finds action sequences in a black-box simulation, with no estimate of distance. It explores only the states that show a new feature, or a new combination of features.
+A Stet package that finds action sequences in a black-box simulation, for when you have a step function and a goal but no way to measure progress. It explores breadth first, and keeps a state only if it shows a feature that the search hasn't seen. When it gets stuck, it starts again with pairs of features, and then triples. That number is the *width*. Goals are tackled one at a time, each from where the last was reached. (The method is known as serialized iterated width.)
+
+## Using it
+Add it with `stet add DIR scope/novelty`, where DIR is this folder. This program measures 4 liters with jugs of 3 and 5:
+
+```stet
+import scope/novelty { Options, Simulation }
+
+type Move = fill(Int) | empty(Int) | pour_from(Int)
+data Jugs { sizes: [Int; 2] }
+
+Jugs is Simulation {
+  fn actions(self, _liters: [Int; 2]) -> List<Move> {
+    [:fill(0), :fill(1), :empty(0), :empty(1), :pour_from(0), :pour_from(1)]
+  }
+
+  // Return none to refuse an action.
+  fn step(self, liters: [Int; 2], move: Move) -> [Int; 2]? {
+    var next = liters
+    match move {
+      :fill(jug) => next[jug] = @sizes[jug]
+      :empty(jug) => next[jug] = 0
+      :pour_from(jug) => {
+        poured = min(liters[jug], @sizes[1 - jug] - liters[1 - jug])
+        next[jug] -= poured
+        next[1 - jug] += poured
+      }
+    }
+
+    next
+  }
+
+  fn features(self, liters: [Int; 2]) -> List<(Int, Int)> { [(0, liters[0]), (1, liters[1])] }
+  fn meets(self, liters: [Int; 2], goal: Int) -> Bool { liters.has(goal) }
+}
+
+fn main() {
+  match novelty.plan(Jugs { sizes: [3, 5] }, [0, 0], [4], Options { max_steps: 100_000 }) {
+    :found(plan) => Console.print("{plan.actions}, after {plan.coverage.steps()} steps")
+    :gave_up(reason, _) => Console.print("{reason}")
+  }
+}
+```
+
+States, actions, features and goals are your own types. A feature is one fact about a state, such as "jug 1 holds 5 liters", and can be anything that a Set can hold. Give many small facts rather than one that sums up the state, and include whatever a goal depends on. The four functions can't use ports, so keep any random generator in the state. demo/main.stet plays a dungeon with several goals.
+
+| Option | Default | What it does |
+|-|-|-|
+| `max_width` | 3 | The most features in a combination. Each state with n features has about n^width of them. |
+| `max_steps` | none | The most calls of `step`, in all. Set it if a feature has no end of values, as a score has, or planning may never end. |
+| `order` | `:nearest_first` | Takes whichever goal is reached first. `:as_listed` follows your list, which can avoid a dead end. |
+
+A plan has its `actions`, the state at its `end`, the `milestones` at which goals were reached, and its `coverage`. That's the set of features that were seen, and for each search, its width and its counts of steps, refused steps, kept and pruned states, features and combinations. `novelty.replay(simulation, start, actions)` runs the actions again.
+
+**Giving up doesn't mean that there's no plan.** Pruning can discard the only way to a goal, and an early goal can lead into a dead end. You get the plan up to the last goal that was reached, and a reason:
+
+| Reason | What to try |
+|-|-|
+| `:width_limit` | A larger `max_width`. |
+| `:step_limit` | A larger `max_steps`. |
+| `:nothing_new` | Finer features, or the goals in another order. A wider search would keep the same states. |
+
+A search holds its kept states and its combinations in memory. With 40 features to a state and a cheap step, width 2 ran about 700,000 steps a second, and a million kept states took 390 MB.
+
+## What's proved
+- Replaying a plan's actions from the start gives its end state. If the plan was found, that state meets every goal. If the planner gave up, it meets the goals in the milestones.
+- A state that doesn't end its search is pruned exactly when each combination of its features, up to the current width, has appeared in that search's start or in a state that it kept. A search is stuck only when no action that you offer leads from one of those states to a new combination.
+- No search reports more kept states than combinations, and its table holds each combination once.
+- The reported widths and steps stay within `max_width` and `max_steps`, and a limit is blamed only if it was reached.
+
+The proofs are about calls that return. Those that involve a simulation are checked for the ones in demo/ and test/, and for yours only if a claim of your own relies on them.
+
+## What's only tested
+- That the planner finds a plan when the method should, uses only the actions that you offered, and takes goals in the order that you asked for.
+- The milestones' positions, the set of features, and that the counts match what happened.
+- That widening only stops early when a wider search would keep the same states.
+
+These are compared with a plain model on thousands of random simulations. Nothing proves that planning ends, or doesn't panic. A plan needn't be the shortest one.
