@@ -61,8 +61,9 @@ pub fn Search.run(
 
   var parent: Size = 0
   while parent < @states.size {
-    invariant if was_sound { @is_of(simulation) }
     invariant identical(@states[0], (old @states)[0])
+
+    // The states before `parent` have been expanded, and the rest are waiting.
     invariant every state in @states[..parent] {
       @has_tried(simulation, state, simulation.actions(state), goal_reached)
     }
@@ -71,7 +72,6 @@ pub fn Search.run(
     spec expanded = @states[..=parent]
     for tried, action in offered {
       invariant if was_sound { @is_of(simulation) }
-      invariant expanded.is_prefix_of(@states)
       invariant @has_tried(simulation, expanded[parent], offered[..tried], goal_reached)
       invariant every state in expanded[..parent] {
         @has_tried(simulation, state, simulation.actions(state), goal_reached)

@@ -76,7 +76,6 @@ proof fn features_were_seen<Feature: Key>(
 
   chosen = ids_among(names, ids, combination)
   pigeonhole(chosen, id => names[id], combination)
-  unfold extends(chosen, [], ids, width)
   if kept.find_where(earlier => extends(chosen, [], earlier, width)) is some(at) {
     prove every feature in combination {
       any id in chosen { names[id] == feature }
