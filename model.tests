@@ -1,7 +1,7 @@
 // A slow, plain version of the planner, written from the spec's words. It calls none of the
 // package.
 
-import ./worlds { Graph }
+import ./graph { Graph }
 
 pub data Rules { max_width: Int, max_steps: Int?, is_in_order: Bool }
 

@@ -215,7 +215,24 @@ fn route_to_goal<S: Simulation>(
 
 // The claims above are written in terms of these definitions, which are never compiled.
 
-// What `replay` returns. It's none if a step panics, so that no proof needs your step to be safe.
+// What your members return. Each has a value even if the member panics, so that no proof needs your
+// code to be safe.
+pub spec fn stepped<S: Simulation>(simulation: S, state: S.State, action: S.Action) -> S.State? {
+  if simulation.step(state, action) returns next { return next }
+  none
+}
+
+pub spec fn features_of<S: Simulation>(simulation: S, state: S.State) -> [S.Feature] {
+  if simulation.features(state) returns features { return features }
+  []
+}
+
+pub spec fn offered<S: Simulation>(simulation: S, state: S.State) -> [S.Action] {
+  if simulation.actions(state) returns actions { return actions }
+  []
+}
+
+// What `replay` returns.
 pub spec fn replayed<S: Simulation>(
   simulation: S,
   start: S.State,
@@ -223,8 +240,7 @@ pub spec fn replayed<S: Simulation>(
 ) -> S.State? {
   last = actions.last() else return start
   state = try replayed(simulation, start, actions[..actions.size - 1])
-  if simulation.step(state, last) returns next { return next }
-  none
+  stepped(simulation, state, last)
 }
 
 pub spec fn leads_to<S: Simulation>(

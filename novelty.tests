@@ -1,6 +1,7 @@
 import random
+import ./graph { Graph, Place }
 import ./model
-import ./worlds { Dials, Graph, Place }
+import ./worlds { Dials }
 
 fn Plan.widths(self) -> List<Int> { @coverage.searches.map(search => Int(search.width)) }
 fn Plan.goal_order(self) -> List<Size> { @milestones.map(milestone => milestone.goal) }

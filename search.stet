@@ -2,7 +2,7 @@
 
 part proofs/search
 
-import ./novelty { SearchCounts, Simulation, leads_to }
+import ./novelty { SearchCounts, Simulation, features_of, leads_to, offered, stepped }
 import ./seen { Seen, Width, has_seen_all }
 
 // The actions that lead to a state, and the position of the goal that's reached there.
@@ -51,7 +51,7 @@ pub fn Search.run(
   // It isn't stuck while any step from a kept state would reach a goal or show something new.
   claim if result is :stuck {
     every state in @states {
-      @has_tried(simulation, state, simulation.actions(state), goal_reached)
+      @has_tried(simulation, state, offered(simulation, state), goal_reached)
     }
   }
 
@@ -65,16 +65,16 @@ pub fn Search.run(
 
     // The states before `parent` have been expanded, and the rest are waiting.
     invariant every state in @states[..parent] {
-      @has_tried(simulation, state, simulation.actions(state), goal_reached)
+      @has_tried(simulation, state, offered(simulation, state), goal_reached)
     }
 
-    offered = simulation.actions(@states[parent])
+    choices = simulation.actions(@states[parent])
     spec expanded = @states[..=parent]
-    for tried, action in offered {
+    for tried, action in choices {
       invariant if was_sound { @is_of(simulation) }
-      invariant @has_tried(simulation, expanded[parent], offered[..tried], goal_reached)
+      invariant @has_tried(simulation, expanded[parent], choices[..tried], goal_reached)
       invariant every state in expanded[..parent] {
-        @has_tried(simulation, state, simulation.actions(state), goal_reached)
+        @has_tried(simulation, state, offered(simulation, state), goal_reached)
       }
 
       if max_steps is some(limit) and @steps >= limit { return :out_of_steps }
@@ -123,13 +123,11 @@ fn Search.keep_if_new(
   take arrival: Arrival<S.Action>,
 ) {
   require arrival.parent < @states.size
-  spec stepped = simulation.step((old @states)[old arrival.parent], old arrival.action)
-  spec features = simulation.features(old state)
+  spec next = stepped(simulation, (old @states)[old arrival.parent], old arrival.action)
+  spec features = features_of(simulation, old state)
   spec is_pruned = has_seen_all(old @seen.shown, features, old @seen.width)
 
-  claim if (old self).is_of(simulation) and identical(stepped, some(old state)) {
-    @is_of(simulation)
-  }
+  claim if (old self).is_of(simulation) and identical(next, some(old state)) { @is_of(simulation) }
 
   claim identical(@states, if is_pruned { old @states } else { old @states + [old state] })
   claim @has_seen(features) and @seen.width == old @seen.width
@@ -170,9 +168,9 @@ fn Search.actions_to(self, position: Size) -> List<S.Action> {
 
 // Whether each kept state came from a step of this simulation, and was recorded by its features.
 pub spec fn Search.is_of(self, simulation: S) -> Bool {
-  (every at, state in @states { identical(@seen.shown[at], simulation.features(state)) })
+  (every at, state in @states { identical(@seen.shown[at], features_of(simulation, state)) })
     and every at, arrival in @arrivals {
-      identical(simulation.step(@states[arrival.parent], arrival.action), some(@states[at + 1]))
+      identical(stepped(simulation, @states[arrival.parent], arrival.action), some(@states[at + 1]))
     }
 }
 
@@ -189,8 +187,8 @@ pub spec fn Search.has_tried(
   goal_reached: fn(S.State) -> Size?,
 ) -> Bool {
   every action in actions {
-    if simulation.step(state, action) is some(next) {
-      goal_reached(next) is none and @has_seen(simulation.features(next))
+    if stepped(simulation, state, action) is some(next) {
+      goal_reached(next) is none and @has_seen(features_of(simulation, next))
     }
   }
 }
