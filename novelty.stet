@@ -83,7 +83,11 @@ pub data Coverage<Feature: Key> {
 }
 
 // How many times the step function was called.
-pub fn Coverage.steps(self) -> Int { @searches.sum(search => search.steps) }
+pub fn Coverage.steps(self) -> Int {
+  claim result == @step_total()
+
+  @searches.sum(search => search.steps)
+}
 
 // What one search did, from one state and at one width. The state that it started from isn't
 // counted as kept, and the one that reached a goal is neither kept nor pruned.
@@ -264,19 +268,20 @@ pub spec fn holds_all<S: Simulation>(
   }
 }
 
+pub spec fn Coverage.step_total(self) -> Int { @searches.sum(search => search.steps) }
+
 // Whether no search kept more states than it saw combinations, and the caller's limits were kept.
 pub spec fn Coverage.is_within(self, options: Options) -> Bool {
   (every search in @searches {
     search.kept <= search.combinations and search.width <= options.max_width
-  }) and if options.max_steps is some(limit) { @searches.sum(search => search.steps) <= limit }
+  }) and if options.max_steps is some(limit) { @step_total() <= limit }
 }
 
 // Whether a limit that's blamed was really reached.
 pub spec fn Coverage.bears_out(self, reason: Reason, options: Options) -> Bool {
   match reason {
     :width_limit => @searches.last() is some(search) and search.width == options.max_width
-    :step_limit =>
-      options.max_steps is some(limit) and @searches.sum(search => search.steps) == limit
+    :step_limit => options.max_steps is some(limit) and @step_total() == limit
     :nothing_new => true
   }
 }

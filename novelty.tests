@@ -1,6 +1,7 @@
 import random
 import ./graph { Graph, Place }
 import ./model
+import ./proved { plan_graph }
 import ./worlds { Dials }
 
 fn Plan.widths(self) -> List<Int> { @coverage.searches.map(search => Int(search.width)) }
@@ -91,10 +92,10 @@ test "the step limit ends a search that would go on and on" {
 
 test "the step limit covers all the goals together, and may be used up exactly" {
   graph = corridor([[], [], [0], [0], [0, 1]])
-  expect plan(graph, 0, [0, 1], Options { max_steps: 4 }) is :found(_)
+  expect plan_graph(graph, 0, [0, 1], Options { max_steps: 4 }) is :found(_)
   limit = Size(each(0..4))
   :gave_up(reason, so_far) =
-    plan(graph, 0, [0, 1], Options { max_steps: limit }) else panic("expected no plan")
+    plan_graph(graph, 0, [0, 1], Options { max_steps: limit }) else panic("expected no plan")
   expect reason == :step_limit and so_far.coverage.steps() == limit
 }
 
@@ -157,7 +158,7 @@ test "plans and counts agree with the model's, however planning ends" {
   var endings = Map<Text, Int>()
   for seed in 0..6000 {
     Problem { graph, goals, options } = random_problem(u64(seed))
-    (reason, actual) = plan(graph, 0, goals, options).parts()
+    (reason, actual) = plan_graph(graph, 0, goals, options).parts()
     expected = model.plan(graph, goals, model.Rules {
       max_width: options.max_width,
       max_steps: options.max_steps,
@@ -182,7 +183,7 @@ fn as_model_counts(counts: SearchCounts) -> model.Counts {
 
 test "a plan replays to its goals, and no search keeps more states than combinations" (seed: u64) {
   Problem { graph, goals, options } = random_problem(seed)
-  (reason, actual) = plan(graph, 0, goals, options).parts()
+  (reason, actual) = plan_graph(graph, 0, goals, options).parts()
   expect replay(graph, 0, actual.actions) == actual.end
   expect reason is not none or goals.all(goal => graph.places[actual.end].flags.has(goal))
   expect actual.coverage.searches.all(search => search.kept <= search.combinations)

@@ -1,9 +1,10 @@
-// This file is only here for its proofs, and the package's users can't import it.
+// This file is only here for its claims, and the package's users can't import it.
 //
 // A generic function is proved for the types that this file gives it.
 
 import ./graph { Graph }
-import ./novelty { Options, Outcome, Simulation, leads_to }
+import ./novelty { Options, Outcome, SearchCounts, Simulation, Width, leads_to }
+import ./search { Search }
 
 // Nothing calls this, so it has all that `plan` claims proved for a type about which only the trait
 // is known. Without it, the proofs would only cover Graph and the simulations in demo/ and test/.
@@ -17,12 +18,39 @@ pub fn plan_any<S: Simulation>(
 }
 
 // A user who relies on a claim has it proved again with their own members, which can usually panic.
-// A Graph's members all can, so this is what such a user's proof has to do.
+// A Graph's members all can, so this is what such a user's proof has to do. The tests plan through
+// this too, since a test can't count the calls of a function by itself.
 pub fn plan_graph(simulation: Graph, start: Int, goals: [Int], options: Options) -> Outcome<Graph> {
-  claim if result is :found(found) {
-    leads_to(simulation, start, found.actions, found.end)
-      and every goal in goals { simulation.places[found.end].flags.has(goal) }
+  spec made = match result {
+    :found(whole) => whole
+    :gave_up(_, partial) => partial
   }
 
+  claim leads_to(simulation, start, made.actions, made.end)
+  claim if result is :found(_) {
+    every goal in goals { simulation.places[made.end].flags.has(goal) }
+  }
+
+  // These count the real calls. Proving them would take invariants about calls in `plan`, and those
+  // can't be proved for an unknown type, whose members might run a planner of their own.
+  tested claim Graph.step.calls.size == made.coverage.steps()
+  tested claim if options.max_steps is some(limit) { Graph.step.calls.size <= limit }
+
   novelty.plan(simulation, start, goals, options)
+}
+
+// One search calls the step function exactly as often as it reports, and within its limit.
+pub fn search_graph(
+  simulation: Graph,
+  start: Int,
+  goal: Int,
+  width: Width,
+  max_steps: Size?,
+) -> SearchCounts {
+  claim Graph.step.calls.size == result.steps
+  claim if succeeds and max_steps is some(limit) { Graph.step.calls.size <= limit }
+
+  var search = Search<Graph>.new(simulation, start, width)
+  _ = search.run(simulation, max_steps, at => if simulation.meets(at, goal) { 0 } else { none })
+  search.counts()
 }
