@@ -40,7 +40,51 @@ test "features that hide a difference lose a plan, which isn't called impossible
 
   expect plan(graph, 0, [0]) is :gave_up(:nothing_new, _)
   expect replay(graph, 0, [0, 0]) == 2
-  expect Reason.all.all(reason => "{reason}".contains("may find"))
+}
+
+// These are compared whole, since a word such as "no" can turn one into a claim of impossibility.
+test "a reason only says why the planner stopped, and what else may work" {
+  expect Reason.all.list().map(reason => "{reason}") == [
+    "no plan was found within max_width, but a wider search may find one",
+    "no plan was found within max_steps, but a longer search may find one",
+    "these features showed nothing new, but other features or goals may find a plan",
+  ]
+}
+
+// This still applies when someone rewords a reason, and updates the test above to match.
+test "no reason's name or text denies that there's a plan" {
+  reason = each(Reason.all)
+  words = "{reason.name} {reason}".lower_ascii()
+  denials = [
+    "possible", "reachable", "solvable", "exist", "never", "can't", "cannot", "there is no",
+  ]
+  expect not denials.any(denial => words.contains(denial))
+
+  advice = words.cut_text(", but ").1 else panic("expected something else to try")
+  expect advice.contains("may find")
+    and not advice.words().any(word => word == "no" or word == "not")
+}
+
+test "each reason can be given when there is a plan, and its advice can find that" {
+  // The way to the goal is through place 3, which only pairs the features of places 1 and 2.
+  var graph = Graph {
+    places: [
+      Place { exits: [1, 2] },
+      Place { exits: [3], features: [1] },
+      Place { features: [2] },
+      Place { exits: [4], features: [1, 2] },
+      Place { flags: [0] },
+    ],
+  }
+
+  expect plan(graph, 0, [0], Options { max_width: 1 }) is :gave_up(:width_limit, _)
+  expect plan(graph, 0, [0], Options { max_width: 2, max_steps: 6 }) is :gave_up(:step_limit, _)
+  expect plan(graph, 0, [0], Options { max_width: 2, max_steps: 7 }) is :found(_)
+
+  graph.places[3].features = [1]
+  expect plan(graph, 0, [0]) is :gave_up(:nothing_new, _)
+  graph.places[3].features = [1, 3]
+  expect plan(graph, 0, [0]) is :found(_)
 }
 
 test "a start with no features is still explored" {
