@@ -1,0 +1,70 @@
+// The terms in which novelty.stet's claims are written. None of this is compiled.
+
+part of novelty
+
+// What your members return. Each has a value even if the member panics, so that no proof needs your
+// code to be safe.
+pub spec fn stepped<S: Simulation>(simulation: S, state: S.State, action: S.Action) -> S.State? {
+  if simulation.step(state, action) returns next { return next }
+  none
+}
+
+pub spec fn features_of<S: Simulation>(simulation: S, state: S.State) -> [S.Feature] {
+  if simulation.features(state) returns features { return features }
+  []
+}
+
+pub spec fn offered<S: Simulation>(simulation: S, state: S.State) -> [S.Action] {
+  if simulation.actions(state) returns actions { return actions }
+  []
+}
+
+// What `replay` returns.
+pub spec fn replayed<S: Simulation>(
+  simulation: S,
+  start: S.State,
+  actions: [S.Action],
+) -> S.State? {
+  last = actions.last() else return start
+  state = try replayed(simulation, start, actions[..actions.size - 1])
+  stepped(simulation, state, last)
+}
+
+pub spec fn leads_to<S: Simulation>(
+  simulation: S,
+  start: S.State,
+  actions: [S.Action],
+  end: S.State,
+) -> Bool {
+  identical(replayed(simulation, start, actions), some(end))
+}
+
+// Whether a state meets the goal of each milestone.
+pub spec fn holds_all<S: Simulation>(
+  simulation: S,
+  state: S.State,
+  goals: [S.Goal],
+  milestones: [Milestone],
+) -> Bool {
+  every milestone in milestones {
+    milestone.goal < goals.size and simulation.meets(state, goals[milestone.goal])
+  }
+}
+
+pub spec fn Coverage.step_total(self) -> Int { @searches.sum(search => search.steps) }
+
+// Whether no search kept more states than it saw combinations, and the caller's limits were kept.
+pub spec fn Coverage.is_within(self, options: Options) -> Bool {
+  (every search in @searches {
+    search.kept <= search.combinations and search.width <= options.max_width
+  }) and if options.max_steps is some(limit) { @step_total() <= limit }
+}
+
+// Whether a limit that's blamed was really reached.
+pub spec fn Coverage.bears_out(self, reason: Reason, options: Options) -> Bool {
+  match reason {
+    :width_limit => @searches.last() is some(search) and search.width == options.max_width
+    :step_limit => options.max_steps is some(limit) and @step_total() == limit
+    :nothing_new => true
+  }
+}
