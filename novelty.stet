@@ -117,6 +117,7 @@ pub fn plan<S: Simulation>(
   }
 
   claim leads_to(simulation, start, made.actions, made.end)
+  claim are_offered(simulation, start, made.actions)
   claim holds_all(simulation, made.end, goals, made.milestones)
   claim if result is :found(_) {
     every goal in goals { simulation.meets(made.end, goal) }
@@ -135,6 +136,7 @@ pub fn plan<S: Simulation>(
   var pending = List.filled_by(goals.size, goal => Size(goal))
   while not pending.is_empty() {
     invariant leads_to(simulation, start, so_far.actions, so_far.end)
+    invariant are_offered(simulation, start, so_far.actions)
     invariant holds_all(simulation, so_far.end, goals, so_far.milestones)
     invariant so_far.coverage.is_within(options)
     invariant every goal in pending { goal < goals.size }
@@ -188,6 +190,7 @@ fn route_to_goal<S: Simulation>(
   claim if was_within and fails reason { coverage.bears_out(reason, options) }
   claim if succeeds {
     leads_to(simulation, start, result.actions, result.end)
+      and are_offered(simulation, start, result.actions)
       and goal_reached(result.end) == result.goal
   }
 

@@ -159,6 +159,21 @@ test "listing the goals avoids a dead end that the nearest one leads into" {
   expect found.actions == [1, 0] and found.goal_order() == [0, 1]
 }
 
+// Only offers to double or to add one, though its step would go to any number.
+data Doubling {}
+
+Doubling is Simulation {
+  fn actions(self, number: Int) -> List<Int> { [number * 2, number + 1] }
+  fn step(self, _number: Int, to: Int) -> Int? { to }
+  fn features(self, number: Int) -> List<Int> { [number] }
+  fn meets(self, number: Int, goal: Int) -> Bool { number == goal }
+}
+
+test "a plan only uses the actions that were offered, though a replay takes others" {
+  expect plan(Doubling {}, 1, [11]) is :found(found) and found.actions == [2, 4, 5, 10, 11]
+  expect replay(Doubling {}, 1, [11]) == 11
+}
+
 // Has few features and rare flags, so that searches often prune, widen and get stuck.
 fn random_graph(edit rng: random.Rng) -> Graph {
   size = 1 + rng.below(40)

@@ -2,7 +2,9 @@
 
 part proofs/search
 
-import ./novelty { SearchCounts, Simulation, features_of, leads_to, offered, stepped }
+import ./novelty {
+  SearchCounts, Simulation, are_offered, features_of, leads_to, offered, offers, stepped,
+}
 import ./seen { Seen, Width, has_seen_all }
 
 // The actions that lead to a state, and the position of the goal that's reached there.
@@ -45,6 +47,7 @@ pub fn Search.run(
   claim if was_sound { @is_of(simulation) }
   claim if was_sound and result is :reached(route) {
     leads_to(simulation, (old @states)[0], route.actions, route.end)
+      and are_offered(simulation, (old @states)[0], route.actions)
       and goal_reached(route.end) == route.goal
   }
 
@@ -123,11 +126,14 @@ fn Search.keep_if_new(
   take arrival: Arrival<S.Action>,
 ) {
   require arrival.parent < @states.size
-  spec next = stepped(simulation, (old @states)[old arrival.parent], old arrival.action)
+  spec from = (old @states)[old arrival.parent]
   spec features = features_of(simulation, old state)
   spec is_pruned = has_seen_all(old @seen.shown, features, old @seen.width)
 
-  claim if (old self).is_of(simulation) and identical(next, some(old state)) { @is_of(simulation) }
+  claim if (old self).is_of(simulation)
+      and is_move(simulation, from, old arrival.action, old state) {
+    @is_of(simulation)
+  }
 
   claim identical(@states, if is_pruned { old @states } else { old @states + [old state] })
   claim @has_seen(features) and @seen.width == old @seen.width
@@ -166,11 +172,21 @@ fn Search.actions_to(self, position: Size) -> List<S.Action> {
 
 // The claims above are written in terms of these definitions, which are never compiled.
 
-// Whether each kept state came from a step of this simulation, and was recorded by its features.
+// Whether an action is offered in one state, and leads to the other.
+pub spec fn is_move<S: Simulation>(
+  simulation: S,
+  from: S.State,
+  action: S.Action,
+  to: S.State,
+) -> Bool {
+  offers(simulation, from, action) and identical(stepped(simulation, from, action), some(to))
+}
+
+// Whether each kept state came from a move of this simulation, and was recorded by its features.
 pub spec fn Search.is_of(self, simulation: S) -> Bool {
   (every at, state in @states { identical(@seen.shown[at], features_of(simulation, state)) })
     and every at, arrival in @arrivals {
-      identical(stepped(simulation, @states[arrival.parent], arrival.action), some(@states[at + 1]))
+      is_move(simulation, @states[arrival.parent], arrival.action, @states[at + 1])
     }
 }
 

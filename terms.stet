@@ -19,6 +19,10 @@ pub spec fn offered<S: Simulation>(simulation: S, state: S.State) -> [S.Action] 
   []
 }
 
+pub spec fn offers<S: Simulation>(simulation: S, state: S.State, action: S.Action) -> Bool {
+  any choice in offered(simulation, state) { identical(choice, action) }
+}
+
 // What `replay` returns.
 pub spec fn replayed<S: Simulation>(
   simulation: S,
@@ -37,6 +41,14 @@ pub spec fn leads_to<S: Simulation>(
   end: S.State,
 ) -> Bool {
   identical(replayed(simulation, start, actions), some(end))
+}
+
+// Whether each action is offered in the state that the ones before it lead to.
+pub spec fn are_offered<S: Simulation>(simulation: S, start: S.State, actions: [S.Action]) -> Bool {
+  last = actions.last() else return true
+  earlier = actions[..actions.size - 1]
+  state = replayed(simulation, start, earlier) else return false
+  are_offered(simulation, start, earlier) and offers(simulation, state, last)
 }
 
 // Whether a state meets the goal of each milestone.

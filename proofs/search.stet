@@ -15,6 +15,7 @@ proof fn path_leads_there<S: Simulation>(simulation: S, search: Search<S>, posit
   require search.is_of(simulation), position < search.states.size
   decreases position
   claim leads_to(simulation, search.states[0], search.path_to(position), search.states[position])
+  claim are_offered(simulation, search.states[0], search.path_to(position))
 
   if position > 0 {
     parent = search.arrivals[position - 1].parent
