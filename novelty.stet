@@ -123,6 +123,13 @@ pub fn plan<S: Simulation>(
     every goal in goals { simulation.meets(made.end, goal) }
   }
 
+  claim every at in 0..made.milestones.size { made.passes(simulation, start, goals, at) }
+  claim made.has_orderly_milestones()
+  claim (result is :found(_)) == (made.milestones.size == goals.size)
+  claim if options.order == :as_listed {
+    every at, milestone in made.milestones { milestone.goal == at }
+  }
+
   claim made.coverage.is_within(options)
   claim if result is :gave_up(reason, _) { made.coverage.bears_out(reason, options) }
 
@@ -138,7 +145,18 @@ pub fn plan<S: Simulation>(
     invariant leads_to(simulation, start, so_far.actions, so_far.end)
     invariant are_offered(simulation, start, so_far.actions)
     invariant holds_all(simulation, so_far.end, goals, so_far.milestones)
+    invariant every at in 0..so_far.milestones.size { so_far.passes(simulation, start, goals, at) }
+    invariant so_far.has_orderly_milestones()
     invariant so_far.coverage.is_within(options)
+    invariant pending.size + so_far.milestones.size == goals.size
+    invariant is_in_order(pending)
+
+    invariant every milestone in so_far.milestones { not pending.has(milestone.goal) }
+    invariant if options.order == :as_listed {
+      (every at, milestone in so_far.milestones { milestone.goal == at })
+        and every at, goal in pending { goal == so_far.milestones.size + at }
+    }
+
     invariant every goal in pending { goal < goals.size }
     invariant every goal in 0..goals.size {
       pending.has(goal) or any milestone in so_far.milestones { milestone.goal == goal }
@@ -158,6 +176,7 @@ pub fn plan<S: Simulation>(
     }
 
     proof replay_goes_on(simulation, start, so_far.actions, so_far.end, route.actions)
+    proof one_goal_leaves(pending, route.goal)
     so_far.actions.append(route.actions)
     so_far.end = route.end
     so_far.milestones.push(Milestone { goal: route.goal, after: so_far.actions.size })

@@ -246,6 +246,10 @@ test "a plan replays to its goals, and no search keeps more states than combinat
   expect replay(graph, 0, actual.actions) == actual.end
   expect reason is not none or goals.all(goal => graph.places[actual.end].flags.has(goal))
   expect actual.coverage.searches.all(search => search.kept <= search.combinations)
+  for milestone in actual.milestones {
+    at = replay(graph, 0, actual.actions[..milestone.after]) else panic("an action was refused")
+    expect graph.places[at].flags.has(goals[milestone.goal])
+  }
 }
 
 test "when widening stops early, no wider search would have gone further" {

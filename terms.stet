@@ -19,6 +19,11 @@ pub spec fn offered<S: Simulation>(simulation: S, state: S.State) -> [S.Action] 
   []
 }
 
+pub spec fn satisfies<S: Simulation>(simulation: S, state: S.State, goal: S.Goal) -> Bool {
+  if simulation.meets(state, goal) returns is_met { return is_met }
+  false
+}
+
 pub spec fn offers<S: Simulation>(simulation: S, state: S.State, action: S.Action) -> Bool {
   any choice in offered(simulation, state) { identical(choice, action) }
 }
@@ -59,8 +64,28 @@ pub spec fn holds_all<S: Simulation>(
   milestones: [Milestone],
 ) -> Bool {
   every milestone in milestones {
-    milestone.goal < goals.size and simulation.meets(state, goals[milestone.goal])
+    milestone.goal < goals.size and satisfies(simulation, state, goals[milestone.goal])
   }
+}
+
+// Whether the milestone's share of the actions leads to a state that meets its goal, and the goal
+// of each milestone before it.
+pub spec fn Plan.passes(self, simulation: S, start: S.State, goals: [S.Goal], at: Int) -> Bool {
+  0 <= at < @milestones.size
+    and @milestones[at].after <= @actions.size
+    and replayed(simulation, start, @actions[..@milestones[at].after]) is some(state)
+    and holds_all(simulation, state, goals, @milestones[..=at])
+}
+
+// Whether the milestones are for different goals, are in order, and have no actions after them.
+pub spec fn Plan.has_orderly_milestones(self) -> Bool {
+  @actions.size == (if @milestones.last() is some(last) { last.after } else { 0 })
+    and every later in 0..@milestones.size {
+      every earlier in 0..later {
+        @milestones[earlier].goal != @milestones[later].goal
+          and @milestones[earlier].after <= @milestones[later].after
+      }
+    }
 }
 
 pub spec fn Coverage.step_total(self) -> Int { @searches.sum(search => search.steps) }

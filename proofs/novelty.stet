@@ -19,3 +19,21 @@ proof fn replay_goes_on<S: Simulation>(
     replay_goes_on(simulation, start, first, middle, rest[..rest.size - 1])
   }
 }
+
+spec fn is_in_order(goals: [Size]) -> Bool {
+  every later in 0..goals.size {
+    every earlier in 0..later { goals[earlier] < goals[later] }
+  }
+}
+
+proof fn one_goal_leaves(pending: [Size], goal: Size) {
+  require is_in_order(pending)
+  claim if not pending.has(goal) { pending.filter(each => each != goal) == pending }
+  claim every at, each in pending {
+    if each == goal {
+      pending.filter(other => other != goal) == pending[..at] + pending[at + 1..]
+    }
+  }
+
+  if pending.size > 0 { one_goal_leaves(pending[..pending.size - 1], goal) }
+}
