@@ -3,9 +3,10 @@
 part proofs/search
 
 import ./novelty {
-  SearchCounts, Simulation, are_offered, features_of, leads_to, offered, offers, stepped,
+  SearchCounts, Simulation, after_trying, are_offered, explored, is_novel, features_of, leads_to,
+  offered, offers, shows, stepped,
 }
-import ./seen { Seen, Width, has_seen_all }
+import ./seen { Seen, Width, has_seen_all, includes }
 
 // The actions that lead to a state, and the position of the goal that's reached there.
 pub data Route<S: Simulation> { actions: List<S.Action>, end: S.State, goal: Size }
@@ -58,6 +59,18 @@ pub fn Search.run(
     }
   }
 
+  // It's only stuck once it has explored just what the method says, with no state left to expand.
+  spec start = (old @states)[0]
+  spec was_new = was_sound and (old @states).size == 1
+
+  claim if was_new and result is :stuck {
+    every width: Width {
+      if @stands_for(width) {
+        identical(@states, explored(simulation, start, width, @states.size))
+      }
+    }
+  }
+
   claim if max_steps is some(limit) { @steps <= max(limit, old @steps) }
   claim if result is :out_of_steps { max_steps is some(limit) and @steps >= limit }
   claim @seen.width == old @seen.width
@@ -66,6 +79,14 @@ pub fn Search.run(
   while parent < @states.size {
     invariant identical(@states[0], (old @states)[0])
 
+    invariant parent <= @states.size
+    invariant if was_sound { @is_of(simulation) }
+    invariant every width: Width {
+      if was_new and @stands_for(width) {
+        identical(@states, explored(simulation, start, width, parent))
+      }
+    }
+
     // The states before `parent` have been expanded, and the rest are waiting.
     invariant every state in @states[..parent] {
       @has_tried(simulation, state, offered(simulation, state), goal_reached)
@@ -73,8 +94,20 @@ pub fn Search.run(
 
     choices = simulation.actions(@states[parent])
     spec expanded = @states[..=parent]
+    spec before = self
     for tried, action in choices {
       invariant if was_sound { @is_of(simulation) }
+      invariant before.states.is_prefix_of(@states)
+      invariant every width: Width {
+        if was_sound and @stands_for(width) {
+          before.stands_for(width)
+            and identical(
+              @states,
+              after_trying(simulation, before.states, expanded[parent], choices[..tried], width),
+            )
+        }
+      }
+
       invariant @has_tried(simulation, expanded[parent], choices[..tried], goal_reached)
       invariant every state in expanded[..parent] {
         @has_tried(simulation, state, offered(simulation, state), goal_reached)
@@ -136,11 +169,19 @@ fn Search.keep_if_new(
   }
 
   claim identical(@states, if is_pruned { old @states } else { old @states + [old state] })
+  claim every width: Width {
+    if (old self).is_of(simulation) and @stands_for(width) {
+      (old self).stands_for(width)
+        and is_pruned == not is_novel(simulation, old @states, old state, width)
+    }
+  }
+
   claim @has_seen(features) and @seen.width == old @seen.width
   claim every other: List<S.Feature> {
     if (old self).has_seen(other) { @has_seen(other) }
   }
 
+  proof if @is_of(simulation) { novel_means_unseen(simulation, self, state) }
   if @seen.admit(simulation.features(state), like: arrival.parent) {
     @states.push(state)
     @arrivals.push(arrival)
@@ -188,6 +229,11 @@ pub spec fn Search.is_of(self, simulation: S) -> Bool {
     and every at, arrival in @arrivals {
       is_move(simulation, @states[arrival.parent], arrival.action, @states[at + 1])
     }
+}
+
+// Whether a search at this width would have kept the same states so far.
+pub spec fn Search.stands_for(self, width: Int) -> Bool {
+  width == @seen.width or (width > @seen.width and not @seen.could_widening_help)
 }
 
 pub spec fn Search.has_seen(self, features: [S.Feature]) -> Bool {

@@ -46,7 +46,15 @@ pub fn Seen.admit(edit self, features: [Feature], like: Size = 0) -> Bool {
   claim identical(@shown, if result { old @shown + [features] } else { old @shown })
   claim @width == old @width
 
+  // Until widening could help, each answer is the one that any larger width would give too.
+  claim if not @could_widening_help {
+    not old @could_widening_help and every wider: Width {
+      if wider > @width { result == not has_seen_all(old @shown, features, wider) }
+    }
+  }
+
   ids = rising_ids(edit @features, features)
+  proof wider_agrees(@features.keys(), @shown, ids, features, @width)
   proof ids_stand_for_features(@features.keys(), @kept, @shown, ids, features, @width)
   before = @combinations.size()
   @combinations.add_combinations_beyond(@kept[like], ids, @width)

@@ -88,6 +88,55 @@ pub spec fn Plan.has_orderly_milestones(self) -> Bool {
     }
 }
 
+// The states that a breadth-first search at this width holds, starting with `start`, once it has
+// tried every action in the first `count` of them.
+pub spec fn explored<S: Simulation>(
+  simulation: S,
+  start: S.State,
+  width: Int,
+  count: Int,
+) -> [S.State] {
+  decreases max(count, 0)
+
+  if count <= 0 { return [start] }
+  kept = explored(simulation, start, width, count - 1)
+  from = kept.get(count - 1) else return kept
+  after_trying(simulation, kept, from, offered(simulation, from), width)
+}
+
+pub spec fn after_trying<S: Simulation>(
+  simulation: S,
+  kept: [S.State],
+  from: S.State,
+  actions: [S.Action],
+  width: Int,
+) -> [S.State] {
+  last = actions.last() else return kept
+  before = after_trying(simulation, kept, from, actions[..actions.size - 1], width)
+  next = stepped(simulation, from, last) else return before
+  if is_novel(simulation, before, next, width) { before + [next] } else { before }
+}
+
+// Whether some `width` or fewer of a state's features aren't together in any of the kept states.
+pub spec fn is_novel<S: Simulation>(
+  simulation: S,
+  kept: [S.State],
+  state: S.State,
+  width: Int,
+) -> Bool {
+  opaque
+
+  any combination: List<S.Feature> {
+    combination.size <= width
+      and shows(simulation, state, combination)
+      and every earlier in kept { not shows(simulation, earlier, combination) }
+  }
+}
+
+pub spec fn shows<S: Simulation>(simulation: S, state: S.State, combination: [S.Feature]) -> Bool {
+  every feature in combination { features_of(simulation, state).has(feature) }
+}
+
 pub spec fn Coverage.step_total(self) -> Int { @searches.sum(search => search.steps) }
 
 // Whether no search kept more states than it saw combinations, and the caller's limits were kept.

@@ -29,3 +29,16 @@ proof fn seen_stays_seen<Feature: Key>(states: [List<Feature>], features: [Featu
     if has_seen_all(states, other, width) { has_seen_all(states + [features], other, width) }
   }
 }
+
+proof fn novel_means_unseen<S: Simulation>(simulation: S, search: Search<S>, state: S.State) {
+  require search.is_of(simulation)
+  claim every width: Width {
+    is_novel(simulation, search.states, state, width)
+      == not has_seen_all(search.seen.shown, features_of(simulation, state), width)
+  }
+
+  prove every combination: List<S.Feature> {
+    (any kept in search.states { shows(simulation, kept, combination) })
+      == any features in search.seen.shown { includes(features, combination) }
+  }
+}
