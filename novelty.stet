@@ -7,6 +7,7 @@ part terms, proofs/novelty
 
 import ./search { Route, Search }
 import ./seen
+import ./target { Target }
 
 // What the planner needs to know about your game or system. The members can't use ports, so the
 // same actions always lead to the same state.
@@ -167,11 +168,14 @@ pub fn plan<S: Simulation>(
       :as_listed => pending[..1]
     }
 
-    route = route_to_goal(simulation, so_far.end, options, edit so_far.coverage, state => {
-      goal = try wanted.first_where(each => simulation.meets(state, goals[each]))
-      keeps_earlier = so_far.milestones.all(earlier => simulation.meets(state, goals[earlier.goal]))
-      if keeps_earlier { goal } else { none }
-    }) catch reason {
+    target = Target<S> { goals, wanted, earlier: so_far.milestones }
+    route = route_to_goal(
+      simulation,
+      so_far.end,
+      target,
+      options,
+      edit so_far.coverage,
+    ) catch reason {
       return :gave_up(reason, so_far)
     }
 
@@ -199,9 +203,9 @@ pub fn replay<S: Simulation>(simulation: S, start: S.State, actions: [S.Action])
 fn route_to_goal<S: Simulation>(
   simulation: S,
   start: S.State,
+  target: Target<S>,
   options: Options,
   edit coverage: Coverage<S.Feature>,
-  goal_reached: fn(S.State) -> Size?,
 ) -> Route<S> fails Reason {
   spec was_within = (old coverage).is_within(options)
 
@@ -210,10 +214,12 @@ fn route_to_goal<S: Simulation>(
   claim if succeeds {
     leads_to(simulation, start, result.actions, result.end)
       and are_offered(simulation, start, result.actions)
-      and goal_reached(result.end) == result.goal
+      and target.is_reached(simulation, result.end, result.goal)
   }
 
-  if goal_reached(start) is some(goal) { return Route { actions: [], end: start, goal } }
+  if target.goal_reached(simulation, start) is some(goal) {
+    return Route { actions: [], end: start, goal }
+  }
 
   var width: Width = 1
   loop {
@@ -222,7 +228,7 @@ fn route_to_goal<S: Simulation>(
 
     var search = Search<S>.new(simulation, start, width)
     steps_left = options.max_steps.map(limit => limit - coverage.steps())
-    ending = search.run(simulation, steps_left, goal_reached)
+    ending = search.run(simulation, target, steps_left)
     coverage.searches.push(search.counts())
     coverage.features.add_all(search.seen.features)
     match ending {

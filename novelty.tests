@@ -258,7 +258,7 @@ test "when widening stops early, no wider search would have gone further" {
     :gave_up(:nothing_new, so_far) = plan(graph, 0, [-1]) else continue
     last = so_far.coverage.searches.last() else panic("it searched before it gave up")
     var widest = Search<Graph>.new(graph, 0, 6)
-    expect widest.run(graph, none, _ => none) is :stuck
+    expect widest.run(graph, Target { goals: [], wanted: [] }, none) is :stuck
     expect widest.counts().kept == last.kept and widest.counts().steps == last.steps
   }
 }

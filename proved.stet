@@ -5,6 +5,7 @@
 import ./graph { Graph }
 import ./novelty { Options, Outcome, SearchCounts, Simulation, Width, leads_to }
 import ./search { Search }
+import ./target { Target }
 
 // Nothing calls this, so it has all that `plan` claims proved for a type about which only the trait
 // is known. Without it, the proofs would only cover Graph and the simulations in demo/ and test/.
@@ -43,7 +44,7 @@ pub fn plan_graph(simulation: Graph, start: Int, goals: [Int], options: Options)
 pub fn search_graph(
   simulation: Graph,
   start: Int,
-  goal: Int,
+  target: Target<Graph>,
   width: Width,
   max_steps: Size?,
 ) -> SearchCounts {
@@ -51,6 +52,6 @@ pub fn search_graph(
   claim if succeeds and max_steps is some(limit) { Graph.step.calls.size <= limit }
 
   var search = Search<Graph>.new(simulation, start, width)
-  _ = search.run(simulation, max_steps, at => if simulation.meets(at, goal) { 0 } else { none })
+  _ = search.run(simulation, target, max_steps)
   search.counts()
 }

@@ -7,6 +7,7 @@ import ./novelty {
   offered, offers, shows, stepped,
 }
 import ./seen { Seen, Width, has_seen_all, includes }
+import ./target { Target }
 
 // The actions that lead to a state, and the position of the goal that's reached there.
 pub data Route<S: Simulation> { actions: List<S.Action>, end: S.State, goal: Size }
@@ -35,13 +36,8 @@ pub fn Search.new(simulation: S, start: S.State, width: Width) -> Search<S> {
   Search { states: [start], arrivals: [], seen: Seen.new(width, simulation.features(start)) }
 }
 
-// Explores until a step leads to a state for which `goal_reached` returns a goal.
-pub fn Search.run(
-  edit self,
-  simulation: S,
-  max_steps: Int?,
-  goal_reached: fn(S.State) -> Size?,
-) -> Ending<S> {
+// Explores until a step leads to a state that meets the target.
+pub fn Search.run(edit self, simulation: S, target: Target<S>, max_steps: Int?) -> Ending<S> {
   // This isn't a `proved require`, since each user's release would have to prove that again.
   spec was_sound = (old self).is_of(simulation)
 
@@ -49,13 +45,13 @@ pub fn Search.run(
   claim if was_sound and result is :reached(route) {
     leads_to(simulation, (old @states)[0], route.actions, route.end)
       and are_offered(simulation, (old @states)[0], route.actions)
-      and goal_reached(route.end) == route.goal
+      and target.is_reached(simulation, route.end, route.goal)
   }
 
   // It isn't stuck while any step from a kept state would reach a goal or show something new.
   claim if result is :stuck {
     every state in @states {
-      @has_tried(simulation, state, offered(simulation, state), goal_reached)
+      @has_tried(simulation, state, offered(simulation, state), target)
     }
   }
 
@@ -89,7 +85,7 @@ pub fn Search.run(
 
     // The states before `parent` have been expanded, and the rest are waiting.
     invariant every state in @states[..parent] {
-      @has_tried(simulation, state, offered(simulation, state), goal_reached)
+      @has_tried(simulation, state, offered(simulation, state), target)
     }
 
     choices = simulation.actions(@states[parent])
@@ -108,9 +104,9 @@ pub fn Search.run(
         }
       }
 
-      invariant @has_tried(simulation, expanded[parent], choices[..tried], goal_reached)
+      invariant @has_tried(simulation, expanded[parent], choices[..tried], target)
       invariant every state in expanded[..parent] {
-        @has_tried(simulation, state, offered(simulation, state), goal_reached)
+        @has_tried(simulation, state, offered(simulation, state), target)
       }
 
       if max_steps is some(limit) and @steps >= limit { return :out_of_steps }
@@ -121,7 +117,7 @@ pub fn Search.run(
       }
 
       // This comes before pruning, since a state can reach a goal and show nothing new.
-      if goal_reached(state) is some(goal) {
+      if target.goal_reached(simulation, state) is some(goal) {
         actions = @actions_to(parent) + [action]
         proof if was_sound { path_leads_there(simulation, self, parent) }
         return :reached(Route { actions, end: state, goal })
@@ -246,11 +242,11 @@ pub spec fn Search.has_tried(
   simulation: S,
   state: S.State,
   actions: [S.Action],
-  goal_reached: fn(S.State) -> Size?,
+  target: Target<S>,
 ) -> Bool {
   every action in actions {
     if stepped(simulation, state, action) is some(next) {
-      goal_reached(next) is none and @has_seen(features_of(simulation, next))
+      not target.is_met(simulation, next) and @has_seen(features_of(simulation, next))
     }
   }
 }

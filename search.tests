@@ -3,7 +3,8 @@ import ./worlds { Dials }
 
 fn run(dials: Dials, goal: List<Int>, width: Width) -> (Ending<Dials>, SearchCounts) {
   var search = Search<Dials>.new(dials, List.filled(goal.size, 0), width)
-  ending = search.run(dials, none, state => if state == goal { 0 } else { none })
+  goals = [goal]
+  ending = search.run(dials, Target { goals, wanted: [0] }, none)
   (ending, search.counts())
 }
 
