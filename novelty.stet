@@ -134,6 +134,21 @@ pub fn plan<S: Simulation>(
   claim made.coverage.is_within(options)
   claim if result is :gave_up(reason, _) { made.coverage.bears_out(reason, options) }
 
+  // Unless it runs out of steps, it only gives up if each width that it may use gets stuck on the
+  // way to the next goal. With `:nothing_new`, so does every larger width.
+  claim if result is :gave_up(reason, _) {
+    every width: Width {
+      if reason.rules_out(width, options) {
+        gets_stuck(
+          simulation,
+          made.end,
+          width,
+          state => is_progress(simulation, state, goals, made.milestones, options.order),
+        )
+      }
+    }
+  }
+
   var so_far = Plan<S> {
     actions: [],
     end: start,
@@ -169,6 +184,11 @@ pub fn plan<S: Simulation>(
     }
 
     target = Target<S> { goals, wanted, earlier: so_far.milestones }
+    prove every state: S.State {
+      target.is_met(simulation, state)
+        == is_progress(simulation, state, goals, so_far.milestones, options.order)
+    }
+
     route = route_to_goal(
       simulation,
       so_far.end,
@@ -211,6 +231,14 @@ fn route_to_goal<S: Simulation>(
 
   claim if was_within { coverage.is_within(options) }
   claim if was_within and fails reason { coverage.bears_out(reason, options) }
+  claim if fails reason {
+    every width: Width {
+      if reason.rules_out(width, options) {
+        gets_stuck(simulation, start, width, state => target.is_met(simulation, state))
+      }
+    }
+  }
+
   claim if succeeds {
     leads_to(simulation, start, result.actions, result.end)
       and are_offered(simulation, start, result.actions)
@@ -224,6 +252,10 @@ fn route_to_goal<S: Simulation>(
   var width: Width = 1
   loop {
     invariant width <= options.max_width and if was_within { coverage.is_within(options) }
+    invariant every narrower in 1..width {
+      gets_stuck(simulation, start, narrower, state => target.is_met(simulation, state))
+    }
+
     decreases options.max_width - width
 
     var search = Search<S>.new(simulation, start, width)

@@ -68,6 +68,22 @@ pub spec fn holds_all<S: Simulation>(
   }
 }
 
+// Whether a state meets the goals in the milestones, and one more that may be tackled next.
+pub spec fn is_progress<S: Simulation>(
+  simulation: S,
+  state: S.State,
+  goals: [S.Goal],
+  milestones: [Milestone],
+  order: GoalOrder,
+) -> Bool {
+  holds_all(simulation, state, goals, milestones) and any goal in 0..goals.size {
+    satisfies(simulation, state, goals[goal]) and match order {
+      :nearest_first => every milestone in milestones { milestone.goal != goal }
+      :as_listed => goal == milestones.size
+    }
+  }
+}
+
 // Whether the milestone's share of the actions leads to a state that meets its goal, and the goal
 // of each milestone before it.
 pub spec fn Plan.passes(self, simulation: S, start: S.State, goals: [S.Goal], at: Int) -> Bool {
@@ -86,6 +102,23 @@ pub spec fn Plan.has_orderly_milestones(self) -> Bool {
           and @milestones[earlier].after <= @milestones[later].after
       }
     }
+}
+
+// Whether a search at this width runs out of states to expand, with no step having led to a goal.
+pub spec fn gets_stuck<S: Simulation>(
+  simulation: S,
+  start: S.State,
+  width: Int,
+  is_goal: fn(S.State) -> Bool,
+) -> Bool {
+  not is_goal(start) and any count: Size {
+    kept = explored(simulation, start, width, count)
+    kept.size == count and every state in kept {
+      every action in offered(simulation, state) {
+        if stepped(simulation, state, action) is some(next) { not is_goal(next) }
+      }
+    }
+  }
 }
 
 // The states that a breadth-first search at this width holds, starting with `start`, once it has
@@ -135,6 +168,15 @@ pub spec fn is_novel<S: Simulation>(
 
 pub spec fn shows<S: Simulation>(simulation: S, state: S.State, combination: [S.Feature]) -> Bool {
   every feature in combination { features_of(simulation, state).has(feature) }
+}
+
+// Whether giving up for this reason says that a search at this width doesn't find the next goal.
+pub spec fn Reason.rules_out(self, width: Int, options: Options) -> Bool {
+  match self {
+    :width_limit => width <= options.max_width
+    :step_limit => false
+    :nothing_new => true
+  }
 }
 
 pub spec fn Coverage.step_total(self) -> Int { @searches.sum(search => search.steps) }
