@@ -149,6 +149,10 @@ pub fn plan<S: Simulation>(
     }
   }
 
+  claim if result is :gave_up(:nothing_new, _) {
+    is_widest_needed(simulation, made.end, made.coverage.searches)
+  }
+
   var so_far = Plan<S> {
     actions: [],
     end: start,
@@ -239,6 +243,7 @@ fn route_to_goal<S: Simulation>(
     }
   }
 
+  claim if fails :nothing_new { is_widest_needed(simulation, start, coverage.searches) }
   claim if succeeds {
     leads_to(simulation, start, result.actions, result.end)
       and are_offered(simulation, start, result.actions)

@@ -179,6 +179,21 @@ pub spec fn Reason.rules_out(self, width: Int, options: Options) -> Bool {
   }
 }
 
+// Whether the last search reports just the states that the method keeps from `start`, with none
+// left to expand, and a search at any larger width would keep the same ones.
+pub spec fn is_widest_needed<S: Simulation>(
+  simulation: S,
+  start: S.State,
+  searches: [SearchCounts],
+) -> Bool {
+  last = searches.last() else return false
+  count = last.kept + 1
+  kept = explored(simulation, start, last.width, count)
+  kept.size == count and every wider: Width {
+    if wider > last.width { identical(explored(simulation, start, wider, count), kept) }
+  }
+}
+
 pub spec fn Coverage.step_total(self) -> Int { @searches.sum(search => search.steps) }
 
 // Whether no search kept more states than it saw combinations, and the caller's limits were kept.
