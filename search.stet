@@ -135,6 +135,7 @@ pub fn Search.run(edit self, simulation: S, target: Target<S>, max_steps: Int?) 
 pub fn Search.counts(self) -> SearchCounts {
   claim result.width == @seen.width and result.steps == @steps
   claim result.kept == @states.size - 1 and result.kept <= result.combinations
+  claim result.combinations == @seen.combination_total()
 
   SearchCounts {
     width: @seen.width,

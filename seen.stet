@@ -69,7 +69,7 @@ pub fn Seen.admit(edit self, features: [Feature], like: Size = 0) -> Bool {
 }
 
 pub fn Seen.combination_count(self) -> Size {
-  claim result >= @shown.size - 1
+  claim result >= @shown.size - 1 and result == @combination_total()
 
   @combinations.size()
 }
@@ -108,6 +108,9 @@ fn id_for<Feature: Key + Owned + Copy>(edit known: Set<Feature>, feature: Featur
 }
 
 // The claims above are written in terms of these definitions, which are never compiled.
+
+// How many different combinations the kept states have, apart from the empty one.
+pub spec fn Seen.combination_total(self) -> Int { @combinations.all().size - 1 }
 
 // Whether any `width` or fewer of the features have been together in one of the states.
 pub spec fn has_seen_all<Feature: Key>(

@@ -35,7 +35,11 @@ pub fn Trie.new() -> Trie {
 }
 
 // The number of combinations, not counting the empty one.
-pub fn Trie.size(self) -> Size { @links.size }
+pub fn Trie.size(self) -> Size {
+  claim result == @all().size - 1
+
+  @links.size
+}
 
 // Adds every combination of up to `width` of the ids.
 pub fn Trie.add_combinations(edit self, ids: [Id], width: Int) {
@@ -188,6 +192,8 @@ pub spec fn extends(combination: [Id], start: [Id], ids: [Id], room: Int) -> Boo
         and every earlier in start.size..at { combination[earlier] < combination[at] }
     }
 }
+
+pub spec fn Trie.all(self) -> [List<Id>] { @spelled }
 
 pub spec fn Trie.has(self, combination: [Id]) -> Bool { @spelled.has(combination) }
 
