@@ -36,9 +36,4 @@ proof fn novel_means_unseen<S: Simulation>(simulation: S, search: Search<S>, sta
     is_novel(simulation, search.states, state, width)
       == not has_seen_all(search.seen.shown, features_of(simulation, state), width)
   }
-
-  prove every combination: List<S.Feature> {
-    (any kept in search.states { shows(simulation, kept, combination) })
-      == any features in search.seen.shown { includes(features, combination) }
-  }
 }
