@@ -168,9 +168,10 @@ pub fn plan<S: Simulation>(
     invariant every at in 0..so_far.milestones.size { so_far.passes(simulation, start, goals, at) }
     invariant so_far.has_orderly_milestones()
     invariant so_far.coverage.is_within(options)
+
+    // The pending goals are just those with no milestone, in the order of the list.
     invariant pending.size + so_far.milestones.size == goals.size
     invariant is_in_order(pending)
-
     invariant every milestone in so_far.milestones { not pending.has(milestone.goal) }
     invariant if options.order == :as_listed {
       (every at, milestone in so_far.milestones { milestone.goal == at })

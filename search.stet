@@ -3,10 +3,10 @@
 part proofs/search
 
 import ./novelty {
-  SearchCounts, Simulation, after_trying, are_offered, explored, is_novel, features_of, leads_to,
-  offered, offers, shows, stepped,
+  SearchCounts, Simulation, after_trying, are_offered, explored, features_of, is_novel, leads_to,
+  offered, offers, stepped,
 }
-import ./seen { Seen, Width, has_seen_all, includes }
+import ./seen { Seen, Width, has_seen_all }
 import ./target { Target }
 
 // The actions that lead to a state, and the position of the goal that's reached there.
@@ -74,7 +74,6 @@ pub fn Search.run(edit self, simulation: S, target: Target<S>, max_steps: Int?) 
   var parent: Size = 0
   while parent < @states.size {
     invariant identical(@states[0], (old @states)[0])
-
     invariant parent <= @states.size
     invariant if was_sound { @is_of(simulation) }
     invariant every width: Width {
@@ -228,7 +227,7 @@ pub spec fn Search.is_of(self, simulation: S) -> Bool {
     }
 }
 
-// Whether a search at this width would have kept the same states so far.
+// Whether a search at this width is known to have kept the same states so far.
 pub spec fn Search.stands_for(self, width: Int) -> Bool {
   width == @seen.width or (width > @seen.width and not @seen.could_widening_help)
 }

@@ -137,6 +137,7 @@ pub spec fn explored<S: Simulation>(
   after_trying(simulation, kept, from, offered(simulation, from), width)
 }
 
+// The kept states, once each of these actions has been tried in `from`.
 pub spec fn after_trying<S: Simulation>(
   simulation: S,
   kept: [S.State],

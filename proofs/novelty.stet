@@ -1,4 +1,4 @@
-// Why the routes to the goals can be joined into one plan.
+// Why the routes to the goals can be joined into one plan, and why each goal is reached just once.
 
 part of novelty
 

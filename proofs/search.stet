@@ -1,4 +1,5 @@
-// Why following the arrivals back gives a route that replays, and why what was seen stays seen.
+// Why following the arrivals back gives a route that replays, why what was seen stays seen, and why
+// the recorded features can stand for the states.
 
 part of search
 
