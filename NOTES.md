@@ -7,7 +7,7 @@
 - **How small is a "small combination"?** Up to three features, unless the caller sets another `max_width`.
 
 ## Rules that must always hold
-1. Replaying a plan that was found reaches all of my goals, and they all hold together at its end.
+1. Replaying a plan that was found reaches all of my goals, and they all hold together at its end. A plan only uses actions that I offered, and each milestone's goal holds after its actions.
 2. A state is pruned only when every combination of its features, up to the current width, has been seen.
 3. A state is kept only when it shows something new, so the states kept never outnumber the combinations.
 4. Failure is never called impossibility. I'm only told why the planner stopped, and it doesn't stop while a wider search that I allowed could help.

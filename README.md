@@ -64,16 +64,22 @@ A plan has its `actions`, the state at its `end`, the `milestones` at which goal
 A search holds its kept states and its combinations in memory. With 40 features to a state and a cheap step, width 2 ran about 700,000 steps a second, and a million kept states took 390 MB.
 
 ## What's proved
-- Replaying a plan's actions from the start gives its end state. If the plan was found, that state meets every goal. If the planner gave up, it meets the goals in the milestones.
-- A state that doesn't end its search is pruned exactly when each combination of its features, up to the current width, has appeared in that search's start or in a state that it kept. A search is stuck only when no action that you offer leads from one of those states to a new combination.
-- No search reports more kept states than combinations, and its table holds each combination once.
-- The reported widths and steps stay within `max_width` and `max_steps`, and a limit is blamed only if it was reached.
+These hold for any simulation, with any types of state, action, feature and goal.
+- **The plan.** Replaying its actions from the start gives its end state, and each action is one that you offered in the state where it's taken. If the plan was found, its end meets every goal.
+- **The milestones.** After a milestone's `after` actions, its goal holds, and so do those of the milestones before it. No goal has two, every goal has one exactly when the plan was found, and no action comes after the last. With `:as_listed`, they follow your list.
+- **Pruning.** A state that doesn't end its search is pruned exactly when each combination of its features, up to the current width, has appeared in that search's start or in a state that it kept. No search reports more kept states than combinations. The combinations that it reports are those of its start and its kept states, each counted once.
+- **Giving up.** With `:width_limit`, a search from the plan's end gets stuck at each width up to `max_width`: it runs out of states, and none of its steps reaches a next goal while the earlier ones hold. With `:nothing_new`, that's so at every width, however large, and a wider search than the last would keep the same states. With `:step_limit`, the reported steps equal `max_steps`. terms.stet defines the search that's meant.
+- **The limits.** The reported widths and steps stay within `max_width` and `max_steps`.
 
-The proofs are about calls that return. Those that involve a simulation are checked for the ones in demo/ and test/, and for yours only if a claim of your own relies on them.
+Where the proofs stop:
+- They're about calls that return. Nothing proves that planning ends, or doesn't panic. Indexes and sums that aren't proved safe are checked at run time.
+- That the reported steps are the real calls of your `step` is only proved for a single search, and for the simulation in graph.stet, since a claim can't count the calls of an unknown type's member.
+- If a claim of your own relies on one of these, your release proves it again with your simulation.
 
 ## What's only tested
-- That the planner finds a plan when the method should, uses only the actions that you offered, and takes goals in the order that you asked for.
-- The milestones' positions, the set of features, and that the counts match what happened.
-- That widening only stops early when a wider search would keep the same states.
+- That a whole plan calls `step` exactly as often as it reports, and no more often than `max_steps`. The real calls are counted.
+- The other counts (refused, pruned and features), the list of searches, and the set of features.
+- Which plan you get: that the narrowest search comes first, that it ends at the nearest goal, and how ties are broken. A plan needn't be the shortest one.
+- That no reason's text calls a goal impossible.
 
-These are compared with a plain model on thousands of random simulations. Nothing proves that planning ends, or doesn't panic. A plan needn't be the shortest one.
+The first three are checked on thousands of random simulations, where plans and counts are compared with a plain model's.
