@@ -67,12 +67,13 @@ A search holds its kept states and its combinations in memory. With 40 features 
 These hold for any simulation, with any types of state, action, feature and goal.
 - **The plan.** Replaying its actions from the start gives its end state, and each action is one that you offered in the state where it's taken. If the plan was found, its end meets every goal.
 - **The milestones.** After a milestone's `after` actions, its goal holds, and so do those of the milestones before it. No goal has two, every goal has one exactly when the plan was found, and no action comes after the last. With `:as_listed`, they follow your list.
-- **Pruning.** A state that doesn't end its search is pruned exactly when each combination of its features, up to the current width, has appeared in that search's start or in a state that it kept. No search reports more kept states than combinations. The combinations that it reports are those of its start and its kept states, each counted once.
+- **Pruning.** A state that doesn't end its search is pruned exactly when each combination of its features, up to the current width, has appeared in that search's start or in a state that it kept. No search reports more kept states than combinations. The combinations that it counts are those of its start and its kept states, each counted once.
 - **Giving up.** With `:width_limit`, a search from the plan's end gets stuck at each width up to `max_width`: it runs out of states, and none of its steps reaches a next goal while the earlier ones hold. With `:nothing_new`, that's so at every width, however large, and a wider search than the last would keep the same states. With `:step_limit`, the reported steps equal `max_steps`. terms.stet defines the search that's meant.
 - **The limits.** The reported widths and steps stay within `max_width` and `max_steps`.
 
 Where the proofs stop:
 - They're about calls that return. Nothing proves that planning ends, or doesn't panic. Indexes and sums that aren't proved safe are checked at run time.
+- The count of combinations is proved for one search. That the plan's coverage passes each search's counts on unchanged is only tested.
 - That the reported steps are the real calls of your `step` is only proved for a single search, and for the simulation in graph.stet, since a claim can't count the calls of an unknown type's member.
 - If a claim of your own relies on one of these, your release proves it again with your simulation.
 
