@@ -29,6 +29,32 @@ test "widening stops once it can't change anything" {
   expect reason == :nothing_new and so_far.widths() == [1, 2]
 }
 
+test "a search that saw every state doesn't widen, however many features they have" {
+  walls = List.filled_by(30, wall => 100 + wall)
+  graph = Graph {
+    places: [
+      Place { exits: [1], features: walls + [0] },
+      Place { exits: [0], features: walls + [1] },
+    ],
+  }
+
+  :gave_up(reason, so_far) = plan(graph, 0, [0]) else panic("expected no plan")
+  expect reason == :nothing_new and so_far.widths() == [1]
+}
+
+test "a step that only takes features away doesn't cause widening" {
+  graph = Graph {
+    places: [
+      Place { exits: [1], features: [0] },
+      Place { exits: [2], features: [1, 2, 3, 4, 5] },
+      Place { features: [1, 2, 3, 4] },
+    ],
+  }
+
+  :gave_up(reason, so_far) = plan(graph, 0, [0]) else panic("expected no plan")
+  expect reason == :nothing_new and so_far.widths() == [1]
+}
+
 test "features that hide a difference lose a plan, which isn't called impossible" {
   graph = Graph {
     places: [
