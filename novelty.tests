@@ -289,6 +289,27 @@ test "when widening stops early, no wider search would have gone further" {
   }
 }
 
+test "once a search has kept every state there is, it doesn't widen or advise that" {
+  var complete = 0
+  for seed in 0..3000 {
+    graph = random_problem(u64(seed)).graph
+    var reachable: Set<Int> = Set.of([0])
+    for _ in graph.places {
+      reachable.extend(
+        reachable.keys().flat_map(at => graph.places[at].exits.filter_map(exit => exit))
+      )
+    }
+
+    :gave_up(reason, so_far) = plan(graph, 0, [-1]) else panic("no place has that flag")
+    searches = so_far.coverage.searches
+    at = searches.find_where(search => search.kept + 1 == reachable.size) else continue
+    expect at == searches.size - 1 and reason == :nothing_new
+    if searches[at].pruned > 0 { complete += 1 }
+  }
+
+  expect complete >= 100
+}
+
 test "if every state has its own feature, the plan is a shortest one" (seed: u64) {
   var graph = random_problem(seed).graph
   for at, edit place in graph.places { place.features.push(100 + at) }

@@ -46,6 +46,13 @@ pub fn Seen.admit(edit self, features: [Feature], like: Size = 0) -> Bool {
   claim identical(@shown, if result { old @shown + [features] } else { old @shown })
   claim @width == old @width
 
+  // Coming back to a kept state, or only losing features, is never a reason to widen.
+  claim if @could_widening_help and not old @could_widening_help {
+    not result and not includes((old @shown)[like], features) and every state in old @shown {
+      not (includes(state, features) and includes(features, state))
+    }
+  }
+
   // Until widening could help, each answer is the one that any larger width would give too.
   claim if not @could_widening_help {
     not old @could_widening_help and every wider: Width {
