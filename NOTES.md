@@ -18,6 +18,7 @@
 - A search may undo earlier goals on its way, but only ends where they all hold again.
 - A goal that already holds when its turn comes takes no search and no actions. With `:nearest_first`, that includes each goal that holds at the start.
 - Each search, whether for a new goal or at a new width, starts with nothing seen but its own start. Each goal starts again at width 1.
+- A stuck search only widens if it pruned a state that has more features than the width, doesn't have just the features of a kept state, and has one that the state before it lacks. Otherwise the reason is `:nothing_new`. So a search that kept every reachable state is the last.
 - Ties go to the earlier action in the list, and then to the earlier goal, so the same problem always gives the same plan.
 - A refused step counts toward `max_steps`.
 - `replay` calls only `step`, and doesn't ask whether an action was offered.

@@ -26,8 +26,8 @@ pub data Run {
 
 pub type Stop = width_limit | step_limit | nothing_new
 
-// A stuck search lists the places it pruned.
-type Ending = arrived | stuck(List<Int>) | out_of_steps
+// A stuck search says whether it pruned a place that's a reason to widen.
+type Ending = arrived | stuck(Bool) | out_of_steps
 
 // Plans from place 0.
 pub fn plan(graph: Graph, goals: [Int], rules: Rules) -> Run {
@@ -38,7 +38,7 @@ pub fn plan(graph: Graph, goals: [Int], rules: Rules) -> Run {
       match search(graph, goals, rules, width, edit run) {
         :arrived => {}
         :out_of_steps => run.stop = :step_limit
-        :stuck(pruned) => if pruned.all(at => Set.of(graph.places[at].features).size <= width) {
+        :stuck(should_widen) => if not should_widen {
           run.stop = :nothing_new
         } else if width == rules.max_width {
           run.stop = :width_limit
@@ -69,7 +69,8 @@ fn next_goal(graph: Graph, goals: [Int], rules: Rules, run: Run, at: Int) -> Int
 }
 
 fn search(graph: Graph, goals: [Int], rules: Rules, width: Int, edit run: Run) -> Ending {
-  var counts = Counts { width }, pruned = List<Int>(), ending: Ending? = none
+  var counts = Counts { width }, should_widen = false, ending: Ending? = none
+  var kept: List<Set<Int>> = [Set.of(graph.places[run.end].features)]
   var seen = Set.of(combinations(graph.places[run.end].features, width))
   var queue: List<(Int, List<Int>)> = [(run.end, run.actions)]
   while ending is none and not queue.is_empty() {
@@ -93,22 +94,27 @@ fn search(graph: Graph, goals: [Int], rules: Rules, width: Int, edit run: Run) -
         break
       }
 
+      features = Set.of(graph.places[to].features)
       shown = Set.of(combinations(graph.places[to].features, width))
       if seen.has_all(shown) {
-        pruned.push(to)
+        counts.pruned += 1
+        has_only_lost = Set.of(graph.places[from].features).has_all(features)
+        if features.size > width and not kept.has(features) and not has_only_lost {
+          should_widen = true
+        }
       } else {
         seen.add_all(shown)
+        kept.push(features)
         queue.push((to, path + [action]))
         counts.kept += 1
       }
     }
   }
 
-  counts.pruned = pruned.size
   counts.combinations = seen.size
   counts.features = seen.count(combination => combination.size == 1)
   run.searches.push(counts)
-  ending else :stuck(pruned)
+  ending else :stuck(should_widen)
 }
 
 // Every set of one to `width` of the features, each as a sorted list.

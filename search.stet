@@ -178,7 +178,7 @@ fn Search.keep_if_new(
   }
 
   proof if @is_of(simulation) { novel_means_unseen(simulation, self, state) }
-  if @seen.admit(simulation.features(state), like: arrival.parent) {
+  if @seen.admit(simulation.features(state), arrival.parent) {
     @states.push(state)
     @arrivals.push(arrival)
   } else {

@@ -2,7 +2,7 @@
 
 part proofs/seen
 
-import ./trie { Id, Trie, extends, is_rising }
+import ./trie { Id, Trie, extends, is_rising, without }
 
 // The most features that a combination may have.
 pub type Width = Int where it >= 1
@@ -11,21 +11,23 @@ pub type Seen<Feature: Key + Owned + Copy> {
   pub readonly width: Width,
   pub readonly features: Set<Feature>,  // A feature's id is its position.
   combinations: Trie,
-  kept: List<List<Id>>,  // The features of the start, and then of each state that was admitted.
+
+  // The features of the start, and then of each state that was admitted.
+  kept: Set<List<Id>>,
   pub readonly shown: ProofOnly<List<List<Feature>>>,  // The same, as the caller gave them.
 
-  // Whether a state was pruned that has more features than the width. Any other pruned state was
-  // judged on all its features together, so a wider search would prune it too.
+  // Whether a state was pruned that a wider search might keep.
   pub readonly could_widening_help: Bool = false,
 }
   // The states that were admitted never outnumber the combinations.
   claim 0 <= @kept.size - 1 <= @combinations.size()
-  claim every ids in @kept { is_rising(ids) }
-  claim are_all_ids_of(@features.keys(), @kept, @shown)
+  claim every ids in @kept.keys() { is_rising(ids) }
+  claim are_all_ids_of(@features.keys(), @kept.keys(), @shown)
 
   // The combinations are those of the kept states, and no others.
   claim every combination: List<Id> {
-    @combinations.has(combination) == any ids in @kept { extends(combination, [], ids, @width) }
+    @combinations.has(combination)
+      == any ids in @kept.keys() { extends(combination, [], ids, @width) }
   }
 
 // Begins with the features of the state that the search starts from.
@@ -35,20 +37,20 @@ pub fn Seen.new(width: Width, start: [Feature]) -> Seen<Feature> {
   var features = Set<Feature>(), combinations = Trie.new()
   ids = rising_ids(edit features, start)
   combinations.add_combinations(ids, width)
-  Seen { width, features, combinations, kept: [ids], shown: proof_only([start]) }
+  Seen { width, features, combinations, kept: Set.of([ids]), shown: proof_only([start]) }
 }
 
-// Records a state's features, and returns whether any combination of them is new. `like` is the
-// position of a kept state that has mostly the same features. It only affects the speed.
-pub fn Seen.admit(edit self, features: [Feature], like: Size = 0) -> Bool {
-  require like < @kept.size
+// Records a state's features, and returns whether any combination of them is new. `parent` is the
+// position of the kept state that it came from.
+pub fn Seen.admit(edit self, features: [Feature], parent: Size = 0) -> Bool {
+  require parent < @kept.size
   claim result == not has_seen_all(old @shown, features, @width)
   claim identical(@shown, if result { old @shown + [features] } else { old @shown })
   claim @width == old @width
 
   // Coming back to a kept state, or only losing features, is never a reason to widen.
   claim if @could_widening_help and not old @could_widening_help {
-    not result and not includes((old @shown)[like], features) and every state in old @shown {
+    not result and not includes((old @shown)[parent], features) and every state in old @shown {
       not (includes(state, features) and includes(features, state))
     }
   }
@@ -62,17 +64,31 @@ pub fn Seen.admit(edit self, features: [Feature], like: Size = 0) -> Bool {
 
   ids = rising_ids(edit @features, features)
   proof wider_agrees(@features.keys(), @shown, ids, features, @width)
-  proof ids_stand_for_features(@features.keys(), @kept, @shown, ids, features, @width)
+  proof ids_stand_for_features(@features.keys(), @kept.keys(), @shown, ids, features, @width)
+  proof wholes_agree(@features.keys(), @kept.keys(), @shown, ids, features)
   before = @combinations.size()
-  @combinations.add_combinations_beyond(@kept[like], ids, @width)
+  @combinations.add_combinations_beyond(@kept.key_at(parent), ids, @width)
   if @combinations.size() == before {
-    if ids.size > @width { @could_widening_help = true }
+    if not @could_widening_help { @could_widening_help = not @is_seen_whole(ids, parent) }
     return false
   }
 
-  @kept.push(ids)
+  @kept.put(ids)
   @shown = proof_only(@shown + [features])
   true
+}
+
+// Whether a pruned state's features are known to be all together in one kept state, so that it
+// would be pruned at any width. Looking through all the kept states would settle more cases, but
+// can take far longer than the search does.
+fn Seen.is_seen_whole(self, ids: [Id], parent: Size) -> Bool {
+  proved require is_rising(ids) and parent < @kept.size
+  claim result
+    == (ids.size <= @width
+      or @kept.keys().has(ids)
+      or every id in ids { @kept.keys()[parent].has(id) })
+
+  ids.size <= @width or @kept.has(ids) or without(ids, @kept.key_at(parent)).is_empty()
 }
 
 pub fn Seen.combination_count(self) -> Size {

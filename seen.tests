@@ -39,8 +39,8 @@ test "it agrees with a plain set of combinations" (
   for (state, pick) in states {
     features = state.map(Int)
     shown = model.combinations(features, width)
-    like = Int(pick) % seen.kept.size
-    expect seen.admit(features, like) == shown.any(combination => not expected.has(combination))
+    parent = Int(pick) % seen.kept.size
+    expect seen.admit(features, parent) == shown.any(combination => not expected.has(combination))
     expected.extend(shown)
     expect seen.combination_count() == expected.size
     expect seen.features.size == expected.count(combination => combination.size == 1)

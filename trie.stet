@@ -155,7 +155,7 @@ fn Trie.add(edit self, prefix: Node, last: Id) -> Node {
 }
 
 // Returns the ids that aren't among the others.
-fn without(ids: [Id], others: [Id]) -> List<Id> {
+pub fn without(ids: [Id], others: [Id]) -> List<Id> {
   proved require is_rising(ids) and is_rising(others)
   claim is_rising(result)
   claim every id: Id { result.has(id) == (ids.has(id) and not others.has(id)) }

@@ -144,3 +144,56 @@ proof fn wider_agrees<Feature: Key>(
     }
   }
 }
+
+// Comparing a state's ids with a kept state's is the same as comparing their features. And what one
+// kept state has all together has been seen at every width.
+proof fn wholes_agree<Feature: Key>(
+  names: [Feature],
+  kept: [List<Id>],
+  shown: [List<Feature>],
+  ids: [Id],
+  features: [Feature],
+) {
+  require names.all_distinct(name => name), are_all_ids_of(names, kept, shown)
+  require is_rising(ids), are_ids_of(names, ids, features), every each in kept { is_rising(each) }
+  claim every at, state in shown {
+    includes(state, features) == every id in ids { kept[at].has(id) }
+  } by {
+    ids_include(names, kept[at], state, ids, features)
+  }
+
+  claim every at, state in shown {
+    if includes(state, features) and includes(features, state) { kept[at] == ids }
+  } by {
+    ids_include(names, kept[at], state, ids, features)
+    ids_include(names, ids, features, kept[at], state)
+    one_spelling(kept[at], ids)
+  }
+
+  claim if shown.any(state => includes(state, features)) {
+    every width: Width { has_seen_all(shown, features, width) }
+  }
+}
+
+proof fn ids_include<Feature: Key>(
+  names: [Feature],
+  all_ids: [Id],
+  all: [Feature],
+  ids: [Id],
+  features: [Feature],
+) {
+  require names.all_distinct(name => name)
+  require are_ids_of(names, all_ids, all), are_ids_of(names, ids, features)
+  claim includes(all, features) == every id in ids { all_ids.has(id) }
+}
+
+proof fn one_spelling(a: [Id], b: [Id]) {
+  require is_rising(a), is_rising(b)
+  require (every id in a { b.has(id) }), every id in b { a.has(id) }
+  claim a == b
+
+  if a.size > 0 and b.size > 0 {
+    prove a[a.size - 1] == b[b.size - 1]
+    one_spelling(a[..a.size - 1], b[..b.size - 1])
+  }
+}

@@ -61,10 +61,35 @@ fn turn_all(count: Size, top: u32) {
   if novelty.replay(dials, start, plan.actions) != List.filled(count, top) { panic("a bad plan") }
 }
 
+// A walk along a corridor, in a level that has a feature for each of its walls.
+data Level { length: Int, walls: Size }
+
+Level is Simulation {
+  fn actions(self, _at: Int) -> List<Int> { [1, -1] }
+
+  fn step(self, at: Int, by: Int) -> Int? {
+    if 0 <= at + by < @length { at + by } else { none }
+  }
+
+  fn features(self, at: Int) -> List<Int> { List.filled_by(@walls, wall => -1 - wall) + [at] }
+  fn meets(self, at: Int, goal: Int) -> Bool { at == goal }
+}
+
+// Width 1 visits the whole corridor, so the walls' pairs and triples are never worked out.
+fn walk_in_vain(level: Level) {
+  began = Clock.monotonic()
+  outcome = novelty.plan(level, 0, [level.length])
+  :gave_up(:nothing_new, so_far) = outcome else panic("expected nothing new")
+  Console.print("{level}: gave up in {Clock.monotonic() - began}")
+
+  if so_far.coverage.searches.size != 1 { panic("expected one search") }
+}
+
 fn main() {
   exhaust(100, 50, 1)
   exhaust(40, 6, 2)
   exhaust(20, 3, 3)
   turn_all(1, 1_000_000)
   turn_all(100, 2)
+  walk_in_vain(Level { length: 1000, walls: 900 })
 }
