@@ -158,15 +158,12 @@ proof fn wholes_agree<Feature: Key>(
   require is_rising(ids), are_ids_of(names, ids, features), every each in kept { is_rising(each) }
   claim every at, state in shown {
     includes(state, features) == every id in ids { kept[at].has(id) }
-  } by {
-    ids_include(names, kept[at], state, ids, features)
   }
 
   claim every at, state in shown {
     if includes(state, features) and includes(features, state) { kept[at] == ids }
   } by {
     ids_include(names, kept[at], state, ids, features)
-    ids_include(names, ids, features, kept[at], state)
     one_spelling(kept[at], ids)
   }
 
@@ -192,8 +189,5 @@ proof fn one_spelling(a: [Id], b: [Id]) {
   require (every id in a { b.has(id) }), every id in b { a.has(id) }
   claim a == b
 
-  if a.size > 0 and b.size > 0 {
-    prove a[a.size - 1] == b[b.size - 1]
-    one_spelling(a[..a.size - 1], b[..b.size - 1])
-  }
+  if a.size > 0 and b.size > 0 { one_spelling(a[..a.size - 1], b[..b.size - 1]) }
 }
