@@ -18,6 +18,11 @@ pub fn plan_any<S: Simulation>(
   novelty.plan(simulation, start, goals, options)
 }
 
+// The same for `replay`, which `plan` doesn't call.
+pub fn replay_any<S: Simulation>(simulation: S, start: S.State, actions: [S.Action]) -> S.State? {
+  novelty.replay(simulation, start, actions)
+}
+
 // A user who relies on a claim has it proved again with their own members, which can usually panic.
 // A Graph's members all can, so this is what such a user's proof has to do. The tests plan through
 // this too, since a test can't count the calls of a function by itself.
