@@ -169,6 +169,15 @@ test "the step limit covers all the goals together, and may be used up exactly" 
   expect reason == :step_limit and so_far.coverage.steps() == limit
 }
 
+// The random problems' plans are only a few actions long.
+test "a long plan calls step no more often than it has to" {
+  // Each hundredth place meets one more goal.
+  graph = corridor(List.filled_by(501, at => List.filled_by(at / 100, goal => goal)))
+  :found(found) =
+    plan_graph(graph, 0, [0, 1, 2, 3, 4], Options { max_steps: 500 }) else panic("expected a plan")
+  expect found.actions.size == 500 and found.coverage.steps() == 500
+}
+
 test "listing the goals avoids a dead end that the nearest one leads into" {
   graph = Graph {
     places: [
