@@ -43,12 +43,16 @@ fn main() {
 }
 ```
 
-States, actions, features and goals are your own types. A feature is one fact about a state, such as "jug 1 holds 5 liters", and can be anything that a Set can hold. Give many small facts rather than one that sums up the state, and include whatever a goal depends on. The four functions can't use ports, so keep any random generator in the state. demo/main.stet plays a dungeon with several goals.
+States, actions, features and goals are your own types. A feature is one fact about a state, such as "jug 1 holds 5 liters", and can be anything that a Set can hold. Give many small facts rather than one that sums up the state, and include whatever a goal depends on. Leave out two kinds:
+- **Facts that never change,** such as the walls. They don't help, and their combinations still cost: 900 features take about 15 s and 3 GB at width 3, however few states there are. `max_steps` doesn't limit that.
+- **Facts with no end of values,** such as a turn counter. Each new value looks like progress, so the search may never get stuck and never widen. It can then miss an easy plan, however many steps you allow.
+
+The four functions can't use ports, so keep any random generator in the state. demo/main.stet plays a dungeon with several goals.
 
 | Option | Default | What it does |
 |-|-|-|
 | `max_width` | 3 | The most features in a combination. Each state with n features has about n^width of them. |
-| `max_steps` | none | The most calls of `step`, in all. Set it if a feature has no end of values, as a score has, or planning may never end. |
+| `max_steps` | none | The most calls of `step`, in all. Without it, a feature that has no end of values can make planning run until memory is full. |
 | `order` | `:nearest_first` | Takes whichever goal is reached first. `:as_listed` follows your list, which can avoid a dead end. |
 
 A plan has its `actions`, the state at its `end`, the `milestones` at which goals were reached, and its `coverage`. That's the set of features that were seen, and for each search, its width and its counts of steps, refused steps, kept and pruned states, features and combinations. `novelty.replay(simulation, start, actions)` runs the actions again.
@@ -58,10 +62,10 @@ A plan has its `actions`, the state at its `end`, the `milestones` at which goal
 | Reason | What to try |
 |-|-|
 | `:width_limit` | A larger `max_width`. |
-| `:step_limit` | A larger `max_steps`. |
+| `:step_limit` | A larger `max_steps`, or leaving out a feature that has no end of values. |
 | `:nothing_new` | Finer features, or the goals in another order. A wider search would keep the same states. |
 
-A search holds its kept states and its combinations in memory. With 40 features to a state and a cheap step, width 2 ran about 700,000 steps a second, and a million kept states took 390 MB.
+A search holds its kept states and its combinations in memory. With 40 features to a state and a cheap step, width 2 ran about 700,000 steps a second, and a million kept states took 450 MB.
 
 ## What's proved
 These hold for any simulation, with any types of state, action, feature and goal.
@@ -69,13 +73,15 @@ These hold for any simulation, with any types of state, action, feature and goal
 - **The milestones.** After a milestone's `after` actions, its goal holds, and so do those of the milestones before it. No goal has two, every goal has one exactly when the plan was found, and no action comes after the last. With `:as_listed`, they follow your list.
 - **Pruning.** A state that doesn't end its search is pruned exactly when each combination of its features, up to the current width, has appeared in that search's start or in a state that it kept. No search reports more kept states than combinations. The combinations that it counts are those of its start and its kept states, each counted once.
 - **Giving up.** With `:width_limit`, a search from the plan's end gets stuck at each width up to `max_width`: it runs out of states, and none of its steps reaches a next goal while the earlier ones hold. With `:nothing_new`, that's so at every width, however large, and a wider search than the last would keep the same states. With `:step_limit`, the reported steps equal `max_steps`. terms.stet defines the search that's meant.
+- **Widening.** A pruned state isn't taken as a reason to widen if it has just the features of a kept state, or only some of those of the state before it.
 - **The limits.** The reported widths and steps stay within `max_width` and `max_steps`.
 
 Where the proofs stop:
 - They're about calls that return. Nothing proves that planning ends, or doesn't panic. Indexes and sums that aren't proved safe are checked at run time.
+- The rule on widening is proved for each pruned state, and only tested for a whole plan. Other states can still cause needless widening, so `:width_limit` doesn't promise that a wider search would keep more.
 - The count of combinations is proved for one search. That the plan's coverage passes each search's counts on unchanged is only tested.
 - That the reported steps are the real calls of your `step` is only proved for a single search, and for the simulation in graph.stet, since a claim can't count the calls of an unknown type's member.
-- If a claim of your own relies on one of these, your release proves it again with your simulation.
+- If a claim of your own relies on one of these, your release proves it again with your simulation. If it calls `replay`, and your `step` could panic, put it inside `if novelty.replay(…) returns end { … }`.
 
 ## What's only tested
 - That a whole plan calls `step` exactly as often as it reports, and no more often than `max_steps`. The real calls are counted.

@@ -37,8 +37,8 @@ pub data Options {
   max_width: Width = 3,
 
   // The most calls of the step function, over all the searches. Set this if a feature has no end of
-  // values, as a score or a clock has, since a search for a goal that it can't reach would never
-  // end.
+  // values, as a score or a clock has. A search may then never get stuck, and so never widen or
+  // end, even if there's a plan.
   max_steps: Size? = none,
 
   order: GoalOrder = :nearest_first,
