@@ -1,0 +1,67 @@
+// Plans tiny problems whose combinations would fill the memory, with the default limit on those.
+
+import novelty { Options, Simulation }
+
+// Tiles 0 to 4, with a coin on tile 2 that vanishes when the hero steps there.
+data Corridor { fixed_facts: Size }
+data Walker { tile: Int = 0, is_coin_there: Bool = true }
+type CorridorFact = tile(Int) | coin | fixed(Int)
+
+Corridor is Simulation {
+  fn actions(self, _hero: Walker) -> List<Int> { [1, -1] }
+
+  fn step(self, hero: Walker, by: Int) -> Walker? {
+    tile = hero.tile + by
+    if not (0 <= tile <= 4) { return none }
+    Walker { tile, is_coin_there: hero.is_coin_there and tile != 2 }
+  }
+
+  fn features(self, hero: Walker) -> List<CorridorFact> {
+    var facts = List.filled_by(@fixed_facts, fact => CorridorFact.fixed(fact))
+    facts.push(:tile(hero.tile))
+    if hero.is_coin_there { facts.push(:coin) }
+    facts
+  }
+
+  fn meets(self, hero: Walker, goal: Int) -> Bool { hero.tile == goal }
+}
+
+// Tiles 0 to 6, with a key on tile 0. The turn is a feature, so width 1 never gets stuck.
+data KeyWalk {}
+data Seeker { tile: Int = 3, has_key: Bool = false, turn: Int = 0 }
+type KeyFact = tile(Int) | has_key(Bool) | turn(Int)
+
+KeyWalk is Simulation {
+  fn actions(self, _hero: Seeker) -> List<Int> { [1, -1] }
+
+  fn step(self, hero: Seeker, by: Int) -> Seeker? {
+    tile = hero.tile + by
+    if not (0 <= tile <= 6) { return none }
+    Seeker { tile, has_key: hero.has_key or tile == 0, turn: hero.turn + 1 }
+  }
+
+  fn features(self, hero: Seeker) -> List<KeyFact> {
+    [:tile(hero.tile), :has_key(hero.has_key), :turn(hero.turn)]
+  }
+
+  fn meets(self, hero: Seeker, goal: Int) -> Bool { hero.has_key and hero.tile == goal }
+}
+
+fn walk_the_corridor() {
+  outcome = novelty.plan(Corridor { fixed_facts: 400 }, Walker {}, [9], Options { max_steps: 1000 })
+  :gave_up(_, so_far) = outcome else panic("there's no tile 9")
+  for search in so_far.coverage.searches {
+    if search.combinations > 5_000_000 { panic("a search held {search.combinations} combinations") }
+  }
+}
+
+fn fetch_the_key() {
+  outcome = novelty.plan(KeyWalk {}, Seeker {}, [6], Options { max_steps: 11_000_000 })
+  :found(plan) = outcome else panic("expected a plan")
+  if plan.actions != [-1, -1, -1, 1, 1, 1, 1, 1, 1] { panic("a bad plan: {plan.actions}") }
+}
+
+fn main() {
+  walk_the_corridor()
+  fetch_the_key()
+}
