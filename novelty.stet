@@ -41,6 +41,9 @@ pub data Options {
   // end, even if there's a plan.
   max_steps: Size? = none,
 
+  // The most combinations that one search may hold. Each search has all of this afresh.
+  max_combinations: Size? = 5_000_000,
+
   order: GoalOrder = :nearest_first,
 }
 

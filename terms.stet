@@ -200,7 +200,9 @@ pub spec fn Coverage.step_total(self) -> Int { @searches.sum(search => search.st
 // Whether no search kept more states than it saw combinations, and the caller's limits were kept.
 pub spec fn Coverage.is_within(self, options: Options) -> Bool {
   (every search in @searches {
-    search.kept <= search.combinations and search.width <= options.max_width
+    search.kept <= search.combinations
+      and search.width <= options.max_width
+      and if options.max_combinations is some(limit) { search.combinations <= limit }
   }) and if options.max_steps is some(limit) { @step_total() <= limit }
 }
 
