@@ -3,7 +3,7 @@
 
 import ./graph { Graph }
 
-pub data Rules { max_width: Int, max_steps: Int?, is_in_order: Bool }
+pub data Rules { max_width: Int, max_steps: Int?, max_combinations: Int?, is_in_order: Bool }
 
 pub data Counts {
   width: Int,
@@ -24,16 +24,16 @@ pub data Run {
   stop: Stop? = none,
 }
 
-pub type Stop = width_limit | step_limit | nothing_new
+pub type Stop = width_limit | step_limit | nothing_new | combination_limit
 
-// A stuck search says whether it pruned a place that's a reason to widen.
-type Ending = arrived | stuck(Bool) | out_of_steps
+// A stuck or full search says whether it pruned a place that's a reason to widen.
+type Ending = arrived | stuck(Bool) | full(Bool) | out_of_steps | not_run
 
 // Plans from place 0.
 pub fn plan(graph: Graph, goals: [Int], rules: Rules) -> Run {
   var run = Run { features: Set.of(graph.places[0].features) }
   while run.milestones.size < goals.size {
-    var width = 1
+    var width = 1, was_full = false
     while next_goal(graph, goals, rules, run, run.end) is none {
       match search(graph, goals, rules, width, edit run) {
         :arrived => {}
@@ -43,6 +43,15 @@ pub fn plan(graph: Graph, goals: [Int], rules: Rules) -> Run {
         } else if width == rules.max_width {
           run.stop = :width_limit
         }
+        :full(should_widen) => {
+          was_full = true
+          if not should_widen or width == rules.max_width { run.stop = :combination_limit }
+        }
+        :not_run => run.stop = :combination_limit
+      }
+
+      if was_full and run.stop is some(stop) and stop != :step_limit {
+        run.stop = :combination_limit
       }
 
       if run.stop is not none { return run }
@@ -72,6 +81,8 @@ fn search(graph: Graph, goals: [Int], rules: Rules, width: Int, edit run: Run) -
   var counts = Counts { width }, should_widen = false, ending: Ending? = none
   var kept: List<Set<Int>> = [Set.of(graph.places[run.end].features)]
   var seen = Set.of(combinations(graph.places[run.end].features, width))
+  if is_too_many(seen, rules) { return :not_run }
+
   var queue: List<(Int, List<Int>)> = [(run.end, run.actions)]
   while ending is none and not queue.is_empty() {
     (from, path) = queue.remove(0)
@@ -102,6 +113,9 @@ fn search(graph: Graph, goals: [Int], rules: Rules, width: Int, edit run: Run) -
         if features.size > width and not kept.has(features) and not has_only_lost {
           should_widen = true
         }
+      } else if is_too_many(seen.union(shown), rules) {
+        ending = :full(should_widen)
+        break
       } else {
         seen.add_all(shown)
         kept.push(features)
@@ -115,6 +129,10 @@ fn search(graph: Graph, goals: [Int], rules: Rules, width: Int, edit run: Run) -
   counts.features = seen.count(combination => combination.size == 1)
   run.searches.push(counts)
   ending else :stuck(should_widen)
+}
+
+fn is_too_many(seen: Set<List<Int>>, rules: Rules) -> Bool {
+  rules.max_combinations is some(limit) and seen.size > limit
 }
 
 // Every set of one to `width` of the features, each as a sorted list.

@@ -36,12 +36,11 @@ pub data Options {
   // The most features in a combination. A state with n features has about n^width combinations.
   max_width: Width = 3,
 
-  // The most calls of the step function, over all the searches. Set this if a feature has no end of
-  // values, as a score or a clock has. A search may then never get stuck, and so never widen or
-  // end, even if there's a plan.
+  // The most calls of the step function, over all the searches. If a feature has no end of values,
+  // as a score or a clock has, a search may only widen once it's full, so leave room for that.
   max_steps: Size? = none,
 
-  // The most combinations that one search may hold. Each search has all of this afresh.
+  // The most combinations that one search may hold. A search that needs more is full, and ends.
   max_combinations: Size? = 5_000_000,
 
   order: GoalOrder = :nearest_first,
@@ -56,7 +55,7 @@ pub type GoalOrder = nearest_first | as_listed
 pub type Outcome<S: Simulation> = found(Plan<S>) | gave_up(Reason, Plan<S>)
 
 // Why the planner stopped. None of these says that there's no plan.
-pub type Reason = width_limit | step_limit | nothing_new
+pub type Reason = width_limit | step_limit | nothing_new | combination_limit
 
 Reason is Shown {
   fn text(self) -> Text {
@@ -65,6 +64,8 @@ Reason is Shown {
       :step_limit => "no plan was found within max_steps, but a longer search may find one"
       :nothing_new =>
         "these features showed nothing new, but other features or goals may find a plan"
+      :combination_limit =>
+        "a search outgrew max_combinations, but a larger limit or fewer features may find a plan"
     }
   }
 }
@@ -94,7 +95,7 @@ pub fn Coverage.steps(self) -> Int {
 }
 
 // What one search did, from one state and at one width. The state that it started from isn't
-// counted as kept, and the one that reached a goal is neither kept nor pruned.
+// counted as kept, and one that reached a goal or made it full is neither kept nor pruned.
 pub data SearchCounts {
   width: Width,
   steps: Size = 0,    // Calls of the step function.
@@ -137,8 +138,8 @@ pub fn plan<S: Simulation>(
   claim made.coverage.is_within(options)
   claim if result is :gave_up(reason, _) { made.coverage.bears_out(reason, options) }
 
-  // Unless it runs out of steps, it only gives up if each width that it may use gets stuck on the
-  // way to the next goal. With `:nothing_new`, so does every larger width.
+  // Unless it runs out of steps or combinations, it only gives up if each width that it may use
+  // gets stuck on the way to the next goal. With `:nothing_new`, so does every larger width.
   claim if result is :gave_up(reason, _) {
     every width: Width {
       if reason.rules_out(width, options) {
@@ -227,7 +228,7 @@ pub fn replay<S: Simulation>(simulation: S, start: S.State, actions: [S.Action])
   state
 }
 
-// Searches at width 1, and starts again one wider each time that it gets stuck.
+// Searches at width 1, and starts again one wider each time that it gets stuck or is full.
 fn route_to_goal<S: Simulation>(
   simulation: S,
   start: S.State,
@@ -258,16 +259,19 @@ fn route_to_goal<S: Simulation>(
     return Route { actions: [], end: start, goal }
   }
 
-  var width: Width = 1
+  var width: Width = 1, was_any_full = false
   loop {
     invariant width <= options.max_width and if was_within { coverage.is_within(options) }
-    invariant every narrower in 1..width {
+    invariant was_any_full or every narrower in 1..width {
       gets_stuck(simulation, start, narrower, state => target.is_met(simulation, state))
     }
 
     decreases options.max_width - width
 
-    var search = Search<S>.new(simulation, start, width)
+    var search = Search<S>.new(simulation, start, width, options.max_combinations) catch _ {
+      fail Reason.combination_limit
+    }
+
     steps_left = options.max_steps.map(limit => limit - coverage.steps())
     ending = search.run(simulation, target, steps_left)
     coverage.searches.push(search.counts())
@@ -278,10 +282,16 @@ fn route_to_goal<S: Simulation>(
         return route
       }
       :out_of_steps => fail Reason.step_limit
-      :stuck => if not search.seen.could_widening_help { fail Reason.nothing_new }
+      :full => was_any_full = true
+      :stuck => {}
     }
 
-    if width == options.max_width { fail Reason.width_limit }
+    if not search.seen.could_widening_help or width == options.max_width {
+      // The other reasons would say that each of these searches got stuck.
+      if was_any_full { fail Reason.combination_limit }
+      fail if search.seen.could_widening_help { Reason.width_limit } else { Reason.nothing_new }
+    }
+
     width += 1
   }
 }

@@ -74,6 +74,7 @@ test "a reason only says why the planner stopped, and what else may work" {
     "no plan was found within max_width, but a wider search may find one",
     "no plan was found within max_steps, but a longer search may find one",
     "these features showed nothing new, but other features or goals may find a plan",
+    "a search outgrew max_combinations, but a larger limit or fewer features may find a plan",
   ]
 }
 
@@ -106,6 +107,8 @@ test "each reason can be given when there is a plan, and its advice can find tha
   expect plan(graph, 0, [0], Options { max_width: 1 }) is :gave_up(:width_limit, _)
   expect plan(graph, 0, [0], Options { max_width: 2, max_steps: 6 }) is :gave_up(:step_limit, _)
   expect plan(graph, 0, [0], Options { max_width: 2, max_steps: 7 }) is :found(_)
+  expect plan(graph, 0, [0], Options { max_combinations: 2 }) is :gave_up(:combination_limit, _)
+  expect plan(graph, 0, [0], Options { max_combinations: 3 }) is :found(_)
 
   graph.places[3].features = [1]
   expect plan(graph, 0, [0]) is :gave_up(:nothing_new, _)
@@ -241,6 +244,13 @@ fn random_problem(seed: u64) -> Problem {
   Problem { graph: random_graph(edit rng), goals, options }
 }
 
+// The same problem, with a limit on combinations that's often too small for it.
+fn cramped_problem(seed: u64) -> Problem {
+  var problem = random_problem(seed), rng = random.new(~seed)
+  problem.options.max_combinations = Size(rng.below(if rng.below(2) == 0 { 8 } else { 40 }))
+  problem
+}
+
 fn Outcome.parts(self) -> (Reason?, Plan<S>) {
   match self {
     :found(found) => (none, found)
@@ -250,12 +260,18 @@ fn Outcome.parts(self) -> (Reason?, Plan<S>) {
 
 test "plans and counts agree with the model's, however planning ends" {
   var endings = Map<Text, Int>()
-  for seed in 0..6000 {
-    Problem { graph, goals, options } = random_problem(u64(seed))
+  for seed in 0..12_000 {
+    Problem { graph, goals, options } = if seed < 6000 {
+      random_problem(u64(seed))
+    } else {
+      cramped_problem(u64(seed))
+    }
+
     (reason, actual) = plan_graph(graph, 0, goals, options).parts()
     expected = model.plan(graph, goals, model.Rules {
       max_width: options.max_width,
       max_steps: options.max_steps,
+      max_combinations: options.max_combinations,
       is_in_order: options.order == :as_listed,
     })
 
@@ -267,7 +283,7 @@ test "plans and counts agree with the model's, however planning ends" {
     endings.increment(reason?.name else if actual.widths().has(2) { "widened" } else { "found" })
   }
 
-  expect endings.size == 5 and endings.all((_, count) => count >= 50)
+  expect endings.size == 6 and endings.all((_, count) => count >= 50)
 }
 
 fn as_model_counts(counts: SearchCounts) -> model.Counts {

@@ -6,6 +6,7 @@ import ./graph { Graph }
 import ./novelty { Options, Outcome, SearchCounts, Simulation, Width, leads_to }
 import ./search { Search }
 import ./target { Target }
+import ./trie { Full }
 
 // Nothing calls this, so it has all that `plan` claims proved for a type about which only the trait
 // is known. Without it, the proofs would only cover Graph and the simulations in demo/ and test/.
@@ -52,11 +53,12 @@ pub fn search_graph(
   target: Target<Graph>,
   width: Width,
   max_steps: Size?,
-) -> SearchCounts {
-  claim Graph.step.calls.size == result.steps
+  max_combinations: Size?,
+) -> SearchCounts fails Full {
+  claim Graph.step.calls.size == if succeeds { result.steps } else { 0 }
   claim if succeeds and max_steps is some(limit) { Graph.step.calls.size <= limit }
 
-  var search = Search<Graph>.new(simulation, start, width)
+  var search = Search<Graph>.new(simulation, start, width, max_combinations)
   _ = search.run(simulation, target, max_steps)
   search.counts()
 }

@@ -8,11 +8,13 @@ import ./novelty {
 }
 import ./seen { Seen, Width, has_seen_all }
 import ./target { Target }
+import ./trie { Full }
 
 // The actions that lead to a state, and the position of the goal that's reached there.
 pub data Route<S: Simulation> { actions: List<S.Action>, end: S.State, goal: Size }
 
-pub type Ending<S: Simulation> = reached(Route<S>) | stuck | out_of_steps
+// A search is full when a state that it would keep would take it past its limit on combinations.
+pub type Ending<S: Simulation> = reached(Route<S>) | stuck | full | out_of_steps
 
 // The last step on the way to a kept state.
 data Arrival<Action> { parent: Size, action: Action }
@@ -29,11 +31,21 @@ pub type Search<S: Simulation> {
   claim @states.size == @arrivals.size + 1 and @states.size == @seen.shown.size
   claim every at, arrival in @arrivals { arrival.parent <= at }
 
-pub fn Search.new(simulation: S, start: S.State, width: Width) -> Search<S> {
-  claim result.is_of(simulation) and identical(result.states, [start])
-  claim result.seen.width == width and result.steps == 0
+// Fails if the start alone has too many combinations.
+pub fn Search.new(
+  simulation: S,
+  start: S.State,
+  width: Width,
+  max_combinations: Size? = none,
+) -> Search<S> fails Full {
+  claim if succeeds {
+    result.is_of(simulation) and identical(result.states, [start])
+  }
 
-  Search { states: [start], arrivals: [], seen: Seen.new(width, simulation.features(start)) }
+  claim if succeeds { result.seen.width == width and result.steps == 0 }
+
+  seen = Seen.new(width, simulation.features(start), max_combinations)
+  Search { states: [start], arrivals: [], seen }
 }
 
 // Explores until a step leads to a state that meets the target.
@@ -122,7 +134,7 @@ pub fn Search.run(edit self, simulation: S, target: Target<S>, max_steps: Int?) 
         return :reached(Route { actions, end: state, goal })
       }
 
-      @keep_if_new(simulation, state, Arrival { parent, action })
+      @keep_if_new(simulation, state, Arrival { parent, action }) catch _ { return :full }
     }
 
     parent += 1
@@ -142,7 +154,7 @@ pub fn Search.counts(self) -> SearchCounts {
     refused: @refused,
     kept: @arrivals.size,
     pruned: @pruned,
-    features: @seen.features.size,
+    features: @seen.kept_feature_count,
     combinations: @seen.combination_count(),
   }
 }
@@ -153,7 +165,7 @@ fn Search.keep_if_new(
   simulation: S,
   take state: S.State,
   take arrival: Arrival<S.Action>,
-) {
+) fails Full {
   require arrival.parent < @states.size
   spec from = (old @states)[old arrival.parent]
   spec features = features_of(simulation, old state)

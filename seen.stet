@@ -2,15 +2,18 @@
 
 part proofs/seen
 
-import ./trie { Id, Trie, extends, is_rising, without }
+import ./trie { Full, Id, Trie, extends, is_rising, without }
 
 // The most features that a combination may have.
 pub type Width = Int where it >= 1
 
 pub type Seen<Feature: Key + Owned + Copy> {
   pub readonly width: Width,
-  pub readonly features: Set<Feature>,  // A feature's id is its position.
   combinations: Trie,
+
+  // Each feature that was come across, even in a state that didn't fit. Its id is its position.
+  pub readonly features: Set<Feature>,
+  pub readonly kept_feature_count: Size,  // How many are in the start or an admitted state.
 
   // The features of the start, and then of each state that was admitted.
   kept: Set<List<Id>>,
@@ -30,27 +33,39 @@ pub type Seen<Feature: Key + Owned + Copy> {
       == any ids in @kept.keys() { extends(combination, [], ids, @width) }
   }
 
-// Begins with the features of the state that the search starts from.
-pub fn Seen.new(width: Width, start: [Feature]) -> Seen<Feature> {
-  claim result.width == width and identical(result.shown, [start])
+// Begins with the features of the state that the search starts from, or fails if they alone have
+// more combinations than the limit.
+pub fn Seen.new(width: Width, start: [Feature], limit: Size? = none) -> Seen<Feature> fails Full {
+  claim if succeeds { result.width == width and identical(result.shown, [start]) }
 
-  var features = Set<Feature>(), combinations = Trie.new()
+  var features = Set<Feature>(), combinations = Trie.new(limit)
   ids = rising_ids(edit features, start)
   combinations.add_combinations(ids, width)
-  Seen { width, features, combinations, kept: Set.of([ids]), shown: proof_only([start]) }
+  Seen {
+    width,
+    combinations,
+    kept_feature_count: features.size,
+    features,
+    kept: Set.of([ids]),
+    shown: proof_only([start]),
+  }
 }
 
 // Records a state's features, and returns whether any combination of them is new. `parent` is the
-// position of the kept state that it came from.
-pub fn Seen.admit(edit self, features: [Feature], parent: Size = 0) -> Bool {
+// position of the kept state that it came from. It fails if the new ones would pass the limit, and
+// then the state is neither admitted nor pruned.
+pub fn Seen.admit(edit self, features: [Feature], parent: Size = 0) -> Bool fails Full {
   require parent < @kept.size
-  claim result == not has_seen_all(old @shown, features, @width)
-  claim identical(@shown, if result { old @shown + [features] } else { old @shown })
+  spec is_admitted = succeeds and result
+  spec is_pruned = succeeds and not result
+
+  claim is_pruned == has_seen_all(old @shown, features, @width)
+  claim identical(@shown, if is_admitted { old @shown + [features] } else { old @shown })
   claim @width == old @width
 
   // Coming back to a kept state, or only losing features, is never a reason to widen.
   claim if @could_widening_help and not old @could_widening_help {
-    not result and not includes((old @shown)[parent], features) and every state in old @shown {
+    is_pruned and not includes((old @shown)[parent], features) and every state in old @shown {
       not (includes(state, features) and includes(features, state))
     }
   }
@@ -58,7 +73,7 @@ pub fn Seen.admit(edit self, features: [Feature], parent: Size = 0) -> Bool {
   // Until widening could help, each answer is the one that any larger width would give too.
   claim if not @could_widening_help {
     not old @could_widening_help and every wider: Width {
-      if wider > @width { result == not has_seen_all(old @shown, features, wider) }
+      if wider > @width { is_pruned == has_seen_all(old @shown, features, wider) }
     }
   }
 
@@ -74,6 +89,7 @@ pub fn Seen.admit(edit self, features: [Feature], parent: Size = 0) -> Bool {
   }
 
   @kept.put(ids)
+  @kept_feature_count = @features.size
   @shown = proof_only(@shown + [features])
   true
 }

@@ -175,7 +175,7 @@ pub spec fn shows<S: Simulation>(simulation: S, state: S.State, combination: [S.
 pub spec fn Reason.rules_out(self, width: Int, options: Options) -> Bool {
   match self {
     :width_limit => width <= options.max_width
-    :step_limit => false
+    :step_limit | :combination_limit => false
     :nothing_new => true
   }
 }
@@ -211,6 +211,7 @@ pub spec fn Coverage.bears_out(self, reason: Reason, options: Options) -> Bool {
   match reason {
     :width_limit => @searches.last() is some(search) and search.width == options.max_width
     :step_limit => options.max_steps is some(limit) and @step_total() == limit
+    :combination_limit => options.max_combinations is not none
     :nothing_new => true
   }
 }

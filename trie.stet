@@ -14,8 +14,16 @@ const root: Node = 0
 
 data Link { prefix: Node, last: Id }
 
-// For proofs, `spelled` lists the ids in each node's combination.
-pub type Trie { links: Set<Link>, spelled: ProofOnly<List<List<Id>>> }
+// The combinations to add would take the trie past its limit.
+pub data Full {}
+
+pub type Trie {
+  pub readonly limit: Size?,  // The most combinations that it may hold, even for a moment.
+  links: Set<Link>,
+  spelled: ProofOnly<List<List<Id>>>,  // The ids in each node's combination.
+}
+  claim if @limit is some(limit) { @links.size <= limit }
+
   // Each node spells out its own combination, so none is stored or counted twice.
   claim @spelled.size == @links.size + 1 and @spelled[0].size == 0
   claim every at in 0..@links.size {
@@ -28,10 +36,10 @@ pub type Trie { links: Set<Link>, spelled: ProofOnly<List<List<Id>>> }
     every earlier in 0..later { @spelled[earlier] != @spelled[later] }
   }
 
-pub fn Trie.new() -> Trie {
+pub fn Trie.new(limit: Size?) -> Trie {
   claim every combination: List<Id> { result.has(combination) == combination.is_empty() }
 
-  Trie { links: Set(), spelled: proof_only([[]]) }
+  Trie { limit, links: Set(), spelled: proof_only([[]]) }
 }
 
 // The number of combinations, not counting the empty one.
@@ -41,30 +49,40 @@ pub fn Trie.size(self) -> Size {
   @links.size
 }
 
-// Adds every combination of up to `width` of the ids.
-pub fn Trie.add_combinations(edit self, ids: [Id], width: Int) {
+// Adds every combination of up to `width` of the ids, or none of them if they don't all fit. It
+// fails at the first that doesn't, so the limit bounds its work too.
+pub fn Trie.add_combinations(edit self, ids: [Id], width: Int) fails Full {
   proved require is_rising(ids) and width >= 1
-  claim @has_gained(old self, [], ids, width)
+  claim if succeeds { @has_gained(old self, [], ids, width) }
 
-  @add_all(root, ids, width)
+  before = @size()
+  @add_all(root, ids, width) catch full {
+    @truncate(before)
+    fail full
+  }
 }
 
 // Does the same, given that every combination of `known` is here already. A step usually changes
 // few features, so this skips most of the work.
-pub fn Trie.add_combinations_beyond(edit self, known: [Id], ids: [Id], width: Int) {
+pub fn Trie.add_combinations_beyond(edit self, known: [Id], ids: [Id], width: Int) fails Full {
   proved require is_rising(known) and is_rising(ids) and width >= 1
   proved require every combination: List<Id> {
     if extends(combination, [], known, width) { @has(combination) }
   }
 
-  claim @has_gained(old self, [], ids, width)
+  claim if succeeds { @has_gained(old self, [], ids, width) }
   claim @size() >= (old self).size()
-  claim (@size() == (old self).size()) == every combination: List<Id> {
+  claim (succeeds and @size() == (old self).size()) == every combination: List<Id> {
     if extends(combination, [], ids, width) { (old self).has(combination) }
   }
 
   fresh = without(ids, known)
-  @add_fresh(root, ids, fresh, width)
+  before = @size()
+  @add_fresh(root, ids, fresh, width) catch full {
+    @truncate(before)
+    fail full
+  }
+
   proof if @size() > (old self).size() {
     added = @spelled[(old @spelled).size]
     prove @has(added) and not (old self).has(added)
@@ -73,11 +91,11 @@ pub fn Trie.add_combinations_beyond(edit self, known: [Id], ids: [Id], width: In
 
 // Adds each combination that extends the prefix by up to `room` of the ids.
 // allow(deep-input): It's as deep as a combination is long, and a depth of n takes 2^n of those.
-fn Trie.add_all(edit self, prefix: Node, ids: [Id], room: Int) {
+fn Trie.add_all(edit self, prefix: Node, ids: [Id], room: Int) fails Full {
   proved require prefix < @spelled.size and is_rising(ids) and room >= 1
   spec start = (old @spelled)[prefix]
 
-  claim @has_gained(old self, start, ids, room)
+  claim if succeeds { @has_gained(old self, start, ids, room) }
   claim terminates
 
   for at, id in ids {
@@ -96,13 +114,13 @@ fn Trie.add_all(edit self, prefix: Node, ids: [Id], room: Int) {
 
 // Like `add_all`, where only the combinations that have one of the `fresh` ids can be missing.
 // allow(deep-input): It's no deeper than `add_all`.
-fn Trie.add_fresh(edit self, prefix: Node, ids: [Id], fresh: [Id], room: Int) {
+fn Trie.add_fresh(edit self, prefix: Node, ids: [Id], fresh: [Id], room: Int) fails Full {
   proved require prefix < @spelled.size and is_rising(ids) and room >= 1
   proved require is_rising(fresh) and every id in fresh { ids.has(id) }
   spec start = (old @spelled)[prefix]
 
   proved require @lacks_only(start, ids, fresh, room)
-  claim @has_gained(old self, start, ids, room)
+  claim if succeeds { @has_gained(old self, start, ids, room) }
   claim terminates
 
   if room == 1 {
@@ -140,18 +158,27 @@ fn Trie.add_fresh(edit self, prefix: Node, ids: [Id], fresh: [Id], room: Int) {
 }
 
 // Returns the node for the prefix followed by `last`, and adds it if it's new.
-fn Trie.add(edit self, prefix: Node, last: Id) -> Node {
+fn Trie.add(edit self, prefix: Node, last: Id) -> Node fails Full {
   proved require prefix < @spelled.size
   spec combination = (old @spelled)[prefix] + [last]
 
-  claim result < @spelled.size and @spelled[result] == combination
+  claim if succeeds { result < @spelled.size and @spelled[result] == combination }
   claim @spelled == old @spelled or @spelled == old @spelled + [combination]
 
   link = Link { prefix, last }
   if @links.position(link) is some(at) { return Node(at + 1) }
+  if @limit == @links.size { fail Full {} }
   @links.add(link)
   @spelled = proof_only(@spelled + [combination])
   Node(@links.size)
+}
+
+// Keeps just the first `size` combinations that were added.
+fn Trie.truncate(edit self, size: Size) {
+  proved require size <= @links.size
+
+  while @links.size > size { @links.swap_remove(@links.key_at(@links.size - 1)) }
+  @spelled = proof_only(@spelled[..=size])
 }
 
 // Returns the ids that aren't among the others.
