@@ -1,6 +1,7 @@
 // Plans tiny problems whose combinations would fill the memory, with the default limit on those.
+// limit.tests tries the same problems with small limits.
 
-import novelty { Options, Simulation }
+import novelty { Options, Plan, SearchCounts, Simulation }
 
 // Tiles 0 to 4, with a coin on tile 2 that vanishes when the hero steps there.
 data Corridor { fixed_facts: Size }
@@ -47,18 +48,37 @@ KeyWalk is Simulation {
   fn meets(self, hero: Seeker, goal: Int) -> Bool { hero.has_key and hero.tile == goal }
 }
 
-fn walk_the_corridor() {
-  outcome = novelty.plan(Corridor { fixed_facts: 400 }, Walker {}, [9], Options { max_steps: 1000 })
-  :gave_up(_, so_far) = outcome else panic("there's no tile 9")
-  for search in so_far.coverage.searches {
-    if search.combinations > 5_000_000 { panic("a search held {search.combinations} combinations") }
+// A search's width, steps, refused, kept, pruned, features and combinations.
+type Row = (Int, Int, Int, Int, Int, Int, Int)
+
+fn rows<S: Simulation>(plan: Plan<S>) -> List<Row> { plan.coverage.searches.map(row) }
+
+fn row(counts: SearchCounts) -> Row {
+  SearchCounts { width, steps, refused, kept, pruned, features, combinations } = counts
+  (width, steps, refused, kept, pruned, features, combinations)
+}
+
+fn check_searches<S: Simulation>(plan: Plan<S>, expected: List<Row>) {
+  if rows(plan) != expected {
+    panic("expected the searches {expected}, but got {rows(plan)}")
   }
 }
 
+// The start alone has 685 million triples, so there's no third search.
+fn walk_the_corridor() {
+  corridor = Corridor { fixed_facts: 1600 }
+  outcome = novelty.plan(corridor, Walker {}, [9], Options { max_steps: 1000 })
+  :gave_up(:combination_limit, so_far) = outcome else panic("expected the limit")
+  check_searches(so_far, [(1, 10, 2, 4, 4, 1606, 1606), (2, 10, 2, 4, 4, 1606, 1_290_408)])
+}
+
 fn fetch_the_key() {
-  outcome = novelty.plan(KeyWalk {}, Seeker {}, [6], Options { max_steps: 11_000_000 })
-  :found(plan) = outcome else panic("expected a plan")
+  :found(plan) = novelty.plan(KeyWalk {}, Seeker {}, [6]) else panic("expected a plan")
   if plan.actions != [-1, -1, -1, 1, 1, 1, 1, 1, 1] { panic("a bad plan: {plan.actions}") }
+  check_searches(plan, [
+    (1, 9_999_987, 2_499_995, 4_999_993, 2_499_998, 5_000_000, 5_000_000),
+    (2, 67, 6, 37, 23, 19, 79),
+  ])
 }
 
 fn main() {
