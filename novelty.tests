@@ -172,6 +172,48 @@ test "the step limit covers all the goals together, and may be used up exactly" 
   expect reason == :step_limit and so_far.coverage.steps() == limit
 }
 
+test "a full search is blamed even if a wider one then gets stuck" {
+  // Width 1 prunes place 3, and so gets to place 7. Width 2 keeps it, and so prunes place 6.
+  graph = Graph {
+    places: [
+      Place { exits: [1, 2] },
+      Place { exits: [3, 4], features: [1] },
+      Place { features: [2] },
+      Place { exits: [5], features: [1, 2] },
+      Place { exits: [6], features: [4] },
+      Place { features: [3] },
+      Place { exits: [7], features: [3] },
+      Place { exits: [8], features: [5, 6] },
+      Place { flags: [0] },
+    ],
+  }
+
+  :gave_up(reason, so_far) =
+    plan(graph, 0, [0], Options { max_combinations: 5 }) else panic("expected no plan")
+  expect reason == :combination_limit and so_far.widths() == [1, 2]
+  expect not so_far.coverage.searches.any(search => search.features > 4)
+  expect plan(graph, 0, [0], Options { max_combinations: 6 }) is :found(_)
+}
+
+test "a full search isn't blamed for a later goal" {
+  // Width 1 prunes place 3, and is full at place 5. Width 2 reaches the first goal before that.
+  graph = Graph {
+    places: [
+      Place { exits: [1, 2] },
+      Place { exits: [3, 4], features: [1] },
+      Place { features: [2] },
+      Place { exits: [6], features: [1, 2] },
+      Place { exits: [5], features: [4] },
+      Place { features: [5, 6] },
+      Place { flags: [0] },
+    ],
+  }
+
+  :gave_up(reason, so_far) =
+    plan(graph, 0, [0, 1], Options { max_combinations: 4 }) else panic("expected no plan")
+  expect reason == :nothing_new and so_far.widths() == [1, 2, 1]
+}
+
 // The random problems' plans are only a few actions long.
 test "a long plan calls step no more often than it has to" {
   // Each hundredth place meets one more goal.
@@ -301,6 +343,24 @@ test "a plan replays to its goals, and no search keeps more states than combinat
     at = replay(graph, 0, actual.actions[..milestone.after]) else panic("an action was refused")
     expect graph.places[at].flags.has(goals[milestone.goal])
   }
+}
+
+test "a limit on combinations changes nothing if it's enough, and is never passed if it isn't" {
+  var cut_short = 0
+  for seed in 0..2000 {
+    Problem { graph, goals, options } = random_problem(u64(seed))
+    unlimited = plan(graph, 0, goals, Options { ..options, max_combinations: none })
+    needed = unlimited.parts().1.coverage.searches.map(search => search.combinations).max() else 0
+    expect plan(graph, 0, goals, Options { ..options, max_combinations: needed }) == unlimited
+    if needed == 0 { continue }
+
+    (reason, limited) =
+      plan(graph, 0, goals, Options { ..options, max_combinations: needed - 1 }).parts()
+    expect limited.coverage.searches.all(search => search.combinations < needed)
+    if reason == :combination_limit { cut_short += 1 }
+  }
+
+  expect cut_short >= 500
 }
 
 test "when widening stops early, no wider search would have gone further" {

@@ -28,6 +28,7 @@ test "order and repeats don't make a combination new" {
 // There are few features, so that states overlap.
 type FewFeatures = Int where 0 <= it < 7
 type SmallWidth = Int where 1 <= it <= 5
+type SmallLimit = Int where 0 <= it <= 40
 
 test "it agrees with a plain set of combinations" (
   width: SmallWidth,
@@ -45,4 +46,35 @@ test "it agrees with a plain set of combinations" (
     expect seen.combination_count() == expected.size
     expect seen.features.size == expected.count(combination => combination.size == 1)
   }
+}
+
+test "a state is refused just when it doesn't fit, and then adds no combinations" (
+  width: SmallWidth,
+  limit: SmallLimit,
+  states: List<(List<FewFeatures>, u8)>,
+) {
+  var seen = Seen<Int>.new(width, [], Size(limit)), expected = Set<List<Int>>()
+  for (state, pick) in states {
+    features = state.map(Int)
+    needed = expected.union(Set.of(model.combinations(features, width)))
+    parent = Int(pick) % seen.kept.size
+    if needed.size > limit {
+      expect seen.admit(features, parent) fails Full {}
+    } else {
+      expect seen.admit(features, parent) == (needed.size > expected.size)
+      expected = needed
+    }
+
+    expect seen.combination_count() == expected.size
+  }
+}
+
+// Working out all of its 10^14 combinations would never end.
+test "a vast state costs only the limit's worth, as the start or later" {
+  vast = List.filled_by(2000, feature => feature)
+  expect Seen<Int>.new(5, vast, 1000) fails Full {}
+
+  var seen = Seen<Int>.new(5, [0, 1], 1000)
+  expect seen.admit(vast) fails Full {}
+  expect seen.combination_count() == 3 and seen.kept_feature_count == 2
 }
