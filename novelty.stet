@@ -262,6 +262,7 @@ fn route_to_goal<S: Simulation>(
   var width: Width = 1, was_any_full = false
   loop {
     invariant width <= options.max_width and if was_within { coverage.is_within(options) }
+    invariant if was_any_full { options.max_combinations is not none }
     invariant was_any_full or every narrower in 1..width {
       gets_stuck(simulation, start, narrower, state => target.is_met(simulation, state))
     }

@@ -43,6 +43,11 @@ pub fn Search.new(
   }
 
   claim if succeeds { result.seen.width == width and result.steps == 0 }
+  claim if succeeds {
+    result.seen.limit() == max_combinations
+  } else {
+    max_combinations is not none
+  }
 
   seen = Seen.new(width, simulation.features(start), max_combinations)
   Search { states: [start], arrivals: [], seen }
@@ -81,7 +86,8 @@ pub fn Search.run(edit self, simulation: S, target: Target<S>, max_steps: Int?) 
 
   claim if max_steps is some(limit) { @steps <= max(limit, old @steps) }
   claim if result is :out_of_steps { max_steps is some(limit) and @steps >= limit }
-  claim @seen.width == old @seen.width
+  claim if result is :full { @seen.limit() is not none }
+  claim @seen.width == old @seen.width and @seen.limit() == (old @seen).limit()
 
   var parent: Size = 0
   while parent < @states.size {
@@ -147,6 +153,7 @@ pub fn Search.counts(self) -> SearchCounts {
   claim result.width == @seen.width and result.steps == @steps
   claim result.kept == @states.size - 1 and result.kept <= result.combinations
   claim result.combinations == @seen.combination_total()
+  claim if @seen.limit() is some(limit) { result.combinations <= limit }
 
   SearchCounts {
     width: @seen.width,
@@ -176,7 +183,7 @@ fn Search.keep_if_new(
     @is_of(simulation)
   }
 
-  claim identical(@states, if is_pruned { old @states } else { old @states + [old state] })
+  claim identical(@states, if is_pruned or fails { old @states } else { old @states + [old state] })
   claim every width: Width {
     if (old self).is_of(simulation) and @stands_for(width) {
       (old self).stands_for(width)
@@ -184,7 +191,8 @@ fn Search.keep_if_new(
     }
   }
 
-  claim @has_seen(features) and @seen.width == old @seen.width
+  claim if succeeds { @has_seen(features) } else { not is_pruned and @seen.limit() is not none }
+  claim @seen.width == old @seen.width and @seen.limit() == (old @seen).limit()
   claim every other: List<S.Feature> {
     if (old self).has_seen(other) { @has_seen(other) }
   }

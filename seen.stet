@@ -37,6 +37,7 @@ pub type Seen<Feature: Key + Owned + Copy> {
 // more combinations than the limit.
 pub fn Seen.new(width: Width, start: [Feature], limit: Size? = none) -> Seen<Feature> fails Full {
   claim if succeeds { result.width == width and identical(result.shown, [start]) }
+  claim if succeeds { result.limit() == limit } else { limit is not none }
 
   var features = Set<Feature>(), combinations = Trie.new(limit)
   ids = rising_ids(edit features, start)
@@ -61,7 +62,8 @@ pub fn Seen.admit(edit self, features: [Feature], parent: Size = 0) -> Bool fail
 
   claim is_pruned == has_seen_all(old @shown, features, @width)
   claim identical(@shown, if is_admitted { old @shown + [features] } else { old @shown })
-  claim @width == old @width
+  claim @width == old @width and @limit() == (old self).limit()
+  claim if fails { @limit() is not none }
 
   // Coming back to a kept state, or only losing features, is never a reason to widen.
   claim if @could_widening_help and not old @could_widening_help {
@@ -109,6 +111,7 @@ fn Seen.is_seen_whole(self, ids: [Id], parent: Size) -> Bool {
 
 pub fn Seen.combination_count(self) -> Size {
   claim result >= @shown.size - 1 and result == @combination_total()
+  claim if @limit() is some(limit) { result <= limit }
 
   @combinations.size()
 }
@@ -147,6 +150,8 @@ fn id_for<Feature: Key + Owned + Copy>(edit known: Set<Feature>, feature: Featur
 }
 
 // The claims above are written in terms of these definitions, which are never compiled.
+
+pub spec fn Seen.limit(self) -> Size? { @combinations.limit }
 
 // How many different combinations the kept states have, apart from the empty one.
 pub spec fn Seen.combination_total(self) -> Int { @combinations.all().size - 1 }

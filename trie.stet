@@ -38,6 +38,7 @@ pub type Trie {
 
 pub fn Trie.new(limit: Size?) -> Trie {
   claim every combination: List<Id> { result.has(combination) == combination.is_empty() }
+  claim result.limit == limit
 
   Trie { limit, links: Set(), spelled: proof_only([[]]) }
 }
@@ -45,6 +46,7 @@ pub fn Trie.new(limit: Size?) -> Trie {
 // The number of combinations, not counting the empty one.
 pub fn Trie.size(self) -> Size {
   claim result == @all().size - 1
+  claim if @limit is some(limit) { result <= limit }
 
   @links.size
 }
@@ -54,9 +56,15 @@ pub fn Trie.size(self) -> Size {
 pub fn Trie.add_combinations(edit self, ids: [Id], width: Int) fails Full {
   proved require is_rising(ids) and width >= 1
   claim if succeeds { @has_gained(old self, [], ids, width) }
+  claim if fails {
+    @all() == (old self).all() and (old self).has_no_room_for(ids, width)
+  }
+
+  claim @limit == old @limit
 
   before = @size()
   @add_all(root, ids, width) catch full {
+    proof no_room_is_left(old self, self, ids, width)
     @truncate(before)
     fail full
   }
@@ -71,6 +79,11 @@ pub fn Trie.add_combinations_beyond(edit self, known: [Id], ids: [Id], width: In
   }
 
   claim if succeeds { @has_gained(old self, [], ids, width) }
+  claim if fails {
+    @all() == (old self).all() and (old self).has_no_room_for(ids, width)
+  }
+
+  claim @limit == old @limit
   claim @size() >= (old self).size()
   claim (succeeds and @size() == (old self).size()) == every combination: List<Id> {
     if extends(combination, [], ids, width) { (old self).has(combination) }
@@ -79,6 +92,7 @@ pub fn Trie.add_combinations_beyond(edit self, known: [Id], ids: [Id], width: In
   fresh = without(ids, known)
   before = @size()
   @add_fresh(root, ids, fresh, width) catch full {
+    proof no_room_is_left(old self, self, ids, width)
     @truncate(before)
     fail full
   }
@@ -96,6 +110,8 @@ fn Trie.add_all(edit self, prefix: Node, ids: [Id], room: Int) fails Full {
   spec start = (old @spelled)[prefix]
 
   claim if succeeds { @has_gained(old self, start, ids, room) }
+  claim if fails { @fell_short(old self, start, ids, room) }
+  claim @limit == old @limit
   claim terminates
 
   for at, id in ids {
@@ -121,6 +137,8 @@ fn Trie.add_fresh(edit self, prefix: Node, ids: [Id], fresh: [Id], room: Int) fa
 
   proved require @lacks_only(start, ids, fresh, room)
   claim if succeeds { @has_gained(old self, start, ids, room) }
+  claim if fails { @fell_short(old self, start, ids, room) }
+  claim @limit == old @limit
   claim terminates
 
   if room == 1 {
@@ -140,6 +158,7 @@ fn Trie.add_fresh(edit self, prefix: Node, ids: [Id], fresh: [Id], room: Int) fa
 
     spec before = self
     spec rest_before = rest
+    proof next_id_extends(start, ids, at, room)
     node = @add(prefix, id)
     spec between = self
     if id == rest[0] {
@@ -164,6 +183,9 @@ fn Trie.add(edit self, prefix: Node, last: Id) -> Node fails Full {
 
   claim if succeeds { result < @spelled.size and @spelled[result] == combination }
   claim @spelled == old @spelled or @spelled == old @spelled + [combination]
+  claim fails == (not (old self).has(combination) and old @limit == old @links.size)
+  claim if fails { identical(self, old self) }
+  claim @limit == old @limit
 
   link = Link { prefix, last }
   if @links.position(link) is some(at) { return Node(at + 1) }
@@ -176,8 +198,14 @@ fn Trie.add(edit self, prefix: Node, last: Id) -> Node fails Full {
 // Keeps just the first `size` combinations that were added.
 fn Trie.truncate(edit self, size: Size) {
   proved require size <= @links.size
+  claim @spelled == (old @spelled)[..=size] and @limit == old @limit
 
-  while @links.size > size { @links.swap_remove(@links.key_at(@links.size - 1)) }
+  while @links.size > size {
+    invariant size <= @links.size and @links.keys().is_prefix_of((old @links).keys())
+
+    @links.swap_remove(@links.key_at(@links.size - 1))
+  }
+
   @spelled = proof_only(@spelled[..=size])
 }
 
@@ -228,5 +256,16 @@ pub spec fn Trie.has(self, combination: [Id]) -> Bool { @spelled.has(combination
 pub spec fn Trie.has_gained(self, before: Trie, start: [Id], ids: [Id], room: Int) -> Bool {
   before.spelled.is_prefix_of(@spelled) and every combination: List<Id> {
     @has(combination) == (before.has(combination) or extends(combination, start, ids, room))
+  }
+}
+
+// Whether what's here and the combinations of the ids come to more than the limit, not counting the
+// empty one.
+pub spec fn Trie.has_no_room_for(self, ids: [Id], width: Int) -> Bool {
+  limit = @limit else return false
+  any needed: List<List<Id>> {
+    needed.size - 1 > limit
+      and needed.all_distinct(each => each)
+      and every combination in needed { @has(combination) or extends(combination, [], ids, width) }
   }
 }

@@ -10,6 +10,19 @@ spec fn Trie.is_gaining(self, first: Trie, start: [Id], ids: [Id], at: Int, room
   }
 }
 
+// Where a walk stops short of `has_gained`: it has reached the limit with nothing but extensions of
+// `start`, and one of those is still missing.
+spec fn Trie.fell_short(self, first: Trie, start: [Id], ids: [Id], room: Int) -> Bool {
+  first.spelled.is_prefix_of(@spelled)
+    and @limit == @links.size
+    and (every combination: List<Id> {
+      if @has(combination) {
+        first.has(combination) or extends(combination, start, ids, room)
+      }
+    })
+    and any missing: List<Id> { extends(missing, start, ids, room) and not @has(missing) }
+}
+
 spec fn avoids(combination: [Id], from: Size, fresh: [Id]) -> Bool {
   every at in from..combination.size { not fresh.has(combination[at]) }
 }
@@ -107,4 +120,33 @@ proof fn later_ids_lack_only(
   require before.spelled.is_prefix_of(after.spelled),
     before.lacks_only(start, ids[at..], fresh, room)
   claim after.lacks_only(start, ids[at + 1..], rest, room)
+}
+
+// Whatever a walk adds or misses after taking the id at `at` is an extension of `start` too.
+proof fn next_id_extends(start: [Id], ids: [Id], at: Int, room: Int) {
+  require 0 <= at < ids.size, is_rising(ids), room >= 1
+  claim extends(start + [ids[at]], start, ids, room)
+  claim every combination: List<Id> {
+    if extends(combination, start + [ids[at]], ids[at + 1..], room - 1) {
+      extends(combination, start, ids, room)
+    }
+  }
+}
+
+// What a full trie holds, and the combination that it's missing, are one too many.
+proof fn no_room_is_left(first: Trie, last: Trie, ids: [Id], width: Int) {
+  require last.fell_short(first, [], ids, width), last.limit == first.limit
+  claim first.has_no_room_for(ids, width)
+
+  prove every missing: List<Id> {
+    if extends(missing, [], ids, width) and not last.has(missing) {
+      first.has_no_room_for(ids, width)
+    }
+  } by {
+    needed = last.spelled + [missing]
+    prove needed.all_distinct(each => each)
+    prove every combination in needed {
+      first.has(combination) or extends(combination, [], ids, width)
+    }
+  }
 }
