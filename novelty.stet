@@ -157,6 +157,10 @@ pub fn plan<S: Simulation>(
     is_widest_needed(simulation, made.end, made.coverage.searches)
   }
 
+  claim if result is :gave_up(:combination_limit, _) {
+    needs_more_room(simulation, made.end, options)
+  }
+
   var so_far = Plan<S> {
     actions: [],
     end: start,
@@ -249,6 +253,7 @@ fn route_to_goal<S: Simulation>(
   }
 
   claim if fails :nothing_new { is_widest_needed(simulation, start, coverage.searches) }
+  claim if fails :combination_limit { needs_more_room(simulation, start, options) }
   claim if succeeds {
     leads_to(simulation, start, result.actions, result.end)
       and are_offered(simulation, start, result.actions)
@@ -262,7 +267,7 @@ fn route_to_goal<S: Simulation>(
   var width: Width = 1, was_any_full = false
   loop {
     invariant width <= options.max_width and if was_within { coverage.is_within(options) }
-    invariant if was_any_full { options.max_combinations is not none }
+    invariant if was_any_full { needs_more_room(simulation, start, options) }
     invariant was_any_full or every narrower in 1..width {
       gets_stuck(simulation, start, narrower, state => target.is_met(simulation, state))
     }

@@ -4,9 +4,9 @@ part proofs/search
 
 import ./novelty {
   SearchCounts, Simulation, after_trying, are_offered, explored, features_of, is_novel, leads_to,
-  offered, offers, stepped,
+  offered, offers, outgrows, shows, stepped,
 }
-import ./seen { Seen, Width, has_seen_all }
+import ./seen { Seen, Width, are_too_many, has_seen_all, includes }
 import ./target { Target }
 import ./trie { Full }
 
@@ -46,9 +46,10 @@ pub fn Search.new(
   claim if succeeds {
     result.seen.limit() == max_combinations
   } else {
-    max_combinations is not none
+    outgrows(simulation, start, width, max_combinations)
   }
 
+  proof start_outgrows(simulation, start, width, max_combinations)
   seen = Seen.new(width, simulation.features(start), max_combinations)
   Search { states: [start], arrivals: [], seen }
 }
@@ -84,9 +85,9 @@ pub fn Search.run(edit self, simulation: S, target: Target<S>, max_steps: Int?) 
     }
   }
 
+  claim if was_new and result is :full { outgrows(simulation, start, @seen.width, @seen.limit()) }
   claim if max_steps is some(limit) { @steps <= max(limit, old @steps) }
   claim if result is :out_of_steps { max_steps is some(limit) and @steps >= limit }
-  claim if result is :full { @seen.limit() is not none }
   claim @seen.width == old @seen.width and @seen.limit() == (old @seen).limit()
 
   var parent: Size = 0
@@ -140,7 +141,10 @@ pub fn Search.run(edit self, simulation: S, target: Target<S>, max_steps: Int?) 
         return :reached(Route { actions, end: state, goal })
       }
 
-      @keep_if_new(simulation, state, Arrival { parent, action }) catch _ { return :full }
+      @keep_if_new(simulation, state, Arrival { parent, action }) catch _ {
+        proof if was_new { step_outgrows(simulation, start, self, parent, tried) }
+        return :full
+      }
     }
 
     parent += 1
@@ -191,7 +195,12 @@ fn Search.keep_if_new(
     }
   }
 
-  claim if succeeds { @has_seen(features) } else { not is_pruned and @seen.limit() is not none }
+  claim if succeeds {
+    @has_seen(features)
+  } else {
+    not is_pruned and are_too_many(@seen.shown + [features], @seen.width, @seen.limit())
+  }
+
   claim @seen.width == old @seen.width and @seen.limit() == (old @seen).limit()
   claim every other: List<S.Feature> {
     if (old self).has_seen(other) { @has_seen(other) }

@@ -37,10 +37,11 @@ pub type Seen<Feature: Key + Owned + Copy> {
 // more combinations than the limit.
 pub fn Seen.new(width: Width, start: [Feature], limit: Size? = none) -> Seen<Feature> fails Full {
   claim if succeeds { result.width == width and identical(result.shown, [start]) }
-  claim if succeeds { result.limit() == limit } else { limit is not none }
+  claim if succeeds { result.limit() == limit } else { are_too_many([start], width, limit) }
 
   var features = Set<Feature>(), combinations = Trie.new(limit)
   ids = rising_ids(edit features, start)
+  proof too_many_ids(features.keys(), [], [], combinations, ids, start, width)
   combinations.add_combinations(ids, width)
   Seen {
     width,
@@ -63,7 +64,7 @@ pub fn Seen.admit(edit self, features: [Feature], parent: Size = 0) -> Bool fail
   claim is_pruned == has_seen_all(old @shown, features, @width)
   claim identical(@shown, if is_admitted { old @shown + [features] } else { old @shown })
   claim @width == old @width and @limit() == (old self).limit()
-  claim if fails { @limit() is not none }
+  claim if fails { are_too_many(@shown + [features], @width, @limit()) }
 
   // Coming back to a kept state, or only losing features, is never a reason to widen.
   claim if @could_widening_help and not old @could_widening_help {
@@ -83,6 +84,7 @@ pub fn Seen.admit(edit self, features: [Feature], parent: Size = 0) -> Bool fail
   proof wider_agrees(@features.keys(), @shown, ids, features, @width)
   proof ids_stand_for_features(@features.keys(), @kept.keys(), @shown, ids, features, @width)
   proof wholes_agree(@features.keys(), @kept.keys(), @shown, ids, features)
+  proof too_many_ids(@features.keys(), @kept.keys(), @shown, @combinations, ids, features, @width)
   before = @combinations.size()
   @combinations.add_combinations_beyond(@kept.key_at(parent), ids, @width)
   if @combinations.size() == before {
@@ -167,6 +169,35 @@ pub spec fn has_seen_all<Feature: Key>(
   every combination: List<Feature> {
     if combination.size <= width and includes(features, combination) {
       any state in states { includes(state, combination) }
+    }
+  }
+}
+
+// Whether the states have more combinations than the limit.
+pub spec fn are_too_many<Feature: Key>(states: [List<Feature>], width: Int, limit: Size?) -> Bool {
+  opaque
+
+  any combinations: List<List<Feature>> {
+    are_over(combinations, width, limit) and every combination in combinations {
+      any state in states { includes(state, combination) }
+    }
+  }
+}
+
+// Whether these are different sets of up to `width` features, and outnumber the limit even if one
+// of them is the empty set.
+pub spec fn are_over<Feature: Key>(
+  combinations: [List<Feature>],
+  width: Int,
+  limit: Size?,
+) -> Bool {
+  opaque
+
+  most = limit else return false
+  combinations.size - 1 > most and every at, combination in combinations {
+    combination.size <= width and every earlier in 0..at {
+      not (includes(combinations[earlier], combination)
+        and includes(combination, combinations[earlier]))
     }
   }
 }

@@ -121,6 +121,37 @@ pub spec fn gets_stuck<S: Simulation>(
   }
 }
 
+// Whether a search at this width, with no limit and no goal to end it, comes to hold more
+// combinations than `limit`.
+pub spec fn outgrows<S: Simulation>(
+  simulation: S,
+  start: S.State,
+  width: Int,
+  limit: Size?,
+) -> Bool {
+  opaque
+
+  any count: Size {
+    kept = explored(simulation, start, width, count)
+    any combinations: List<List<S.Feature>> {
+      seen.are_over(combinations, width, limit) and every combination in combinations {
+        any state in kept { shows(simulation, state, combination) }
+      }
+    }
+  }
+}
+
+// Whether the limit on combinations is too small for some search that the options allow.
+pub spec fn needs_more_room<S: Simulation>(
+  simulation: S,
+  start: S.State,
+  options: Options,
+) -> Bool {
+  any width: Width {
+    width <= options.max_width and outgrows(simulation, start, width, options.max_combinations)
+  }
+}
+
 // The states that a breadth-first search at this width holds, starting with `start`, once it has
 // tried every action in the first `count` of them.
 pub spec fn explored<S: Simulation>(
@@ -211,7 +242,6 @@ pub spec fn Coverage.bears_out(self, reason: Reason, options: Options) -> Bool {
   match reason {
     :width_limit => @searches.last() is some(search) and search.width == options.max_width
     :step_limit => options.max_steps is some(limit) and @step_total() == limit
-    :combination_limit => options.max_combinations is not none
-    :nothing_new => true
+    :nothing_new | :combination_limit => true
   }
 }

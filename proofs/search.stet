@@ -38,3 +38,96 @@ proof fn novel_means_unseen<S: Simulation>(simulation: S, search: Search<S>, sta
       == not has_seen_all(search.seen.shown, features_of(simulation, state), width)
   }
 }
+
+proof fn start_outgrows<S: Simulation>(simulation: S, start: S.State, width: Width, limit: Size?) {
+  claim if are_too_many([features_of(simulation, start)], width, limit) {
+    outgrows(simulation, start, width, limit)
+  }
+
+  if are_too_many([features_of(simulation, start)], width, limit) {
+    explored_outgrows(simulation, start, width, limit, 0, [features_of(simulation, start)])
+  }
+}
+
+// The state that made a search full is one that the method keeps, if nothing limits it.
+proof fn step_outgrows<S: Simulation>(
+  simulation: S,
+  start: S.State,
+  search: Search<S>,
+  parent: Size,
+  tried: Size,
+) {
+  spec width = search.seen.width
+  spec before = explored(simulation, start, width, parent)
+
+  require search.is_of(simulation), parent < before.size, before.size <= search.states.size
+
+  spec choices = offered(simulation, before[parent])
+
+  require tried < choices.size
+  require identical(
+    search.states,
+    after_trying(simulation, before, before[parent], choices[..tried], width),
+  )
+  require stepped(simulation, before[parent], choices[tried]) is some(next)
+    and is_novel(simulation, search.states, next, width)
+    and are_too_many(
+      search.seen.shown + [features_of(simulation, next)],
+      width,
+      search.seen.limit(),
+    )
+
+  claim outgrows(simulation, start, width, search.seen.limit())
+
+  if stepped(simulation, before[parent], choices[tried]) is some(state) {
+    shown = search.seen.shown + [features_of(simulation, state)]
+    prove identical(choices[..tried + 1][..tried], choices[..tried])
+    prove identical(
+      after_trying(simulation, before, before[parent], choices[..tried + 1], width),
+      search.states + [state],
+    )
+    trying_more_keeps_more(simulation, before, before[parent], choices, tried + 1, width)
+    prove (search.states + [state]).is_prefix_of(explored(simulation, start, width, parent + 1))
+    explored_outgrows(simulation, start, width, search.seen.limit(), parent + 1, shown)
+  }
+}
+
+proof fn trying_more_keeps_more<S: Simulation>(
+  simulation: S,
+  kept: [S.State],
+  from: S.State,
+  actions: [S.Action],
+  count: Size,
+  width: Int,
+) {
+  require count <= actions.size
+  claim after_trying(simulation, kept, from, actions[..count], width)
+    .is_prefix_of(after_trying(simulation, kept, from, actions, width))
+
+  if count < actions.size {
+    trying_more_keeps_more(simulation, kept, from, actions[..actions.size - 1], count, width)
+  }
+}
+
+// If the first states that the method keeps have too many combinations, so do all of them.
+proof fn explored_outgrows<S: Simulation>(
+  simulation: S,
+  start: S.State,
+  width: Width,
+  limit: Size?,
+  count: Size,
+  shown: [List<S.Feature>],
+) {
+  spec kept = explored(simulation, start, width, count)
+
+  require are_too_many(shown, width, limit), shown.size <= kept.size
+  require every at, features in shown { identical(features, features_of(simulation, kept[at])) }
+
+  claim outgrows(simulation, start, width, limit)
+
+  prove every combination: List<S.Feature> {
+    if (any features in shown { includes(features, combination) }) {
+      any state in kept { shows(simulation, state, combination) }
+    }
+  }
+}

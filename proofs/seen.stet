@@ -191,3 +191,96 @@ proof fn one_spelling(a: [Id], b: [Id]) {
 
   if a.size > 0 and b.size > 0 { one_spelling(a[..a.size - 1], b[..b.size - 1]) }
 }
+
+spec fn is_among(kept: [List<Id>], combination: [Id], width: Int) -> Bool {
+  opaque
+
+  any ids in kept { extends(combination, [], ids, width) }
+}
+
+// If the trie has no room for a state's ids, the states have too many combinations of features.
+proof fn too_many_ids<Feature: Key>(
+  names: [Feature],
+  kept: [List<Id>],
+  shown: [List<Feature>],
+  trie: Trie,
+  ids: [Id],
+  features: [Feature],
+  width: Width,
+) {
+  require names.all_distinct(name => name), are_all_ids_of(names, kept, shown)
+  require are_ids_of(names, ids, features)
+  require every combination: List<Id> {
+    if trie.has(combination) {
+      combination.is_empty() or any each in kept { extends(combination, [], each, width) }
+    }
+  }
+
+  claim if trie.has_no_room_for(ids, width) { are_too_many(shown + [features], width, trie.limit) }
+
+  if trie.limit is some(limit) {
+    prove every needed: List<List<Id>> {
+      if needed.size - 1 > limit
+          and needed.all_distinct(each => each)
+          and every combination in needed {
+            trie.has(combination) or extends(combination, [], ids, width)
+          } {
+        are_too_many(shown + [features], width, trie.limit)
+      }
+    } by {
+      prove are_all_ids_of(names, kept + [ids], shown + [features])
+      prove every combination in needed { is_among(kept + [ids], combination, width) }
+      names_are_as_many(names, kept + [ids], shown + [features], needed, width, limit)
+    }
+  }
+}
+
+// Different combinations of ids stand for different combinations of features.
+proof fn names_are_as_many<Feature: Key>(
+  names: [Feature],
+  kept: [List<Id>],
+  shown: [List<Feature>],
+  combinations: [List<Id>],
+  width: Int,
+  limit: Size,
+) {
+  require names.all_distinct(name => name), are_all_ids_of(names, kept, shown)
+  require combinations.all_distinct(each => each)
+  require every combination in combinations {
+    combination.size <= 1 << 48 and is_among(kept, combination, width)
+  }
+
+  require limit < combinations.size - 1 and combinations.size <= 1 << 48
+  claim are_too_many(shown, width, limit)
+
+  prove every combination in combinations {
+    is_rising(combination) and every id in combination { id < names.size }
+  }
+
+  named = combinations.map(combination => combination.map(id => names[id]))
+  prove every at, combination in combinations {
+    are_ids_of(names, combination, named[at]) and named[at].size <= width
+  }
+
+  prove every at, combination in combinations {
+    any state in shown { includes(state, named[at]) }
+  } by {
+    if kept.find_where(ids => extends(combination, [], ids, width)) is some(state) {
+      ids_include(names, kept[state], shown[state], combination, named[at])
+    }
+  }
+
+  prove every later in 0..named.size {
+    every earlier in 0..later {
+      if includes(named[earlier], named[later]) and includes(named[later], named[earlier]) {
+        combinations[earlier] == combinations[later]
+      }
+    }
+  } by {
+    ids_include(names, combinations[earlier], named[earlier], combinations[later], named[later])
+    ids_include(names, combinations[later], named[later], combinations[earlier], named[earlier])
+    one_spelling(combinations[earlier], combinations[later])
+  }
+
+  prove are_over(named, width, limit)
+}
