@@ -157,6 +157,7 @@ pub fn plan<S: Simulation>(
     is_widest_needed(simulation, made.end, made.coverage.searches)
   }
 
+  // The limit on combinations is only blamed if it's really too small.
   claim if result is :gave_up(:combination_limit, _) {
     needs_more_room(simulation, made.end, options)
   }
@@ -267,6 +268,8 @@ fn route_to_goal<S: Simulation>(
   var width: Width = 1, was_any_full = false
   loop {
     invariant width <= options.max_width and if was_within { coverage.is_within(options) }
+
+    // Either a narrower search outgrew the limit, or they all got stuck.
     invariant if was_any_full { needs_more_room(simulation, start, options) }
     invariant was_any_full or every narrower in 1..width {
       gets_stuck(simulation, start, narrower, state => target.is_met(simulation, state))

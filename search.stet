@@ -4,9 +4,9 @@ part proofs/search
 
 import ./novelty {
   SearchCounts, Simulation, after_trying, are_offered, explored, features_of, is_novel, leads_to,
-  offered, offers, outgrows, shows, stepped,
+  offered, offers, outgrows, stepped,
 }
-import ./seen { Seen, Width, are_too_many, has_seen_all, includes }
+import ./seen { Seen, Width, are_too_many, has_seen_all }
 import ./target { Target }
 import ./trie { Full }
 
@@ -49,7 +49,6 @@ pub fn Search.new(
     outgrows(simulation, start, width, max_combinations)
   }
 
-  proof start_outgrows(simulation, start, width, max_combinations)
   seen = Seen.new(width, simulation.features(start), max_combinations)
   Search { states: [start], arrivals: [], seen }
 }

@@ -1,5 +1,5 @@
-// Why following the arrivals back gives a route that replays, why what was seen stays seen, and why
-// the recorded features can stand for the states.
+// Why following the arrivals back gives a route that replays, why what was seen stays seen, why the
+// recorded features can stand for the states, and why a full search really needs more room.
 
 part of search
 
@@ -39,16 +39,6 @@ proof fn novel_means_unseen<S: Simulation>(simulation: S, search: Search<S>, sta
   }
 }
 
-proof fn start_outgrows<S: Simulation>(simulation: S, start: S.State, width: Width, limit: Size?) {
-  claim if are_too_many([features_of(simulation, start)], width, limit) {
-    outgrows(simulation, start, width, limit)
-  }
-
-  if are_too_many([features_of(simulation, start)], width, limit) {
-    explored_outgrows(simulation, start, width, limit, 0, [features_of(simulation, start)])
-  }
-}
-
 // The state that made a search full is one that the method keeps, if nothing limits it.
 proof fn step_outgrows<S: Simulation>(
   simulation: S,
@@ -81,13 +71,7 @@ proof fn step_outgrows<S: Simulation>(
 
   if stepped(simulation, before[parent], choices[tried]) is some(state) {
     shown = search.seen.shown + [features_of(simulation, state)]
-    prove identical(choices[..tried + 1][..tried], choices[..tried])
-    prove identical(
-      after_trying(simulation, before, before[parent], choices[..tried + 1], width),
-      search.states + [state],
-    )
     trying_more_keeps_more(simulation, before, before[parent], choices, tried + 1, width)
-    prove (search.states + [state]).is_prefix_of(explored(simulation, start, width, parent + 1))
     explored_outgrows(simulation, start, width, search.seen.limit(), parent + 1, shown)
   }
 }
@@ -124,10 +108,4 @@ proof fn explored_outgrows<S: Simulation>(
   require every at, features in shown { identical(features, features_of(simulation, kept[at])) }
 
   claim outgrows(simulation, start, width, limit)
-
-  prove every combination: List<S.Feature> {
-    if (any features in shown { includes(features, combination) }) {
-      any state in kept { shows(simulation, state, combination) }
-    }
-  }
 }

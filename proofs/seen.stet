@@ -228,8 +228,6 @@ proof fn too_many_ids<Feature: Key>(
         are_too_many(shown + [features], width, trie.limit)
       }
     } by {
-      prove are_all_ids_of(names, kept + [ids], shown + [features])
-      prove every combination in needed { is_among(kept + [ids], combination, width) }
       names_are_as_many(names, kept + [ids], shown + [features], needed, width, limit)
     }
   }
@@ -253,15 +251,7 @@ proof fn names_are_as_many<Feature: Key>(
   require limit < combinations.size - 1 and combinations.size <= 1 << 48
   claim are_too_many(shown, width, limit)
 
-  prove every combination in combinations {
-    is_rising(combination) and every id in combination { id < names.size }
-  }
-
   named = combinations.map(combination => combination.map(id => names[id]))
-  prove every at, combination in combinations {
-    are_ids_of(names, combination, named[at]) and named[at].size <= width
-  }
-
   prove every at, combination in combinations {
     any state in shown { includes(state, named[at]) }
   } by {
@@ -277,10 +267,6 @@ proof fn names_are_as_many<Feature: Key>(
       }
     }
   } by {
-    ids_include(names, combinations[earlier], named[earlier], combinations[later], named[later])
-    ids_include(names, combinations[later], named[later], combinations[earlier], named[earlier])
     one_spelling(combinations[earlier], combinations[later])
   }
-
-  prove are_over(named, width, limit)
 }

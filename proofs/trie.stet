@@ -1,4 +1,5 @@
-// Why the trie's two walks add every combination of the ids, and nothing else.
+// Why the trie's two walks add every combination of the ids, and nothing else, and why they only
+// stop short when there's no room.
 
 part of trie
 
@@ -145,8 +146,5 @@ proof fn no_room_is_left(first: Trie, last: Trie, ids: [Id], width: Int) {
   } by {
     needed = last.spelled + [missing]
     prove needed.all_distinct(each => each)
-    prove every combination in needed {
-      first.has(combination) or extends(combination, [], ids, width)
-    }
   }
 }
