@@ -2,6 +2,7 @@
 
 ## Open questions about the spec
 - **Is a goal ever given back?** No. The actions that reached a goal stay in the plan, so an early goal can lead into a dead end. The planner then gives up, and returns the plan so far.
+- **Should the kept states have a limit of their own?** They have none, apart from never outnumbering the combinations. So a turn counter among many other features can still fill the memory. With 1,600 fixed facts, 100,000 kept states took 640 MB, so the default limit would allow about 32 GB. The alternative is an option that limits the kept states, or their features in all.
 
 ## Rules that must always hold
 1. Replaying a plan that was found reaches all of my goals, and they all hold together at its end. A plan only uses actions that I offered, and each milestone's goal holds after its actions.
