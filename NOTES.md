@@ -1,8 +1,7 @@
 # Notes
 
 ## Open questions about the spec
-- **Is a goal ever given back?** No. The actions that reached a goal stay in the plan, so an early goal can lead into a dead end. The planner then gives up, and returns the plan so far.
-- **Should the kept states have a limit of their own?** They have none, apart from never outnumbering the combinations. So a turn counter among many other features can still fill the memory. With 1,600 fixed facts, 100,000 kept states took 640 MB, so the default limit would allow about 32 GB. The alternative is an option that limits the kept states, or their features in all.
+None.
 
 ## Rules that must always hold
 1. Replaying a plan that was found reaches all of my goals, and they all hold together at its end. A plan only uses actions that I offered, and each milestone's goal holds after its actions.
@@ -13,6 +12,9 @@
 6. No search holds or reports more combinations than I allowed, so with a limit, planning ends even if a feature has no end of values.
 7. The limit on combinations never prunes a state that shows something new, and a search that it cut short is never passed off as one that got stuck.
 8. If no search needs more than that limit, my answer is the same as with no limit.
+9. The planner never backtracks more often than I allowed, or gives back the same dead end twice, and each dead end's actions replay to the state that it gave up on.
+10. Allowing more backtracks never gives me fewer milestones, and a plan that's found with fewer is found unchanged, with the same counts.
+11. If each state has a feature of its own, and no limit gets in the way, a plan is found whenever there is one. `max_backtracks` is one of those limits.
 
 ## Other rules that a user would notice
 - By default the planner takes whichever goal it reaches first, and the caller can ask for the order of the list instead.
@@ -21,13 +23,25 @@
 - A state is tested for the next goal before it can be pruned, so a goal is noticed even in a state that shows nothing new. That state counts as neither kept nor pruned, and never makes a search full.
 - A search may undo earlier goals on its way, but only ends where they all hold again.
 - A goal that already holds when its turn comes takes no search and no actions. With `:nearest_first`, that includes each goal that holds at the start.
-- Each search, whether for a new goal or at a new width, starts with nothing seen but its own start. Each goal starts again at width 1.
+- Each search, whether for a new goal or at a new width, starts with nothing seen but its own start. Each goal starts again at width 1, except that a search that's run again after a backtrack keeps its width.
 - A search widens only when it's stuck or full, and only if `max_width` allows.
 - Widening stops only in the cases that are quick to tell. A search doesn't widen if each state that it pruned has no more features than the width, or just the features of a kept state, or only some of those of the state before it. So a search that kept every reachable state is the last. It still widens, needlessly, if a pruned state has only some of the features of another kept state, as when a coin vanishes.
 - A search is full when a state that it would keep would take it past `max_combinations`. Reaching the limit exactly is fine. The search ends there. That step counts, and the state's features join the plan's set of features. The state is neither kept nor pruned, and adds nothing to the search's counts of features and combinations.
 - If a search's start alone has more combinations than the limit, that search isn't run or listed, and the planner gives up. This is decided before looking at the steps left.
 - The reason for giving up on a goal is `:step_limit` if a search ran out of steps. Otherwise it's `:combination_limit` if any search for that goal was full or couldn't be run. Otherwise it's `:nothing_new` if the last search had no reason to widen, and `:width_limit` if it had.
+- Kept states have no limit of their own, apart from never outnumbering the combinations.
 - A state with vastly more combinations than the limit, whether a start or a later one, costs no more time or memory than about the limit's worth.
 - Ties go to the earlier action in the list, and then to the earlier goal, so the same problem always gives the same plan.
 - A refused step counts toward `max_steps`.
 - `replay` calls only `step`, and doesn't ask whether an action was offered.
+
+### Backtracking
+- With `max_backtracks` 0, no goal is given back, and the reason is never `:backtrack_limit`. The rest is for other values.
+- Wherever the planner gives up on a goal, except for lack of steps, the plan's end is a dead end. One backtrack gives back the last leg: the actions from the last search that's still in the plan, and every milestone reached with them.
+- A milestone that took no actions from the start is never given back. With `:as_listed`, a goal that holds at the start but is listed after one that doesn't has its milestone in a leg, and goes with that leg.
+- The search that found the leg is run again, afresh, from the same state and at the same width, and may widen. If it fails, its start is a dead end in turn, and the earlier searches for that leg count toward its reason.
+- A search skips a state that reaches a next goal, if it has just the same features, and meets just the same goals, as a dead end that was given back. The step counts. The state is neither kept, pruned nor explored, adds no features or combinations to the search's counts, and is no reason to widen. Such a state that reaches no next goal is treated like any other, and can make the search full.
+- When steps run out, planning ends at once with `:step_limit`. With a leg to give back and no backtrack left, the reason is `:backtrack_limit`. With no leg, it's `:combination_limit` if this failure or any dead end had that reason, otherwise `:width_limit` if any had that, and otherwise `:nothing_new`.
+- On giving up, I get the plan that had the most milestones at any time, and the earliest of those on a tie.
+- `dead_ends` has one entry for each backtrack, in order, so the place where planning finally stopped isn't listed. Coverage and `max_steps` take in the work that was given back.
+- Only one search is held in memory at a time, and a step costs the same however many dead ends there are.
