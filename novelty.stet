@@ -5,6 +5,7 @@ pub module
 
 part terms, proofs/novelty
 
+import ./path { Path }
 import ./search { Route, Search }
 import ./seen
 import ./target { Target }
@@ -162,66 +163,20 @@ pub fn plan<S: Simulation>(
     needs_more_room(simulation, made.end, options)
   }
 
-  var so_far = Plan<S> {
-    actions: [],
-    end: start,
-    milestones: [],
-    coverage: Coverage { features: Set.of(simulation.features(start)), searches: [] },
+  var so_far = Path<S>.new(start, goals.size)
+  var coverage = Coverage { features: Set.of(simulation.features(start)), searches: [] }
+  while not so_far.pending.is_empty() {
+    invariant coverage.is_within(options)
+
+    target = so_far.target(goals, options.order)
+    route = route_to_goal(simulation, so_far.end, target, options, edit coverage) catch reason {
+      return :gave_up(reason, so_far.into_plan(coverage))
+    }
+
+    so_far.follow(route)
   }
 
-  var pending = List.filled_by(goals.size, goal => Size(goal))
-  while not pending.is_empty() {
-    invariant leads_to(simulation, start, so_far.actions, so_far.end)
-    invariant are_offered(simulation, start, so_far.actions)
-    invariant holds_all(simulation, so_far.end, goals, so_far.milestones)
-    invariant every at in 0..so_far.milestones.size { so_far.passes(simulation, start, goals, at) }
-    invariant so_far.has_orderly_milestones()
-    invariant so_far.coverage.is_within(options)
-
-    // The pending goals are just those with no milestone, in the order of the list.
-    invariant pending.size + so_far.milestones.size == goals.size
-    invariant is_in_order(pending)
-    invariant every milestone in so_far.milestones { not pending.has(milestone.goal) }
-    invariant if options.order == :as_listed {
-      (every at, milestone in so_far.milestones { milestone.goal == at })
-        and every at, goal in pending { goal == so_far.milestones.size + at }
-    }
-
-    invariant every goal in pending { goal < goals.size }
-    invariant every goal in 0..goals.size {
-      pending.has(goal) or any milestone in so_far.milestones { milestone.goal == goal }
-    }
-
-    wanted = match options.order {
-      :nearest_first => pending[..]
-      :as_listed => pending[..1]
-    }
-
-    target = Target<S> { goals, wanted, earlier: so_far.milestones }
-    prove every state: S.State {
-      target.is_met(simulation, state)
-        == is_progress(simulation, state, goals, so_far.milestones, options.order)
-    }
-
-    route = route_to_goal(
-      simulation,
-      so_far.end,
-      target,
-      options,
-      edit so_far.coverage,
-    ) catch reason {
-      return :gave_up(reason, so_far)
-    }
-
-    proof replay_goes_on(simulation, start, so_far.actions, so_far.end, route.actions)
-    proof one_goal_leaves(pending, route.goal)
-    so_far.actions.append(route.actions)
-    so_far.end = route.end
-    so_far.milestones.push(Milestone { goal: route.goal, after: so_far.actions.size })
-    pending.retain(goal => goal != route.goal)
-  }
-
-  :found(so_far)
+  :found(so_far.into_plan(coverage))
 }
 
 // Returns the state that the actions lead to, or none if one of them is refused.
