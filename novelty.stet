@@ -165,11 +165,21 @@ pub fn plan<S: Simulation>(
 
   var so_far = Path<S>.new(start, goals.size)
   var coverage = Coverage { features: Set.of(simulation.features(start)), searches: [] }
+
+  // Adding up the searches' steps before each one would get slower as the list grew.
+  var steps_left: Int? = options.max_steps
   while not so_far.pending.is_empty() {
-    invariant coverage.is_within(options)
+    invariant coverage.is_within(options) and coverage.leaves(steps_left, options)
 
     target = so_far.target(goals, options.order)
-    route = route_to_goal(simulation, so_far.end, target, options, edit coverage) catch reason {
+    route = route_to_goal(
+      simulation,
+      so_far.end,
+      target,
+      options,
+      edit coverage,
+      edit steps_left,
+    ) catch reason {
       return :gave_up(reason, so_far.into_plan(coverage))
     }
 
@@ -195,10 +205,15 @@ fn route_to_goal<S: Simulation>(
   target: Target<S>,
   options: Options,
   edit coverage: Coverage<S.Feature>,
+  edit steps_left: Int?,
 ) -> Route<S> fails Reason {
-  spec was_within = (old coverage).is_within(options)
+  spec was_within =
+    (old coverage).is_within(options) and (old coverage).leaves(old steps_left, options)
 
-  claim if was_within { coverage.is_within(options) }
+  claim if was_within {
+    coverage.is_within(options) and coverage.leaves(steps_left, options)
+  }
+
   claim if was_within and fails reason { coverage.bears_out(reason, options) }
   claim if fails reason {
     every width: Width {
@@ -222,7 +237,10 @@ fn route_to_goal<S: Simulation>(
 
   var width: Width = 1, was_any_full = false
   loop {
-    invariant width <= options.max_width and if was_within { coverage.is_within(options) }
+    invariant width <= options.max_width
+    invariant if was_within {
+      coverage.is_within(options) and coverage.leaves(steps_left, options)
+    }
 
     // Either a narrower search outgrew the limit, or they all got stuck.
     invariant if was_any_full { needs_more_room(simulation, start, options) }
@@ -236,8 +254,8 @@ fn route_to_goal<S: Simulation>(
       fail Reason.combination_limit
     }
 
-    steps_left = options.max_steps.map(limit => limit - coverage.steps())
     ending = search.run(simulation, target, steps_left)
+    steps_left = steps_left.map(left => left - search.steps)
     coverage.searches.push(search.counts())
     coverage.features.add_all(search.seen.features)
     match ending {

@@ -237,6 +237,12 @@ pub spec fn Coverage.is_within(self, options: Options) -> Bool {
   }) and if options.max_steps is some(limit) { @step_total() <= limit }
 }
 
+// Whether this is what remains of `max_steps`.
+spec fn Coverage.leaves(self, steps_left: Int?, options: Options) -> Bool {
+  limit = options.max_steps else return steps_left is none
+  steps_left is some(left) and left == limit - @step_total()
+}
+
 // Whether a limit that's blamed was really reached.
 pub spec fn Coverage.bears_out(self, reason: Reason, options: Options) -> Bool {
   match reason {
