@@ -96,7 +96,8 @@ pub fn Coverage.steps(self) -> Int {
 }
 
 // What one search did, from one state and at one width. The state that it started from isn't
-// counted as kept, and one that reached a goal or made it full is neither kept nor pruned.
+// counted as kept, and one that reached a goal, was skipped or made it full is neither kept nor
+// pruned.
 pub data SearchCounts {
   width: Width,
   steps: Size = 0,    // Calls of the step function.
@@ -105,6 +106,7 @@ pub data SearchCounts {
   pruned: Size = 0,
   features: Size = 0,      // Different features in the start and the kept states.
   combinations: Size = 0,  // Different sets of one to `width` features in those states.
+  skipped: Size = 0,       // Steps that reached a goal in a dead end that was given back.
 }
 
 // Looks for actions that lead from the start to a state that meets all the goals.

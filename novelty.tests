@@ -329,7 +329,7 @@ test "plans and counts agree with the model's, however planning ends" {
 }
 
 fn as_model_counts(counts: SearchCounts) -> model.Counts {
-  SearchCounts { width, steps, refused, kept, pruned, features, combinations } = counts
+  SearchCounts { width, steps, refused, kept, pruned, features, combinations, .. } = counts
   model.Counts { width, steps, refused, kept, pruned, features, combinations }
 }
 

@@ -7,6 +7,7 @@ import ./novelty {
   offered, offers, outgrows, stepped,
 }
 import ./seen { Seen, Width, are_too_many, has_seen_all }
+import ./skip_list { SkipList }
 import ./target { Target }
 import ./trie { Full }
 
@@ -27,6 +28,7 @@ pub type Search<S: Simulation> {
   pub readonly steps: Size = 0,
   refused: Size = 0,
   pruned: Size = 0,
+  pub readonly skipped: Size = 0,
 }
   claim @states.size == @arrivals.size + 1 and @states.size == @seen.shown.size
   claim every at, arrival in @arrivals { arrival.parent <= at }
@@ -53,8 +55,14 @@ pub fn Search.new(
   Search { states: [start], arrivals: [], seen }
 }
 
-// Explores until a step leads to a state that meets the target.
-pub fn Search.run(edit self, simulation: S, target: Target<S>, max_steps: Int?) -> Ending<S> {
+// Explores until a step leads to a state that meets the target, and isn't on the skip list.
+pub fn Search.run(
+  edit self,
+  simulation: S,
+  target: Target<S>,
+  max_steps: Int?,
+  skip_list: SkipList<S> = SkipList.new(),
+) -> Ending<S> {
   // This isn't a `proved require`, since each user's release would have to prove that again.
   spec was_sound = (old self).is_of(simulation)
 
@@ -135,6 +143,11 @@ pub fn Search.run(edit self, simulation: S, target: Target<S>, max_steps: Int?) 
 
       // This comes before pruning, since a state can reach a goal and show nothing new.
       if target.goal_reached(simulation, state) is some(goal) {
+        if skip_list.has(simulation, target.goals, state) {
+          @skipped += 1
+          continue
+        }
+
         actions = @actions_to(parent) + [action]
         proof if was_sound { path_leads_there(simulation, self, parent) }
         return :reached(Route { actions, end: state, goal })
@@ -166,6 +179,7 @@ pub fn Search.counts(self) -> SearchCounts {
     pruned: @pruned,
     features: @seen.kept_feature_count,
     combinations: @seen.combination_count(),
+    skipped: @skipped,
   }
 }
 

@@ -1,3 +1,4 @@
+import ./graph { Graph, Place }
 import ./novelty
 import ./worlds { Dials }
 
@@ -35,4 +36,34 @@ test "a goal is noticed in a state that shows nothing new" {
 
 test "a replay stops at an action that's refused" {
   expect novelty.replay(Dials { top: 1 }, [0, 0], [0, 0, 1]) is none
+}
+
+// Place 1 is a dead end for flag 0, and the only way to place 3. Place 2 pairs its features.
+const fork = Graph {
+  places: [
+    Place { exits: [1, 2], features: [0] },
+    Place { exits: [3], features: [1, 2], flags: [0] },
+    Place { features: [1, 2] },
+    Place { features: [3], flags: [0, 1] },
+  ],
+}
+
+fn run_past_dead_end(wanted: Size) -> (Ending<Graph>, Search<Graph>) {
+  goals: List<Int> = [0, 1]
+  var skip_list = SkipList<Graph>.new(), search = Search<Graph>.new(fork, 0, 1)
+  skip_list.add(fork, goals, 1)
+  ending = search.run(fork, Target { goals, wanted: [wanted] }, none, skip_list)
+  (ending, search)
+}
+
+test "a skipped state takes a step, but isn't explored, seen or a reason to widen" {
+  (ending, search) = run_past_dead_end(0)
+  expect ending is :stuck and search.states == [0, 2] and not search.seen.could_widening_help
+  expect search.counts()
+    == SearchCounts { width: 1, steps: 2, kept: 1, features: 3, combinations: 3, skipped: 1 }
+}
+
+test "a dead end isn't skipped where it wouldn't end the search" {
+  (ending, search) = run_past_dead_end(1)
+  expect ending is :reached(route) and route.end == 3 and search.skipped == 0
 }

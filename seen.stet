@@ -120,7 +120,7 @@ pub fn Seen.combination_count(self) -> Size {
 
 // Returns the features' ids with no repeats, so that a combination has only one spelling. A feature
 // that isn't known yet gets the next id.
-fn rising_ids<Feature: Key + Owned + Copy>(
+pub fn rising_ids<Feature: Key + Owned + Copy>(
   edit known: Set<Feature>,
   features: [Feature],
 ) -> List<Id> {

@@ -54,7 +54,7 @@ type Row = (Int, Int, Int, Int, Int, Int, Int)
 fn rows<S: Simulation>(plan: Plan<S>) -> List<Row> { plan.coverage.searches.map(row) }
 
 fn row(counts: SearchCounts) -> Row {
-  SearchCounts { width, steps, refused, kept, pruned, features, combinations } = counts
+  SearchCounts { width, steps, refused, kept, pruned, features, combinations, .. } = counts
   (width, steps, refused, kept, pruned, features, combinations)
 }
 
