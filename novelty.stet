@@ -5,9 +5,11 @@ pub module
 
 part terms, proofs/novelty
 
+import ./backtrack { Backtracker }
 import ./path { Path }
 import ./search { Route, Search }
 import ./seen
+import ./skip_list { SkipList }
 import ./target { Target }
 
 // What the planner needs to know about your game or system. The members can't use ports, so the
@@ -45,6 +47,9 @@ pub data Options {
   max_combinations: Size? = 5_000_000,
 
   order: GoalOrder = :nearest_first,
+
+  // The most times, in all, that the planner may back out of a dead end and look for another way.
+  max_backtracks: Size? = 0,
 }
 
 // Which goal to tackle next: whichever a search reaches first, or the next in the list. Listing
@@ -56,7 +61,7 @@ pub type GoalOrder = nearest_first | as_listed
 pub type Outcome<S: Simulation> = found(Plan<S>) | gave_up(Reason, Plan<S>)
 
 // Why the planner stopped. None of these says that there's no plan.
-pub type Reason = width_limit | step_limit | nothing_new | combination_limit
+pub type Reason = width_limit | step_limit | nothing_new | combination_limit | backtrack_limit
 
 Reason is Shown {
   fn text(self) -> Text {
@@ -67,18 +72,25 @@ Reason is Shown {
         "these features showed nothing new, but other features or goals may find a plan"
       :combination_limit =>
         "a search outgrew max_combinations, but a larger limit or fewer features may find a plan"
+      :backtrack_limit =>
+        "no plan was found within max_backtracks, but more backtracks may find a plan"
     }
   }
 }
 
-// If the planner gave up, this goes as far as the last goal that it reached.
+// If the planner gave up, this is the first plan that had the most milestones.
 pub data Plan<S: Simulation> {
   actions: List<S.Action>,
   end: S.State,  // The state that the actions lead to.
   // The goals that were reached, in order. All of them hold at the end.
   milestones: List<Milestone>,
-  coverage: Coverage<S.Feature>,
+  coverage: Coverage<S.Feature>,       // This takes in the work that was given back.
+  dead_ends: List<DeadEnd<S.Action>>,  // One for each backtrack, in order.
 }
+
+// A place where the planner found no way on, though there may be one. The actions lead there from
+// the start, and the reason is the one that it would have given up with.
+pub data DeadEnd<Action> { actions: List<Action>, reason: Reason }
 
 // The goal at position `goal` in your list was reached after this many of the plan's actions.
 pub data Milestone { goal: Size, after: Size }
@@ -112,7 +124,8 @@ pub data SearchCounts {
 // Looks for actions that lead from the start to a state that meets all the goals.
 //
 // It searches for one more goal at a time, from where the last one was reached. A search may undo
-// earlier goals on the way, but ends only where they hold again.
+// earlier goals on the way, but ends only where they hold again. If it finds no way on, it gives
+// back the last search's actions and runs that search again, up to `max_backtracks` times.
 pub fn plan<S: Simulation>(
   simulation: S,
   start: S.State,
@@ -165,7 +178,8 @@ pub fn plan<S: Simulation>(
     needs_more_room(simulation, made.end, options)
   }
 
-  var so_far = Path<S>.new(start, goals.size)
+  var so_far = Path<S>.new(start, goals.size), widening = Widening {}
+  var backtracker = Backtracker<S>.new(options.max_backtracks)
   var coverage = Coverage { features: Set.of(simulation.features(start)), searches: [] }
 
   // Adding up the searches' steps before each one would get slower as the list grew.
@@ -173,22 +187,31 @@ pub fn plan<S: Simulation>(
   while not so_far.pending.is_empty() {
     invariant coverage.is_within(options) and coverage.leaves(steps_left, options)
 
-    target = so_far.target(goals, options.order)
     route = route_to_goal(
       simulation,
       so_far.end,
-      target,
+      so_far.target(goals, options.order),
+      backtracker.skip_list,
       options,
+      edit widening,
       edit coverage,
       edit steps_left,
-    ) catch reason {
-      return :gave_up(reason, so_far.into_plan(coverage))
+    ) catch failure {
+      if backtracker.reason_to_stop(failure) is some(reason) {
+        return backtracker.give_up(reason, so_far, coverage)
+      }
+
+      widening = backtracker.give_back(simulation, goals, edit so_far, failure)
+      continue
     }
 
+    // A goal that took no search belongs to the leg before it, if there is one.
+    if not route.actions.is_empty() { backtracker.begin_leg(so_far, widening) }
     so_far.follow(route)
+    widening = Widening {}
   }
 
-  :found(so_far.into_plan(coverage))
+  :found(so_far.into_plan(coverage, backtracker.dead_ends))
 }
 
 // Returns the state that the actions lead to, or none if one of them is refused.
@@ -200,12 +223,17 @@ pub fn replay<S: Simulation>(simulation: S, start: S.State, actions: [S.Action])
   state
 }
 
-// Searches at width 1, and starts again one wider each time that it gets stuck or is full.
+// How far the searches from one state have got. A leg keeps this, in case it's given back.
+internal data Widening { width: Width = 1, was_any_full: Bool = false }
+
+// Searches at the width so far, and starts again one wider each time that it gets stuck or is full.
 fn route_to_goal<S: Simulation>(
   simulation: S,
   start: S.State,
   target: Target<S>,
+  skip_list: SkipList<S>,
   options: Options,
+  edit widening: Widening,
   edit coverage: Coverage<S.Feature>,
   edit steps_left: Int?,
 ) -> Route<S> fails Reason {
@@ -237,26 +265,27 @@ fn route_to_goal<S: Simulation>(
     return Route { actions: [], end: start, goal }
   }
 
-  var width: Width = 1, was_any_full = false
   loop {
-    invariant width <= options.max_width
+    invariant widening.width <= options.max_width
     invariant if was_within {
       coverage.is_within(options) and coverage.leaves(steps_left, options)
     }
 
     // Either a narrower search outgrew the limit, or they all got stuck.
-    invariant if was_any_full { needs_more_room(simulation, start, options) }
-    invariant was_any_full or every narrower in 1..width {
+    invariant if widening.was_any_full { needs_more_room(simulation, start, options) }
+    invariant widening.was_any_full or every narrower in 1..widening.width {
       gets_stuck(simulation, start, narrower, state => target.is_met(simulation, state))
     }
 
-    decreases options.max_width - width
+    decreases options.max_width - widening.width
 
-    var search = Search<S>.new(simulation, start, width, options.max_combinations) catch _ {
+    var search = Search<S>.new(
+      simulation, start, widening.width, options.max_combinations,
+    ) catch _ {
       fail Reason.combination_limit
     }
 
-    ending = search.run(simulation, target, steps_left)
+    ending = search.run(simulation, target, steps_left, skip_list)
     steps_left = steps_left.map(left => left - search.steps)
     coverage.searches.push(search.counts())
     coverage.features.add_all(search.seen.features)
@@ -266,16 +295,16 @@ fn route_to_goal<S: Simulation>(
         return route
       }
       :out_of_steps => fail Reason.step_limit
-      :full => was_any_full = true
+      :full => widening.was_any_full = true
       :stuck => {}
     }
 
-    if not search.seen.could_widening_help or width == options.max_width {
+    if not search.seen.could_widening_help or widening.width == options.max_width {
       // The other reasons would say that each of these searches got stuck.
-      if was_any_full { fail Reason.combination_limit }
+      if widening.was_any_full { fail Reason.combination_limit }
       fail if search.seen.could_widening_help { Reason.width_limit } else { Reason.nothing_new }
     }
 
-    width += 1
+    widening.width += 1
   }
 }

@@ -75,6 +75,7 @@ test "a reason only says why the planner stopped, and what else may work" {
     "no plan was found within max_steps, but a longer search may find one",
     "these features showed nothing new, but other features or goals may find a plan",
     "a search outgrew max_combinations, but a larger limit or fewer features may find a plan",
+    "no plan was found within max_backtracks, but more backtracks may find a plan",
   ]
 }
 

@@ -1,6 +1,6 @@
 // The plan so far, apart from the record of the work that went into it.
 
-import ./novelty { Coverage, GoalOrder, Milestone, Plan, Simulation }
+import ./novelty { Coverage, DeadEnd, GoalOrder, Milestone, Plan, Simulation }
 import ./search { Route }
 import ./target { Target }
 
@@ -37,7 +37,22 @@ pub fn Path.follow(edit self, take route: Route<S>) {
   @pending.retain(each => each != goal)
 }
 
-pub fn Path.into_plan(take self, take coverage: Coverage<S.Feature>) -> Plan<S> {
+// Keeps just the first `count` milestones and the actions up to them, which lead to `end`.
+pub fn Path.go_back(edit self, count: Size, take end: S.State) {
+  require count <= @milestones.size
+
+  for milestone in @milestones[count..] { @pending.push(milestone.goal) }
+  @pending.sort()
+  @milestones.truncate(count)
+  @actions.truncate(@milestones.last()?.after else 0)
+  @end = end
+}
+
+pub fn Path.into_plan(
+  take self,
+  take coverage: Coverage<S.Feature>,
+  take dead_ends: List<DeadEnd<S.Action>>,
+) -> Plan<S> {
   Path { actions, end, milestones, .. } = take self
-  Plan { actions, end, milestones, coverage }
+  Plan { actions, end, milestones, coverage, dead_ends }
 }

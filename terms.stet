@@ -206,7 +206,7 @@ pub spec fn shows<S: Simulation>(simulation: S, state: S.State, combination: [S.
 pub spec fn Reason.rules_out(self, width: Int, options: Options) -> Bool {
   match self {
     :width_limit => width <= options.max_width
-    :step_limit | :combination_limit => false
+    :step_limit | :combination_limit | :backtrack_limit => false
     :nothing_new => true
   }
 }
@@ -248,6 +248,6 @@ pub spec fn Coverage.bears_out(self, reason: Reason, options: Options) -> Bool {
   match reason {
     :width_limit => @searches.last() is some(search) and search.width == options.max_width
     :step_limit => options.max_steps is some(limit) and @step_total() == limit
-    :nothing_new | :combination_limit => true
+    :nothing_new | :combination_limit | :backtrack_limit => true
   }
 }
