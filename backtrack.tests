@@ -70,3 +70,145 @@ test "steps that were given back count, and running out returns the earliest of 
   expect so_far.milestones == [Milestone { goal: 0, after: 1 }]
   expect so_far.coverage.features.size == 5 and so_far.coverage.steps() == 10
 }
+
+// Rooms that are named by letters. An action is the room to go to, and a goal is a letter too.
+data Rooms { by_name: Map<Char, Room> }
+data Room { goals: List<Char>, features: List<Char>, exits: List<Char> }
+
+Rooms is Simulation {
+  fn actions(self, name: Char) -> List<Char> { @by_name[name].exits }
+  fn step(self, _name: Char, to: Char) -> Char? { to }
+  fn features(self, name: Char) -> List<Char> { @by_name[name].features }
+  fn meets(self, name: Char, goal: Char) -> Bool { @by_name[name].goals.has(goal) }
+}
+
+// Plans from S. "A[p](xy) > BC" is a room A that meets goal p, has the features x and y, and leads
+// to B and C. A room with no parentheses has its name as its only feature.
+fn explore(map: Str, goals: Str, options: Options) -> Outcome<Rooms> {
+  var by_name = Map<Char, Room>()
+  for line in map.split(';') {
+    name = line.trim().char_list()[0]
+    by_name[name] = Room {
+      goals: letters_between(line, '[', ']') else [],
+      features: letters_between(line, '(', ')') else [name],
+      exits: (line.cut('>').1 else "").trim().char_list(),
+    }
+  }
+
+  novelty.plan(Rooms { by_name }, 'S', goals.char_list(), options)
+}
+
+fn letters_between(line: Str, open: u8, close: u8) -> List<Char>? {
+  line[(try line.find(open)) + 1..try line.find(close)].char_list()
+}
+
+fn spelled(actions: [Char]) -> Text { actions.map(room => "{room}").join("") }
+
+// Each dead end's actions, and its reason if that isn't `:nothing_new`.
+fn dead_ends(plan: Plan<Rooms>) -> List<Text> {
+  plan.dead_ends.map(each => {
+    way = spelled(each.actions)
+    if each.reason == :nothing_new { way } else { "{way} {each.reason.name}" }
+  })
+}
+
+// Each milestone's goal, and the number of actions before it.
+fn milestones(plan: Plan<Rooms>) -> List<(Int, Int)> {
+  plan.milestones.map(each => (Int(each.goal), Int(each.after)))
+}
+
+const two_traps = "S > AD; A[p] > BC; B[pq]; C[pq]; D[q] > BE; E[pq] > F; F[pqr]"
+
+test "a leg's start is a dead end in turn, and a dead end is skipped by any way to it" {
+  :found(plan) = explore(two_traps, "pqr", Options { max_backtracks: 3 }) else panic("no plan")
+  expect spelled(plan.actions) == "DEF" and milestones(plan) == [(1, 1), (0, 2), (2, 3)]
+  expect dead_ends(plan) == ["AB", "AC", "A"]
+  expect plan.coverage.searches.map(search => search.steps) == [1, 1, 0, 2, 0, 2, 2, 2, 1]
+  expect plan.coverage.searches.map(search => search.skipped) == [0, 0, 0, 1, 0, 2, 1, 1, 0]
+}
+
+test "backtracking keeps to the order of the list" {
+  options = Options { max_backtracks: 3, order: :as_listed }
+  :found(plan) = explore(two_traps, "pqr", options) else panic("expected a plan")
+  expect spelled(plan.actions) == "DEF" and milestones(plan) == [(0, 2), (1, 2), (2, 3)]
+  expect dead_ends(plan) == ["AB", "AC", "A"]
+  expect rows(plan).size == 8 and rows(plan)[6] == (1, 4, 0, 1, 0, 2, 2, 2)
+}
+
+test "with a leg to give back and no backtrack left, the limit is blamed" {
+  expect explore(two_traps, "pqr", Options { max_backtracks: 2 })
+      is :gave_up(:backtrack_limit, plan)
+    and spelled(plan.actions) == "AB"
+    and dead_ends(plan) == ["AB", "AC"]
+}
+
+test "with no leg to give back, the limit isn't blamed even if it was reached" {
+  map = two_traps.replace("F[pqr]", "F[pq]")
+  options = Options { max_backtracks: each(some(5), none) }
+  :gave_up(reason, so_far) = explore(map, "pqr", options) else panic("no room meets r")
+  expect reason == :nothing_new and rows(so_far).size == 11 and spelled(so_far.actions) == "AB"
+  expect dead_ends(so_far) == ["AB", "AC", "A", "DE", "D"]
+  expect explore(map, "pqr", Options { max_backtracks: 4 }) is :gave_up(:backtrack_limit, short)
+    and rows(short).size == 10
+    and spelled(short.actions) == "AB"
+}
+
+test "a leg's milestones go back together, and one from the start stays" {
+  map = "S[p] > AB; A[pqr]; B[pq] > C; C[pqrs]"
+  :found(plan) = explore(map, "pqrs", Options { max_backtracks: 1 }) else panic("expected a plan")
+  expect spelled(plan.actions) == "BC" and milestones(plan) == [(0, 0), (1, 1), (2, 2), (3, 2)]
+  expect dead_ends(plan) == ["A"]
+}
+
+test "a state that meets other goals isn't skipped, though its features are the same" {
+  expect explore("S > AB; A[p](x); B[pq](x)", "pq", Options { max_backtracks: 1 }) is :found(plan)
+    and spelled(plan.actions) == "B"
+}
+
+test "features that hide a difference make it skip a good state" {
+  map = "S > AB; A[p](x); B[p](x) > C; C[pq]"
+  :gave_up(reason, so_far) =
+    explore(map, "pq", Options { max_backtracks: none }) else panic("a plan")
+  expect reason == :nothing_new and spelled(so_far.actions) == "A" and dead_ends(so_far) == ["A"]
+  expect rows(so_far).last() == (1, 2, 0, 0, 0, 1, 1, 2)
+}
+
+test "a search is run again at its own width, and the next goal starts at width 1" {
+  map = "S(a) > T; T(b) > U; U(ab) > XY; X[p]; Y[p] > Z; Z[pq]"
+  :found(plan) = explore(map, "pq", Options { max_backtracks: 1 }) else panic("expected a plan")
+  expect spelled(plan.actions) == "TUYZ"
+  expect rows(plan) == [
+    (1, 2, 0, 1, 1, 2, 2, 0),
+    (2, 3, 0, 2, 0, 2, 3, 0),
+    (1, 0, 0, 0, 0, 1, 1, 0),
+    (2, 4, 0, 2, 0, 2, 3, 1),
+    (1, 1, 0, 0, 0, 1, 1, 0),
+  ]
+}
+
+test "a limit that made a dead end is blamed in the end" {
+  map = "S > AB; A[p]; B[p](a) > T; T(b) > U; U(ab)"
+  options = Options { max_backtracks: none }
+  expect explore(map, "pq", Options { ..options, max_width: 1 }) is :gave_up(:width_limit, narrow)
+    and dead_ends(narrow) == ["A", "B width_limit"]
+    and spelled(narrow.actions) == "A"
+  expect explore(map, "pq", Options { ..options, max_combinations: 1 })
+      is :gave_up(:combination_limit, full)
+    and dead_ends(full) == ["A", "B combination_limit"]
+    and spelled(full.actions) == "A"
+}
+
+test "a full search for a leg is blamed when that leg's search is run again and gets stuck" {
+  // From A, width 1 prunes D and is full at H. Width 2 keeps D, so it prunes G and reaches X.
+  map = "S > A; A[p]() > BC; B(b) > DE; C(c); D(bc) > F; E(e) > G; F(g) > X; G(g) > H; H(hi); X[pq]"
+  options = Options { max_backtracks: none, max_combinations: 5 }
+  :gave_up(reason, so_far) = explore(map, "pqr", options) else panic("no room meets r")
+  expect dead_ends(so_far) == ["ABDFX", "A combination_limit"] and reason == :combination_limit
+  expect so_far.coverage.searches.map(search => search.width) == [1, 1, 2, 1, 2, 1]
+}
+
+test "a listed goal that held at the start goes back with the leg that its turn came in" {
+  options = Options { max_backtracks: 1, order: :as_listed }
+  :found(plan) = explore("S[q] > AB; A[pq]; B[p] > C; C[pqr]", "pqr", options) else panic("no plan")
+  expect spelled(plan.actions) == "BC" and milestones(plan) == [(0, 1), (1, 2), (2, 2)]
+}
