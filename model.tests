@@ -3,7 +3,13 @@
 
 import ./graph { Graph }
 
-pub data Rules { max_width: Int, max_steps: Int?, max_combinations: Int?, is_in_order: Bool }
+pub data Rules {
+  max_width: Int,
+  max_steps: Int?,
+  max_combinations: Int?,
+  max_backtracks: Int?,
+  is_in_order: Bool,
+}
 
 pub data Counts {
   width: Int,
@@ -13,6 +19,7 @@ pub data Counts {
   pruned: Int = 0,
   features: Int = 0,
   combinations: Int = 0,
+  skipped: Int = 0,
 }
 
 pub data Run {
@@ -21,48 +28,85 @@ pub data Run {
   milestones: List<(Int, Int)> = [],
   searches: List<Counts> = [],
   features: Set<Int> = Set(),
+  dead_ends: List<DeadEnd> = [],
   stop: Stop? = none,
 }
 
-pub type Stop = width_limit | step_limit | nothing_new | combination_limit
+pub data DeadEnd { actions: List<Int>, place: Int, reason: Stop }
+
+// The plan as it was at one time.
+data Snapshot { actions: List<Int>, end: Int, milestones: List<(Int, Int)> }
+
+pub type Stop = width_limit | step_limit | nothing_new | combination_limit | backtrack_limit
 
 // A stuck or full search says whether it pruned a place that's a reason to widen.
 type Ending = arrived | stuck(Bool) | full(Bool) | out_of_steps | not_run
 
 // Plans from place 0.
 pub fn plan(graph: Graph, goals: [Int], rules: Rules) -> Run {
-  var run = Run { features: Set.of(graph.places[0].features) }
-  while run.milestones.size < goals.size {
-    var width = 1, was_full = false
-    while next_goal(graph, goals, rules, run, run.end) is none {
-      match search(graph, goals, rules, width, edit run) {
-        :arrived => {}
-        :out_of_steps => run.stop = :step_limit
-        :stuck(should_widen) => if not should_widen {
-          run.stop = :nothing_new
-        } else if width == rules.max_width {
-          run.stop = :width_limit
-        }
-        :full(should_widen) => {
-          was_full = true
-          if not should_widen or width == rules.max_width { run.stop = :combination_limit }
-        }
-        :not_run => run.stop = :combination_limit
-      }
+  var run = Run { features: Set.of(graph.places[0].features) }, history = List<Snapshot>()
+  failure = finish(graph, goals, rules, edit run, edit history) else return run
+  reasons = run.dead_ends.map(dead_end => dead_end.reason) + [failure]
+  ranking: List<Stop> = [
+    :step_limit,
+    :backtrack_limit,
+    :combination_limit,
+    :width_limit,
+    :nothing_new,
+  ]
+  run.stop = ranking.first_where(reason => reasons.has(reason))
 
-      if was_full and run.stop is some(stop) and stop != :step_limit {
-        run.stop = :combination_limit
-      }
+  most = history.map(each => each.milestones.size).max()
+  restore(edit run, history.first_where(each => each.milestones.size == most) else panic("no plan"))
+  run
+}
 
-      if run.stop is not none { return run }
-      width += 1
-    }
-
-    goal = next_goal(graph, goals, rules, run, run.end) else panic("the loop above found one")
+// Goes on from the plan's end, with a call of its own for each leg. Returns none once every goal is
+// reached, and otherwise why it gave up.
+fn finish(
+  graph: Graph,
+  goals: [Int],
+  rules: Rules,
+  edit run: Run,
+  edit history: List<Snapshot>,
+) -> Stop? {
+  while next_goal(graph, goals, rules, run, run.end) is some(goal) {
     run.milestones.push((goal, run.actions.size))
   }
 
-  run
+  if run.milestones.size == goals.size { return none }
+  here = Snapshot { actions: run.actions, end: run.end, milestones: run.milestones }
+  history.push(here)
+
+  var width = 1, was_full = false
+  loop {
+    var should_widen = false
+    match search(graph, goals, rules, width, edit run) {
+      :arrived => {
+        reason = try finish(graph, goals, rules, edit run, edit history)
+        if rules.max_backtracks == 0 or reason is :step_limit | :backtrack_limit { return reason }
+        if rules.max_backtracks == run.dead_ends.size { return :backtrack_limit }
+        run.dead_ends.push(DeadEnd { actions: run.actions, place: run.end, reason })
+        restore(edit run, here)
+        continue
+      }
+      :out_of_steps => return :step_limit
+      :not_run => return :combination_limit
+      :stuck(has_reason) => should_widen = has_reason
+      :full(has_reason) => (should_widen, was_full) = (has_reason, true)
+    }
+
+    if not should_widen or width == rules.max_width {
+      if was_full { return :combination_limit }
+      return if should_widen { :width_limit } else { :nothing_new }
+    }
+
+    width += 1
+  }
+}
+
+fn restore(edit run: Run, snapshot: Snapshot) {
+  (run.actions, run.end, run.milestones) = (snapshot.actions, snapshot.end, snapshot.milestones)
 }
 
 fn next_goal(graph: Graph, goals: [Int], rules: Rules, run: Run, at: Int) -> Int? {
@@ -100,6 +144,11 @@ fn search(graph: Graph, goals: [Int], rules: Rules, width: Int, edit run: Run) -
 
       run.features.extend(graph.places[to].features)
       if next_goal(graph, goals, rules, run, to) is not none {
+        if run.dead_ends.any(dead_end => are_alike(graph, goals, dead_end.place, to)) {
+          counts.skipped += 1
+          continue
+        }
+
         (run.end, run.actions) = (to, path + [action])
         ending = :arrived
         break
@@ -129,6 +178,12 @@ fn search(graph: Graph, goals: [Int], rules: Rules, width: Int, edit run: Run) -
   counts.features = seen.count(combination => combination.size == 1)
   run.searches.push(counts)
   ending else :stuck(should_widen)
+}
+
+pub fn are_alike(graph: Graph, goals: [Int], one: Int, other: Int) -> Bool {
+  (a, b) = (graph.places[one], graph.places[other])
+  Set.of(a.features) == Set.of(b.features)
+    and goals.all(flag => a.flags.has(flag) == b.flags.has(flag))
 }
 
 fn is_too_many(seen: Set<List<Int>>, rules: Rules) -> Bool {

@@ -294,6 +294,20 @@ fn cramped_problem(seed: u64) -> Problem {
   problem
 }
 
+// A problem with more goals and many places that have no way out, where backtracking is allowed.
+fn treacherous_problem(seed: u64) -> Problem {
+  var problem = if seed % 3 == 0 { cramped_problem(seed) } else { random_problem(seed) }
+  var rng = random.new(seed ^ 0xdead)
+  problem.goals.push(rng.below(5))
+  problem.options.max_backtracks = if rng.below(2) == 0 { 1 + rng.below(6) } else { none }
+  for edit place in problem.graph.places[1..] {
+    if rng.below(2) == 0 { place.exits.clear() }
+    place.flags.push(rng.below(5))
+  }
+
+  problem
+}
+
 fn Outcome.parts(self) -> (Reason?, Plan<S>) {
   match self {
     :found(found) => (none, found)
@@ -304,34 +318,49 @@ fn Outcome.parts(self) -> (Reason?, Plan<S>) {
 test "plans and counts agree with the model's, however planning ends" {
   var endings = Map<Text, Int>()
   for seed in 0..12_000 {
-    Problem { graph, goals, options } = if seed < 6000 {
-      random_problem(u64(seed))
-    } else {
-      cramped_problem(u64(seed))
-    }
-
-    (reason, actual) = plan_graph(graph, 0, goals, options).parts()
-    expected = model.plan(graph, goals, model.Rules {
-      max_width: options.max_width,
-      max_steps: options.max_steps,
-      max_combinations: options.max_combinations,
-      is_in_order: options.order == :as_listed,
-    })
-
-    expect reason?.name == expected.stop?.name
-    expect actual.actions == expected.actions and actual.end == expected.end
-    expect actual.milestones.map(each => (Int(each.goal), Int(each.after))) == expected.milestones
-    expect actual.coverage.features == expected.features
-    expect actual.coverage.searches.map(as_model_counts) == expected.searches
+    problem = if seed < 6000 { random_problem(u64(seed)) } else { cramped_problem(u64(seed)) }
+    (reason, actual) = plan_like_model(problem)
     endings.increment(reason?.name else if actual.widths().has(2) { "widened" } else { "found" })
   }
 
   expect endings.size == 6 and endings.all((_, count) => count >= 50)
 }
 
+test "so do those that backtrack, and their dead ends" {
+  var endings = Map<Text, Int>()
+  for seed in 0..12_000 {
+    (reason, actual) = plan_like_model(treacherous_problem(u64(seed)))
+    if actual.dead_ends.size >= 2 { endings.increment(reason?.name else "found") }
+  }
+
+  expect endings.size == 6 and endings.all((_, count) => count >= 50)
+}
+
+// Plans, and checks that the model's answer is the same.
+fn plan_like_model(problem: Problem) -> (Reason?, Plan<Graph>) {
+  Problem { graph, goals, options } = problem
+  (reason, actual) = plan_graph(graph, 0, goals, options).parts()
+  expected = model.plan(graph, goals, model.Rules {
+    max_width: options.max_width,
+    max_steps: options.max_steps,
+    max_combinations: options.max_combinations,
+    max_backtracks: options.max_backtracks,
+    is_in_order: options.order == :as_listed,
+  })
+
+  expect reason?.name == expected.stop?.name
+  expect actual.actions == expected.actions and actual.end == expected.end
+  expect actual.milestones.map(each => (Int(each.goal), Int(each.after))) == expected.milestones
+  expect actual.coverage.features == expected.features
+  expect actual.coverage.searches.map(as_model_counts) == expected.searches
+  expect actual.dead_ends.map(each => (each.actions, each.reason.name))
+    == expected.dead_ends.map(each => (each.actions, each.reason.name))
+  (reason, actual)
+}
+
 fn as_model_counts(counts: SearchCounts) -> model.Counts {
-  SearchCounts { width, steps, refused, kept, pruned, features, combinations, .. } = counts
-  model.Counts { width, steps, refused, kept, pruned, features, combinations }
+  SearchCounts { width, steps, refused, kept, pruned, features, combinations, skipped } = counts
+  model.Counts { width, steps, refused, kept, pruned, features, combinations, skipped }
 }
 
 test "a plan replays to its goals, and no search keeps more states than combinations" (seed: u64) {
