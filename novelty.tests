@@ -115,6 +115,19 @@ test "each reason can be given when there is a plan, and its advice can find tha
   expect plan(graph, 0, [0]) is :gave_up(:nothing_new, _)
   graph.places[3].features = [1, 3]
   expect plan(graph, 0, [0]) is :found(_)
+
+  // The goal in places 1 and 2 is only worth having in place 3.
+  graph = Graph {
+    places: [
+      Place { exits: [1, 2, 3] },
+      Place { features: [1], flags: [0] },
+      Place { features: [2], flags: [0] },
+      Place { flags: [0, 1] },
+    ],
+  }
+
+  expect plan(graph, 0, [0, 1], Options { max_backtracks: 1 }) is :gave_up(:backtrack_limit, _)
+  expect plan(graph, 0, [0, 1], Options { max_backtracks: 2 }) is :found(_)
 }
 
 test "a start with no features is still explored" {
@@ -404,17 +417,22 @@ test "when widening stops early, no wider search would have gone further" {
   }
 }
 
+fn reachable_places(graph: Graph) -> Set<Int> {
+  var reachable: Set<Int> = Set.of([0])
+  for _ in graph.places {
+    reachable.extend(
+      reachable.keys().flat_map(at => graph.places[at].exits.filter_map(exit => exit))
+    )
+  }
+
+  reachable
+}
+
 test "once a search has kept every state there is, it doesn't widen or advise that" {
   var complete = 0
   for seed in 0..3000 {
     graph = random_problem(u64(seed)).graph
-    var reachable: Set<Int> = Set.of([0])
-    for _ in graph.places {
-      reachable.extend(
-        reachable.keys().flat_map(at => graph.places[at].exits.filter_map(exit => exit))
-      )
-    }
-
+    reachable = reachable_places(graph)
     :gave_up(reason, so_far) = plan(graph, 0, [-1]) else panic("no place has that flag")
     searches = so_far.coverage.searches
     at = searches.find_where(search => search.kept + 1 == reachable.size) else continue
@@ -437,4 +455,52 @@ test "if every state has its own feature, the plan is a shortest one" (seed: u64
 
   (reason, actual) = plan(graph, 0, [0], Options { max_width: 1 }).parts()
   expect distance == if reason is none { actual.actions.size } else { none }
+}
+
+test "no dead end is given back twice, and there are no more than were allowed" {
+  for seed in 0..3000 {
+    Problem { graph, goals, options } = treacherous_problem(u64(seed))
+    dead_ends = plan(graph, 0, goals, options).parts().1.dead_ends
+    if options.max_backtracks is some(limit) { expect dead_ends.size <= limit }
+    places = dead_ends.map(each => replay(graph, 0, each.actions) else panic("a refused action"))
+    for later, place in places {
+      expect not places[..later].any(earlier => model.are_alike(graph, goals, earlier, place))
+    }
+  }
+}
+
+test "more backtracks never give fewer milestones, or change a plan that was found" {
+  var gains = 0
+  for seed in 0..2000 {
+    Problem { graph, goals, options } = treacherous_problem(u64(seed))
+    limits: List<Size?> = [0, 1, 2, 3, 5, 8, none]
+    outcomes =
+      limits.map(max_backtracks => plan(graph, 0, goals, Options { ..options, max_backtracks }))
+    for at in 1..outcomes.size {
+      (fewer, more) = (outcomes[at - 1], outcomes[at])
+      gain = more.parts().1.milestones.size - fewer.parts().1.milestones.size
+      expect gain >= 0 and (fewer is not :found(_) or more == fewer)
+      if gain > 0 { gains += 1 }
+    }
+  }
+
+  expect gains >= 100
+}
+
+test "if every state has its own feature, backtracking finds a plan whenever there is one" {
+  var rescued = 0
+  for seed in 0..6000 {
+    Problem { graph: blurred, goals, options } = treacherous_problem(u64(seed))
+    var graph = copy blurred
+    for at, edit place in graph.places { place.features.push(100 + at) }
+
+    unlimited = Options { max_width: options.max_width, order: options.order, max_backtracks: none }
+    (reason, actual) = plan(graph, 0, goals, unlimited).parts()
+    has_plan =
+      reachable_places(graph).any(at => goals.all(flag => graph.places[at].flags.has(flag)))
+    expect reason == if has_plan { none } else { :nothing_new }
+    if has_plan and not actual.dead_ends.is_empty() { rescued += 1 }
+  }
+
+  expect rescued >= 200
 }
