@@ -7,7 +7,7 @@ part terms, proofs/novelty
 
 import ./backtrack { Backtracker }
 import ./path { Path }
-import ./search { Route, Search }
+import ./search { Route, Search, skips_nothing }
 import ./seen
 import ./skip_list { SkipList }
 import ./target { Target }
@@ -237,15 +237,26 @@ fn route_to_goal<S: Simulation>(
   edit coverage: Coverage<S.Feature>,
   edit steps_left: Int?,
 ) -> Route<S> fails Reason {
-  spec was_within =
-    (old coverage).is_within(options) and (old coverage).leaves(old steps_left, options)
+  spec was_within = (old coverage).is_within(options)
+    and (old coverage).leaves(old steps_left, options)
+    and old widening.width <= options.max_width
+
+  // Only then are its searches the whole of the method, from width 1.
+  spec is_first_try = old widening == Widening {} and skips_nothing(simulation, target, skip_list)
 
   claim if was_within {
-    coverage.is_within(options) and coverage.leaves(steps_left, options)
+    coverage.is_within(options)
+      and coverage.leaves(steps_left, options)
+      and widening.width <= options.max_width
+  }
+
+  claim (old coverage.searches).is_prefix_of(coverage.searches)
+  claim if fails reason {
+    reason != :backtrack_limit and not target.is_met(simulation, start)
   }
 
   claim if was_within and fails reason { coverage.bears_out(reason, options) }
-  claim if fails reason {
+  claim if is_first_try and fails reason {
     every width: Width {
       if reason.rules_out(width, options) {
         gets_stuck(simulation, start, width, state => target.is_met(simulation, state))
@@ -253,12 +264,22 @@ fn route_to_goal<S: Simulation>(
     }
   }
 
-  claim if fails :nothing_new { is_widest_needed(simulation, start, coverage.searches) }
-  claim if fails :combination_limit { needs_more_room(simulation, start, options) }
+  claim if is_first_try and fails :nothing_new {
+    is_widest_needed(simulation, start, coverage.searches)
+  }
+
+  claim if is_first_try and fails :combination_limit { needs_more_room(simulation, start, options) }
   claim if succeeds {
     leads_to(simulation, start, result.actions, result.end)
       and are_offered(simulation, start, result.actions)
       and target.is_reached(simulation, result.end, result.goal)
+  }
+
+  claim if succeeds
+      and skip_list.is_of(simulation, target.goals)
+      and not result.actions.is_empty() {
+    not target.is_met(simulation, start)
+      and not skip_list.covers(simulation, target.goals, result.end)
   }
 
   if target.goal_reached(simulation, start) is some(goal) {
@@ -266,15 +287,22 @@ fn route_to_goal<S: Simulation>(
   }
 
   loop {
-    invariant widening.width <= options.max_width
+    invariant if was_within or is_first_try { widening.width <= options.max_width }
     invariant if was_within {
       coverage.is_within(options) and coverage.leaves(steps_left, options)
     }
 
+    invariant (old coverage.searches).is_prefix_of(coverage.searches)
+
     // Either a narrower search outgrew the limit, or they all got stuck.
-    invariant if widening.was_any_full { needs_more_room(simulation, start, options) }
-    invariant widening.was_any_full or every narrower in 1..widening.width {
-      gets_stuck(simulation, start, narrower, state => target.is_met(simulation, state))
+    invariant if is_first_try and widening.was_any_full {
+      needs_more_room(simulation, start, options)
+    }
+
+    invariant if is_first_try and not widening.was_any_full {
+      every narrower in 1..widening.width {
+        gets_stuck(simulation, start, narrower, state => target.is_met(simulation, state))
+      }
     }
 
     decreases options.max_width - widening.width
@@ -299,7 +327,7 @@ fn route_to_goal<S: Simulation>(
       :stuck => {}
     }
 
-    if not search.seen.could_widening_help or widening.width == options.max_width {
+    if not search.seen.could_widening_help or widening.width >= options.max_width {
       // The other reasons would say that each of these searches got stuck.
       if widening.was_any_full { fail Reason.combination_limit }
       fail if search.seen.could_widening_help { Reason.width_limit } else { Reason.nothing_new }

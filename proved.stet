@@ -5,6 +5,7 @@
 import ./graph { Graph }
 import ./novelty { Options, Outcome, SearchCounts, Simulation, Width, leads_to }
 import ./search { Search }
+import ./skip_list { SkipList }
 import ./target { Target }
 import ./trie { Full }
 
@@ -54,11 +55,12 @@ pub fn search_graph(
   width: Width,
   max_steps: Size?,
   max_combinations: Size?,
+  skip_list: SkipList<Graph>,
 ) -> SearchCounts fails Full {
   claim Graph.step.calls.size == if succeeds { result.steps } else { 0 }
   claim if succeeds and max_steps is some(limit) { Graph.step.calls.size <= limit }
 
   var search = Search<Graph>.new(simulation, start, width, max_combinations)
-  _ = search.run(simulation, target, max_steps)
+  _ = search.run(simulation, target, max_steps, skip_list)
   search.counts()
 }

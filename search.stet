@@ -65,6 +65,7 @@ pub fn Search.run(
 ) -> Ending<S> {
   // This isn't a `proved require`, since each user's release would have to prove that again.
   spec was_sound = (old self).is_of(simulation)
+  spec is_list_sound = skip_list.is_of(simulation, target.goals)
 
   claim if was_sound { @is_of(simulation) }
   claim if was_sound and result is :reached(route) {
@@ -73,16 +74,23 @@ pub fn Search.run(
       and target.is_reached(simulation, route.end, route.goal)
   }
 
-  // It isn't stuck while any step from a kept state would reach a goal or show something new.
-  claim if result is :stuck {
+  claim if is_list_sound and result is :reached(route) {
+    not route.actions.is_empty() and not skip_list.covers(simulation, target.goals, route.end)
+  }
+
+  // It isn't stuck while any step from a kept state would reach a goal that isn't skipped, or show
+  // something new.
+  claim if is_list_sound and result is :stuck {
     every state in @states {
-      @has_tried(simulation, state, offered(simulation, state), target)
+      @has_tried(simulation, state, offered(simulation, state), target, skip_list)
     }
   }
 
-  // It's only stuck once it has explored just what the method says, with no state left to expand.
+  // With nothing to skip, it's only stuck once it has explored just what the method says, with no
+  // state left to expand.
   spec start = (old @states)[0]
-  spec was_new = was_sound and (old @states).size == 1
+  spec was_new =
+    was_sound and (old @states).size == 1 and skips_nothing(simulation, target, skip_list)
 
   claim if was_new and result is :stuck {
     every width: Width {
@@ -110,7 +118,9 @@ pub fn Search.run(
 
     // The states before `parent` have been expanded, and the rest are waiting.
     invariant every state in @states[..parent] {
-      @has_tried(simulation, state, offered(simulation, state), target)
+      if is_list_sound {
+        @has_tried(simulation, state, offered(simulation, state), target, skip_list)
+      }
     }
 
     choices = simulation.actions(@states[parent])
@@ -120,7 +130,7 @@ pub fn Search.run(
       invariant if was_sound { @is_of(simulation) }
       invariant before.states.is_prefix_of(@states)
       invariant every width: Width {
-        if was_sound and @stands_for(width) {
+        if was_new and @stands_for(width) {
           before.stands_for(width)
             and identical(
               @states,
@@ -129,9 +139,14 @@ pub fn Search.run(
         }
       }
 
-      invariant @has_tried(simulation, expanded[parent], choices[..tried], target)
+      invariant if is_list_sound {
+        @has_tried(simulation, expanded[parent], choices[..tried], target, skip_list)
+      }
+
       invariant every state in expanded[..parent] {
-        @has_tried(simulation, state, offered(simulation, state), target)
+        if is_list_sound {
+          @has_tried(simulation, state, offered(simulation, state), target, skip_list)
+        }
       }
 
       if max_steps is some(limit) and @steps >= limit { return :out_of_steps }
@@ -278,17 +293,34 @@ pub spec fn Search.has_seen(self, features: [S.Feature]) -> Bool {
   has_seen_all(@seen.shown, features, @seen.width)
 }
 
-// Whether none of these actions leads from the state to a goal, or to anything new.
+// Whether none of these actions leads from the state to a goal that isn't skipped, or to anything
+// new.
 pub spec fn Search.has_tried(
   self,
   simulation: S,
   state: S.State,
   actions: [S.Action],
   target: Target<S>,
+  skip_list: SkipList<S>,
 ) -> Bool {
   every action in actions {
     if stepped(simulation, state, action) is some(next) {
-      not target.is_met(simulation, next) and @has_seen(features_of(simulation, next))
+      if target.is_met(simulation, next) {
+        skip_list.covers(simulation, target.goals, next)
+      } else {
+        @has_seen(features_of(simulation, next))
+      }
     }
+  }
+}
+
+// Whether no state that meets the target is on the skip list.
+pub spec fn skips_nothing<S: Simulation>(
+  simulation: S,
+  target: Target<S>,
+  skip_list: SkipList<S>,
+) -> Bool {
+  skip_list.is_of(simulation, target.goals) and every state: S.State {
+    not (target.is_met(simulation, state) and skip_list.covers(simulation, target.goals, state))
   }
 }

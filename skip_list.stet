@@ -1,8 +1,10 @@
 // The dead ends that were given back, so that a search can tell one when it gets there again.
 
-import ./novelty { Simulation }
-import ./seen { rising_ids }
-import ./trie { Id }
+part proofs/skip_list
+
+import ./novelty { Simulation, are_alike, features_of, satisfies }
+import ./seen { are_ids_of, ids_include, one_spelling, rising_ids }
+import ./trie { Id, is_rising }
 
 // All that's remembered of a state. Its features' ids are in rising order, with no repeats.
 data Signature { ids: List<Id>, goals_met: List<Bool> }
@@ -10,31 +12,85 @@ data Signature { ids: List<Id>, goals_met: List<Bool> }
 pub type SkipList<S: Simulation> {
   features: Set<S.Feature>,  // Each feature of a dead end. Its id is its position.
   signatures: Set<Signature>,
+  pub readonly states: ProofOnly<List<S.State>> = proof_only([]),  // Those that were added.
 }
 
-pub fn SkipList.new() -> SkipList<S> { SkipList { features: Set(), signatures: Set() } }
+pub fn SkipList.new() -> SkipList<S> {
+  claim result.is_new()
+
+  SkipList { features: Set(), signatures: Set() }
+}
 
 pub fn SkipList.add(edit self, simulation: S, goals: [S.Goal], state: S.State) {
+  claim identical(@states, old @states + [state])
+  claim if (old self).is_of(simulation, goals) { @is_of(simulation, goals) }
+
   ids = rising_ids(edit @features, simulation.features(state))
   @signatures.put(Signature { ids, goals_met: goals_met(simulation, goals, state) })
+  @states = proof_only(@states + [state])
 }
 
 // Whether a state has just the same features, and meets just the same goals, as one that was added.
 pub fn SkipList.has(self, simulation: S, goals: [S.Goal], state: S.State) -> Bool {
+  claim if @is_of(simulation, goals) { result == @covers(simulation, goals, state) }
+
   if @signatures.is_empty() { return false }  // This spares the calls of the user's functions.
   ids = @known_ids(simulation.features(state)) else return false
-  @signatures.has(Signature { ids, goals_met: goals_met(simulation, goals, state) })
+  signature = Signature { ids, goals_met: goals_met(simulation, goals, state) }
+  proof if @is_of(simulation, goals) {
+    signature_decides(simulation, goals, self, signature, state)
+  }
+
+  @signatures.has(signature)
 }
 
 // Returns none if one of the features isn't in any dead end.
 fn SkipList.known_ids(self, features: [S.Feature]) -> List<Id>? {
+  claim if result is some(ids) {
+    is_rising(ids) and are_ids_of(@features.keys(), ids, features)
+  } else {
+    any feature in features { not @features.has(feature) }
+  }
+
   var ids = List<Id>()
-  for feature in features { ids.push(Id(try @features.position(feature))) }
+  for at, feature in features {
+    invariant ids.size == at
+    invariant every i, id in ids { id < @features.size and @features.keys()[id] == features[i] }
+
+    ids.push(Id(try @features.position(feature)))
+  }
+
+  prove are_ids_of(@features.keys(), ids, features)
   ids.sort()
   ids.dedup()
   ids
 }
 
 fn goals_met<S: Simulation>(simulation: S, goals: [S.Goal], state: S.State) -> List<Bool> {
+  claim result.size == goals.size
+  claim every at, goal in goals { result[at] == satisfies(simulation, state, goal) }
+
   goals.map(goal => simulation.meets(state, goal))
+}
+
+// The claims above are written in terms of these definitions, which are never compiled.
+
+pub spec fn SkipList.is_new(self) -> Bool { @states.size == 0 and @signatures.size == 0 }
+
+// Whether the signatures are just those of the states, in this simulation and for these goals.
+pub spec fn SkipList.is_of(self, simulation: S, goals: [S.Goal]) -> Bool {
+  (every state in @states {
+    any signature in @signatures.keys() {
+      describes(simulation, goals, @features.keys(), signature, state)
+    }
+  })
+    and every signature in @signatures.keys() {
+      any state in @states {
+        describes(simulation, goals, @features.keys(), signature, state)
+      }
+    }
+}
+
+pub spec fn SkipList.covers(self, simulation: S, goals: [S.Goal], state: S.State) -> Bool {
+  any dead_end in @states { are_alike(simulation, goals, dead_end, state) }
 }

@@ -84,6 +84,22 @@ pub spec fn is_progress<S: Simulation>(
   }
 }
 
+// Whether two states have just the same features, and meet just the same goals.
+pub spec fn are_alike<S: Simulation>(
+  simulation: S,
+  goals: [S.Goal],
+  one: S.State,
+  other: S.State,
+) -> Bool {
+  opaque
+
+  shows(simulation, one, features_of(simulation, other))
+    and shows(simulation, other, features_of(simulation, one))
+    and every goal in goals {
+      satisfies(simulation, one, goal) == satisfies(simulation, other, goal)
+    }
+}
+
 // Whether the milestone's share of the actions leads to a state that meets its goal, and the goal
 // of each milestone before it.
 pub spec fn Plan.passes(self, simulation: S, start: S.State, goals: [S.Goal], at: Int) -> Bool {

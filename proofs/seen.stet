@@ -4,7 +4,7 @@
 part of seen
 
 // Whether the ids stand for just these features. `names` lists the known features by their ids.
-spec fn are_ids_of<Feature: Key>(names: [Feature], ids: [Id], features: [Feature]) -> Bool {
+pub spec fn are_ids_of<Feature: Key>(names: [Feature], ids: [Id], features: [Feature]) -> Bool {
   (every id in ids { id < names.size and features.has(names[id]) }) and every feature in features {
     any id in ids { names[id] == feature }
   }
@@ -172,7 +172,7 @@ proof fn wholes_agree<Feature: Key>(
   }
 }
 
-proof fn ids_include<Feature: Key>(
+pub proof fn ids_include<Feature: Key>(
   names: [Feature],
   all_ids: [Id],
   all: [Feature],
@@ -184,7 +184,7 @@ proof fn ids_include<Feature: Key>(
   claim includes(all, features) == every id in ids { all_ids.has(id) }
 }
 
-proof fn one_spelling(a: [Id], b: [Id]) {
+pub proof fn one_spelling(a: [Id], b: [Id]) {
   require is_rising(a), is_rising(b)
   require (every id in a { b.has(id) }), every id in b { a.has(id) }
   claim a == b
