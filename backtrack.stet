@@ -1,7 +1,13 @@
 // Backing out of dead ends: what to give back, where to search again, and when to stop.
 
-import ./novelty { Coverage, DeadEnd, Outcome, Reason, Simulation, Widening }
-import ./path { Path }
+part proofs/backtrack
+
+import ./novelty {
+  Coverage, DeadEnd, GoalOrder, Options, Outcome, Reason, Simulation, Widening, are_alike,
+  are_offered, could_be_reached, goes_beyond, is_progress, leads_to, satisfies,
+}
+import ./path { Path, following_is_sound, going_back_is_sound, progress_goes_beyond }
+import ./search { Route }
 import ./skip_list { SkipList }
 
 // What it takes to give back one search's actions and their milestones, and to run it again.
@@ -12,13 +18,19 @@ pub type Backtracker<S: Simulation> {
   legs: List<Leg<S.State>> = [],  // Those in the path that may be given back.
   pub readonly dead_ends: List<DeadEnd<S.Action>> = [],
   pub readonly skip_list: SkipList<S> = SkipList.new(),
-  furthest: Path<S>? = none,  // The path to the first of the dead ends with the most milestones.
+  // The path to the first of the dead ends with the most milestones.
+  pub readonly furthest: Path<S>? = none,
 }
 
 pub fn Backtracker.new(limit: Size?) -> Backtracker<S> { Backtracker { limit } }
 
 // Notes that a search has found a route, which the path is about to follow.
 pub fn Backtracker.begin_leg(edit self, path: Path<S>, widening: Widening) {
+  claim @has_begun_leg(old self, path)
+  claim every options: Options {
+    if (old self).is_within(options) and widening.width <= options.max_width { @is_within(options) }
+  }
+
   // With no legs, each failure is final and keeps its own reason.
   if @limit == 0 { return }
   @legs.push(Leg { start: path.end, milestones_before: path.milestones.size, widening })
@@ -44,11 +56,34 @@ pub fn Backtracker.give_back(
   edit path: Path<S>,
   reason: Reason,
 ) -> Widening {
+  spec was_sound = (old path).is_of(simulation, goals)
+    and (old self).is_of(simulation, goals, old path)
+    and (old path).pending.size > 0
+    and not is_progress(simulation, old path.end, goals, old path.milestones, old path.order)
+
+  claim if was_sound {
+    path.is_of(simulation, goals) and @is_of(simulation, goals, path)
+  }
+
+  claim path.order == old path.order and identical(path.start, old path.start)
+  claim identical(@dead_ends, old @dead_ends + [DeadEnd { actions: old path.actions, reason }])
+  claim identical(@furthest, some((old self).best(old path)))
+  claim path.milestones.size <= (old self).best(old path).milestones.size
+  claim every options: Options {
+    if (old self).is_within(options) and (old self).can_give_back() {
+      @is_within(options) and result.width <= options.max_width
+    }
+  }
+
   leg = @legs.pop() else panic("with no leg to give back, there's a reason to stop")
   if @is_furthest(path) { @furthest = path }
   @dead_ends.push(DeadEnd { actions: path.actions, reason })
   @skip_list.add(simulation, goals, path.end)
   path.go_back(leg.milestones_before, leg.start)
+  proof if was_sound {
+    giving_back_is_sound(simulation, goals, old self, old path, self, path)
+  }
+
   leg.widening
 }
 
@@ -72,4 +107,101 @@ fn Backtracker.has_met(self, reason: Reason, failure: Reason) -> Bool {
 fn Backtracker.is_furthest(self, path: Path<S>) -> Bool {
   furthest = @furthest else return true
   path.milestones.size > furthest.milestones.size
+}
+
+// The claims above are written in terms of these definitions, which are never compiled.
+
+// Whether what's recorded is true of this simulation, and the legs are those of this path.
+pub spec fn Backtracker.is_of(self, simulation: S, goals: [S.Goal], path: Path<S>) -> Bool {
+  opaque
+
+  @has_true_dead_ends(simulation, goals, path.start)
+    and @has_true_furthest(simulation, goals, path)
+    and @has_true_legs(simulation, goals, path)
+}
+
+// Whether each dead end's actions replay to its state on the skip list, and no two are alike.
+pub spec fn Backtracker.has_true_dead_ends(
+  self,
+  simulation: S,
+  goals: [S.Goal],
+  start: S.State,
+) -> Bool {
+  opaque
+
+  states = @skip_list.states
+  @skip_list.is_of(simulation, goals)
+    and states.size == @dead_ends.size
+    and every at, dead_end in @dead_ends {
+      leads_to(simulation, start, dead_end.actions, states[at])
+        and are_offered(simulation, start, dead_end.actions)
+        and every earlier in 0..at {
+          not are_alike(simulation, goals, states[earlier], states[at])
+        }
+    }
+}
+
+// Whether the furthest path is an unfinished one for the same problem, and no dead end got further.
+spec fn Backtracker.has_true_furthest(self, simulation: S, goals: [S.Goal], path: Path<S>) -> Bool {
+  opaque
+
+  furthest = @furthest else return @dead_ends.size == 0 and @skip_list.states.size == 0
+  @dead_ends.size > 0
+    and furthest.is_of(simulation, goals)
+    and furthest.order == path.order
+    and identical(furthest.start, path.start)
+    and furthest.pending.size > 0
+    and every state in @skip_list.states {
+      not goes_beyond(simulation, state, goals, path.order, furthest.milestones.size)
+    }
+}
+
+// Whether each leg starts on the path, with no milestone owed, and none ends in a known dead end.
+spec fn Backtracker.has_true_legs(self, simulation: S, goals: [S.Goal], path: Path<S>) -> Bool {
+  opaque
+
+  (@legs.size == 0 or not @skip_list.covers(simulation, goals, path.end))
+    and every at, leg in @legs {
+      leg.milestones_before < path.milestones.size
+        and leads_to(simulation, path.start, path.actions_up_to(leg.milestones_before), leg.start)
+        and not goes_beyond(simulation, leg.start, goals, path.order, leg.milestones_before)
+        and (at == 0 or not @skip_list.covers(simulation, goals, leg.start))
+        and every earlier in 0..at { @legs[earlier].milestones_before < leg.milestones_before }
+    }
+}
+
+// Whether the limits on backtracks and on width have been kept.
+pub spec fn Backtracker.is_within(self, options: Options) -> Bool {
+  @limit == options.max_backtracks
+    and (if @limit is some(limit) { @dead_ends.size <= limit and (limit > 0 or @legs.size == 0) })
+    and every leg in @legs { leg.widening.width <= options.max_width }
+}
+
+pub spec fn Backtracker.can_give_back(self) -> Bool {
+  @legs.size > 0 and if @limit is some(limit) { @dead_ends.size != limit }
+}
+
+// Whether every dead end had fewer milestones than the path has.
+pub spec fn Backtracker.is_behind(self, path: Path<S>) -> Bool {
+  if @furthest is some(furthest) { furthest.milestones.size < path.milestones.size } else { true }
+}
+
+// The first path that had the most milestones, if this is the latest.
+pub spec fn Backtracker.best(self, path: Path<S>) -> Path<S> {
+  furthest = @furthest else return path
+  if @is_behind(path) { path } else { furthest }
+}
+
+pub spec fn Backtracker.has_begun_leg(self, before: Backtracker<S>, path: Path<S>) -> Bool {
+  identical(@dead_ends, before.dead_ends)
+    and identical(@skip_list, before.skip_list)
+    and identical(@furthest, before.furthest)
+    and if before.limit == 0 {
+      identical(@legs, before.legs)
+    } else {
+      @legs.size == before.legs.size + 1
+        and before.legs.is_prefix_of(@legs)
+        and identical(@legs[before.legs.size].start, path.end)
+        and @legs[before.legs.size].milestones_before == path.milestones.size
+    }
 }

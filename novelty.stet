@@ -3,7 +3,7 @@
 
 pub module
 
-part terms, proofs/novelty
+part terms
 
 import ./backtrack { Backtracker }
 import ./path { Path }
@@ -178,7 +178,7 @@ pub fn plan<S: Simulation>(
     needs_more_room(simulation, made.end, options)
   }
 
-  var so_far = Path<S>.new(start, goals.size), widening = Widening {}
+  var so_far = Path<S>.new(start, goals.size, options.order), widening = Widening {}
   var backtracker = Backtracker<S>.new(options.max_backtracks)
   var coverage = Coverage { features: Set.of(simulation.features(start)), searches: [] }
 
@@ -190,7 +190,7 @@ pub fn plan<S: Simulation>(
     route = route_to_goal(
       simulation,
       so_far.end,
-      so_far.target(goals, options.order),
+      so_far.target(goals),
       backtracker.skip_list,
       options,
       edit widening,

@@ -84,6 +84,36 @@ pub spec fn is_progress<S: Simulation>(
   }
 }
 
+// Whether a plan that ends in this state could have more than `count` milestones.
+pub spec fn goes_beyond<S: Simulation>(
+  simulation: S,
+  state: S.State,
+  goals: [S.Goal],
+  order: GoalOrder,
+  count: Int,
+) -> Bool {
+  opaque
+
+  any met: List<Size> {
+    met.size > count and could_be_reached(simulation, state, goals, order, met)
+  }
+}
+
+// Whether a state meets the goals at these positions, and they may be tackled in this order.
+pub spec fn could_be_reached<S: Simulation>(
+  simulation: S,
+  state: S.State,
+  goals: [S.Goal],
+  order: GoalOrder,
+  met: [Size],
+) -> Bool {
+  met.all_distinct(goal => goal) and every at, goal in met {
+    goal < goals.size
+      and satisfies(simulation, state, goals[goal])
+      and if order == :as_listed { goal == at }
+  }
+}
+
 // Whether two states have just the same features, and meet just the same goals.
 pub spec fn are_alike<S: Simulation>(
   simulation: S,
