@@ -4,7 +4,7 @@ part proofs/backtrack
 
 import ./novelty {
   Coverage, DeadEnd, GoalOrder, Options, Outcome, Reason, Simulation, Widening, are_alike,
-  are_offered, could_be_reached, goes_beyond, is_progress, leads_to, satisfies,
+  are_different_places, could_be_reached, goes_beyond, is_progress, leads_to, replayed, satisfies,
 }
 import ./path { Path, following_is_sound, going_back_is_sound, progress_goes_beyond }
 import ./search { Route }
@@ -38,6 +38,15 @@ pub fn Backtracker.begin_leg(edit self, path: Path<S>, widening: Widening) {
 
 // Returns why planning has to end after this failure, or none if it can backtrack.
 pub fn Backtracker.reason_to_stop(self, failure: Reason) -> Reason? {
+  claim if result is none { @can_give_back() and failure != :step_limit }
+  claim (result == :step_limit) == (failure == :step_limit)
+  claim if result == :backtrack_limit { @limit == @dead_ends.size and not @legs.is_empty() }
+  claim if result is some(reason) and reason is not :step_limit | :backtrack_limit {
+    (reason == :nothing_new or @has_met(reason, failure))
+      and (reason == :combination_limit or not @has_met(:combination_limit, failure))
+      and (reason != :nothing_new or not @has_met(:width_limit, failure))
+  }
+
   if failure == :step_limit { return failure }
   if not @legs.is_empty() {
     return if @limit == @dead_ends.size { :backtrack_limit } else { none }
@@ -56,19 +65,8 @@ pub fn Backtracker.give_back(
   edit path: Path<S>,
   reason: Reason,
 ) -> Widening {
-  spec was_sound = (old path).is_of(simulation, goals)
-    and (old self).is_of(simulation, goals, old path)
-    and (old path).pending.size > 0
-    and not is_progress(simulation, old path.end, goals, old path.milestones, old path.order)
-
-  claim if was_sound {
-    path.is_of(simulation, goals) and @is_of(simulation, goals, path)
-  }
-
-  claim path.order == old path.order and identical(path.start, old path.start)
+  claim @has_given_back(old self, old path, path, simulation, goals)
   claim identical(@dead_ends, old @dead_ends + [DeadEnd { actions: old path.actions, reason }])
-  claim identical(@furthest, some((old self).best(old path)))
-  claim path.milestones.size <= (old self).best(old path).milestones.size
   claim every options: Options {
     if (old self).is_within(options) and (old self).can_give_back() {
       @is_within(options) and result.width <= options.max_width
@@ -80,10 +78,6 @@ pub fn Backtracker.give_back(
   @dead_ends.push(DeadEnd { actions: path.actions, reason })
   @skip_list.add(simulation, goals, path.end)
   path.go_back(leg.milestones_before, leg.start)
-  proof if was_sound {
-    giving_back_is_sound(simulation, goals, old self, old path, self, path)
-  }
-
   leg.widening
 }
 
@@ -112,58 +106,73 @@ fn Backtracker.is_furthest(self, path: Path<S>) -> Bool {
 // The claims above are written in terms of these definitions, which are never compiled.
 
 // Whether what's recorded is true of this simulation, and the legs are those of this path.
-pub spec fn Backtracker.is_of(self, simulation: S, goals: [S.Goal], path: Path<S>) -> Bool {
-  opaque
-
-  @has_true_dead_ends(simulation, goals, path.start)
-    and @has_true_furthest(simulation, goals, path)
-    and @has_true_legs(simulation, goals, path)
-}
-
-// Whether each dead end's actions replay to its state on the skip list, and no two are alike.
-pub spec fn Backtracker.has_true_dead_ends(
+pub spec fn Backtracker.is_of(
   self,
   simulation: S,
-  goals: [S.Goal],
   start: S.State,
+  goals: [S.Goal],
+  path: Path<S>,
 ) -> Bool {
   opaque
 
-  states = @skip_list.states
-  @skip_list.is_of(simulation, goals)
-    and states.size == @dead_ends.size
-    and every at, dead_end in @dead_ends {
-      leads_to(simulation, start, dead_end.actions, states[at])
-        and are_offered(simulation, start, dead_end.actions)
-        and every earlier in 0..at {
-          not are_alike(simulation, goals, states[earlier], states[at])
-        }
+  are_different_places(simulation, start, goals, @dead_ends)
+    and @has_true_skip_list(simulation, start, goals)
+    and @has_true_furthest(simulation, start, goals, path.order)
+    and @has_true_legs(simulation, start, goals, path)
+}
+
+// Whether the skip list covers just the states that are like one that a dead end's actions lead to.
+spec fn Backtracker.has_true_skip_list(
+  self,
+  simulation: S,
+  start: S.State,
+  goals: [S.Goal],
+) -> Bool {
+  opaque
+
+  every state: S.State {
+    @skip_list.covers(simulation, goals, state) == any dead_end in @dead_ends {
+      replayed(simulation, start, dead_end.actions) is some(end)
+        and are_alike(simulation, goals, end, state)
     }
+  }
 }
 
 // Whether the furthest path is an unfinished one for the same problem, and no dead end got further.
-spec fn Backtracker.has_true_furthest(self, simulation: S, goals: [S.Goal], path: Path<S>) -> Bool {
+spec fn Backtracker.has_true_furthest(
+  self,
+  simulation: S,
+  start: S.State,
+  goals: [S.Goal],
+  order: GoalOrder,
+) -> Bool {
   opaque
 
-  furthest = @furthest else return @dead_ends.size == 0 and @skip_list.states.size == 0
+  furthest = @furthest else return @dead_ends.size == 0
   @dead_ends.size > 0
-    and furthest.is_of(simulation, goals)
-    and furthest.order == path.order
-    and identical(furthest.start, path.start)
+    and furthest.is_of(simulation, start, goals)
+    and furthest.order == order
     and furthest.pending.size > 0
-    and every state in @skip_list.states {
-      not goes_beyond(simulation, state, goals, path.order, furthest.milestones.size)
+    and every dead_end in @dead_ends {
+      replayed(simulation, start, dead_end.actions) is some(end)
+        and not goes_beyond(simulation, end, goals, order, furthest.milestones.size)
     }
 }
 
 // Whether each leg starts on the path, with no milestone owed, and none ends in a known dead end.
-spec fn Backtracker.has_true_legs(self, simulation: S, goals: [S.Goal], path: Path<S>) -> Bool {
+spec fn Backtracker.has_true_legs(
+  self,
+  simulation: S,
+  start: S.State,
+  goals: [S.Goal],
+  path: Path<S>,
+) -> Bool {
   opaque
 
   (@legs.size == 0 or not @skip_list.covers(simulation, goals, path.end))
     and every at, leg in @legs {
       leg.milestones_before < path.milestones.size
-        and leads_to(simulation, path.start, path.actions_up_to(leg.milestones_before), leg.start)
+        and leads_to(simulation, start, path.actions_up_to(leg.milestones_before), leg.start)
         and not goes_beyond(simulation, leg.start, goals, path.order, leg.milestones_before)
         and (at == 0 or not @skip_list.covers(simulation, goals, leg.start))
         and every earlier in 0..at { @legs[earlier].milestones_before < leg.milestones_before }
@@ -204,4 +213,24 @@ pub spec fn Backtracker.has_begun_leg(self, before: Backtracker<S>, path: Path<S
         and identical(@legs[before.legs.size].start, path.end)
         and @legs[before.legs.size].milestones_before == path.milestones.size
     }
+}
+
+// Whether the long path's end became a dead end, and its last leg came off to leave the short one.
+pub spec fn Backtracker.has_given_back(
+  self,
+  before: Backtracker<S>,
+  long: Path<S>,
+  short: Path<S>,
+  simulation: S,
+  goals: [S.Goal],
+) -> Bool {
+  leg = before.legs.last() else return false
+  short.has_gone_back(long, leg.milestones_before)
+    and identical(short.end, leg.start)
+    and identical(@legs, before.legs[..before.legs.size - 1])
+    and identical(@furthest, some(before.best(long)))
+    and @dead_ends.size == before.dead_ends.size + 1
+    and before.dead_ends.is_prefix_of(@dead_ends)
+    and identical(@dead_ends[before.dead_ends.size].actions, long.actions)
+    and @skip_list.has_added(before.skip_list, simulation, goals, long.end)
 }

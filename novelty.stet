@@ -3,10 +3,13 @@
 
 pub module
 
-part terms
+part terms, proofs/novelty
 
-import ./backtrack { Backtracker }
-import ./path { Path }
+import ./backtrack {
+  Backtracker, advancing_is_sound, backtracker_facts, giving_back_is_sound,
+  nothing_is_skipped_beyond,
+}
+import ./path { Path, target_is_progress }
 import ./search { Route, Search, skips_nothing }
 import ./seen
 import ./skip_list { SkipList }
@@ -152,29 +155,46 @@ pub fn plan<S: Simulation>(
   }
 
   claim made.coverage.is_within(options)
-  claim if result is :gave_up(reason, _) { made.coverage.bears_out(reason, options) }
+  claim if result is :gave_up(reason, _) and (reason != :width_limit or made.dead_ends.is_empty()) {
+    made.coverage.bears_out(reason, options)
+  }
 
-  // Unless it runs out of steps or combinations, it only gives up if each width that it may use
-  // gets stuck on the way to the next goal. With `:nothing_new`, so does every larger width.
+  claim if result is :gave_up(:width_limit, _) { made.coverage.has_width(options.max_width) }
+
+  // Each backtrack gave back a real place, and one that's like none before it.
+  claim if options.max_backtracks is some(limit) { made.dead_ends.size <= limit }
+  claim are_different_places(simulation, start, goals, made.dead_ends)
+  claim if result is :gave_up(:backtrack_limit, _) {
+    options.max_backtracks is some(limit) and made.dead_ends.size == limit and limit > 0
+  }
+
+  // Backtracking never costs a milestone, or hides a limit that made a dead end.
+  claim if result is :gave_up(reason, _) {
+    every dead_end in made.dead_ends {
+      replayed(simulation, start, dead_end.actions) is some(state)
+        and not goes_beyond(simulation, state, goals, options.order, made.milestones.size)
+        and reason.accounts_for(dead_end.reason)
+    }
+  }
+
+  // Unless it runs out of steps, combinations or backtracks, it only gives up if each width that it
+  // may use gets stuck on the way to the next goal. With `:nothing_new`, so does every larger
+  // width.
   claim if result is :gave_up(reason, _) {
     every width: Width {
       if reason.rules_out(width, options) {
-        gets_stuck(
-          simulation,
-          made.end,
-          width,
-          state => is_progress(simulation, state, goals, made.milestones, options.order),
-        )
+        is_stuck_after(simulation, made.end, width, goals, made.milestones, options.order)
       }
     }
   }
 
-  claim if result is :gave_up(:nothing_new, _) {
+  // After a backtrack, the last search didn't start at the plan's end, and may have skipped states.
+  claim if result is :gave_up(:nothing_new, _) and made.dead_ends.is_empty() {
     is_widest_needed(simulation, made.end, made.coverage.searches)
   }
 
   // The limit on combinations is only blamed if it's really too small.
-  claim if result is :gave_up(:combination_limit, _) {
+  claim if result is :gave_up(:combination_limit, _) and made.dead_ends.is_empty() {
     needs_more_room(simulation, made.end, options)
   }
 
@@ -186,31 +206,69 @@ pub fn plan<S: Simulation>(
   var steps_left: Int? = options.max_steps
   while not so_far.pending.is_empty() {
     invariant coverage.is_within(options) and coverage.leaves(steps_left, options)
+    invariant so_far.is_of(simulation, start, goals) and so_far.order == options.order
+    invariant backtracker.is_of(simulation, start, goals, so_far) and backtracker.is_within(options)
+    invariant widening.width <= options.max_width
+    invariant if backtracker.is_behind(so_far) { widening == Widening {} }
+    invariant has_fair_reasons(backtracker.dead_ends, coverage, options)
+    invariant if backtracker.furthest is some(furthest) {
+      is_stuck_as_told(simulation, goals, furthest, backtracker.dead_ends, options)
+    }
+
+    spec backtracker_before = backtracker
+    spec path_before = so_far
+    target = so_far.target(goals)
+    proof target_is_progress(simulation, start, goals, so_far, target)
+    proof backtracker_facts(simulation, start, goals, backtracker, so_far)
+    proof if backtracker.is_behind(so_far) {
+      nothing_is_skipped_beyond(simulation, start, goals, backtracker, so_far)
+    }
+
+    prove if backtracker.is_behind(so_far) {
+      skips_nothing(simulation, target, backtracker.skip_list)
+    }
 
     route = route_to_goal(
       simulation,
       so_far.end,
-      so_far.target(goals),
+      target,
       backtracker.skip_list,
       options,
       edit widening,
       edit coverage,
       edit steps_left,
     ) catch failure {
+      prove if backtracker.is_behind(so_far) {
+        every width: Width {
+          if failure.rules_out(width, options) {
+            is_stuck_after(simulation, so_far.end, width, goals, so_far.milestones, options.order)
+          }
+        }
+      }
+
       if backtracker.reason_to_stop(failure) is some(reason) {
         return backtracker.give_up(reason, so_far, coverage)
       }
 
       widening = backtracker.give_back(simulation, goals, edit so_far, failure)
+      proof giving_back_is_sound(
+        simulation, start, goals, backtracker_before, path_before, backtracker, so_far,
+      )
       continue
     }
+
+    spec followed = route
 
     // A goal that took no search belongs to the leg before it, if there is one.
     if not route.actions.is_empty() { backtracker.begin_leg(so_far, widening) }
     so_far.follow(route)
+    proof advancing_is_sound(
+      simulation, start, goals, backtracker_before, path_before, followed, backtracker, so_far,
+    )
     widening = Widening {}
   }
 
+  proof backtracker_facts(simulation, start, goals, backtracker, so_far)
   :found(so_far.into_plan(coverage, backtracker.dead_ends))
 }
 
@@ -275,9 +333,7 @@ fn route_to_goal<S: Simulation>(
       and target.is_reached(simulation, result.end, result.goal)
   }
 
-  claim if succeeds
-      and skip_list.is_of(simulation, target.goals)
-      and not result.actions.is_empty() {
+  claim if succeeds and not result.actions.is_empty() {
     not target.is_met(simulation, start)
       and not skip_list.covers(simulation, target.goals, result.end)
   }

@@ -11,7 +11,6 @@ import ./target { Target }
 
 pub type Path<S: Simulation> {
   pub readonly order: GoalOrder,
-  pub readonly start: ProofOnly<S.State>,
   pub readonly actions: List<S.Action>,
   pub readonly end: S.State,
   pub readonly milestones: List<Milestone>,
@@ -20,7 +19,7 @@ pub type Path<S: Simulation> {
 
 pub fn Path.new(start: S.State, goal_count: Size, order: GoalOrder) -> Path<S> {
   pending = List.filled_by(goal_count, goal => Size(goal))
-  Path { order, start: proof_only(start), actions: [], end: start, milestones: [], pending }
+  Path { order, actions: [], end: start, milestones: [], pending }
 }
 
 // Says where a search from the path's end has to get to.
@@ -71,22 +70,22 @@ pub fn Path.into_plan(
 // The claims above are written in terms of these definitions, which are never compiled.
 
 // Whether the path replays in this simulation, and its milestones are true of these goals.
-pub spec fn Path.is_of(self, simulation: S, goals: [S.Goal]) -> Bool {
+pub spec fn Path.is_of(self, simulation: S, start: S.State, goals: [S.Goal]) -> Bool {
   opaque
 
-  leads_to(simulation, @start, @actions, @end)
-    and are_offered(simulation, @start, @actions)
+  leads_to(simulation, start, @actions, @end)
+    and are_offered(simulation, start, @actions)
     and holds_all(simulation, @end, goals, @milestones)
-    and (every at in 0..@milestones.size { @passes(simulation, goals, at) })
+    and (every at in 0..@milestones.size { @passes(simulation, start, goals, at) })
     and @has_orderly_milestones()
     and @has_pending_goals(goals.size)
 }
 
 // This and the next are as for a Plan, in terms.stet.
-spec fn Path.passes(self, simulation: S, goals: [S.Goal], at: Int) -> Bool {
+spec fn Path.passes(self, simulation: S, start: S.State, goals: [S.Goal], at: Int) -> Bool {
   0 <= at < @milestones.size
     and @milestones[at].after <= @actions.size
-    and replayed(simulation, @start, @actions[..@milestones[at].after]) is some(state)
+    and replayed(simulation, start, @actions[..@milestones[at].after]) is some(state)
     and holds_all(simulation, state, goals, @milestones[..=at])
 }
 
@@ -103,6 +102,7 @@ spec fn Path.has_orderly_milestones(self) -> Bool {
 // Whether the pending goals are just those with no milestone, in the order of the list.
 spec fn Path.has_pending_goals(self, goal_count: Int) -> Bool {
   @pending.size + @milestones.size == goal_count
+    and goal_count <= Size.max_items()
     and is_in_order(@pending)
     and (every goal in @pending { goal < goal_count })
     and (every milestone in @milestones { not @pending.has(milestone.goal) })
@@ -140,7 +140,6 @@ pub spec fn Path.may_follow(self, simulation: S, goals: [S.Goal], route: Route<S
 
 pub spec fn Path.has_followed(self, before: Path<S>, route: Route<S>) -> Bool {
   @order == before.order
-    and identical(@start, before.start)
     and identical(@actions, before.actions + route.actions)
     and identical(@end, route.end)
     and @milestones.size == before.milestones.size + 1
@@ -152,7 +151,6 @@ pub spec fn Path.has_followed(self, before: Path<S>, route: Route<S>) -> Bool {
 
 pub spec fn Path.has_gone_back(self, before: Path<S>, count: Size) -> Bool {
   @order == before.order
-    and identical(@start, before.start)
     and identical(@actions, before.actions_up_to(count))
     and count <= before.milestones.size
     and @milestones == before.milestones[..count]

@@ -65,7 +65,6 @@ pub fn Search.run(
 ) -> Ending<S> {
   // This isn't a `proved require`, since each user's release would have to prove that again.
   spec was_sound = (old self).is_of(simulation)
-  spec is_list_sound = skip_list.is_of(simulation, target.goals)
 
   claim if was_sound { @is_of(simulation) }
   claim if was_sound and result is :reached(route) {
@@ -74,13 +73,13 @@ pub fn Search.run(
       and target.is_reached(simulation, route.end, route.goal)
   }
 
-  claim if is_list_sound and result is :reached(route) {
+  claim if result is :reached(route) {
     not route.actions.is_empty() and not skip_list.covers(simulation, target.goals, route.end)
   }
 
   // It isn't stuck while any step from a kept state would reach a goal that isn't skipped, or show
   // something new.
-  claim if is_list_sound and result is :stuck {
+  claim if result is :stuck {
     every state in @states {
       @has_tried(simulation, state, offered(simulation, state), target, skip_list)
     }
@@ -118,9 +117,7 @@ pub fn Search.run(
 
     // The states before `parent` have been expanded, and the rest are waiting.
     invariant every state in @states[..parent] {
-      if is_list_sound {
-        @has_tried(simulation, state, offered(simulation, state), target, skip_list)
-      }
+      @has_tried(simulation, state, offered(simulation, state), target, skip_list)
     }
 
     choices = simulation.actions(@states[parent])
@@ -139,14 +136,10 @@ pub fn Search.run(
         }
       }
 
-      invariant if is_list_sound {
-        @has_tried(simulation, expanded[parent], choices[..tried], target, skip_list)
-      }
+      invariant @has_tried(simulation, expanded[parent], choices[..tried], target, skip_list)
 
       invariant every state in expanded[..parent] {
-        if is_list_sound {
-          @has_tried(simulation, state, offered(simulation, state), target, skip_list)
-        }
+        @has_tried(simulation, state, offered(simulation, state), target, skip_list)
       }
 
       if max_steps is some(limit) and @steps >= limit { return :out_of_steps }
@@ -320,7 +313,7 @@ pub spec fn skips_nothing<S: Simulation>(
   target: Target<S>,
   skip_list: SkipList<S>,
 ) -> Bool {
-  skip_list.is_of(simulation, target.goals) and every state: S.State {
+  every state: S.State {
     not (target.is_met(simulation, state) and skip_list.covers(simulation, target.goals, state))
   }
 }

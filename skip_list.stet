@@ -12,33 +12,34 @@ data Signature { ids: List<Id>, goals_met: List<Bool> }
 pub type SkipList<S: Simulation> {
   features: Set<S.Feature>,  // Each feature of a dead end. Its id is its position.
   signatures: Set<Signature>,
-  pub readonly states: ProofOnly<List<S.State>> = proof_only([]),  // Those that were added.
 }
+  claim every signature in @signatures.keys() {
+    is_rising(signature.ids) and every id in signature.ids { id < @features.size }
+  }
 
-pub fn SkipList.new() -> SkipList<S> {
-  claim result.is_new()
-
-  SkipList { features: Set(), signatures: Set() }
-}
+pub fn SkipList.new() -> SkipList<S> { SkipList { features: Set(), signatures: Set() } }
 
 pub fn SkipList.add(edit self, simulation: S, goals: [S.Goal], state: S.State) {
-  claim identical(@states, old @states + [state])
-  claim if (old self).is_of(simulation, goals) { @is_of(simulation, goals) }
+  claim @has_added(old self, simulation, goals, state)
 
   ids = rising_ids(edit @features, simulation.features(state))
-  @signatures.put(Signature { ids, goals_met: goals_met(simulation, goals, state) })
-  @states = proof_only(@states + [state])
+  signature = Signature { ids, goals_met: goals_met(simulation, goals, state) }
+  proof signature_is_shared(simulation, goals, @features.keys(), signature, state)
+  proof more_names_change_nothing(simulation, goals, old self, @features.keys())
+  @signatures.put(signature)
 }
 
 // Whether a state has just the same features, and meets just the same goals, as one that was added.
 pub fn SkipList.has(self, simulation: S, goals: [S.Goal], state: S.State) -> Bool {
-  claim if @is_of(simulation, goals) { result == @covers(simulation, goals, state) }
+  claim result == @covers(simulation, goals, state)
 
   if @signatures.is_empty() { return false }  // This spares the calls of the user's functions.
   ids = @known_ids(simulation.features(state)) else return false
   signature = Signature { ids, goals_met: goals_met(simulation, goals, state) }
-  proof if @is_of(simulation, goals) {
-    signature_decides(simulation, goals, self, signature, state)
+  prove every other in @signatures.keys() {
+    if describes(simulation, goals, @features.keys(), other, state) { other == signature }
+  } by {
+    one_signature(simulation, goals, @features.keys(), other, signature, state)
   }
 
   @signatures.has(signature)
@@ -75,22 +76,22 @@ fn goals_met<S: Simulation>(simulation: S, goals: [S.Goal], state: S.State) -> L
 
 // The claims above are written in terms of these definitions, which are never compiled.
 
-pub spec fn SkipList.is_new(self) -> Bool { @states.size == 0 and @signatures.size == 0 }
-
-// Whether the signatures are just those of the states, in this simulation and for these goals.
-pub spec fn SkipList.is_of(self, simulation: S, goals: [S.Goal]) -> Bool {
-  (every state in @states {
-    any signature in @signatures.keys() {
-      describes(simulation, goals, @features.keys(), signature, state)
-    }
-  })
-    and every signature in @signatures.keys() {
-      any state in @states {
-        describes(simulation, goals, @features.keys(), signature, state)
-      }
-    }
+pub spec fn SkipList.covers(self, simulation: S, goals: [S.Goal], state: S.State) -> Bool {
+  any signature in @signatures.keys() {
+    describes(simulation, goals, @features.keys(), signature, state)
+  }
 }
 
-pub spec fn SkipList.covers(self, simulation: S, goals: [S.Goal], state: S.State) -> Bool {
-  any dead_end in @states { are_alike(simulation, goals, dead_end, state) }
+// Whether this covers just what it did before, and the states that are like the dead end.
+pub spec fn SkipList.has_added(
+  self,
+  before: SkipList<S>,
+  simulation: S,
+  goals: [S.Goal],
+  dead_end: S.State,
+) -> Bool {
+  every state: S.State {
+    @covers(simulation, goals, state)
+      == (before.covers(simulation, goals, state) or are_alike(simulation, goals, dead_end, state))
+  }
 }

@@ -150,6 +150,26 @@ pub spec fn Plan.has_orderly_milestones(self) -> Bool {
     }
 }
 
+// Whether each dead end's actions are offered and replay, and no two of them lead to states that
+// are alike.
+pub spec fn are_different_places<S: Simulation>(
+  simulation: S,
+  start: S.State,
+  goals: [S.Goal],
+  dead_ends: [DeadEnd<S.Action>],
+) -> Bool {
+  opaque
+
+  every at, dead_end in dead_ends {
+    are_offered(simulation, start, dead_end.actions)
+      and replayed(simulation, start, dead_end.actions) is some(state)
+      and every earlier in dead_ends[..at] {
+        replayed(simulation, start, earlier.actions) is some(other)
+          and not are_alike(simulation, goals, other, state)
+      }
+  }
+}
+
 // Whether a search at this width runs out of states to expand, with no step having led to a goal.
 pub spec fn gets_stuck<S: Simulation>(
   simulation: S,
@@ -165,6 +185,25 @@ pub spec fn gets_stuck<S: Simulation>(
       }
     }
   }
+}
+
+// Whether a search at this width gets stuck on the way to the next goal after these milestones.
+pub spec fn is_stuck_after<S: Simulation>(
+  simulation: S,
+  start: S.State,
+  width: Int,
+  goals: [S.Goal],
+  milestones: [Milestone],
+  order: GoalOrder,
+) -> Bool {
+  opaque
+
+  gets_stuck(
+    simulation,
+    start,
+    width,
+    state => is_progress(simulation, state, goals, milestones, order),
+  )
 }
 
 // Whether a search at this width, with no limit and no goal to end it, comes to hold more
@@ -257,6 +296,16 @@ pub spec fn Reason.rules_out(self, width: Int, options: Options) -> Bool {
   }
 }
 
+// Whether the planner may give up for this reason, after a dead end with the other.
+pub spec fn Reason.accounts_for(self, other: Reason) -> Bool {
+  match self {
+    :nothing_new => other == :nothing_new
+    :width_limit => other is :nothing_new | :width_limit
+    :step_limit | :combination_limit | :backtrack_limit =>
+      other is :nothing_new | :width_limit | :combination_limit
+  }
+}
+
 // Whether the last search reports just the states that the method keeps from `start`, with none
 // left to expand, and a search at any larger width would keep the same ones.
 pub spec fn is_widest_needed<S: Simulation>(
@@ -281,6 +330,10 @@ pub spec fn Coverage.is_within(self, options: Options) -> Bool {
       and search.width <= options.max_width
       and if options.max_combinations is some(limit) { search.combinations <= limit }
   }) and if options.max_steps is some(limit) { @step_total() <= limit }
+}
+
+pub spec fn Coverage.has_width(self, width: Int) -> Bool {
+  any search in @searches { search.width == width }
 }
 
 // Whether this is what remains of `max_steps`.

@@ -27,6 +27,7 @@ proof fn alike_go_as_far<S: Simulation>(
 
 pub proof fn advancing_is_sound<S: Simulation>(
   simulation: S,
+  start: S.State,
   goals: [S.Goal],
   before: Backtracker<S>,
   short: Path<S>,
@@ -34,7 +35,7 @@ pub proof fn advancing_is_sound<S: Simulation>(
   after: Backtracker<S>,
   long: Path<S>,
 ) {
-  require short.is_of(simulation, goals), before.is_of(simulation, goals, short)
+  require short.is_of(simulation, start, goals), before.is_of(simulation, start, goals, short)
   require short.may_follow(simulation, goals, route), long.has_followed(short, route)
   require if route.actions.size == 0 {
     identical(after, before)
@@ -44,11 +45,11 @@ pub proof fn advancing_is_sound<S: Simulation>(
       and not before.skip_list.covers(simulation, goals, route.end)
   }
 
-  claim long.is_of(simulation, goals) and after.is_of(simulation, goals, long)
+  claim long.is_of(simulation, start, goals) and after.is_of(simulation, start, goals, long)
 
-  following_is_sound(simulation, goals, short, route, long)
-  progress_goes_beyond(simulation, goals, short, short.end)
-  prove before.has_true_legs(simulation, goals, short)
+  following_is_sound(simulation, start, goals, short, route, long)
+  progress_goes_beyond(simulation, start, goals, short, short.end)
+  prove before.has_true_legs(simulation, start, goals, short)
   prove every count: Size {
     if count <= short.milestones.size {
       identical(long.actions_up_to(count), short.actions_up_to(count))
@@ -56,41 +57,34 @@ pub proof fn advancing_is_sound<S: Simulation>(
   }
 
   prove identical(short.actions_up_to(short.milestones.size), short.actions)
-  prove after.has_true_dead_ends(simulation, goals, long.start)
-  prove after.has_true_furthest(simulation, goals, long)
-  prove after.has_true_legs(simulation, goals, long)
+  prove after.has_true_skip_list(simulation, start, goals)
+  prove are_different_places(simulation, start, goals, after.dead_ends)
+  prove after.has_true_furthest(simulation, start, goals, long.order)
+  prove after.has_true_legs(simulation, start, goals, long)
 }
 
-proof fn giving_back_is_sound<S: Simulation>(
+pub proof fn giving_back_is_sound<S: Simulation>(
   simulation: S,
+  start: S.State,
   goals: [S.Goal],
   before: Backtracker<S>,
   long: Path<S>,
   after: Backtracker<S>,
   short: Path<S>,
 ) {
-  require long.is_of(simulation, goals), before.is_of(simulation, goals, long)
-  require long.pending.size > 0, before.legs.size > 0
+  require long.is_of(simulation, start, goals), before.is_of(simulation, start, goals, long)
+  require long.pending.size > 0, after.has_given_back(before, long, short, simulation, goals)
   require not is_progress(simulation, long.end, goals, long.milestones, long.order)
+  claim short.is_of(simulation, start, goals) and after.is_of(simulation, start, goals, short)
 
-  spec leg = before.legs[before.legs.size - 1]
+  prove before.has_true_legs(simulation, start, goals, long)
+  prove before.has_true_skip_list(simulation, start, goals)
+  prove are_different_places(simulation, start, goals, before.dead_ends)
+  prove before.has_true_furthest(simulation, start, goals, long.order)
 
-  require short.has_gone_back(long, leg.milestones_before), identical(short.end, leg.start)
-  require identical(after.legs, before.legs[..before.legs.size - 1])
-  require identical(after.furthest, some(before.best(long)))
-  require after.dead_ends.size == before.dead_ends.size + 1,
-    before.dead_ends.is_prefix_of(after.dead_ends)
-  require identical(after.dead_ends[before.dead_ends.size].actions, long.actions)
-  require identical(after.skip_list.states, before.skip_list.states + [long.end])
-  require if before.skip_list.is_of(simulation, goals) { after.skip_list.is_of(simulation, goals) }
-
-  claim short.is_of(simulation, goals) and after.is_of(simulation, goals, short)
-
-  prove before.has_true_legs(simulation, goals, long)
-  prove before.has_true_dead_ends(simulation, goals, long.start)
-  prove before.has_true_furthest(simulation, goals, long)
-  going_back_is_sound(simulation, goals, long, leg.milestones_before, short)
-  progress_goes_beyond(simulation, goals, long, long.end)
+  leg = before.legs[before.legs.size - 1]
+  going_back_is_sound(simulation, start, goals, long, leg.milestones_before, short)
+  progress_goes_beyond(simulation, start, goals, long, long.end)
   prove every each in before.legs { not are_alike(simulation, goals, long.end, each.start) } by {
     alike_go_as_far(simulation, goals, long.end, each.start, long.order, each.milestones_before)
   }
@@ -101,31 +95,62 @@ proof fn giving_back_is_sound<S: Simulation>(
     }
   }
 
-  prove after.has_true_dead_ends(simulation, goals, short.start)
-  prove after.has_true_furthest(simulation, goals, short)
-  prove after.has_true_legs(simulation, goals, short)
+  prove after.has_true_skip_list(simulation, start, goals)
+  prove are_different_places(simulation, start, goals, after.dead_ends)
+  prove after.has_true_furthest(simulation, start, goals, short.order)
+  prove after.has_true_legs(simulation, start, goals, short)
 }
 
 // Whatever lies beyond the furthest path is no dead end, so a search from there skips nothing.
 pub proof fn nothing_is_skipped_beyond<S: Simulation>(
   simulation: S,
+  start: S.State,
   goals: [S.Goal],
   backtracker: Backtracker<S>,
   path: Path<S>,
 ) {
-  require path.is_of(simulation, goals), backtracker.is_of(simulation, goals, path)
+  require path.is_of(simulation, start, goals), backtracker.is_of(simulation, start, goals, path)
   require backtracker.is_behind(path)
   claim every state: S.State {
     if is_progress(simulation, state, goals, path.milestones, path.order) {
       not backtracker.skip_list.covers(simulation, goals, state)
     }
   } by {
-    progress_goes_beyond(simulation, goals, path, state)
-    prove backtracker.has_true_furthest(simulation, goals, path)
-    prove every dead_end in backtracker.skip_list.states {
-      not are_alike(simulation, goals, dead_end, state)
+    progress_goes_beyond(simulation, start, goals, path, state)
+    prove backtracker.has_true_furthest(simulation, start, goals, path.order)
+    prove backtracker.has_true_skip_list(simulation, start, goals)
+    prove every dead_end in backtracker.dead_ends {
+      if replayed(simulation, start, dead_end.actions) is some(end) {
+        not are_alike(simulation, goals, end, state)
+      }
     } by {
-      alike_go_as_far(simulation, goals, dead_end, state, path.order, path.milestones.size)
+      if replayed(simulation, start, dead_end.actions) is some(end) {
+        alike_go_as_far(simulation, goals, end, state, path.order, path.milestones.size)
+      }
     }
   }
+}
+
+// What `plan` needs of `Backtracker.is_of`.
+pub proof fn backtracker_facts<S: Simulation>(
+  simulation: S,
+  start: S.State,
+  goals: [S.Goal],
+  backtracker: Backtracker<S>,
+  path: Path<S>,
+) {
+  spec best = backtracker.best(path)
+
+  require path.is_of(simulation, start, goals), backtracker.is_of(simulation, start, goals, path)
+
+  claim are_different_places(simulation, start, goals, backtracker.dead_ends)
+  claim (backtracker.furthest is none) == (backtracker.dead_ends.size == 0)
+  claim best.is_of(simulation, start, goals) and best.order == path.order
+  claim if path.pending.size > 0 { best.pending.size > 0 }
+  claim every dead_end in backtracker.dead_ends {
+    replayed(simulation, start, dead_end.actions) is some(state)
+      and not goes_beyond(simulation, state, goals, path.order, best.milestones.size)
+  }
+
+  prove backtracker.has_true_furthest(simulation, start, goals, path.order)
 }

@@ -41,36 +41,38 @@ proof fn one_goal_leaves(pending: [Size], goal: Size) {
 
 pub proof fn following_is_sound<S: Simulation>(
   simulation: S,
+  start: S.State,
   goals: [S.Goal],
   before: Path<S>,
   route: Route<S>,
   after: Path<S>,
 ) {
-  require before.is_of(simulation, goals), after.has_followed(before, route)
+  require before.is_of(simulation, start, goals), after.has_followed(before, route)
   require before.may_follow(simulation, goals, route)
-  claim after.is_of(simulation, goals)
+  claim after.is_of(simulation, start, goals)
 
-  replay_goes_on(simulation, before.start, before.actions, before.end, route.actions)
+  replay_goes_on(simulation, start, before.actions, before.end, route.actions)
   one_goal_leaves(before.pending, route.goal)
   prove after.has_pending_goals(goals.size)
-  prove every at in 0..after.milestones.size { after.passes(simulation, goals, at) }
+  prove every at in 0..after.milestones.size { after.passes(simulation, start, goals, at) }
 }
 
 pub proof fn going_back_is_sound<S: Simulation>(
   simulation: S,
+  start: S.State,
   goals: [S.Goal],
   before: Path<S>,
   count: Size,
   after: Path<S>,
 ) {
-  require before.is_of(simulation, goals), count <= before.milestones.size
+  require before.is_of(simulation, start, goals), count <= before.milestones.size
   require after.has_gone_back(before, count)
-  require leads_to(simulation, before.start, before.actions_up_to(count), after.end)
-  claim after.is_of(simulation, goals)
+  require leads_to(simulation, start, before.actions_up_to(count), after.end)
+  claim after.is_of(simulation, start, goals)
 
-  first_are_offered(simulation, before.start, before.actions, after.actions.size)
+  first_are_offered(simulation, start, before.actions, after.actions.size)
   prove every at in 0..count {
-    before.passes(simulation, goals, at) and after.passes(simulation, goals, at)
+    before.passes(simulation, start, goals, at) and after.passes(simulation, start, goals, at)
   }
 
   prove after.has_pending_goals(goals.size)
@@ -93,13 +95,14 @@ proof fn first_are_offered<S: Simulation>(
 // A state that meets the path's goals could have more milestones just if it meets a next goal too.
 pub proof fn progress_goes_beyond<S: Simulation>(
   simulation: S,
+  start: S.State,
   goals: [S.Goal],
   path: Path<S>,
   state: S.State,
 ) {
   spec count = path.milestones.size
 
-  require path.is_of(simulation, goals), holds_all(simulation, state, goals, path.milestones)
+  require path.is_of(simulation, start, goals), holds_all(simulation, state, goals, path.milestones)
 
   claim every fewer in 0..count { goes_beyond(simulation, state, goals, path.order, fewer) }
   claim goes_beyond(simulation, state, goals, path.order, count)
@@ -132,11 +135,12 @@ pub proof fn progress_goes_beyond<S: Simulation>(
 
 pub proof fn target_is_progress<S: Simulation>(
   simulation: S,
+  start: S.State,
   goals: [S.Goal],
   path: Path<S>,
   target: Target<S>,
 ) {
-  require path.is_of(simulation, goals), path.aims_at(target, goals)
+  require path.is_of(simulation, start, goals), path.aims_at(target, goals)
   claim every state: S.State {
     target.is_met(simulation, state)
       == is_progress(simulation, state, goals, path.milestones, path.order)

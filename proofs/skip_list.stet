@@ -10,6 +10,8 @@ spec fn describes<S: Simulation>(
   signature: Signature,
   state: S.State,
 ) -> Bool {
+  opaque
+
   is_rising(signature.ids)
     and are_ids_of(names, signature.ids, features_of(simulation, state))
     and signature.goals_met.size == goals.size
@@ -18,60 +20,51 @@ spec fn describes<S: Simulation>(
     }
 }
 
-proof fn signature_decides<S: Simulation>(
-  simulation: S,
-  goals: [S.Goal],
-  list: SkipList<S>,
-  signature: Signature,
-  state: S.State,
-) {
-  spec names = list.features.keys()
-
-  require list.is_of(simulation, goals), describes(simulation, goals, names, signature, state)
-
-  claim list.signatures.has(signature) == list.covers(simulation, goals, state)
-
-  prove every dead_end in list.states {
-    every other in list.signatures.keys() {
-      if describes(simulation, goals, names, other, dead_end) {
-        (other == signature) == are_alike(simulation, goals, dead_end, state)
-      }
-    }
-  } by {
-    same_when_alike(simulation, goals, names, other, dead_end, signature, state)
-  }
-}
-
-proof fn same_when_alike<S: Simulation>(
+proof fn one_signature<S: Simulation>(
   simulation: S,
   goals: [S.Goal],
   names: [S.Feature],
   first: Signature,
-  one: S.State,
   second: Signature,
-  other: S.State,
+  state: S.State,
 ) {
   require names.all_distinct(name => name)
-  require describes(simulation, goals, names, first, one)
-  require describes(simulation, goals, names, second, other)
-  claim (first == second) == are_alike(simulation, goals, one, other)
+  require describes(simulation, goals, names, first, state)
+  require describes(simulation, goals, names, second, state)
+  claim first == second
 
-  ids_include(
-    names,
-    first.ids,
-    features_of(simulation, one),
-    second.ids,
-    features_of(simulation, other),
-  )
-  ids_include(
-    names,
-    second.ids,
-    features_of(simulation, other),
-    first.ids,
-    features_of(simulation, one),
-  )
-  if are_alike(simulation, goals, one, other) {
-    one_spelling(first.ids, second.ids)
-    prove first.goals_met == second.goals_met
+  features = features_of(simulation, state)
+  ids_include(names, first.ids, features, second.ids, features)
+  ids_include(names, second.ids, features, first.ids, features)
+  one_spelling(first.ids, second.ids)
+  prove first.goals_met == second.goals_met
+}
+
+proof fn signature_is_shared<S: Simulation>(
+  simulation: S,
+  goals: [S.Goal],
+  names: [S.Feature],
+  signature: Signature,
+  state: S.State,
+) {
+  require describes(simulation, goals, names, signature, state)
+  claim every other: S.State {
+    describes(simulation, goals, names, signature, other)
+      == are_alike(simulation, goals, state, other)
+  }
+}
+
+proof fn more_names_change_nothing<S: Simulation>(
+  simulation: S,
+  goals: [S.Goal],
+  list: SkipList<S>,
+  names: [S.Feature],
+) {
+  require list.features.keys().is_prefix_of(names)
+  claim every state: S.State {
+    every signature in list.signatures.keys() {
+      describes(simulation, goals, names, signature, state)
+        == describes(simulation, goals, list.features.keys(), signature, state)
+    }
   }
 }

@@ -1,0 +1,31 @@
+// What the dead ends' reasons say about the plan that's returned.
+
+part of novelty
+
+// Whether each dead end had a reason to backtrack, and the width limit was reached if it's blamed.
+spec fn has_fair_reasons<Action, Feature: Key>(
+  dead_ends: [DeadEnd<Action>],
+  coverage: Coverage<Feature>,
+  options: Options,
+) -> Bool {
+  every dead_end in dead_ends {
+    dead_end.reason is :nothing_new | :width_limit | :combination_limit
+      and if dead_end.reason == :width_limit { coverage.has_width(options.max_width) }
+  }
+}
+
+// Whether a search from the path's end gets stuck at each width that all of the dead ends' reasons
+// rule out.
+spec fn is_stuck_as_told<S: Simulation>(
+  simulation: S,
+  goals: [S.Goal],
+  path: Path<S>,
+  dead_ends: [DeadEnd<S.Action>],
+  options: Options,
+) -> Bool {
+  every width: Width {
+    if every dead_end in dead_ends { dead_end.reason.rules_out(width, options) } {
+      is_stuck_after(simulation, path.end, width, goals, path.milestones, options.order)
+    }
+  }
+}
