@@ -16,13 +16,6 @@ proof fn alike_go_as_far<S: Simulation>(
     goes_beyond(simulation, one, goals, order, count)
       == goes_beyond(simulation, other, goals, order, count)
   }
-
-  prove if are_alike(simulation, goals, one, other) {
-    every met: List<Size> {
-      could_be_reached(simulation, one, goals, order, met)
-        == could_be_reached(simulation, other, goals, order, met)
-    }
-  }
 }
 
 pub proof fn advancing_is_sound<S: Simulation>(
@@ -49,18 +42,11 @@ pub proof fn advancing_is_sound<S: Simulation>(
 
   following_is_sound(simulation, start, goals, short, route, long)
   progress_goes_beyond(simulation, start, goals, short, short.end)
-  prove before.has_true_legs(simulation, start, goals, short)
   prove every count: Size {
     if count <= short.milestones.size {
       identical(long.actions_up_to(count), short.actions_up_to(count))
     }
   }
-
-  prove identical(short.actions_up_to(short.milestones.size), short.actions)
-  prove after.has_true_skip_list(simulation, start, goals)
-  prove are_different_places(simulation, start, goals, after.dead_ends)
-  prove after.has_true_furthest(simulation, start, goals, long.order)
-  prove after.has_true_legs(simulation, start, goals, long)
 }
 
 pub proof fn giving_back_is_sound<S: Simulation>(
@@ -79,12 +65,12 @@ pub proof fn giving_back_is_sound<S: Simulation>(
 
   prove before.has_true_legs(simulation, start, goals, long)
   prove before.has_true_skip_list(simulation, start, goals)
-  prove are_different_places(simulation, start, goals, before.dead_ends)
-  prove before.has_true_furthest(simulation, start, goals, long.order)
 
   leg = before.legs[before.legs.size - 1]
   going_back_is_sound(simulation, start, goals, long, leg.milestones_before, short)
   progress_goes_beyond(simulation, start, goals, long, long.end)
+
+  // The dead end meets more goals than any leg's start, so those stay off the skip list.
   prove every each in before.legs { not are_alike(simulation, goals, long.end, each.start) } by {
     alike_go_as_far(simulation, goals, long.end, each.start, long.order, each.milestones_before)
   }
@@ -96,9 +82,6 @@ pub proof fn giving_back_is_sound<S: Simulation>(
   }
 
   prove after.has_true_skip_list(simulation, start, goals)
-  prove are_different_places(simulation, start, goals, after.dead_ends)
-  prove after.has_true_furthest(simulation, start, goals, short.order)
-  prove after.has_true_legs(simulation, start, goals, short)
 }
 
 // Whatever lies beyond the furthest path is no dead end, so a search from there skips nothing.
@@ -117,8 +100,6 @@ pub proof fn nothing_is_skipped_beyond<S: Simulation>(
     }
   } by {
     progress_goes_beyond(simulation, start, goals, path, state)
-    prove backtracker.has_true_furthest(simulation, start, goals, path.order)
-    prove backtracker.has_true_skip_list(simulation, start, goals)
     prove every dead_end in backtracker.dead_ends {
       if replayed(simulation, start, dead_end.actions) is some(end) {
         not are_alike(simulation, goals, end, state)
@@ -151,6 +132,4 @@ pub proof fn backtracker_facts<S: Simulation>(
     replayed(simulation, start, dead_end.actions) is some(state)
       and not goes_beyond(simulation, state, goals, path.order, best.milestones.size)
   }
-
-  prove backtracker.has_true_furthest(simulation, start, goals, path.order)
 }

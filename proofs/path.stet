@@ -54,7 +54,6 @@ pub proof fn following_is_sound<S: Simulation>(
   replay_goes_on(simulation, start, before.actions, before.end, route.actions)
   one_goal_leaves(before.pending, route.goal)
   prove after.has_pending_goals(goals.size)
-  prove every at in 0..after.milestones.size { after.passes(simulation, start, goals, at) }
 }
 
 pub proof fn going_back_is_sound<S: Simulation>(
@@ -71,9 +70,6 @@ pub proof fn going_back_is_sound<S: Simulation>(
   claim after.is_of(simulation, start, goals)
 
   first_are_offered(simulation, start, before.actions, after.actions.size)
-  prove every at in 0..count {
-    before.passes(simulation, start, goals, at) and after.passes(simulation, start, goals, at)
-  }
 
   prove after.has_pending_goals(goals.size)
 }
@@ -109,7 +105,6 @@ pub proof fn progress_goes_beyond<S: Simulation>(
     == is_progress(simulation, state, goals, path.milestones, path.order)
 
   reached = path.milestones.map(milestone => milestone.goal)
-  prove could_be_reached(simulation, state, goals, path.order, reached)
   prove every goal in 0..goals.size {
     if satisfies(simulation, state, goals[goal])
         and not reached.has(goal)

@@ -36,8 +36,9 @@ proof fn one_signature<S: Simulation>(
   features = features_of(simulation, state)
   ids_include(names, first.ids, features, second.ids, features)
   ids_include(names, second.ids, features, first.ids, features)
+
+  // Two rising lists with the same ids are the same list.
   one_spelling(first.ids, second.ids)
-  prove first.goals_met == second.goals_met
 }
 
 proof fn signature_is_shared<S: Simulation>(
