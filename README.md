@@ -1,5 +1,5 @@
 # novelty
-A Stet package that finds action sequences in a black-box simulation, for when you have a step function and a goal but no way to measure progress. It explores breadth first, and keeps a state only if it shows a feature that the search hasn't seen. When it gets stuck, or has no room for more, it starts again with pairs of features, and then triples. That number is the *width*. Goals are tackled one at a time, each from where the last was reached. (The method is known as serialized iterated width.)
+A Stet package that finds action sequences in a black-box simulation, for when you have a step function and a goal but no way to measure progress. It explores breadth first, and keeps a state only if it shows a feature that the search hasn't seen. When it gets stuck, or has no room for more, it starts again with pairs of features, and then triples. That number is the *width*. Goals are tackled one at a time, each from where the last was reached, and if you allow it, the planner backs out when one leads into a dead end. (The method is known as serialized iterated width.)
 
 ## Using it
 Add it with `stet add DIR scope/novelty`, where DIR is this folder. This program measures 4 liters with jugs of 3 and 5:
@@ -55,17 +55,19 @@ The four functions can't use ports, so keep any random generator in the state. d
 | `max_steps` | none | The most calls of `step`, in all. |
 | `max_combinations` | 5,000,000 | The most combinations that one search may hold. A search that needs more is *full*, and widens as a stuck one does. If its start alone has more, it isn't run. With `none`, a feature that has no end of values can make planning run until memory is full. |
 | `order` | `:nearest_first` | Takes whichever goal is reached first. `:as_listed` follows your list, which can avoid a dead end. |
+| `max_backtracks` | 0 | The most times, in all, that the planner may back out of a dead end. `none` lifts the limit. |
 
-A plan has its `actions`, the state at its `end`, the `milestones` at which goals were reached, and its `coverage`. That's the set of features that were seen, and for each search, its width and its counts of steps, refused steps, kept and pruned states, features and combinations. `novelty.replay(simulation, start, actions)` runs the actions again.
+A plan has its `actions`, the state at its `end`, the `milestones` at which goals were reached, its `dead_ends` and its `coverage`. That's the set of features that were seen, and for each search, its width and its counts of steps, refused steps, kept and pruned states, features, combinations and skipped states. `novelty.replay(simulation, start, actions)` runs the actions again.
 
-**Giving up doesn't mean that there's no plan.** Pruning can discard the only way to a goal, and an early goal can lead into a dead end. You get the plan up to the last goal that was reached, and a reason:
+**Giving up doesn't mean that there's no plan.** Pruning can discard the only way to a goal, and an early goal can lead into a dead end. You get the first plan that had the most milestones, and a reason:
 
 | Reason | What to try |
 |-|-|
 | `:width_limit` | A larger `max_width`. |
 | `:step_limit` | A larger `max_steps`, or leaving out a feature that has no end of values. |
-| `:combination_limit` | A larger `max_combinations`, or fewer features. A search for the next goal was full, or couldn't be run. |
-| `:nothing_new` | Finer features, or the goals in another order. A wider search would keep the same states. |
+| `:combination_limit` | A larger `max_combinations`, or fewer features. A search for a goal that it gave up on was full, or couldn't be run. |
+| `:nothing_new` | Finer features, the goals in another order, or backtracking. A wider search would keep the same states. |
+| `:backtrack_limit` | A larger `max_backtracks`. It's never given when that's 0. |
 
 A search holds its kept states and its combinations in memory. With 40 features to a state and a cheap step, width 2 ran about 700,000 steps a second, and a million kept states took 450 MB.
 
@@ -77,12 +79,40 @@ A search holds its kept states and its combinations in memory. With 40 features 
 | A turn counter and 2 other features | 5 million | 950 MB |
 | A turn counter and 100 fixed facts | 5 million | 3 GB |
 
+## Backing out of dead ends
+By default a goal is never given back, so one careless goal can sink the plan, as when the hero takes the exit before the gem. `max_backtracks` lets the planner undo that, and tells you where it was trapped:
+
+```stet
+options = Options { max_backtracks: 100, max_steps: 1_000_000 }
+plan = match novelty.plan(vault, start, [Goal.exit, Goal.gem], options) {
+  :found(found) => found
+  :gave_up(_, best) => best
+}
+
+for dead_end in plan.dead_ends {
+  Console.print("no way on after {dead_end.actions}: {dead_end.reason}")
+}
+```
+
+Where the planner would give up on a goal, except for lack of steps, the plan's end is a *dead end*. One backtrack gives back the last *leg*, which is the last search's actions and the milestones reached with them, and runs that search again. From then on, a search *skips* a state that reaches a next goal, if it has just the same features and meets just the same goals as a dead end that was given back. If the search finds nothing else, its start is a dead end in turn.
+
+`dead_ends` has one entry for each backtrack, with the actions that lead there from the start and the reason that the planner would have given up. Coverage and `max_steps` take in the work that was given back. With no leg left to give back, the reason is `:combination_limit` if that failure or any dead end had it, then `:width_limit` likewise, and otherwise `:nothing_new`.
+
+- **A dead end is only a place where the planner found no way on.** There may be one, so replay it before you call it a trap.
+- **Features that hide a difference can make it skip a good state,** since it can't tell that state from a dead end. If each state has a feature of its own, and no limit gets in the way, a plan is found whenever there is one.
+- **With `none`, set `max_steps` too.** Each backtrack runs a search again, and there can be a vast number of them. With a feature such as a turn counter, the same trap is a new dead end on each turn.
+
+Only one search is in memory at a time, and a step costs the same however many dead ends there are. Each keeps its actions, its features and its searches' counts. A million small ones took a second and 420 MB.
+
 ## What's proved
 These hold for any simulation, with any types of state, action, feature and goal.
 - **The plan.** Replaying its actions from the start gives its end state, and each action is one that you offered in the state where it's taken. If the plan was found, its end meets every goal.
 - **The milestones.** After a milestone's `after` actions, its goal holds, and so do those of the milestones before it. No goal has two, every goal has one exactly when the plan was found, and no action comes after the last. With `:as_listed`, they follow your list.
-- **Pruning.** A state that doesn't reach a goal is pruned exactly when each combination of its features, up to the current width, has appeared in that search's start or in a state that it kept. No search reports more kept states than combinations. The combinations that it counts are those of its start and its kept states, each counted once.
-- **Giving up.** With `:width_limit`, a search from the plan's end gets stuck at each width up to `max_width`: it runs out of states, and none of its steps reaches a next goal while the earlier ones hold. With `:nothing_new`, that's so at every width, however large, and a wider search than the last would keep the same states. With `:step_limit`, the reported steps equal `max_steps`. With `:combination_limit`, a search from the plan's end, at some width up to `max_width`, would need more than `max_combinations` to run until it's stuck. terms.stet defines the search that's meant.
+- **Pruning.** A state that doesn't reach a next goal is pruned exactly when each combination of its features, up to the current width, has appeared in that search's start or in a state that it kept. No search reports more kept states than combinations. The combinations that it counts are those of its start and its kept states, each counted once.
+- **Giving up.** With `:width_limit`, a search from the plan's end gets stuck at each width up to `max_width`: it runs out of states, and none of its steps reaches a next goal while the earlier ones hold. With `:nothing_new`, that's so at every width, however large. With `:step_limit`, the reported steps equal `max_steps`, and with `:backtrack_limit`, the dead ends number `max_backtracks`, which isn't 0. terms.stet defines the search that's meant.
+- **Giving up with no dead ends,** as by default. With `:nothing_new`, a wider search than the last would keep the same states. With `:combination_limit`, a search from the plan's end, at some width up to `max_width`, would need more than `max_combinations` to run until it's stuck.
+- **Dead ends.** There are no more than `max_backtracks`. Each one's actions were offered, and replay to the state that was given back. No two have the same features and meet the same goals. A search skips a state that reaches a next goal exactly when it's like one of them in both ways.
+- **Giving up after a backtrack.** No dead end meets enough goals for more milestones than the plan that you get. The reason is only `:nothing_new` if every dead end had that, and only `:width_limit` if none had `:combination_limit`.
 - **Widening.** A pruned state isn't taken as a reason to widen if it has just the features of a kept state, or only some of those of the state before it.
 - **The limits.** The reported widths, steps and combinations stay within `max_width`, `max_steps` and `max_combinations`. No search holds more combinations than that, even for a moment. It's only full if its start, its kept states and the next one to keep have more between them.
 
@@ -91,14 +121,18 @@ Where the proofs stop:
 - The rule on widening is proved for each pruned state, and only tested for a whole plan. Other states can still cause needless widening, so `:width_limit` doesn't promise that a wider search would keep more.
 - The count of combinations is proved for one search. That the plan's coverage passes each search's counts on unchanged is only tested.
 - That the reported steps are the real calls of your `step` is only proved for a single search, and for the simulation in graph.stet, since a claim can't count the calls of an unknown type's member.
-- If a claim of your own relies on one of these, your release proves it again with your simulation. If it calls `replay`, and your `step` could panic, put it inside `if novelty.replay(…) returns end { … }`.
+- If a claim of your own relies on one of these, your release proves it again with your simulation. If it calls `replay`, and your `step` could panic, put it inside `if novelty.replay(…) returns end { … }`. That proof doesn't go through yet if your features are Texts, though planning works as usual.
 
 ## What's only tested
 - That a whole plan calls `step` exactly as often as it reports, and no more often than `max_steps`. The real calls are counted.
-- The other counts (refused, pruned and features), the list of searches, and the set of features.
+- The other counts (refused, pruned, features and skipped), the list of searches, and the set of features.
 - Which plan you get: that the narrowest search comes first, that it ends at the nearest goal, and how ties are broken. A plan needn't be the shortest one.
 - That a limit on combinations that's large enough changes nothing, that a full search widens as a stuck one does, and that `:combination_limit` is given whenever a search for that goal was full and steps didn't run out.
+- The course of backtracking: which leg is given back, the width at which its search is run again, each dead end's reason, and that the earliest of the best plans is returned. After a backtrack, that `:combination_limit` is only given if a search was full or couldn't be run.
+- That more backtracks never give fewer milestones, and leave a plan that was found as it is, counts and all.
+- That a plan is found whenever there is one, if each state has a feature of its own and no limit gets in the way.
 - That planning ends when a feature has no end of values, and that a state with a vast number of combinations costs only about the limit's worth.
+- That a million dead ends don't slow the steps down. test/traps.stet runs that many, and prints the time.
 - That no reason's text calls a goal impossible.
 
-The first four are checked on thousands of random simulations, where plans and counts are compared with a plain model's.
+The first seven are checked on thousands of random simulations, and plans, counts and dead ends are compared with a plain model's.
