@@ -1,0 +1,32 @@
+#!/bin/sh
+# Releases a program that relies on every claim, with each kind of type in each place where the
+# package accepts it. Run this from the package's top after changing a proof. It takes about ten
+# minutes.
+
+. test/users/release.sh
+. test/users/shapes.sh
+
+try_everywhere() {
+  case $1 in
+    *float* | *set* | *map* | *with_function*) feature=text ;;  # A Set can't hold these.
+    *) feature=$1 ;;
+  esac
+
+  expect_release_with "$1" "$1" "$feature" "$1"
+}
+
+for shape in int byte text float index distinct.text; do
+  try_everywhere "$shape"
+  try_everywhere "list.$shape"
+done
+
+for outer in list array pair with_unit optional frozen box set map record refined tree; do
+  for inner in int text list.text; do try_everywhere "$outer.$inner"; done
+done
+
+# README.md says why a stored function only works beside a part that's safe to read, or in a list.
+for shape in with_function.int with_function.text list.with_function.list.text; do
+  try_everywhere "$shape"
+done
+
+finish
