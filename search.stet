@@ -30,7 +30,7 @@ pub type Search<S: Simulation> {
   pruned: Size = 0,
   pub readonly skipped: Size = 0,
 }
-  claim @states.size == @arrivals.size + 1 and @states.size == @seen.shown.size
+  claim @states.size == @arrivals.size + 1 and @states.size == @seen.shown().size
   claim every at, arrival in @arrivals { arrival.parent <= at }
 
 // Fails if the start alone has too many combinations.
@@ -201,7 +201,7 @@ fn Search.keep_if_new(
   require arrival.parent < @states.size
   spec from = (old @states)[old arrival.parent]
   spec features = features_of(simulation, old state)
-  spec is_pruned = has_seen_all(old @seen.shown, features, old @seen.width)
+  spec is_pruned = has_seen_all((old @seen).shown(), features, old @seen.width)
 
   claim if (old self).is_of(simulation)
       and is_move(simulation, from, old arrival.action, old state) {
@@ -219,7 +219,7 @@ fn Search.keep_if_new(
   claim if succeeds {
     @has_seen(features)
   } else {
-    not is_pruned and are_too_many(@seen.shown + [features], @seen.width, @seen.limit())
+    not is_pruned and are_too_many(@seen.shown() + [features], @seen.width, @seen.limit())
   }
 
   claim @seen.width == old @seen.width and @seen.limit() == (old @seen).limit()
@@ -235,7 +235,7 @@ fn Search.keep_if_new(
     @pruned += 1
   }
 
-  proof if not is_pruned { seen_stays_seen(old @seen.shown, features, @seen.width) }
+  proof if not is_pruned { seen_stays_seen((old @seen).shown(), features, @seen.width) }
 }
 
 // Returns the actions that lead from the start to the state at a position.
@@ -271,7 +271,7 @@ pub spec fn is_move<S: Simulation>(
 
 // Whether each kept state came from a move of this simulation, and was recorded by its features.
 pub spec fn Search.is_of(self, simulation: S) -> Bool {
-  (every at, state in @states { identical(@seen.shown[at], features_of(simulation, state)) })
+  (every at, state in @states { identical(@seen.shown()[at], features_of(simulation, state)) })
     and every at, arrival in @arrivals {
       is_move(simulation, @states[arrival.parent], arrival.action, @states[at + 1])
     }
@@ -283,7 +283,7 @@ pub spec fn Search.stands_for(self, width: Int) -> Bool {
 }
 
 pub spec fn Search.has_seen(self, features: [S.Feature]) -> Bool {
-  has_seen_all(@seen.shown, features, @seen.width)
+  has_seen_all(@seen.shown(), features, @seen.width)
 }
 
 // Whether none of these actions leads from the state to a goal that isn't skipped, or to anything

@@ -7,6 +7,10 @@ import ./trie { Full, Id, Trie, extends, is_rising, without }
 // The most features that a combination may have.
 pub type Width = Int where it >= 1
 
+// A proof's own lists and texts may be of any length, so one that held a feature bare couldn't tell
+// that it's still a Feature. Whatever is inside a record is known to fit its type.
+data FeatureLists<Feature> { lists: List<List<Feature>> }
+
 pub type Seen<Feature: Key + Owned + Copy> {
   pub readonly width: Width,
   combinations: Trie,
@@ -17,7 +21,7 @@ pub type Seen<Feature: Key + Owned + Copy> {
 
   // The features of the start, and then of each state that was admitted.
   kept: Set<List<Id>>,
-  pub readonly shown: ProofOnly<List<List<Feature>>>,  // The same, as the caller gave them.
+  given: ProofOnly<FeatureLists<Feature>>,  // The same, as the caller gave them.
 
   // Whether a state was pruned that a wider search might keep.
   pub readonly could_widening_help: Bool = false,
@@ -25,7 +29,7 @@ pub type Seen<Feature: Key + Owned + Copy> {
   // The states that were admitted never outnumber the combinations.
   claim 0 <= @kept.size - 1 <= @combinations.size()
   claim every ids in @kept.keys() { is_rising(ids) }
-  claim are_all_ids_of(@features.keys(), @kept.keys(), @shown)
+  claim are_all_ids_of(@features.keys(), @kept.keys(), @given.lists)
 
   // The combinations are those of the kept states, and no others.
   claim every combination: List<Id> {
@@ -36,7 +40,7 @@ pub type Seen<Feature: Key + Owned + Copy> {
 // Begins with the features of the state that the search starts from, or fails if they alone have
 // more combinations than the limit.
 pub fn Seen.new(width: Width, start: [Feature], limit: Size? = none) -> Seen<Feature> fails Full {
-  claim if succeeds { result.width == width and identical(result.shown, [start]) }
+  claim if succeeds { result.width == width and identical(result.shown(), [start]) }
   claim if succeeds { result.limit() == limit } else { are_too_many([start], width, limit) }
 
   var features = Set<Feature>(), combinations = Trie.new(limit)
@@ -49,7 +53,7 @@ pub fn Seen.new(width: Width, start: [Feature], limit: Size? = none) -> Seen<Fea
     kept_feature_count: features.size,
     features,
     kept: Set.of([ids]),
-    shown: proof_only([start]),
+    given: proof_only(FeatureLists { lists: [start] }),
   }
 }
 
@@ -58,17 +62,18 @@ pub fn Seen.new(width: Width, start: [Feature], limit: Size? = none) -> Seen<Fea
 // then the state is neither admitted nor pruned.
 pub fn Seen.admit(edit self, features: [Feature], parent: Size = 0) -> Bool fails Full {
   require parent < @kept.size
+  spec shown_before = (old self).shown()
   spec is_admitted = succeeds and result
   spec is_pruned = succeeds and not result
 
-  claim is_pruned == has_seen_all(old @shown, features, @width)
-  claim identical(@shown, if is_admitted { old @shown + [features] } else { old @shown })
+  claim is_pruned == has_seen_all(shown_before, features, @width)
+  claim identical(@shown(), if is_admitted { shown_before + [features] } else { shown_before })
   claim @width == old @width and @limit() == (old self).limit()
-  claim if fails { are_too_many(@shown + [features], @width, @limit()) }
+  claim if fails { are_too_many(@shown() + [features], @width, @limit()) }
 
   // Coming back to a kept state, or only losing features, is never a reason to widen.
   claim if @could_widening_help and not old @could_widening_help {
-    is_pruned and not includes((old @shown)[parent], features) and every state in old @shown {
+    is_pruned and not includes(shown_before[parent], features) and every state in shown_before {
       not (includes(state, features) and includes(features, state))
     }
   }
@@ -76,15 +81,15 @@ pub fn Seen.admit(edit self, features: [Feature], parent: Size = 0) -> Bool fail
   // Until widening could help, each answer is the one that any larger width would give too.
   claim if not @could_widening_help {
     not old @could_widening_help and every wider: Width {
-      if wider > @width { is_pruned == has_seen_all(old @shown, features, wider) }
+      if wider > @width { is_pruned == has_seen_all(shown_before, features, wider) }
     }
   }
 
   ids = rising_ids(edit @features, features)
-  proof wider_agrees(@features.keys(), @shown, ids, features, @width)
-  proof ids_stand_for_features(@features.keys(), @kept.keys(), @shown, ids, features, @width)
-  proof wholes_agree(@features.keys(), @kept.keys(), @shown, ids, features)
-  proof too_many_ids(@features.keys(), @kept.keys(), @shown, @combinations, ids, features, @width)
+  proof wider_agrees(@features.keys(), @shown(), ids, features, @width)
+  proof ids_stand_for_features(@features.keys(), @kept.keys(), @shown(), ids, features, @width)
+  proof wholes_agree(@features.keys(), @kept.keys(), @shown(), ids, features)
+  proof too_many_ids(@features.keys(), @kept.keys(), @shown(), @combinations, ids, features, @width)
   before = @combinations.size()
   @combinations.add_combinations_beyond(@kept.key_at(parent), ids, @width)
   if @combinations.size() == before {
@@ -94,7 +99,7 @@ pub fn Seen.admit(edit self, features: [Feature], parent: Size = 0) -> Bool fail
 
   @kept.put(ids)
   @kept_feature_count = @features.size
-  @shown = proof_only(@shown + [features])
+  @given = proof_only(FeatureLists { lists: @given.lists + [features] })
   true
 }
 
@@ -112,7 +117,7 @@ fn Seen.is_seen_whole(self, ids: [Id], parent: Size) -> Bool {
 }
 
 pub fn Seen.combination_count(self) -> Size {
-  claim result >= @shown.size - 1 and result == @combination_total()
+  claim result >= @shown().size - 1 and result == @combination_total()
   claim if @limit() is some(limit) { result <= limit }
 
   @combinations.size()
@@ -152,6 +157,9 @@ fn id_for<Feature: Key + Owned + Copy>(edit known: Set<Feature>, feature: Featur
 }
 
 // The claims above are written in terms of these definitions, which are never compiled.
+
+// The features of the start and of each admitted state, as the caller gave them.
+pub spec fn Seen.shown(self) -> [List<Feature>] { @given.lists }
 
 pub spec fn Seen.limit(self) -> Size? { @combinations.limit }
 

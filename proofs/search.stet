@@ -35,7 +35,7 @@ proof fn novel_means_unseen<S: Simulation>(simulation: S, search: Search<S>, sta
   require search.is_of(simulation)
   claim every width: Width {
     is_novel(simulation, search.states, state, width)
-      == not has_seen_all(search.seen.shown, features_of(simulation, state), width)
+      == not has_seen_all(search.seen.shown(), features_of(simulation, state), width)
   }
 }
 
@@ -62,7 +62,7 @@ proof fn step_outgrows<S: Simulation>(
   require stepped(simulation, before[parent], choices[tried]) is some(next)
     and is_novel(simulation, search.states, next, width)
     and are_too_many(
-      search.seen.shown + [features_of(simulation, next)],
+      search.seen.shown() + [features_of(simulation, next)],
       width,
       search.seen.limit(),
     )
@@ -70,7 +70,7 @@ proof fn step_outgrows<S: Simulation>(
   claim outgrows(simulation, start, width, search.seen.limit())
 
   if stepped(simulation, before[parent], choices[tried]) is some(state) {
-    shown = search.seen.shown + [features_of(simulation, state)]
+    shown = search.seen.shown() + [features_of(simulation, state)]
     trying_more_keeps_more(simulation, before, before[parent], choices, tried + 1, width)
     explored_outgrows(simulation, start, width, search.seen.limit(), parent + 1, shown)
   }
