@@ -31,6 +31,9 @@ pub type Seen<Feature: Key + Owned + Copy> {
   claim every ids in @kept.keys() { is_rising(ids) }
   claim are_all_ids_of(@features.keys(), @kept.keys(), @given.lists)
 
+  // That's true of any Set, but the prover doesn't know it of one whose keys have a `()` in them.
+  claim has_no_repeats(@features.keys())
+
   // The combinations are those of the kept states, and no others.
   claim every combination: List<Id> {
     @combinations.has(combination)
@@ -131,11 +134,13 @@ pub fn rising_ids<Feature: Key + Owned + Copy>(
 ) -> List<Id> {
   claim is_rising(result) and are_ids_of(known.keys(), result, features)
   claim (old known).keys().is_prefix_of(known.keys())
+  claim if has_no_repeats((old known).keys()) { has_no_repeats(known.keys()) }
 
   var ids = List<Id>()
   ids.reserve(features.size)
   for at, feature in features {
     invariant (old known).keys().is_prefix_of(known.keys()) and ids.size == at
+    invariant if has_no_repeats((old known).keys()) { has_no_repeats(known.keys()) }
     invariant every i, id in ids { id < known.size and known.keys()[id] == features[i] }
 
     ids.push(id_for(edit known, feature))
@@ -150,6 +155,7 @@ pub fn rising_ids<Feature: Key + Owned + Copy>(
 fn id_for<Feature: Key + Owned + Copy>(edit known: Set<Feature>, feature: Feature) -> Id {
   claim result < known.size and known.keys()[result] == feature
   claim (old known).keys().is_prefix_of(known.keys())
+  claim if has_no_repeats((old known).keys()) { has_no_repeats(known.keys()) }
 
   if known.position(feature) is some(at) { return Id(at) }
   known.add(feature)

@@ -3,7 +3,7 @@
 part proofs/skip_list
 
 import ./novelty { Simulation, are_alike, features_of, satisfies }
-import ./seen { are_ids_of, ids_include, one_spelling, rising_ids }
+import ./seen { are_ids_of, has_no_repeats, ids_include, one_spelling, rising_ids }
 import ./trie { Id, is_rising }
 
 // All that's remembered of a state. Its features' ids are in rising order, with no repeats.
@@ -13,6 +13,7 @@ pub type SkipList<S: Simulation> {
   features: Set<S.Feature>,  // Each feature of a dead end. Its id is its position.
   signatures: Set<Signature>,
 }
+  claim has_no_repeats(@features.keys())
   claim every signature in @signatures.keys() {
     is_rising(signature.ids) and every id in signature.ids { id < @features.size }
   }
@@ -50,7 +51,7 @@ fn SkipList.known_ids(self, features: [S.Feature]) -> List<Id>? {
   claim if result is some(ids) {
     is_rising(ids) and are_ids_of(@features.keys(), ids, features)
   } else {
-    any feature in features { not @features.has(feature) }
+    any feature in features { not @features.keys().has(feature) }
   }
 
   var ids = List<Id>()
@@ -58,6 +59,8 @@ fn SkipList.known_ids(self, features: [S.Feature]) -> List<Id>? {
     invariant ids.size == at
     invariant every i, id in ids { id < @features.size and @features.keys()[id] == features[i] }
 
+    // The prover only needs this if a feature has a `()` in it.
+    proof no_position_means_absent(@features, feature)
     ids.push(Id(try @features.position(feature)))
   }
 

@@ -10,6 +10,41 @@ pub spec fn are_ids_of<Feature: Key>(names: [Feature], ids: [Id], features: [Fea
   }
 }
 
+// This and the next two do without `all_distinct` and `map`. The prover can't follow a closure that
+// returns a feature if that's `()`, or tell that what `map` returns fits if a feature is a list.
+pub spec fn has_no_repeats<Feature: Key>(names: [Feature]) -> Bool {
+  every later in 0..names.size {
+    every earlier in 0..later { names[earlier] != names[later] }
+  }
+}
+
+spec fn names_of<Feature: Key>(names: [Feature], ids: [Id]) -> [Feature] {
+  require every id in ids { id < names.size }
+  claim result.size == ids.size and every at, id in ids { result[at] == names[id] }
+
+  last = ids.last() else return []
+  names_of(names, ids[..ids.size - 1]) + [names[last]]
+}
+
+spec fn names_of_each<Feature: Key>(
+  names: [Feature],
+  combinations: [List<Id>],
+) -> FeatureLists<Feature> {
+  require combinations.size <= 1 << 48
+  require every combination in combinations {
+    combination.size <= 1 << 48 and every id in combination { id < names.size }
+  }
+
+  claim result.lists.size == combinations.size
+  claim every at, combination in combinations {
+    identical(result.lists[at], names_of(names, combination))
+  }
+
+  last = combinations.last() else return FeatureLists { lists: [] }
+  before = names_of_each(names, combinations[..combinations.size - 1])
+  FeatureLists { lists: before.lists + [names_of(names, last)] }
+}
+
 spec fn are_all_ids_of<Feature: Key>(
   names: [Feature],
   kept: [List<Id>],
@@ -34,7 +69,7 @@ proof fn ids_stand_for_features<Feature: Key>(
   features: [Feature],
   width: Int,
 ) {
-  require names.all_distinct(name => name), are_all_ids_of(names, kept, shown)
+  require has_no_repeats(names), are_all_ids_of(names, kept, shown)
   require is_rising(ids), ids.size <= 1 << 48, are_ids_of(names, ids, features)
   claim has_seen_all_ids(kept, ids, width) == has_seen_all(shown, features, width)
 
@@ -68,14 +103,16 @@ proof fn features_were_seen<Feature: Key>(
   width: Int,
   combination: [Feature],
 ) {
-  require names.all_distinct(name => name), are_all_ids_of(names, kept, shown)
+  require has_no_repeats(names), are_all_ids_of(names, kept, shown)
   require is_rising(ids), ids.size <= 1 << 48, are_ids_of(names, ids, features)
   require has_seen_all_ids(kept, ids, width)
   require combination.size <= width, includes(features, combination)
   claim any state in shown { includes(state, combination) }
 
   chosen = ids_among(names, ids, combination)
-  pigeonhole(chosen, id => names[id], combination)
+
+  // Each id has its own position in the combination, so there are no more of them than the width.
+  pigeonhole_in_range(chosen, id => combination.find(names[id]) else 0, 0, combination.size)
   if kept.find_where(earlier => extends(chosen, [], earlier, width)) is some(at) {
     prove every feature in combination {
       any id in chosen { names[id] == feature }
@@ -106,12 +143,12 @@ proof fn ids_were_seen<Feature: Key>(
   width: Int,
   combination: [Id],
 ) {
-  require names.all_distinct(name => name), are_all_ids_of(names, kept, shown)
+  require has_no_repeats(names), are_all_ids_of(names, kept, shown)
   require are_ids_of(names, ids, features), has_seen_all(shown, features, width)
   require combination.size <= 1 << 48, extends(combination, [], ids, width)
   claim any earlier in kept { extends(combination, [], earlier, width) }
 
-  named = combination.map(id => names[id])
+  named = names_of(names, combination)
   if shown.find_where(state => includes(state, named)) is some(at) {
     prove every i, id in combination { kept[at].has(id) } by { prove shown[at].has(named[i]) }
   }
@@ -136,7 +173,7 @@ proof fn wider_agrees<Feature: Key>(
   }
 
   if ids.size <= width and has_seen_all(shown, features, width) {
-    all = ids.map(id => names[id])
+    all = names_of(names, ids)
     prove includes(features, all) and includes(all, features)
     prove any state in shown { includes(state, all) }
     if shown.find_where(state => includes(state, all)) is some(at) {
@@ -154,7 +191,7 @@ proof fn wholes_agree<Feature: Key>(
   ids: [Id],
   features: [Feature],
 ) {
-  require names.all_distinct(name => name), are_all_ids_of(names, kept, shown)
+  require has_no_repeats(names), are_all_ids_of(names, kept, shown)
   require is_rising(ids), are_ids_of(names, ids, features), every each in kept { is_rising(each) }
   claim every at, state in shown {
     includes(state, features) == every id in ids { kept[at].has(id) }
@@ -179,7 +216,7 @@ pub proof fn ids_include<Feature: Key>(
   ids: [Id],
   features: [Feature],
 ) {
-  require names.all_distinct(name => name)
+  require has_no_repeats(names)
   require are_ids_of(names, all_ids, all), are_ids_of(names, ids, features)
   claim includes(all, features) == every id in ids { all_ids.has(id) }
 }
@@ -208,7 +245,7 @@ proof fn too_many_ids<Feature: Key>(
   features: [Feature],
   width: Width,
 ) {
-  require names.all_distinct(name => name), are_all_ids_of(names, kept, shown)
+  require has_no_repeats(names), are_all_ids_of(names, kept, shown)
   require are_ids_of(names, ids, features)
   require every combination: List<Id> {
     if trie.has(combination) {
@@ -242,7 +279,7 @@ proof fn names_are_as_many<Feature: Key>(
   width: Int,
   limit: Size,
 ) {
-  require names.all_distinct(name => name), are_all_ids_of(names, kept, shown)
+  require has_no_repeats(names), are_all_ids_of(names, kept, shown)
   require combinations.all_distinct(each => each)
   require every combination in combinations {
     combination.size <= 1 << 48 and is_among(kept, combination, width)
@@ -251,7 +288,7 @@ proof fn names_are_as_many<Feature: Key>(
   require limit < combinations.size - 1 and combinations.size <= 1 << 48
   claim are_too_many(shown, width, limit)
 
-  named = combinations.map(combination => combination.map(id => names[id]))
+  named = names_of_each(names, combinations).lists
   prove every at, combination in combinations {
     any state in shown { includes(state, named[at]) }
   } by {

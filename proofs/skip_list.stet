@@ -28,7 +28,7 @@ proof fn one_signature<S: Simulation>(
   second: Signature,
   state: S.State,
 ) {
-  require names.all_distinct(name => name)
+  require has_no_repeats(names)
   require describes(simulation, goals, names, first, state)
   require describes(simulation, goals, names, second, state)
   claim first == second
@@ -68,4 +68,11 @@ proof fn more_names_change_nothing<S: Simulation>(
         == describes(simulation, goals, list.features.keys(), signature, state)
     }
   }
+}
+
+proof fn no_position_means_absent<Feature: Key + Owned + Copy>(
+  known: Set<Feature>,
+  feature: Feature,
+) {
+  claim if known.position(feature) is none { not known.keys().has(feature) }
 }
