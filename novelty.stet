@@ -238,6 +238,8 @@ pub fn plan<S: Simulation>(
       edit coverage,
       edit steps_left,
     ) catch failure {
+      // If a state holds a Set, the next step takes too long a search without this.
+      proof stuck_short_of_target(simulation, goals, so_far, target)
       prove if backtracker.is_behind(so_far) {
         every width: Width {
           if failure.rules_out(width, options) {
@@ -269,6 +271,9 @@ pub fn plan<S: Simulation>(
   }
 
   proof backtracker_facts(simulation, start, goals, backtracker, so_far)
+
+  // If a state holds a Set, finding this here takes too long a search.
+  proof no_goal_is_left(simulation, start, goals, so_far)
   :found(so_far.into_plan(coverage, backtracker.dead_ends))
 }
 
@@ -277,7 +282,12 @@ pub fn replay<S: Simulation>(simulation: S, start: S.State, actions: [S.Action])
   claim identical(result, replayed(simulation, start, actions))
 
   var state = start
-  for action in actions { state = try simulation.step(state, action) }
+  for action in actions {
+    // If a state holds a Map, finding this unaided takes a long search.
+    proof unfold stepped(simulation, state, action)
+    state = try simulation.step(state, action)
+  }
+
   state
 }
 

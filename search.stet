@@ -4,9 +4,9 @@ part proofs/search
 
 import ./novelty {
   SearchCounts, Simulation, after_trying, are_offered, explored, features_of, is_novel, leads_to,
-  offered, offers, outgrows, stepped,
+  offered, offers, outgrows, shows, stepped,
 }
-import ./seen { Seen, Width, are_too_many, has_seen_all }
+import ./seen { Seen, Width, are_too_many, has_seen_all, includes }
 import ./skip_list { SkipList }
 import ./target { Target }
 import ./trie { Full }
@@ -121,6 +121,10 @@ pub fn Search.run(
     }
 
     choices = simulation.actions(@states[parent])
+
+    // The steps in this loop say what the user's members returned, in the terms of the claims.
+    // Without them, whether a user's release finds the proof depends on their types and their code.
+    prove identical(choices, offered(simulation, @states[parent]))
     spec expanded = @states[..=parent]
     spec before = self
     for tried, action in choices {
@@ -145,9 +149,16 @@ pub fn Search.run(
       if max_steps is some(limit) and @steps >= limit { return :out_of_steps }
       @steps += 1
       state = simulation.step(@states[parent], action) else {
+        // The action was refused.
+        prove stepped(simulation, expanded[parent], action) is none
         @refused += 1
         continue
       }
+
+      // The action led to `state`.
+      prove identical(stepped(simulation, expanded[parent], action), some(state))
+      prove is_move(simulation, @states[parent], action, state)
+      proof step_is_judged(simulation, expanded[parent], choices, tried, state, target, skip_list)
 
       // This comes before pruning, since a state can reach a goal and show nothing new.
       if target.goal_reached(simulation, state) is some(goal) {
@@ -157,16 +168,26 @@ pub fn Search.run(
         }
 
         actions = @actions_to(parent) + [action]
-        proof if was_sound { path_leads_there(simulation, self, parent) }
+        proof if was_sound {
+          path_leads_there(simulation, start, self, parent)
+          one_more_move(simulation, start, @path_to(parent), @states[parent], action, state)
+        }
+
         return :reached(Route { actions, end: state, goal })
       }
 
+      proof one_more_try(simulation, before.states, expanded[parent], choices, tried, state)
+      spec next = state
       @keep_if_new(simulation, state, Arrival { parent, action }) catch _ {
-        proof if was_new { step_outgrows(simulation, start, self, parent, tried) }
+        proof if was_new {
+          step_outgrows(simulation, start, self, before.states, parent, choices, tried, next)
+        }
+
         return :full
       }
     }
 
+    proof one_more_expanded(simulation, start, before.states, parent, choices)
     parent += 1
   }
 
@@ -249,7 +270,11 @@ fn Search.actions_to(self, position: Size) -> List<S.Action> {
     decreases at
 
     arrival = @arrivals[at - 1]
+    spec later = actions
     actions.push(arrival.action)
+
+    // The prover only needs this if an action holds a stored function.
+    proof last_comes_first(later, arrival.action, actions)
     at = arrival.parent
   }
 

@@ -3,23 +3,31 @@
 part of novelty
 
 // What your members return. Each has a value even if the member panics, so that no proof needs your
-// code to be safe.
+// code to be safe. They're opaque so that a proof takes no longer if your code is long.
 pub spec fn stepped<S: Simulation>(simulation: S, state: S.State, action: S.Action) -> S.State? {
+  opaque
+
   if simulation.step(state, action) returns next { return next }
   none
 }
 
 pub spec fn features_of<S: Simulation>(simulation: S, state: S.State) -> [S.Feature] {
+  opaque
+
   if simulation.features(state) returns features { return features }
   []
 }
 
 pub spec fn offered<S: Simulation>(simulation: S, state: S.State) -> [S.Action] {
+  opaque
+
   if simulation.actions(state) returns actions { return actions }
   []
 }
 
 pub spec fn satisfies<S: Simulation>(simulation: S, state: S.State, goal: S.Goal) -> Bool {
+  opaque
+
   if simulation.meets(state, goal) returns is_met { return is_met }
   false
 }

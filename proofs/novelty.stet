@@ -1,4 +1,4 @@
-// What the dead ends' reasons say about the plan that's returned.
+// What the dead ends' reasons, and the way that planning ended, say about the plan that's returned.
 
 part of novelty
 
@@ -28,4 +28,32 @@ spec fn is_stuck_as_told<S: Simulation>(
       is_stuck_after(simulation, path.end, width, goals, path.milestones, options.order)
     }
   }
+}
+
+proof fn stuck_short_of_target<S: Simulation>(
+  simulation: S,
+  goals: [S.Goal],
+  path: Path<S>,
+  target: Target<S>,
+) {
+  require every state: S.State {
+    target.is_met(simulation, state)
+      == is_progress(simulation, state, goals, path.milestones, path.order)
+  }
+
+  claim every width: Width {
+    if gets_stuck(simulation, path.end, width, state => target.is_met(simulation, state)) {
+      is_stuck_after(simulation, path.end, width, goals, path.milestones, path.order)
+    }
+  }
+}
+
+proof fn no_goal_is_left<S: Simulation>(
+  simulation: S,
+  start: S.State,
+  goals: [S.Goal],
+  path: Path<S>,
+) {
+  require path.is_of(simulation, start, goals), path.pending.size == 0
+  claim every goal in goals { satisfies(simulation, path.end, goal) }
 }
