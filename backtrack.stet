@@ -4,7 +4,8 @@ part proofs/backtrack
 
 import ./novelty {
   Coverage, DeadEnd, GoalOrder, Options, Outcome, Reason, Simulation, Widening, are_alike,
-  are_different_places, could_be_reached, goes_beyond, is_progress, leads_to, replayed, satisfies,
+  are_different_places, could_be_reached, features_of, goes_beyond, is_progress, leads_to, replayed,
+  satisfies,
 }
 import ./path { Path, following_is_sound, going_back_is_sound, progress_goes_beyond }
 import ./search { Route }

@@ -18,6 +18,32 @@ proof fn alike_go_as_far<S: Simulation>(
   }
 }
 
+// The prover takes this for granted, unless a state has a stored function or a `()` in it. Then the
+// two lemmas below have to cite it wherever a state is kept in two places.
+proof fn same_state<S: Simulation>(simulation: S, goals: [S.Goal], one: S.State, other: S.State) {
+  require identical(one, other)
+  claim every list: SkipList<S> {
+    list.covers(simulation, goals, one) == list.covers(simulation, goals, other)
+  }
+
+  claim every order: GoalOrder {
+    every count: Size {
+      goes_beyond(simulation, one, goals, order, count)
+        == goes_beyond(simulation, other, goals, order, count)
+    }
+  }
+
+  claim every state: S.State {
+    are_alike(simulation, goals, one, state) == are_alike(simulation, goals, other, state)
+      and are_alike(simulation, goals, state, one) == are_alike(simulation, goals, state, other)
+  }
+
+  prove identical(features_of(simulation, one), features_of(simulation, other))
+  prove every goal in goals {
+    satisfies(simulation, one, goal) == satisfies(simulation, other, goal)
+  }
+}
+
 pub proof fn advancing_is_sound<S: Simulation>(
   simulation: S,
   start: S.State,
@@ -47,6 +73,25 @@ pub proof fn advancing_is_sound<S: Simulation>(
       identical(long.actions_up_to(count), short.actions_up_to(count))
     }
   }
+
+  same_state(simulation, goals, long.end, route.end)
+  if route.actions.size == 0 { same_state(simulation, goals, long.end, short.end) }
+  prove before.has_true_legs(simulation, start, goals, short)
+  prove after.has_true_skip_list(simulation, start, goals)
+  prove after.has_true_furthest(simulation, start, goals, long.order)
+  prove every at, leg in after.legs[..before.legs.size] {
+    not goes_beyond(simulation, leg.start, goals, long.order, leg.milestones_before)
+      and (at == 0 or not after.skip_list.covers(simulation, goals, leg.start))
+  } by {
+    same_state(simulation, goals, leg.start, before.legs[at].start)
+  }
+
+  if after.legs.size > before.legs.size {
+    same_state(simulation, goals, after.legs[before.legs.size].start, short.end)
+  }
+
+  prove after.legs.size == 0 or not after.skip_list.covers(simulation, goals, long.end)
+  prove after.has_true_legs(simulation, start, goals, long)
 }
 
 pub proof fn giving_back_is_sound<S: Simulation>(
@@ -81,7 +126,23 @@ pub proof fn giving_back_is_sound<S: Simulation>(
     }
   }
 
+  same_state(simulation, goals, short.end, leg.start)
+  if replayed(simulation, start, long.actions) is some(end) {
+    same_state(simulation, goals, end, long.end)
+  }
+
   prove after.has_true_skip_list(simulation, start, goals)
+  prove are_different_places(simulation, start, goals, after.dead_ends)
+  prove after.furthest is some(furthest) and furthest.is_of(simulation, start, goals)
+  prove after.has_true_furthest(simulation, start, goals, short.order)
+  prove every at, each in after.legs {
+    not goes_beyond(simulation, each.start, goals, long.order, each.milestones_before)
+      and (at == 0 or not after.skip_list.covers(simulation, goals, each.start))
+  } by {
+    same_state(simulation, goals, each.start, before.legs[at].start)
+  }
+
+  prove after.has_true_legs(simulation, start, goals, short)
 }
 
 // Whatever lies beyond the furthest path is no dead end, so a search from there skips nothing.
