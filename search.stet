@@ -170,12 +170,15 @@ pub fn Search.run(
         actions = @actions_to(parent) + [action]
         proof if was_sound {
           path_leads_there(simulation, start, self, parent)
+
+          // The parent's route, and then this action.
           one_more_move(simulation, start, @path_to(parent), @states[parent], action, state)
         }
 
         return :reached(Route { actions, end: state, goal })
       }
 
+      // The method keeps this state just if it's novel.
       proof one_more_try(simulation, before.states, expanded[parent], choices, tried, state)
       spec next = state
       @keep_if_new(simulation, state, Arrival { parent, action }) catch _ {
@@ -187,6 +190,7 @@ pub fn Search.run(
       }
     }
 
+    // Trying all of a state's actions is what the method means by expanding it.
     proof one_more_expanded(simulation, start, before.states, parent, choices)
     parent += 1
   }

@@ -140,8 +140,10 @@ pub fn rising_ids<Feature: Key + Owned + Copy>(
   ids.reserve(features.size)
   for at, feature in features {
     invariant (old known).keys().is_prefix_of(known.keys()) and ids.size == at
-    invariant if has_no_repeats((old known).keys()) { has_no_repeats(known.keys()) }
     invariant every i, id in ids { id < known.size and known.keys()[id] == features[i] }
+
+    // The prover only needs this if a feature has a `()` in it.
+    invariant if has_no_repeats((old known).keys()) { has_no_repeats(known.keys()) }
 
     ids.push(id_for(edit known, feature))
   }

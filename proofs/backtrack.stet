@@ -74,11 +74,12 @@ pub proof fn advancing_is_sound<S: Simulation>(
     }
   }
 
-  same_state(simulation, goals, long.end, route.end)
-  if route.actions.size == 0 { same_state(simulation, goals, long.end, short.end) }
-  prove before.has_true_legs(simulation, start, goals, short)
-  prove after.has_true_skip_list(simulation, start, goals)
-  prove after.has_true_furthest(simulation, start, goals, long.order)
+  // The rest is for the states that `same_state` is about. First, only the legs have changed.
+  prove after.has_true_skip_list(simulation, start, goals),
+    after.has_true_furthest(simulation, start, goals, long.order),
+    before.has_true_legs(simulation, start, goals, short)
+
+  // The earlier legs start where they did.
   prove every at, leg in after.legs[..before.legs.size] {
     not goes_beyond(simulation, leg.start, goals, long.order, leg.milestones_before)
       and (at == 0 or not after.skip_list.covers(simulation, goals, leg.start))
@@ -86,11 +87,18 @@ pub proof fn advancing_is_sound<S: Simulation>(
     same_state(simulation, goals, leg.start, before.legs[at].start)
   }
 
+  // A new one starts where the path used to end.
   if after.legs.size > before.legs.size {
     same_state(simulation, goals, after.legs[before.legs.size].start, short.end)
   }
 
-  prove after.legs.size == 0 or not after.skip_list.covers(simulation, goals, long.end)
+  // The path now ends where the route does, which is no dead end if a search found it.
+  prove after.legs.size == 0 or not after.skip_list.covers(simulation, goals, long.end) by {
+    same_state(simulation, goals, long.end, route.end)
+    if route.actions.size == 0 { same_state(simulation, goals, long.end, short.end) }
+  }
+
+  // So the legs are true of the longer path.
   prove after.has_true_legs(simulation, start, goals, long)
 }
 
@@ -126,15 +134,22 @@ pub proof fn giving_back_is_sound<S: Simulation>(
     }
   }
 
+  // The path now ends where the leg started.
   same_state(simulation, goals, short.end, leg.start)
+
+  // The dead end's actions replay to where it used to end.
   if replayed(simulation, start, long.actions) is some(end) {
     same_state(simulation, goals, end, long.end)
   }
 
   prove after.has_true_skip_list(simulation, start, goals)
-  prove are_different_places(simulation, start, goals, after.dead_ends)
-  prove after.furthest is some(furthest) and furthest.is_of(simulation, start, goals)
-  prove after.has_true_furthest(simulation, start, goals, short.order)
+
+  // The rest is for the states that `same_state` is about. First, the dead end is recorded truly.
+  prove are_different_places(simulation, start, goals, after.dead_ends),
+    after.furthest is some(furthest) and furthest.is_of(simulation, start, goals),
+    after.has_true_furthest(simulation, start, goals, short.order)
+
+  // The legs that are left start where they did.
   prove every at, each in after.legs {
     not goes_beyond(simulation, each.start, goals, long.order, each.milestones_before)
       and (at == 0 or not after.skip_list.covers(simulation, goals, each.start))
@@ -142,6 +157,7 @@ pub proof fn giving_back_is_sound<S: Simulation>(
     same_state(simulation, goals, each.start, before.legs[at].start)
   }
 
+  // So they're true of the shorter path.
   prove after.has_true_legs(simulation, start, goals, short)
 }
 

@@ -32,6 +32,8 @@ proof fn path_leads_there<S: Simulation>(
   if position > 0 {
     parent = search.arrivals[position - 1].parent
     path_leads_there(simulation, start, search, parent)
+
+    // The parent's route, and then the arrival's action.
     one_more_move(
       simulation,
       start,
@@ -56,6 +58,7 @@ proof fn one_more_move<S: Simulation>(
   claim leads_to(simulation, start, actions + [action], to)
   claim are_offered(simulation, start, actions + [action])
 
+  // Both terms are defined by leaving off the last action.
   prove identical((actions + [action])[..actions.size], actions)
 }
 
@@ -161,7 +164,10 @@ proof fn step_outgrows<S: Simulation>(
 
   claim outgrows(simulation, start, width, search.seen.limit())
 
+  // The method keeps `next` at this try.
   one_more_try(simulation, before, before[parent], choices, tried, next)
+
+  // It still has it once the parent has been expanded.
   one_more_expanded(simulation, start, before, parent, choices)
   trying_more_keeps_more(simulation, before, before[parent], choices, tried + 1, width)
   explored_outgrows(simulation, start, width, search.seen.limit(), parent + 1, shown)
