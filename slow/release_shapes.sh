@@ -24,7 +24,7 @@ for outer in list array pair with_unit optional frozen box set map record refine
   for inner in int text list.text; do try_everywhere "$outer.$inner"; done
 done
 
-# README.md says why a stored function only works beside a part that's safe to read, or in a list.
+# README.md says why a stored function has to be in a list, if reading the value could panic.
 for shape in with_function.int with_function.text list.with_function.list.text; do
   try_everywhere "$shape"
 done

@@ -1,6 +1,6 @@
 #!/bin/sh
 # A program that relies on every claim is released with the states, actions and goals that are the
-# hardest on a proof: those where two values can be identical without being one to the prover.
+# hardest on a proof: those that hold a Set, a Map, a stored function or a `()`.
 
 . test/users/release.sh
 . test/users/shapes.sh
