@@ -15,6 +15,7 @@ None.
 9. The planner never backtracks more often than I allowed, or gives back the same dead end twice, and each dead end's actions replay to the state that it gave up on.
 10. Allowing more backtracks never gives me fewer milestones, and a plan that's found with fewer is found unchanged, with the same counts.
 11. If each state has a feature of its own, and no limit gets in the way, a plan is found whenever there is one. `max_backtracks` is one of those limits.
+12. My program can be released whether its states, actions, features and goals are numbers, texts, lists, pairs or types of my own, with or without a claim that relies on the package's. README.md names the one exception, for stored functions.
 
 ## Other rules that a user would notice
 - By default the planner takes whichever goal it reaches first, and the caller can ask for the order of the list instead.

@@ -121,7 +121,8 @@ Where the proofs stop:
 - The rule on widening is proved for each pruned state, and only tested for a whole plan. Other states can still cause needless widening, so `:width_limit` doesn't promise that a wider search would keep more.
 - The count of combinations is proved for one search. That the plan's coverage passes each search's counts on unchanged is only tested.
 - That the reported steps are the real calls of your `step` is only proved for a single search, and for the simulation in graph.stet, since a claim can't count the calls of an unknown type's member.
-- If a claim of your own relies on one of these, your release proves it again with your simulation. If it calls `replay`, and your `step` could panic, put it inside `if novelty.replay(…) returns end { … }`. That proof doesn't go through yet if your features are Texts, though planning works as usual.
+- Your release proves some of these again with your own types, even if you have no claims. If a claim of your own relies on one of them, it proves that one again with your simulation. If your claim calls `replay`, and your `step` could panic, put it inside `if novelty.replay(…) returns end { … }`.
+- **A state or an action that holds a stored function,** such as a field `apply: fn(Int) -> Int`, can stop a release if a claim of yours relies on these and your four functions could panic. The prover can't tell that they treat two copies of such a value alike. Hold a variant's case instead and `match` on it, or keep the value that has the function in a List. A program with no such claim isn't affected.
 
 ## What's only tested
 - That a whole plan calls `step` exactly as often as it reports, and no more often than `max_steps`. The real calls are counted.
@@ -134,5 +135,6 @@ Where the proofs stop:
 - That planning ends when a feature has no end of values, and that a state with a vast number of combinations costs only about the limit's worth.
 - That a million dead ends don't slow the steps down. test/traps.stet runs that many, and prints the time.
 - That no reason's text calls a goal impossible.
+- That a program which adds the package can be released. The scripts in test/ release programs made of numbers, texts, lists, pairs, optionals, sets, maps, records and variants, with no claims and with claims that rely on all of the package's. slow/release_shapes.sh tries about 50 types in each place.
 
 The first seven are checked on thousands of random simulations, and plans, counts and dead ends are compared with a plain model's.
