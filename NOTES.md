@@ -1,7 +1,7 @@
 # Notes
 
 ## Open questions about the spec
-None.
+- **Should widening stop after a search that gained nothing, even where that loses a plan?** The ticket "Stop widening once it gains nothing" says to stop on the counts alone, but that breaks rule 4, which it doesn't name. In S{a, b} > A; A{b, c, x} > B; B{a, c, y} > C; C{a, b, c} > G; G[p], widths 1 and 2 each keep two states, and width 3 finds the plan. So rule 4 wins: the planner still widens where a search that's allowed could keep a state that was pruned. To stop there too, rule 4 would have to change.
 
 ## Rules that must always hold
 1. Replaying a plan that was found reaches all of my goals, and they all hold together at its end. A plan only uses actions that I offered, and each milestone's goal holds after its actions.
@@ -26,7 +26,10 @@ None.
 - A goal that already holds when its turn comes takes no search and no actions. With `:nearest_first`, that includes each goal that holds at the start.
 - Each search, whether for a new goal or at a new width, starts with nothing seen but its own start. Each goal starts again at width 1, except that a search that's run again after a backtrack keeps its width.
 - A search widens only when it's stuck or full, and only if `max_width` allows.
-- Widening stops only in the cases that are quick to tell. A search doesn't widen if each state that it pruned has no more features than the width, or just the features of a kept state, or only some of those of the state before it. So a search that kept every reachable state is the last. It still widens, needlessly, if a pruned state has only some of the features of another kept state, as when a coin vanishes.
+- A search doesn't widen if each state that it pruned has no more features than the width, or just the features of a kept state, or only some of those of the state before it. So a search that kept every reachable state is the last.
+- A search *gained nothing* if the planner had just widened to it, both searches got stuck, and it kept no more states than the one before. The first search for a goal has none before it, and neither has one that's run again after a backtrack.
+- A search that gained nothing has no reason to widen, unless a wider one, up to `max_width`, would keep a state that it pruned (rule 4). So at `max_width` it never has, even if a search beyond that would find a plan.
+- Telling whether a wider search would keep a state takes no steps, and at most 1,000 comparisons with kept states, plus 8 for each state that's kept or looked up. If that doesn't settle it, the search still widens, since going on could take far longer than the wider search.
 - A search is full when a state that it would keep would take it past `max_combinations`. Reaching the limit exactly is fine. The search ends there. That step counts, and the state's features join the plan's set of features. The state is neither kept nor pruned, and adds nothing to the search's counts of features and combinations.
 - If a search's start alone has more combinations than the limit, that search isn't run or listed, and the planner gives up. This is decided before looking at the steps left.
 - The reason for giving up on a goal is `:step_limit` if a search ran out of steps. Otherwise it's `:combination_limit` if any search for that goal was full or couldn't be run. Otherwise it's `:nothing_new` if the last search had no reason to widen, and `:width_limit` if it had.
