@@ -1,14 +1,5 @@
-import ./novelty { Milestone, Options, Plan, SearchCounts }
-
-// A search's width, steps, refused, kept, pruned, features, combinations and skipped.
-type Row = (Int, Int, Int, Int, Int, Int, Int, Int)
-
-fn rows<S: Simulation>(plan: Plan<S>) -> List<Row> { plan.coverage.searches.map(row) }
-
-fn row(counts: SearchCounts) -> Row {
-  SearchCounts { width, steps, refused, kept, pruned, features, combinations, skipped } = counts
-  (width, steps, refused, kept, pruned, features, combinations, skipped)
-}
+import ./novelty { Milestone, Options, Plan }
+import ./worlds { Rooms, explore, rows, spelled }
 
 // Tiles 0 to 3. There's no way back from the exit on tile 0, and the gem is on tile 3.
 data Vault {}
@@ -70,39 +61,6 @@ test "steps that were given back count, and running out returns the earliest of 
   expect so_far.milestones == [Milestone { goal: 0, after: 1 }]
   expect so_far.coverage.features.size == 5 and so_far.coverage.steps() == 10
 }
-
-// Rooms that are named by letters. An action is the room to go to, and a goal is a letter too.
-data Rooms { by_name: Map<Char, Room> }
-data Room { goals: List<Char>, features: List<Char>, exits: List<Char> }
-
-Rooms is Simulation {
-  fn actions(self, name: Char) -> List<Char> { @by_name[name].exits }
-  fn step(self, _name: Char, to: Char) -> Char? { to }
-  fn features(self, name: Char) -> List<Char> { @by_name[name].features }
-  fn meets(self, name: Char, goal: Char) -> Bool { @by_name[name].goals.has(goal) }
-}
-
-// Plans from S. "A[p](xy) > BC" is a room A that meets goal p, has the features x and y, and leads
-// to B and C. A room with no parentheses has its name as its only feature.
-fn explore(map: Str, goals: Str, options: Options) -> Outcome<Rooms> {
-  var by_name = Map<Char, Room>()
-  for line in map.split(';') {
-    name = line.trim().char_list()[0]
-    by_name[name] = Room {
-      goals: letters_between(line, '[', ']') else [],
-      features: letters_between(line, '(', ')') else [name],
-      exits: (line.cut('>').1 else "").trim().char_list(),
-    }
-  }
-
-  novelty.plan(Rooms { by_name }, 'S', goals.char_list(), options)
-}
-
-fn letters_between(line: Str, open: u8, close: u8) -> List<Char>? {
-  line[(try line.find(open)) + 1..try line.find(close)].char_list()
-}
-
-fn spelled(actions: [Char]) -> Text { actions.map(room => "{room}").join("") }
 
 // Each dead end's actions, and its reason if that isn't `:nothing_new`.
 fn dead_ends(plan: Plan<Rooms>) -> List<Text> {

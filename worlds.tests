@@ -1,6 +1,6 @@
-// Simulations for the tests.
+// Simulations for the tests, and short ways to write their results.
 
-import ./novelty { Simulation }
+import ./novelty { Options, Outcome, Plan, SearchCounts, Simulation }
 
 // Dials that each turn up from 0 to `top`. An action is the position of a dial, and a goal is a
 // setting of all of them. The more dials a goal has off 0, the wider the search that it needs.
@@ -21,4 +21,47 @@ pub Dials is Simulation {
   }
 
   fn meets(self, dials: List<Int>, goal: List<Int>) -> Bool { dials == goal }
+}
+
+// Rooms that are named by letters. An action is the room to go to, and a goal is a letter too.
+pub data Rooms { by_name: Map<Char, Room> }
+data Room { goals: List<Char>, features: List<Char>, exits: List<Char> }
+
+pub Rooms is Simulation {
+  fn actions(self, name: Char) -> List<Char> { @by_name[name].exits }
+  fn step(self, _name: Char, to: Char) -> Char? { to }
+  fn features(self, name: Char) -> List<Char> { @by_name[name].features }
+  fn meets(self, name: Char, goal: Char) -> Bool { @by_name[name].goals.has(goal) }
+}
+
+// Plans from S. "A[p](xy) > BC" is a room A that meets goal p, has the features x and y, and leads
+// to B and C. A room with no parentheses has its name as its only feature.
+pub fn explore(map: Str, goals: Str, options: Options) -> Outcome<Rooms> {
+  var by_name = Map<Char, Room>()
+  for line in map.split(';') {
+    name = line.trim().char_list()[0]
+    by_name[name] = Room {
+      goals: letters_between(line, '[', ']') else [],
+      features: letters_between(line, '(', ')') else [name],
+      exits: (line.cut('>').1 else "").trim().char_list(),
+    }
+  }
+
+  novelty.plan(Rooms { by_name }, 'S', goals.char_list(), options)
+}
+
+fn letters_between(line: Str, open: u8, close: u8) -> List<Char>? {
+  line[(try line.find(open)) + 1..try line.find(close)].char_list()
+}
+
+pub fn spelled(actions: [Char]) -> Text { actions.map(room => "{room}").join("") }
+
+// A search's width, steps, refused, kept, pruned, features, combinations and skipped.
+pub type Row = (Int, Int, Int, Int, Int, Int, Int, Int)
+
+pub fn rows<S: Simulation>(plan: Plan<S>) -> List<Row> { plan.coverage.searches.map(row) }
+
+fn row(counts: SearchCounts) -> Row {
+  SearchCounts { width, steps, refused, kept, pruned, features, combinations, skipped } = counts
+  (width, steps, refused, kept, pruned, features, combinations, skipped)
 }
