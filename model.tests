@@ -39,8 +39,10 @@ data Snapshot { actions: List<Int>, end: Int, milestones: List<(Int, Int)> }
 
 pub type Stop = width_limit | step_limit | nothing_new | combination_limit | backtrack_limit
 
-// A stuck or full search says whether it pruned a place that's a reason to widen.
-type Ending = arrived | stuck(Bool) | full(Bool) | out_of_steps | not_run
+type Ending = arrived | stuck(Pruning) | full(Pruning) | out_of_steps | not_run
+
+// Whether a search pruned a place that's a reason to widen, and one that `max_width` would keep.
+data Pruning { has_reason: Bool = false, has_lost_place: Bool = false }
 
 // Plans from place 0.
 pub fn plan(graph: Graph, goals: [Int], rules: Rules) -> Run {
@@ -78,7 +80,7 @@ fn finish(
   here = Snapshot { actions: run.actions, end: run.end, milestones: run.milestones }
   history.push(here)
 
-  var width = 1, was_full = false
+  var width = 1, was_full = false, stuck_counts: Counts? = none
   loop {
     var should_widen = false
     match search(graph, goals, rules, width, edit run) {
@@ -88,12 +90,18 @@ fn finish(
         if rules.max_backtracks == run.dead_ends.size { return :backtrack_limit }
         run.dead_ends.push(DeadEnd { actions: run.actions, place: run.end, reason })
         restore(edit run, here)
+        stuck_counts = none
         continue
       }
       :out_of_steps => return :step_limit
       :not_run => return :combination_limit
-      :stuck(has_reason) => should_widen = has_reason
-      :full(has_reason) => (should_widen, was_full) = (has_reason, true)
+      :stuck(pruning) => {
+        counts = run.searches.last() else panic("it has just searched")
+        has_gained = if stuck_counts is some(before) { counts.kept > before.kept } else { true }
+        should_widen = pruning.has_reason and (has_gained or pruning.has_lost_place)
+        stuck_counts = counts
+      }
+      :full(pruning) => (should_widen, was_full, stuck_counts) = (pruning.has_reason, true, none)
     }
 
     if not should_widen or width == rules.max_width {
@@ -122,7 +130,7 @@ fn next_goal(graph: Graph, goals: [Int], rules: Rules, run: Run, at: Int) -> Int
 }
 
 fn search(graph: Graph, goals: [Int], rules: Rules, width: Int, edit run: Run) -> Ending {
-  var counts = Counts { width }, should_widen = false, ending: Ending? = none
+  var counts = Counts { width }, pruning = Pruning {}, ending: Ending? = none
   var kept: List<Set<Int>> = [Set.of(graph.places[run.end].features)]
   var seen = Set.of(combinations(graph.places[run.end].features, width))
   if is_too_many(seen, rules) { return :not_run }
@@ -160,10 +168,16 @@ fn search(graph: Graph, goals: [Int], rules: Rules, width: Int, edit run: Run) -
         counts.pruned += 1
         has_only_lost = Set.of(graph.places[from].features).has_all(features)
         if features.size > width and not kept.has(features) and not has_only_lost {
-          should_widen = true
+          pruning.has_reason = true
+        }
+
+        for combination in combinations(graph.places[to].features, rules.max_width) {
+          if not kept.any(each => each.has_all(Set.of(combination))) {
+            pruning.has_lost_place = true
+          }
         }
       } else if is_too_many(seen.union(shown), rules) {
-        ending = :full(should_widen)
+        ending = :full(pruning)
         break
       } else {
         seen.add_all(shown)
@@ -177,7 +191,7 @@ fn search(graph: Graph, goals: [Int], rules: Rules, width: Int, edit run: Run) -
   counts.combinations = seen.size
   counts.features = seen.count(combination => combination.size == 1)
   run.searches.push(counts)
-  ending else :stuck(should_widen)
+  ending else :stuck(pruning)
 }
 
 pub fn are_alike(graph: Graph, goals: [Int], one: Int, other: Int) -> Bool {

@@ -9,6 +9,7 @@ import ./backtrack {
   Backtracker, advancing_is_sound, backtracker_facts, giving_back_is_sound,
   nothing_is_skipped_beyond,
 }
+import ./lookahead { Lookahead }
 import ./path { Path, target_is_progress }
 import ./search { Route, Search, skips_nothing }
 import ./seen
@@ -294,7 +295,8 @@ pub fn replay<S: Simulation>(simulation: S, start: S.State, actions: [S.Action])
 // How far the searches from one state have got. A leg keeps this, in case it's given back.
 internal data Widening { width: Width = 1, was_any_full: Bool = false }
 
-// Searches at the width so far, and starts again one wider each time that it gets stuck or is full.
+// Searches at the width so far, and starts again one wider each time that it gets stuck or is full,
+// for as long as there's a reason to.
 fn route_to_goal<S: Simulation>(
   simulation: S,
   start: S.State,
@@ -352,6 +354,9 @@ fn route_to_goal<S: Simulation>(
     return Route { actions: [], end: start, goal }
   }
 
+  // How many states the search before this one kept, if it got stuck. It's no part of `widening`,
+  // since a search that's run again after a backtrack has none before it.
+  var kept_before: Size? = none
   loop {
     invariant if was_within or is_first_try { widening.width <= options.max_width }
     invariant if was_within {
@@ -373,15 +378,23 @@ fn route_to_goal<S: Simulation>(
 
     decreases options.max_width - widening.width
 
+    is_widest = widening.width >= options.max_width
+    lookahead = if is_widest {
+      none
+    } else {
+      kept_before.map(kept => Lookahead.new(options.max_width, kept))
+    }
+
     var search = Search<S>.new(
-      simulation, start, widening.width, options.max_combinations,
+      simulation, start, widening.width, options.max_combinations, lookahead,
     ) catch _ {
       fail Reason.combination_limit
     }
 
     ending = search.run(simulation, target, steps_left, skip_list)
     steps_left = steps_left.map(left => left - search.steps)
-    coverage.searches.push(search.counts())
+    counts = search.counts()
+    coverage.searches.push(counts)
     coverage.features.add_all(search.seen.features)
     match ending {
       :reached(route) => {
@@ -393,12 +406,18 @@ fn route_to_goal<S: Simulation>(
       :stuck => {}
     }
 
-    if not search.seen.could_widening_help or widening.width >= options.max_width {
+    // The counts aren't enough, since two widths can keep the same states and a third find a plan.
+    has_gained_nothing = ending is :stuck and kept_before is some(kept) and counts.kept <= kept
+    is_futile =
+      has_gained_nothing and (is_widest or search.seen.is_settled_up_to(options.max_width))
+    should_widen = search.seen.could_widening_help and not is_futile
+    if not should_widen or is_widest {
       // The other reasons would say that each of these searches got stuck.
       if widening.was_any_full { fail Reason.combination_limit }
-      fail if search.seen.could_widening_help { Reason.width_limit } else { Reason.nothing_new }
+      fail if should_widen { Reason.width_limit } else { Reason.nothing_new }
     }
 
+    kept_before = if ending is :stuck { counts.kept } else { none }
     widening.width += 1
   }
 }

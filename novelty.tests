@@ -321,6 +321,25 @@ fn treacherous_problem(seed: u64) -> Problem {
   problem
 }
 
+// A problem in which most places are kept at width 1, for a feature of their own, and the way on is
+// often through one that isn't. So a wider search often keeps no more, though a still wider one
+// may.
+fn stalling_problem(seed: u64) -> Problem {
+  var problem = if seed % 2 == 0 { random_problem(seed) } else { treacherous_problem(seed) }
+  var rng = random.new(seed ^ 0xc014)
+  problem.options.max_width = 2 + rng.below(4)
+  size = problem.graph.places.size
+  for at, edit place in problem.graph.places {
+    place.features = List.filled_by(6, feature => feature).filter(_ => rng.below(3) > 0)
+    if at < 4 or rng.below(4) > 0 { place.features.push(100 + at) }
+    if at < 6 { place.flags.clear() }
+    place.exits = place.exits.filter(exit => (exit else 0) <= at + 2)
+    if at + 1 < size { place.exits.push(at + 1) }
+  }
+
+  problem
+}
+
 fn Outcome.parts(self) -> (Reason?, Plan<S>) {
   match self {
     :found(found) => (none, found)
@@ -347,6 +366,48 @@ test "so do those that backtrack, and their dead ends" {
   }
 
   expect endings.size == 6 and endings.all((_, count) => count >= 50)
+}
+
+test "so do those in which a wider search gains nothing" {
+  var sequels = Map<Text, Int>()
+  for seed in 0..6000 {
+    problem = stalling_problem(u64(seed))
+    (reason, actual) = plan_like_model(problem)
+    searches = actual.coverage.searches
+    for at in 1..searches.size {
+      (before, wider) = (searches[at - 1], searches[at])
+      if wider.width <= before.width or wider.kept > before.kept { continue }
+      if searches.get(at + 1)?.width == wider.width + 1 {
+        sequels.increment("widened")
+      } else if at == searches.size - 1 and reason == :nothing_new {
+        sequels.increment(
+          if wider.width == problem.options.max_width { "widest" } else { "stopped" }
+        )
+      }
+    }
+  }
+
+  expect sequels.size == 3 and sequels.all((_, count) => count >= 100)
+}
+
+test "it never gives up on a goal that a search at an allowed width reaches" {
+  var rescued = 0
+  for seed in 0..12_000 {
+    Problem { graph, goals, options } = stalling_problem(u64(seed))
+    (reason, actual) = plan(graph, 0, goals[..1], Options { max_width: options.max_width }).parts()
+    if reason is none {
+      searches = actual.coverage.searches
+      if searches.size > 2 and searches[1].kept <= searches[0].kept { rescued += 1 }
+      continue
+    }
+
+    for width in 1..=options.max_width {
+      var search = Search<Graph>.new(graph, 0, width)
+      expect search.run(graph, Target { goals, wanted: [0] }, none) is :stuck
+    }
+  }
+
+  expect rescued >= 100
 }
 
 // Plans, and checks that the model's answer is the same.
@@ -409,7 +470,7 @@ test "a limit on combinations changes nothing if it's enough, and is never passe
 test "when widening stops early, no wider search would have gone further" {
   for seed in 0..1000 {
     graph = random_problem(u64(seed)).graph
-    :gave_up(:nothing_new, so_far) = plan(graph, 0, [-1]) else continue
+    :gave_up(:nothing_new, so_far) = plan(graph, 0, [-1], Options { max_width: 6 }) else continue
     last = so_far.coverage.searches.last() else panic("it searched before it gave up")
     var widest = Search<Graph>.new(graph, 0, 6)
     expect widest.run(graph, Target { goals: [], wanted: [] }, none) is :stuck

@@ -2,6 +2,7 @@
 
 part proofs/search
 
+import ./lookahead { Lookahead }
 import ./novelty {
   SearchCounts, Simulation, after_trying, are_offered, explored, features_of, is_novel, leads_to,
   offered, offers, outgrows, shows, stepped,
@@ -39,6 +40,7 @@ pub fn Search.new(
   start: S.State,
   width: Width,
   max_combinations: Size? = none,
+  take lookahead: Lookahead? = none,
 ) -> Search<S> fails Full {
   claim if succeeds {
     result.is_of(simulation) and identical(result.states, [start])
@@ -51,7 +53,7 @@ pub fn Search.new(
     outgrows(simulation, start, width, max_combinations)
   }
 
-  seen = Seen.new(width, simulation.features(start), max_combinations)
+  seen = Seen.new(width, simulation.features(start), max_combinations, lookahead)
   Search { states: [start], arrivals: [], seen }
 }
 

@@ -2,6 +2,7 @@
 
 part proofs/seen
 
+import ./lookahead { Lookahead }
 import ./trie { Full, Id, Trie, extends, is_rising, without }
 
 // The most features that a combination may have.
@@ -25,6 +26,9 @@ pub type Seen<Feature: Key + Owned + Copy> {
 
   // Whether a state was pruned that a wider search might keep.
   pub readonly could_widening_help: Bool = false,
+
+  // This takes a closer look at each such state, and is dropped at the first that it isn't sure of.
+  lookahead: Lookahead?,
 }
   // The states that were admitted never outnumber the combinations.
   claim 0 <= @kept.size - 1 <= @combinations.size()
@@ -42,7 +46,12 @@ pub type Seen<Feature: Key + Owned + Copy> {
 
 // Begins with the features of the state that the search starts from, or fails if they alone have
 // more combinations than the limit.
-pub fn Seen.new(width: Width, start: [Feature], limit: Size? = none) -> Seen<Feature> fails Full {
+pub fn Seen.new(
+  width: Width,
+  start: [Feature],
+  limit: Size? = none,
+  take lookahead: Lookahead? = none,
+) -> Seen<Feature> fails Full {
   claim if succeeds { result.width == width and identical(result.shown(), [start]) }
   claim if succeeds { result.limit() == limit } else { are_too_many([start], width, limit) }
 
@@ -57,6 +66,7 @@ pub fn Seen.new(width: Width, start: [Feature], limit: Size? = none) -> Seen<Fea
     features,
     kept: Set.of([ids]),
     given: proof_only(FeatureLists { lists: [start] }),
+    lookahead,
   }
 }
 
@@ -96,7 +106,13 @@ pub fn Seen.admit(edit self, features: [Feature], parent: Size = 0) -> Bool fail
   before = @combinations.size()
   @combinations.add_combinations_beyond(@kept.key_at(parent), ids, @width)
   if @combinations.size() == before {
-    if not @could_widening_help { @could_widening_help = not @is_seen_whole(ids, parent) }
+    if (not @could_widening_help or @lookahead is not none) and not @is_seen_whole(ids, parent) {
+      @could_widening_help = true
+      if edit @lookahead is some(lookahead) and not lookahead.would_prune(@kept, ids) {
+        @lookahead = none
+      }
+    }
+
     return false
   }
 
@@ -117,6 +133,11 @@ fn Seen.is_seen_whole(self, ids: [Id], parent: Size) -> Bool {
       or every id in ids { @kept.keys()[parent].has(id) })
 
   ids.size <= @width or @kept.has(ids) or without(ids, @kept.key_at(parent)).is_empty()
+}
+
+// Whether the lookahead has found that no search up to this width would keep a pruned state.
+pub fn Seen.is_settled_up_to(self, width: Int) -> Bool {
+  @lookahead is some(lookahead) and width <= lookahead.max_width
 }
 
 pub fn Seen.combination_count(self) -> Size {

@@ -27,6 +27,20 @@ Corridor is Simulation {
   fn meets(self, hero: Walker, goal: Int) -> Bool { hero.tile == goal }
 }
 
+// Lamps 0 to 2, which can be lit but not put out. Each width keeps the states with one more lit.
+data Lamps { fixed_facts: Size }
+
+Lamps is Simulation {
+  fn actions(self, lit: List<Int>) -> List<Int> { [0, 1, 2].filter(lamp => not lit.has(lamp)) }
+  fn step(self, lit: List<Int>, lamp: Int) -> List<Int>? { lit + [lamp] }
+
+  fn features(self, lit: List<Int>) -> List<Int> {
+    List.filled_by(@fixed_facts, fact => -1 - fact) + lit
+  }
+
+  fn meets(self, lit: List<Int>, goal: Int) -> Bool { lit.has(goal) }
+}
+
 // Tiles 0 to 6, with a key on tile 0. The turn is a feature, so width 1 never gets stuck.
 data KeyWalk {}
 data Seeker { tile: Int = 3, has_key: Bool = false, turn: Int = 0 }
@@ -64,12 +78,19 @@ fn check_searches<S: Simulation>(plan: Plan<S>, expected: List<Row>) {
   }
 }
 
-// The start alone has 685 million triples, so there's no third search.
+// The second search gains nothing, so there's no third, whose start has 685 million triples.
 fn walk_the_corridor() {
   corridor = Corridor { fixed_facts: 1600 }
   outcome = novelty.plan(corridor, Walker {}, [9], Options { max_steps: 1000 })
-  :gave_up(:combination_limit, so_far) = outcome else panic("expected the limit")
+  :gave_up(:nothing_new, so_far) = outcome else panic("expected nothing new")
   check_searches(so_far, [(1, 10, 2, 4, 4, 1606, 1606), (2, 10, 2, 4, 4, 1606, 1_290_408)])
+}
+
+// There's a reason to widen again, but the start alone has too many triples for a third search.
+fn light_the_lamps() {
+  outcome = novelty.plan(Lamps { fixed_facts: 1600 }, [], [9])
+  :gave_up(:combination_limit, so_far) = outcome else panic("expected the limit")
+  check_searches(so_far, [(1, 9, 0, 3, 6, 1603, 1603), (2, 12, 0, 6, 6, 1603, 1_285_606)])
 }
 
 fn fetch_the_key() {
@@ -83,5 +104,6 @@ fn fetch_the_key() {
 
 fn main() {
   walk_the_corridor()
+  light_the_lamps()
   fetch_the_key()
 }

@@ -1,4 +1,4 @@
-import novelty { Milestone, Outcome }
+import novelty { DeadEnd, Milestone, Outcome }
 
 fn walk(fixed_facts: Size, goals: [Int], options: Options) -> Outcome<Corridor> {
   novelty.plan(Corridor { fixed_facts }, Walker {}, goals, options)
@@ -14,17 +14,49 @@ test "a search with a turn counter widens once it's full" {
   expect rows(plan) == [(1, 187, 45, 93, 48, 100, 100), (2, 67, 6, 37, 23, 19, 79)]
 }
 
+// The corridor's first two searches, when it has 100 fixed facts and no limit gets in the way.
+const two_searches: List<Row> = [(1, 10, 2, 4, 4, 106, 106), (2, 10, 2, 4, 4, 106, 5658)]
+
+test "a coin that vanishes only makes it widen once" {
+  options = Options { max_width: each(2, 3, Int.max_value()) }
+  expect walk(100, [9], options) is :gave_up(:nothing_new, so_far) and rows(so_far) == two_searches
+  expect walk(100, [9], Options { max_width: 1 }) is :gave_up(:width_limit, narrow)
+    and rows(narrow) == two_searches[..1]
+}
+
+test "a search that ran out of steps isn't compared with the one before it" {
+  expect walk(100, [9], Options { max_steps: 20 }) is :gave_up(:nothing_new, stuck)
+    and rows(stuck) == two_searches
+  expect walk(100, [9], Options { max_steps: 19 }) is :gave_up(:step_limit, short)
+    and rows(short) == [two_searches[0], (2, 9, 2, 4, 3, 106, 5658)]
+}
+
+test "a search that gained nothing makes a dead end like any other" {
+  options = Options { max_width: 8, max_backtracks: none }
+  :gave_up(reason, so_far) = walk(10, [1, 9], options) else panic("no tile 9")
+  expect reason == :nothing_new and so_far.actions == [1]
+  expect so_far.dead_ends == [DeadEnd { actions: [1], reason: :nothing_new }]
+  expect so_far.coverage.searches.map(search => search.skipped) == [0, 0, 0, 1]
+  expect rows(so_far) == [
+    (1, 1, 0, 0, 0, 12, 12),
+    (1, 10, 2, 4, 4, 16, 16),
+    (2, 10, 2, 4, 4, 16, 123),
+    (1, 2, 1, 0, 0, 12, 12),
+  ]
+}
+
 test "a search may reach the limit exactly" {
-  max_combinations: Size? = each(some(197_258), none)
+  max_combinations: Size? = each(some(5658), none)
   :gave_up(reason, so_far) = walk(100, [9], Options { max_combinations }) else panic("no tile 9")
-  expect reason == :width_limit and rows(so_far)[2] == (3, 10, 2, 4, 4, 106, 197_258)
+  expect reason == :nothing_new and rows(so_far) == two_searches
   expect so_far.coverage.features.size == 106
 }
 
 test "the state that makes a search full only adds a step and the plan's features" {
-  options = Options { max_combinations: 197_257 }
+  options = Options { max_combinations: 5657 }
   :gave_up(reason, so_far) = walk(100, [9], options) else panic("no tile 9")
-  expect reason == :combination_limit and rows(so_far)[2] == (3, 7, 1, 3, 2, 105, 192_207)
+  expect reason == :combination_limit
+  expect rows(so_far) == [two_searches[0], (2, 7, 1, 3, 2, 105, 5557)]
   expect so_far.coverage.features.size == 106
 }
 

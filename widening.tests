@@ -1,0 +1,55 @@
+// When widening stops. The cases that use the corridor with a coin are in test/limit.tests.
+
+import ./novelty { Options }
+import ./worlds { explore, rows, spelled }
+
+test "widening goes on while it gains, and stops at the first search that doesn't" {
+  map = "S(abcde) > A; A(f) > B; B(af) > C; C(abcd)"
+  :gave_up(reason, so_far) = explore(map, "p", Options { max_width: 6 }) else panic("a plan")
+  expect reason == :nothing_new
+  expect rows(so_far)
+    == [(1, 2, 0, 1, 1, 6, 6, 0), (2, 3, 0, 2, 1, 6, 17, 0), (3, 3, 0, 2, 1, 6, 27, 0)]
+}
+
+test "searches for different goals aren't compared" {
+  map = "S(a) > T; T(b) > U; U[p](c) > V; V(d) > W; W(cd) > X; X[pq]"
+  :found(plan) = explore(map, "pq", Options {}) else panic("expected a plan")
+  expect spelled(plan.actions) == "TUVWX"
+  expect rows(plan)
+    == [(1, 2, 0, 1, 0, 2, 2, 0), (1, 2, 0, 1, 1, 2, 2, 0), (2, 3, 0, 2, 0, 2, 3, 0)]
+}
+
+test "a search that's run again after a backtrack isn't compared with the one before its leg" {
+  // Width 2 keeps B, so it gets to X, but prunes H and never sees I or J. Both widths prune C.
+  map = "S(abcd) > A; A(e) > BFC; B(ae) > D; C(abc); D(g) > X; F > H; H(g) > I; I > J; J; X[p]"
+  :gave_up(reason, so_far) = explore(map, "pq", Options { max_backtracks: 1 }) else panic("a plan")
+  expect reason == :nothing_new and so_far.dead_ends.size == 1
+  expect so_far.coverage.searches.map(search => (search.width, search.kept))
+    == [(1, 5), (2, 4), (1, 0), (2, 4), (3, 4)]
+}
+
+// Each pair of C's features is in an earlier room, so only width 3 keeps it.
+const needs_triples = "S(ab) > A; A(bcx) > B; B(acy) > C; C(abc) > G; G[p]"
+
+test "a search that gained nothing still widens if a wider one would keep a state that it pruned" {
+  :found(plan) = explore(needs_triples, "p", Options {}) else panic("expected a plan")
+  expect spelled(plan.actions) == "ABCG"
+  expect rows(plan)
+    == [(1, 3, 0, 2, 1, 5, 5, 0), (2, 3, 0, 2, 1, 5, 12, 0), (3, 4, 0, 3, 0, 5, 15, 0)]
+}
+
+test "a state isn't written off for being part of one that's only kept later" {
+  map = "S(ab) > A; A(bcx) > B; B(acy) > CD; C(abc) > G; D(abcz); G[p]"
+  expect explore(map, "p", Options {}) is :found(plan) and spelled(plan.actions) == "ABCG"
+}
+
+test "at max_width, a search that gained nothing is :nothing_new, whatever a wider one would do" {
+  expect explore(needs_triples, "p", Options { max_width: 2 }) is :gave_up(:nothing_new, _)
+}
+
+test "only the widths that are allowed are a reason to go on" {
+  // Each triple of D's features is in an earlier room, so only width 4 keeps it.
+  map = "S(abc) > A; A(abdx) > B; B(acdy) > C; C(bcdz) > D; D(abcd) > G; G[p]"
+  expect explore(map, "p", Options {}) is :gave_up(:nothing_new, so_far) and rows(so_far).size == 2
+  expect explore(map, "p", Options { max_width: 4 }) is :found(plan) and rows(plan).size == 4
+}
