@@ -53,6 +53,8 @@ fn Lookahead.catch_up(edit self, kept: Set<List<Id>>) {
 // Whether a kept state is found for each way of adding up to `room` of the ids to the chosen ones.
 // allow(deep-input): It's no deeper than a state has features, and the search held all their pairs.
 fn Lookahead.finds_all(edit self, kept: Set<List<Id>>, chosen: [Id], ids: [Id], room: Int) -> Bool {
+  claim terminates
+
   at = @find_holder(kept, chosen) else return false
   if room <= 0 { return true }
 

@@ -1,7 +1,7 @@
 // Runs searches of a real size, and checks their counts against what arithmetic says they have to
 // be.
 
-import novelty { Options, Simulation }
+import novelty { Options, Outcome, Simulation }
 
 // Dials that each turn up from 0 to `top`. A goal is one dial at the top, or else is never met.
 data Dials { top: u32 }
@@ -85,6 +85,56 @@ fn walk_in_vain(level: Level) {
   if so_far.coverage.searches.size != 1 { panic("expected one search") }
 }
 
+// A square cave with no way out, and a feature for each tile. A step up or to the left loses the
+// coin, so half of the steps lead to a state that's only part of an earlier one.
+data Cave { side: Int }
+data Caver { x: Int = 0, y: Int = 0, has_coin: Bool = true }
+
+Cave is Simulation {
+  fn actions(self, _caver: Caver) -> List<(Int, Int)> { [(1, 0), (0, 1), (-1, 0), (0, -1)] }
+
+  fn step(self, caver: Caver, by: (Int, Int)) -> Caver? {
+    (x, y) = (caver.x + by.0, caver.y + by.1)
+    if not (0 <= x < @side and 0 <= y < @side) { return none }
+    Caver { x, y, has_coin: caver.has_coin and by.0 + by.1 > 0 }
+  }
+
+  fn features(self, caver: Caver) -> List<Int> {
+    facts: List<Int> = [-1, -2, caver.y * @side + caver.x]
+    if caver.has_coin { facts + [-3] } else { facts }
+  }
+
+  fn meets(self, _caver: Caver, _goal: Int) -> Bool { false }
+}
+
+// A long hall of rooms, each of which has a feature of its own and one of three colors. Each also
+// has a door to a closet with all three, which are only together at the start.
+data Hall { length: Int }
+
+Hall is Simulation {
+  fn actions(self, at: Int) -> List<Int> {
+    if at < 0 or at == @length { [] } else { [at + 1, -1] }
+  }
+
+  fn step(self, _at: Int, to: Int) -> Int? { to }
+
+  fn features(self, at: Int) -> List<Int> {
+    if at > 0 { [at, -1 - at % 3] } else { [at, -1, -2, -3] }
+  }
+
+  fn meets(self, _at: Int, _goal: Int) -> Bool { false }
+}
+
+// Checks how many states each search keeps, on the way to a goal that's never met.
+fn widen_in_vain<S: Simulation>(name: Str, outcome: fn() -> Outcome<S>, expected: List<Int>) {
+  began = Clock.monotonic()
+  :gave_up(reason, so_far) = outcome() else panic("the goal is never met")
+  kept = so_far.coverage.searches.map(search => Int(search.kept))
+  Console.print("{name}: {reason.name} after keeping {kept} in {Clock.monotonic() - began}")
+
+  if reason != :nothing_new or kept != expected { panic("expected nothing new after {expected}") }
+}
+
 fn main() {
   exhaust(100, 50, 1)
   exhaust(40, 6, 2)
@@ -92,4 +142,11 @@ fn main() {
   turn_all(1, 1_000_000)
   turn_all(100, 2)
   walk_in_vain(Level { length: 1000, walls: 900 })
+  cave = Cave { side: 700 }
+  widen_in_vain("{cave}", () => novelty.plan(cave, Caver {}, [0]), [489_999, 489_999])
+
+  // Looking through a third of the rooms for each closet would take far longer than the third
+  // search.
+  hall = Hall { length: 500_000 }
+  widen_in_vain("{hall}", () => novelty.plan(hall, 0, [0]), [500_000, 500_000, 500_000])
 }
