@@ -1,5 +1,7 @@
 // Tells whether wider searches would prune a state too, without running them.
 
+part proofs/lookahead
+
 import ./seen { Width, has_seen_all, includes }
 import ./trie { Id }
 
@@ -53,15 +55,42 @@ fn Lookahead.catch_up(edit self, kept: Set<List<Id>>) {
 // Whether a kept state is found for each way of adding up to `room` of the ids to the chosen ones.
 // allow(deep-input): It's no deeper than a state has features, and the search held all their pairs.
 fn Lookahead.finds_all(edit self, kept: Set<List<Id>>, chosen: [Id], ids: [Id], room: Int) -> Bool {
+  claim if result {
+    every more: List<Id> {
+      if more.size <= room and includes(ids, more) { is_held(kept.keys(), chosen, more) }
+    }
+  }
+
+  claim @max_width == old @max_width
   claim terminates
 
   at = @find_holder(kept, chosen) else return false
   if room <= 0 { return true }
 
   // This state will do for any combination that has none of the ids that it lacks.
-  for id in ids {
+  for done, id in ids {
+    invariant @max_width == old @max_width
+    invariant every lacked in ids[..done] {
+      kept.keys()[at].has(lacked) or every more: List<Id> {
+        if more.size < room and includes(ids, more) {
+          is_held(kept.keys(), chosen + [lacked], more)
+        }
+      }
+    }
+
     if not has_id(kept.key_at(at), id) and not @finds_all(kept, chosen + [id], ids, room - 1) {
       return false
+    }
+  }
+
+  prove every more: List<Id> {
+    if more.size <= room and includes(ids, more) { is_held(kept.keys(), chosen, more) }
+  } by {
+    if more.find_where(id => not kept.keys()[at].has(id)) is some(lacked) {
+      rest = more[..lacked] + more[lacked + 1..]
+      prove includes(ids, rest)
+      prove is_held(kept.keys(), chosen + [more[lacked]], rest)
+      one_more_chosen(kept.keys(), chosen, more, lacked)
     }
   }
 

@@ -180,10 +180,10 @@ pub fn plan<S: Simulation>(
 
   // Unless it runs out of steps, combinations or backtracks, it only gives up if each width that it
   // may use gets stuck on the way to the next goal. With `:nothing_new`, so does every larger
-  // width.
+  // width, unless a search gained nothing.
   claim if result is :gave_up(reason, _) {
     every width: Width {
-      if reason.rules_out(width, options) {
+      if reason.rules_out(width, options, made.coverage.has_stalled()) {
         is_stuck_after(simulation, made.end, width, goals, made.milestones, options.order)
       }
     }
@@ -191,7 +191,12 @@ pub fn plan<S: Simulation>(
 
   // After a backtrack, the last search didn't start at the plan's end, and may have skipped states.
   claim if result is :gave_up(:nothing_new, _) and made.dead_ends.is_empty() {
-    is_widest_needed(simulation, made.end, made.coverage.searches)
+    is_widest_needed(simulation, made.end, made.coverage, options)
+  }
+
+  // A wider search is never advised straight after one that gained nothing.
+  claim if result is :gave_up(:width_limit, _) and made.dead_ends.is_empty() {
+    not made.coverage.ends_in_no_gain()
   }
 
   // The limit on combinations is only blamed if it's really too small.
@@ -213,7 +218,14 @@ pub fn plan<S: Simulation>(
     invariant if backtracker.is_behind(so_far) { widening == Widening {} }
     invariant has_fair_reasons(backtracker.dead_ends, coverage, options)
     invariant if backtracker.furthest is some(furthest) {
-      is_stuck_as_told(simulation, goals, furthest, backtracker.dead_ends, options)
+      is_stuck_as_told(
+        simulation,
+        goals,
+        furthest,
+        backtracker.dead_ends,
+        options,
+        coverage.has_stalled(),
+      )
     }
 
     spec backtracker_before = backtracker
@@ -243,7 +255,7 @@ pub fn plan<S: Simulation>(
       proof stuck_short_of_target(simulation, goals, so_far, target)
       prove if backtracker.is_behind(so_far) {
         every width: Width {
-          if failure.rules_out(width, options) {
+          if failure.rules_out(width, options, coverage.has_stalled()) {
             is_stuck_after(simulation, so_far.end, width, goals, so_far.milestones, options.order)
           }
         }
@@ -321,6 +333,7 @@ fn route_to_goal<S: Simulation>(
   }
 
   claim (old coverage.searches).is_prefix_of(coverage.searches)
+  claim if (old coverage).has_stalled() { coverage.has_stalled() }
   claim if fails reason {
     reason != :backtrack_limit and not target.is_met(simulation, start)
   }
@@ -328,15 +341,17 @@ fn route_to_goal<S: Simulation>(
   claim if was_within and fails reason { coverage.bears_out(reason, options) }
   claim if is_first_try and fails reason {
     every width: Width {
-      if reason.rules_out(width, options) {
+      if reason.rules_out(width, options, coverage.has_stalled()) {
         gets_stuck(simulation, start, width, state => target.is_met(simulation, state))
       }
     }
   }
 
   claim if is_first_try and fails :nothing_new {
-    is_widest_needed(simulation, start, coverage.searches)
+    is_widest_needed(simulation, start, coverage, options)
   }
+
+  claim if is_first_try and fails :width_limit { not coverage.ends_in_no_gain() }
 
   claim if is_first_try and fails :combination_limit { needs_more_room(simulation, start, options) }
   claim if succeeds {
@@ -364,6 +379,13 @@ fn route_to_goal<S: Simulation>(
     }
 
     invariant (old coverage.searches).is_prefix_of(coverage.searches)
+    invariant if kept_before is some(kept) {
+      coverage.searches.last() is some(last)
+        and last.kept == kept
+        and last.width + 1 == widening.width
+    } else {
+      not is_first_try or widening.width == 1 or widening.was_any_full
+    }
 
     // Either a narrower search outgrew the limit, or they all got stuck.
     invariant if is_first_try and widening.was_any_full {
@@ -404,6 +426,12 @@ fn route_to_goal<S: Simulation>(
       :out_of_steps => fail Reason.step_limit
       :full => widening.was_any_full = true
       :stuck => {}
+    }
+
+    // For some of a user's types, finding these unaided takes too long a search.
+    proof if is_first_try and ending is :stuck {
+      stuck_at_each_width(simulation, start, search, target, skip_list)
+      no_wider_search_is_needed(simulation, start, search, coverage, options)
     }
 
     // The counts aren't enough, since two widths can keep the same states and a third find a plan.

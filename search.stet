@@ -93,14 +93,7 @@ pub fn Search.run(
   spec was_new =
     was_sound and (old @states).size == 1 and skips_nothing(simulation, target, skip_list)
 
-  claim if was_new and result is :stuck {
-    every width: Width {
-      if @stands_for(width) {
-        identical(@states, explored(simulation, start, width, @states.size))
-      }
-    }
-  }
-
+  claim if was_new and result is :stuck { @has_explored(simulation, start) }
   claim if was_new and result is :full { outgrows(simulation, start, @seen.width, @seen.limit()) }
   claim if max_steps is some(limit) { @steps <= max(limit, old @steps) }
   claim if result is :out_of_steps { max_steps is some(limit) and @steps >= limit }
@@ -310,7 +303,17 @@ pub spec fn Search.is_of(self, simulation: S) -> Bool {
 
 // Whether a search at this width is known to have kept the same states so far.
 pub spec fn Search.stands_for(self, width: Int) -> Bool {
-  width == @seen.width or (width > @seen.width and not @seen.could_widening_help)
+  width == @seen.width
+    or (width > @seen.width and (not @seen.could_widening_help or @seen.is_settled_up_to(width)))
+}
+
+// Whether it holds just the states that the method keeps, at each width that it stands for.
+pub spec fn Search.has_explored(self, simulation: S, start: S.State) -> Bool {
+  every width: Width {
+    if @stands_for(width) {
+      identical(@states, explored(simulation, start, width, @states.size))
+    }
+  }
 }
 
 pub spec fn Search.has_seen(self, features: [S.Feature]) -> Bool {

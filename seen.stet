@@ -98,7 +98,19 @@ pub fn Seen.admit(edit self, features: [Feature], parent: Size = 0) -> Bool fail
     }
   }
 
+  // The same goes for each width that the lookahead is still sure of.
+  claim every wider: Width {
+    if @is_settled_up_to(wider) {
+      (old self).is_settled_up_to(wider)
+        and if wider > @width { is_pruned == has_seen_all(shown_before, features, wider) }
+    }
+  }
+
   ids = rising_ids(edit @features, features)
+  proof if @lookahead is some(ahead) {
+    narrower_agrees(@features.keys(), @kept.keys(), @shown(), ids, features, ahead.max_width)
+  }
+
   proof wider_agrees(@features.keys(), @shown(), ids, features, @width)
   proof ids_stand_for_features(@features.keys(), @kept.keys(), @shown(), ids, features, @width)
   proof wholes_agree(@features.keys(), @kept.keys(), @shown(), ids, features)
