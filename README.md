@@ -66,7 +66,7 @@ A plan has its `actions`, the state at its `end`, the `milestones` at which goal
 | `:width_limit` | A larger `max_width`. |
 | `:step_limit` | A larger `max_steps`, or leaving out a feature that has no end of values. |
 | `:combination_limit` | A larger `max_combinations`, or fewer features. A search for a goal that it gave up on was full, or couldn't be run. |
-| `:nothing_new` | Finer features, the goals in another order, or backtracking. A wider search would keep the same states. |
+| `:nothing_new` | Finer features, the goals in another order, or backtracking. No wider search up to `max_width` would keep other states. If the last one was at `max_width`, a larger limit may still help. |
 | `:backtrack_limit` | A larger `max_backtracks`. It's never given when that's 0. |
 
 A search holds its kept states and its combinations in memory. With 40 features to a state and a cheap step, width 2 ran about 700,000 steps a second, and a million kept states took 450 MB.
@@ -78,6 +78,16 @@ A search holds its kept states and its combinations in memory. With 40 features 
 | 1,600 fixed facts | 4 | 150 MB |
 | A turn counter and 2 other features | 5 million | 950 MB |
 | A turn counter and 100 fixed facts | 5 million | 3 GB |
+
+## When widening stops
+After a search that's stuck or full, the planner starts again one wider, unless:
+- **It's at `max_width`.**
+- **It plainly lost nothing.** Each state that it pruned has no more features than the width, or just the features of a kept state, or only some of those of the state before it.
+- **It gained nothing.** The planner had just widened, both searches got stuck, and this one kept no more states than the one before. So a coin that vanishes costs one wider search, and not one at each width. The first search for a goal isn't compared with any, and neither is one that's run again after a backtrack.
+
+In the last two cases the reason is `:nothing_new`, even at `max_width`, unless a search for that goal was full.
+
+Counts alone can mislead, since two widths can keep the same states and a third find the plan. So a search that gained nothing still widens if a search up to `max_width` would keep a state that it pruned. The planner tells that from the features, with no calls of `step`, and also widens if that would take more than a few comparisons for each state. That work is wasted if the search goes on to gain something or runs out of steps. In a cave with half a million states and a very cheap step, stopping early made planning 35% faster. Running out of steps just before that made it about 15% slower, and either way the look took about 40 MB.
 
 ## Backing out of dead ends
 By default a goal is never given back, so one careless goal can sink the plan, as when the hero takes the exit before the gem. `max_backtracks` lets the planner undo that, and tells you where it was trapped:
@@ -109,8 +119,8 @@ These hold for any simulation, with any types of state, action, feature and goal
 - **The plan.** Replaying its actions from the start gives its end state, and each action is one that you offered in the state where it's taken. If the plan was found, its end meets every goal.
 - **The milestones.** After a milestone's `after` actions, its goal holds, and so do those of the milestones before it. No goal has two, every goal has one exactly when the plan was found, and no action comes after the last. With `:as_listed`, they follow your list.
 - **Pruning.** A state that doesn't reach a next goal is pruned exactly when each combination of its features, up to the current width, has appeared in that search's start or in a state that it kept. No search reports more kept states than combinations. The combinations that it counts are those of its start and its kept states, each counted once.
-- **Giving up.** With `:width_limit`, a search from the plan's end gets stuck at each width up to `max_width`: it runs out of states, and none of its steps reaches a next goal while the earlier ones hold. With `:nothing_new`, that's so at every width, however large. With `:step_limit`, the reported steps equal `max_steps`, and with `:backtrack_limit`, the dead ends number `max_backtracks`, which isn't 0. terms.stet defines the search that's meant.
-- **Giving up with no dead ends,** as by default. With `:nothing_new`, a wider search than the last would keep the same states. With `:combination_limit`, a search from the plan's end, at some width up to `max_width`, would need more than `max_combinations` to run until it's stuck.
+- **Giving up.** With `:width_limit`, a search from the plan's end gets stuck at each width up to `max_width`: it runs out of states, and none of its steps reaches a next goal while the earlier ones hold. With `:nothing_new`, that's so too, and at every larger width as well if no search in the coverage is one wider than the one before it and kept no more states. With `:step_limit`, the reported steps equal `max_steps`, and with `:backtrack_limit`, the dead ends number `max_backtracks`, which isn't 0. terms.stet defines the search that's meant.
+- **Giving up with no dead ends,** as by default. With `:nothing_new`, a wider search than the last, up to `max_width`, would keep the same states, and so would any wider one unless the last gained nothing. With `:width_limit`, the last search kept more states than the one before it, if that was one narrower. With `:combination_limit`, a search from the plan's end, at some width up to `max_width`, would need more than `max_combinations` to run until it's stuck.
 - **Dead ends.** There are no more than `max_backtracks`. Each one's actions were offered, and replay to the state that was given back. No two have the same features and meet the same goals. A search skips a state that reaches a next goal exactly when it's like one of them in both ways.
 - **Giving up after a backtrack.** No dead end meets enough goals for more milestones than the plan that you get. The reason is only `:nothing_new` if every dead end had that, and only `:width_limit` if none had `:combination_limit`.
 - **Widening.** A pruned state isn't taken as a reason to widen if it has just the features of a kept state, or only some of those of the state before it.
@@ -118,7 +128,7 @@ These hold for any simulation, with any types of state, action, feature and goal
 
 Where the proofs stop:
 - They're about calls that return. Nothing proves that planning ends, or doesn't panic. Indexes and sums that aren't proved safe are checked at run time.
-- The rule on widening is proved for each pruned state, and only tested for a whole plan. Other states can still cause needless widening, so `:width_limit` doesn't promise that a wider search would keep more.
+- The rule on widening is proved for each pruned state, and only tested for a whole plan. That the planner stops short of `max_width` after a search that gained nothing is only tested too. Other states can still cause needless widening, so `:width_limit` doesn't promise that a wider search would keep more.
 - The count of combinations is proved for one search. That the plan's coverage passes each search's counts on unchanged is only tested.
 - That the reported steps are the real calls of your `step` is only proved for a single search, and for the simulation in graph.stet, since a claim can't count the calls of an unknown type's member.
 - Your release proves some of these again with your own types, even if you have no claims. If a claim of your own relies on one of them, it proves that one again with your simulation. If your claim calls `replay`, and your `step` could panic, put it inside `if novelty.replay(…) returns end { … }`.
@@ -133,6 +143,7 @@ Where the proofs stop:
 - That more backtracks never give fewer milestones, and leave a plan that was found as it is, counts and all.
 - That a plan is found whenever there is one, if each state has a feature of its own and no limit gets in the way.
 - That planning ends when a feature has no end of values, and that a state with a vast number of combinations costs only about the limit's worth.
+- That telling whether to widen doesn't take far longer than widening would. test/scale.stet tries half a million states that are hard to tell.
 - That a million dead ends don't slow the steps down. test/traps.stet runs that many, and prints the time.
 - That no reason's text calls a goal impossible.
 - That a program which adds the package can be released. The scripts in test/ release programs made of numbers, texts, lists, pairs, optionals, sets, maps, records and variants, with no claims and with claims that rely on all of the package's. slow/release_shapes.sh tries about 50 types in each place.
