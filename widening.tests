@@ -1,7 +1,7 @@
 // When widening stops. The cases that use the corridor with a coin are in test/limit.tests.
 
-import ./novelty { Options }
-import ./worlds { explore, rows, spelled }
+import ./novelty { Options, Plan }
+import ./worlds { Rooms, explore, rows, spelled }
 
 test "widening goes on while it gains, and stops at the first search that doesn't" {
   map = "S(abcde) > A; A(f) > B; B(af) > C; C(abcd)"
@@ -19,13 +19,38 @@ test "searches for different goals aren't compared" {
     == [(1, 2, 0, 1, 0, 2, 2, 0), (1, 2, 0, 1, 1, 2, 2, 0), (2, 3, 0, 2, 0, 2, 3, 0)]
 }
 
+// Width 2 keeps B, so it gets to X, but prunes H and never sees I or J. Every width prunes C.
+const detour =
+  "S(abcd) > A; A(e) > BFC; B(ae) > D; C(abc); D(g) > X; F > H; H(g) > I; I > J; J; X[p]"
+
+fn widths_and_kept(plan: Plan<Rooms>) -> List<(Int, Int)> {
+  plan.coverage.searches.map(search => (Int(search.width), Int(search.kept)))
+}
+
+test "a wider search that keeps fewer states is the last too" {
+  expect explore(detour.replace("J; X[p]", "J > K; K; X"), "p", Options {})
+      is :gave_up(:nothing_new, so_far)
+    and widths_and_kept(so_far) == [(1, 6), (2, 5)]
+}
+
 test "a search that's run again after a backtrack isn't compared with the one before its leg" {
-  // Width 2 keeps B, so it gets to X, but prunes H and never sees I or J. Both widths prune C.
-  map = "S(abcd) > A; A(e) > BFC; B(ae) > D; C(abc); D(g) > X; F > H; H(g) > I; I > J; J; X[p]"
-  :gave_up(reason, so_far) = explore(map, "pq", Options { max_backtracks: 1 }) else panic("a plan")
+  :gave_up(reason, so_far) =
+    explore(detour, "pq", Options { max_backtracks: 1 }) else panic("a plan")
   expect reason == :nothing_new and so_far.dead_ends.size == 1
-  expect so_far.coverage.searches.map(search => (search.width, search.kept))
-    == [(1, 5), (2, 4), (1, 0), (2, 4), (3, 4)]
+  expect widths_and_kept(so_far) == [(1, 5), (2, 4), (1, 0), (2, 4), (3, 4)]
+}
+
+test "a full search isn't compared with the next, and is blamed when a later one gains nothing" {
+  map = detour.replace("J; X[p]", "J > K; K(hijklmnopqrstuvwxyz); X")
+  expect explore(map, "p", Options { max_width: 5, max_combinations: 25 })
+      is :gave_up(:combination_limit, so_far)
+    and widths_and_kept(so_far) == [(1, 5), (2, 5), (3, 5)]
+}
+
+test "a full search isn't compared with the one before it" {
+  map = "S(abcd) > A; A(e) > BC; B(abc); C(fghijk)"
+  expect explore(map, "p", Options { max_combinations: 20 }) is :gave_up(:combination_limit, so_far)
+    and widths_and_kept(so_far) == [(1, 2), (2, 1), (3, 1)]
 }
 
 // Each pair of C's features is in an earlier room, so only width 3 keeps it.
