@@ -69,7 +69,6 @@ fn Lookahead.finds_all(edit self, kept: Set<List<Id>>, chosen: [Id], ids: [Id], 
 
   // This state will do for any combination that has none of the ids that it lacks.
   for done, id in ids {
-    invariant @max_width == old @max_width
     invariant every lacked in ids[..done] {
       kept.keys()[at].has(lacked) or every more: List<Id> {
         if more.size < room and includes(ids, more) {

@@ -200,7 +200,6 @@ proof fn narrower_agrees<Feature: Key>(
   }
 
   if has_seen_all(kept, ids, width) {
-    prove has_seen_all_ids(kept, ids, width)
     ids_stand_for_features(names, kept, shown, ids, features, width)
   }
 }
