@@ -118,19 +118,29 @@ Only one search is in memory at a time, and a step costs the same however many d
 These hold for any simulation, with any types of state, action, feature and goal.
 - **The plan.** Replaying its actions from the start gives its end state, and each action is one that you offered in the state where it's taken. If the plan was found, its end meets every goal.
 - **The milestones.** After a milestone's `after` actions, its goal holds, and so do those of the milestones before it. No goal has two, every goal has one exactly when the plan was found, and no action comes after the last. With `:as_listed`, they follow your list.
-- **Pruning.** A state that doesn't reach a next goal is pruned exactly when each combination of its features, up to the current width, has appeared in that search's start or in a state that it kept. No search reports more kept states than combinations. The combinations that it counts are those of its start and its kept states, each counted once.
-- **Giving up.** With `:width_limit`, a search from the plan's end gets stuck at each width up to `max_width`: it runs out of states, and none of its steps reaches a next goal while the earlier ones hold. With `:nothing_new`, that's so too, and at every larger width as well if no search in the coverage is one wider than the one before it and kept no more states. With `:step_limit`, the reported steps equal `max_steps`, and with `:backtrack_limit`, the dead ends number `max_backtracks`, which isn't 0. terms.stet defines the search that's meant.
-- **Giving up with no dead ends,** as by default. With `:nothing_new`, a wider search than the last, up to `max_width`, would keep the same states, and so would any wider one unless the last gained nothing. With `:width_limit`, the last search kept more states than the one before it, if that was one narrower. With `:combination_limit`, a search from the plan's end, at some width up to `max_width`, would need more than `max_combinations` to run until it's stuck.
+- **Pruning.** A state that doesn't reach a next goal is pruned exactly when each combination of its features, up to the current width, has appeared in that search's start or in a state that it kept. No search reports more kept states than combinations. It counts each combination in its start and its kept states once.
+- **The limits.** The reported widths, steps and combinations stay within `max_width`, `max_steps` and `max_combinations`. No search holds more combinations than that, even for a moment, and it's only full if the next state to keep wouldn't fit.
 - **Dead ends.** There are no more than `max_backtracks`. Each one's actions were offered, and replay to the state that was given back. No two have the same features and meet the same goals. A search skips a state that reaches a next goal exactly when it's like one of them in both ways.
 - **Giving up after a backtrack.** No dead end meets enough goals for more milestones than the plan that you get. The reason is only `:nothing_new` if every dead end had that, and only `:width_limit` if none had `:combination_limit`.
-- **Widening.** A pruned state isn't taken as a reason to widen if it has just the features of a kept state, or only some of those of the state before it.
-- **The limits.** The reported widths, steps and combinations stay within `max_width`, `max_steps` and `max_combinations`. No search holds more combinations than that, even for a moment. It's only full if its start, its kept states and the next one to keep have more between them.
+- **Widening.** A search doesn't count a pruned state as a reason to widen if it has just the features of a kept state, or only some of those of the state before it.
+
+Each reason for giving up has a proved meaning too. A search is *stuck* if it runs out of states, and none of its steps reached a next goal while the earlier ones held. terms.stet defines that search.
+
+| Reason | Always | If there were no dead ends, as by default |
+|-|-|-|
+| `:width_limit` | A search from the plan's end gets stuck at each width up to `max_width`. | If the last search was a widening, it kept more states than the one before. |
+| `:nothing_new` | The same. Every larger width gets stuck too, unless some search in the coverage is one wider than the one before it and kept no more states. | A wider search than the last, up to `max_width`, would keep the same states. So would any wider one, unless the last gained nothing. |
+| `:step_limit` | The reported steps equal `max_steps`. | |
+| `:backtrack_limit` | The dead ends number `max_backtracks`, which isn't 0. | |
+| `:combination_limit` | | A search from the plan's end, at some width up to `max_width`, would be full if no goal ended it first. |
 
 Where the proofs stop:
 - They're about calls that return. Nothing proves that planning ends, or doesn't panic. Indexes and sums that aren't proved safe are checked at run time.
-- The rule on widening is proved for each pruned state, and only tested for a whole plan. That the planner stops short of `max_width` after a search that gained nothing is only tested too. Other states can still cause needless widening, so `:width_limit` doesn't promise that a wider search would keep more.
-- The count of combinations is proved for one search. That the plan's coverage passes each search's counts on unchanged is only tested.
-- That the reported steps are the real calls of your `step` is only proved for a single search, and for the simulation in graph.stet, since a claim can't count the calls of an unknown type's member.
+- **They don't say that the planner tried all that it could.** That it only gives `:combination_limit` after a search that really was full, or couldn't be run, is only tested. So is that it backtracks whenever it's allowed to.
+- **They don't say that widening stops when it should.** That's only tested, and the planner can still widen needlessly. So `:width_limit` and `:combination_limit` don't promise that a larger limit would get further.
+- **They're about the counts that are reported.** That the steps are the real calls of your `step` is only tested. (It's proved just for one search of the sample simulation in graph.stet.) That the plan's coverage passes each search's counts on unchanged is only tested too.
+
+When you release a program that uses the package:
 - Your release proves some of these again with your own types, even if you have no claims. If a claim of your own relies on one of them, it proves that one again with your simulation. If your claim calls `replay`, and your `step` could panic, put it inside `if novelty.replay(…) returns end { … }`.
 - **A state or an action that holds a stored function,** such as a field `apply: fn(Int) -> Int`, can stop a release if a claim of yours relies on these and your four functions could panic. The prover can't tell that they treat two copies of such a value alike. Hold a variant's case instead and `match` on it, or keep the value that has the function in a List. A program with no such claim isn't affected.
 
@@ -138,8 +148,8 @@ Where the proofs stop:
 - That a whole plan calls `step` exactly as often as it reports, and no more often than `max_steps`. The real calls are counted.
 - The other counts (refused, pruned, features and skipped), the list of searches, and the set of features.
 - Which plan you get: that the narrowest search comes first, that it ends at the nearest goal, and how ties are broken. A plan needn't be the shortest one.
-- That a limit on combinations that's large enough changes nothing, that a full search widens as a stuck one does, and that `:combination_limit` is given whenever a search for that goal was full and steps didn't run out.
-- The course of backtracking: which leg is given back, the width at which its search is run again, each dead end's reason, and that the earliest of the best plans is returned. After a backtrack, that `:combination_limit` is only given if a search was full or couldn't be run.
+- That a limit on combinations that's large enough changes nothing, that a full search widens as a stuck one does, and that `:combination_limit` is given just when a search for that goal was full or couldn't be run, and steps didn't run out.
+- The course of backtracking: that it goes on while it's allowed to, which leg is given back, the width at which its search is run again, each dead end's reason, and that the earliest of the best plans is returned.
 - That more backtracks never give fewer milestones, and leave a plan that was found as it is, counts and all.
 - That a plan is found whenever there is one, if each state has a feature of its own and no limit gets in the way.
 - That planning ends when a feature has no end of values, and that a state with a vast number of combinations costs only about the limit's worth.
