@@ -1,6 +1,6 @@
 // When widening stops. The cases that use the corridor with a coin are in test/limit.tests.
 
-import ./novelty { Options, Plan }
+import ./novelty { DeadEnd, Options, Plan }
 import ./worlds { Rooms, explore, rows, spelled }
 
 test "widening goes on while it gains, and stops at the first search that doesn't" {
@@ -68,13 +68,36 @@ test "a state isn't written off for being part of one that's only kept later" {
   expect explore(map, "p", Options {}) is :found(plan) and spelled(plan.actions) == "ABCG"
 }
 
-test "at max_width, a search that gained nothing is :nothing_new, whatever a wider one would do" {
-  expect explore(needs_triples, "p", Options { max_width: 2 }) is :gave_up(:nothing_new, _)
+test "at max_width, a search that gained nothing is :width_limit if a wider one would keep more" {
+  :gave_up(reason, so_far) =
+    explore(needs_triples, "p", Options { max_width: 2 }) else panic("a plan")
+  expect reason == :width_limit
+  expect rows(so_far) == [(1, 3, 0, 2, 1, 5, 5, 0), (2, 3, 0, 2, 1, 5, 12, 0)]
 }
 
-test "only the widths that are allowed are a reason to go on" {
+test "a width that isn't allowed is a reason to go on too" {
   // Each triple of D's features is in an earlier room, so only width 4 keeps it.
-  map = "S(abc) > A; A(abdx) > B; B(acdy) > C; C(bcdz) > D; D(abcd) > G; G[p]"
-  expect explore(map, "p", Options {}) is :gave_up(:nothing_new, so_far) and rows(so_far).size == 2
-  expect explore(map, "p", Options { max_width: 4 }) is :found(plan) and rows(plan).size == 4
+  map = "S(abc) > A; A(abdw) > B; B(acdx) > C; C(bcdy) > D; D(abcd) > G; G[p]"
+  :gave_up(reason, so_far) = explore(map, "p", Options {}) else panic("a plan")
+  expect reason == :width_limit
+  expect rows(so_far)
+    == [(1, 4, 0, 3, 1, 7, 7, 0), (2, 4, 0, 3, 1, 7, 22, 0), (3, 4, 0, 3, 1, 7, 35, 0)]
+
+  :found(plan) = explore(map, "p", Options { max_width: 4 }) else panic("expected a plan")
+  expect spelled(plan.actions) == "ABCDG"
+  expect rows(plan) == rows(so_far) + [(4, 5, 0, 4, 0, 7, 39, 0)]
+}
+
+test "a dead end that a wider search would get out of is blamed on the width" {
+  map = "S > T; T[q](ab) > A; A(bcx) > B; B(acy) > C; C(abc) > G; G[pq]"
+  options = Options { max_width: 2, max_backtracks: none }
+  :gave_up(reason, so_far) = explore(map, "qp", options) else panic("a plan")
+  expect reason == :width_limit and spelled(so_far.actions) == "T"
+  expect so_far.dead_ends == [DeadEnd { actions: ['T'], reason: :width_limit }]
+  expect rows(so_far) == [
+    (1, 1, 0, 0, 0, 1, 1, 0),
+    (1, 3, 0, 2, 1, 5, 5, 0),
+    (2, 3, 0, 2, 1, 5, 12, 0),
+    (1, 1, 0, 0, 0, 1, 1, 1),
+  ]
 }
