@@ -41,7 +41,7 @@ pub type Stop = width_limit | step_limit | nothing_new | combination_limit | bac
 
 type Ending = arrived | stuck(Pruning) | full(Pruning) | out_of_steps | not_run
 
-// Whether a search pruned a place that's a reason to widen, and one that `max_width` would keep.
+// Whether a search pruned a place that's a reason to widen, and one that a wider search would keep.
 data Pruning { has_reason: Bool = false, has_lost_place: Bool = false }
 
 // Plans from place 0.
@@ -171,7 +171,8 @@ fn search(graph: Graph, goals: [Int], rules: Rules, width: Int, edit run: Run) -
           pruning.has_reason = true
         }
 
-        for combination in combinations(graph.places[to].features, rules.max_width) {
+        // No combination is wider than the place has features.
+        for combination in combinations(graph.places[to].features, features.size) {
           if not kept.any(each => each.has_all(Set.of(combination))) {
             pruning.has_lost_place = true
           }

@@ -180,10 +180,10 @@ pub fn plan<S: Simulation>(
 
   // Unless it runs out of steps, combinations or backtracks, it only gives up if each width that it
   // may use gets stuck on the way to the next goal. With `:nothing_new`, so does every larger
-  // width, unless a search gained nothing.
+  // width.
   claim if result is :gave_up(reason, _) {
     every width: Width {
-      if reason.rules_out(width, options, made.coverage.has_stalled()) {
+      if reason.rules_out(width, options) {
         is_stuck_after(simulation, made.end, width, goals, made.milestones, options.order)
       }
     }
@@ -191,7 +191,7 @@ pub fn plan<S: Simulation>(
 
   // After a backtrack, the last search didn't start at the plan's end, and may have skipped states.
   claim if result is :gave_up(:nothing_new, _) and made.dead_ends.is_empty() {
-    is_widest_needed(simulation, made.end, made.coverage, options)
+    is_widest_needed(simulation, made.end, made.coverage)
   }
 
   // A wider search is never advised straight after one that gained nothing.
@@ -218,14 +218,7 @@ pub fn plan<S: Simulation>(
     invariant if backtracker.is_behind(so_far) { widening == Widening {} }
     invariant has_fair_reasons(backtracker.dead_ends, coverage, options)
     invariant if backtracker.furthest is some(furthest) {
-      is_stuck_as_told(
-        simulation,
-        goals,
-        furthest,
-        backtracker.dead_ends,
-        options,
-        coverage.has_stalled(),
-      )
+      is_stuck_as_told(simulation, goals, furthest, backtracker.dead_ends, options)
     }
 
     spec backtracker_before = backtracker
@@ -255,7 +248,7 @@ pub fn plan<S: Simulation>(
       proof stuck_short_of_target(simulation, goals, so_far, target)
       prove if backtracker.is_behind(so_far) {
         every width: Width {
-          if failure.rules_out(width, options, coverage.has_stalled()) {
+          if failure.rules_out(width, options) {
             is_stuck_after(simulation, so_far.end, width, goals, so_far.milestones, options.order)
           }
         }
@@ -333,7 +326,6 @@ fn route_to_goal<S: Simulation>(
   }
 
   claim (old coverage.searches).is_prefix_of(coverage.searches)
-  claim if (old coverage).has_stalled() { coverage.has_stalled() }
   claim if fails reason {
     reason != :backtrack_limit and not target.is_met(simulation, start)
   }
@@ -341,15 +333,13 @@ fn route_to_goal<S: Simulation>(
   claim if was_within and fails reason { coverage.bears_out(reason, options) }
   claim if is_first_try and fails reason {
     every width: Width {
-      if reason.rules_out(width, options, coverage.has_stalled()) {
+      if reason.rules_out(width, options) {
         gets_stuck(simulation, start, width, state => target.is_met(simulation, state))
       }
     }
   }
 
-  claim if is_first_try and fails :nothing_new {
-    is_widest_needed(simulation, start, coverage, options)
-  }
+  claim if is_first_try and fails :nothing_new { is_widest_needed(simulation, start, coverage) }
 
   claim if is_first_try and fails :width_limit { not coverage.ends_in_no_gain() }
 
@@ -431,7 +421,7 @@ fn route_to_goal<S: Simulation>(
     // For some of a user's types, finding these unaided takes too long a search.
     proof if is_first_try and ending is :stuck {
       stuck_at_each_width(simulation, start, search, target, skip_list)
-      no_wider_search_is_needed(simulation, start, search, coverage, options)
+      no_wider_search_is_needed(simulation, start, search, coverage)
     }
 
     // The counts aren't enough, since two widths can keep the same states and a third find a plan.

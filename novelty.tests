@@ -410,6 +410,19 @@ test "it never gives up on a goal that a search at an allowed width reaches" {
   expect rescued >= 100
 }
 
+test "after :nothing_new, no larger max_width would have got further" {
+  var told = 0
+  for seed in 0..6000 {
+    Problem { graph, goals, options } = stalling_problem(u64(seed))
+    outcome = plan(graph, 0, goals, options)
+    if outcome is not :gave_up(:nothing_new, _) { continue }
+    expect plan(graph, 0, goals, Options { ..options, max_width: Int.max_value() }) == outcome
+    told += 1
+  }
+
+  expect told >= 1000
+}
+
 // Plans, and checks that the model's answer is the same.
 fn plan_like_model(problem: Problem) -> (Reason?, Plan<Graph>) {
   Problem { graph, goals, options } = problem

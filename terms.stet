@@ -296,11 +296,11 @@ pub spec fn shows<S: Simulation>(simulation: S, state: S.State, combination: [S.
 }
 
 // Whether giving up for this reason says that a search at this width doesn't find the next goal.
-pub spec fn Reason.rules_out(self, width: Int, options: Options, has_stalled: Bool) -> Bool {
+pub spec fn Reason.rules_out(self, width: Int, options: Options) -> Bool {
   match self {
     :width_limit => width <= options.max_width
     :step_limit | :combination_limit | :backtrack_limit => false
-    :nothing_new => width <= options.max_width or not has_stalled
+    :nothing_new => true
   }
 }
 
@@ -315,21 +315,17 @@ pub spec fn Reason.accounts_for(self, other: Reason) -> Bool {
 }
 
 // Whether the last search reports just the states that the method keeps from `start`, with none
-// left to expand, and a search at any larger width would keep the same ones. If it gained nothing,
-// that's only said of the widths up to `max_width`.
+// left to expand, and a search at any larger width would keep the same ones.
 pub spec fn is_widest_needed<S: Simulation>(
   simulation: S,
   start: S.State,
   coverage: Coverage<S.Feature>,
-  options: Options,
 ) -> Bool {
   last = coverage.searches.last() else return false
   count = last.kept + 1
   kept = explored(simulation, start, last.width, count)
   kept.size == count and every wider: Width {
-    if wider > last.width and (wider <= options.max_width or not coverage.ends_in_no_gain()) {
-      identical(explored(simulation, start, wider, count), kept)
-    }
+    if wider > last.width { identical(explored(simulation, start, wider, count), kept) }
   }
 }
 
@@ -341,11 +337,6 @@ pub spec fn gained_nothing(searches: [SearchCounts], at: Int) -> Bool {
 }
 
 pub spec fn Coverage.ends_in_no_gain(self) -> Bool { gained_nothing(@searches, @searches.size - 1) }
-
-// Whether any search gained nothing.
-pub spec fn Coverage.has_stalled(self) -> Bool {
-  any at in 0..@searches.size { gained_nothing(@searches, at) }
-}
 
 pub spec fn Coverage.step_total(self) -> Int { @searches.sum(search => search.steps) }
 

@@ -22,10 +22,9 @@ spec fn is_stuck_as_told<S: Simulation>(
   path: Path<S>,
   dead_ends: [DeadEnd<S.Action>],
   options: Options,
-  has_stalled: Bool,
 ) -> Bool {
   every width: Width {
-    if every dead_end in dead_ends { dead_end.reason.rules_out(width, options, has_stalled) } {
+    if every dead_end in dead_ends { dead_end.reason.rules_out(width, options) } {
       is_stuck_after(simulation, path.end, width, goals, path.milestones, options.order)
     }
   }
@@ -57,7 +56,6 @@ proof fn no_wider_search_is_needed<S: Simulation>(
   start: S.State,
   search: Search<S>,
   coverage: Coverage<S.Feature>,
-  options: Options,
 ) {
   require search.has_explored(simulation, start)
   require coverage.searches.last() is some(last)
@@ -65,12 +63,9 @@ proof fn no_wider_search_is_needed<S: Simulation>(
     and last.kept + 1 == search.states.size
 
   claim if every wider: Width {
-    if wider > search.seen.width
-        and (wider <= options.max_width or not coverage.ends_in_no_gain()) {
-      search.stands_for(wider)
-    }
+    if wider > search.seen.width { search.stands_for(wider) }
   } {
-    is_widest_needed(simulation, start, coverage, options)
+    is_widest_needed(simulation, start, coverage)
   }
 }
 
