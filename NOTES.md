@@ -1,13 +1,13 @@
 # Notes
 
 ## Open questions about the spec
-- **Should widening stop after a search that gained nothing, even where that loses a plan?** The ticket "Stop widening once it gains nothing" says to stop on the counts alone, but that breaks rule 4, which it doesn't name. In S{a, b} > A; A{b, c, x} > B; B{a, c, y} > C; C{a, b, c} > G; G[p], widths 1 and 2 each keep two states, and width 3 finds the plan. So rule 4 wins: the planner still widens where a search that's allowed could keep a state that was pruned. To stop there too, rule 4 would have to change.
+None.
 
 ## Rules that must always hold
 1. Replaying a plan that was found reaches all of my goals, and they all hold together at its end. A plan only uses actions that I offered, and each milestone's goal holds after its actions.
 2. A state is pruned only when every combination of its features, up to the current width, has been seen.
 3. A state is kept only when it shows something new, so the states kept never outnumber the combinations.
-4. Failure is never called impossibility. I'm only told why the planner stopped, and unless it runs out of steps or combinations, it doesn't stop while a wider search that I allowed could help.
+4. Failure is never called impossibility. I'm only told why the planner stopped, and unless it runs out of steps or combinations, it doesn't stop while a wider search that I allowed could help. When I'm told `:nothing_new`, no larger `max_width` would have got further.
 5. The coverage counts say what really happened, and my step function is never called more often than I allowed.
 6. No search holds or reports more combinations than I allowed, so with a limit, planning ends even if a feature has no end of values.
 7. The limit on combinations never prunes a state that shows something new, and a search that it cut short is never passed off as one that got stuck.
@@ -28,7 +28,7 @@
 - A search widens only when it's stuck or full, and only if `max_width` allows.
 - A search doesn't widen if each state that it pruned has no more features than the width, or just the features of a kept state, or only some of those of the state before it. So a search that kept every reachable state is the last.
 - A search *gained nothing* if the planner had just widened to it, both searches got stuck, and it kept no more states than the one before. The first search for a goal has none before it, and neither has one that's run again after a backtrack.
-- A search that gained nothing has no reason to widen, unless a wider one, up to `max_width`, would keep a state that it pruned (rule 4). So at `max_width` it never has, even if a search beyond that would find a plan.
+- A search that gained nothing has no reason to widen, unless a wider one, of any width, would keep a state that it pruned (rule 4). That's so at `max_width` too.
 - Telling whether a wider search would keep a state takes no steps, and at most 1,000 comparisons with kept states, plus 8 for each state that's kept or looked up. If that doesn't settle it, the search still widens, since going on could take far longer than the wider search.
 - A search is full when a state that it would keep would take it past `max_combinations`. Reaching the limit exactly is fine. The search ends there. That step counts, and the state's features join the plan's set of features. The state is neither kept nor pruned, and adds nothing to the search's counts of features and combinations.
 - If a search's start alone has more combinations than the limit, that search isn't run or listed, and the planner gives up. This is decided before looking at the steps left.

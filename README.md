@@ -66,7 +66,7 @@ A plan has its `actions`, the state at its `end`, the `milestones` at which goal
 | `:width_limit` | A larger `max_width`. |
 | `:step_limit` | A larger `max_steps`, or leaving out a feature that has no end of values. |
 | `:combination_limit` | A larger `max_combinations`, or fewer features. A search for a goal that it gave up on was full, or couldn't be run. |
-| `:nothing_new` | Finer features, the goals in another order, or backtracking. No wider search up to `max_width` would keep other states. If the last one was at `max_width`, a larger limit may still help. |
+| `:nothing_new` | Finer features, the goals in another order, or backtracking. No larger `max_width` would get further. |
 | `:backtrack_limit` | A larger `max_backtracks`. It's never given when that's 0. |
 
 A search holds its kept states and its combinations in memory. With 40 features to a state and a cheap step, width 2 ran about 700,000 steps a second, and a million kept states took 450 MB.
@@ -83,11 +83,11 @@ A search holds its kept states and its combinations in memory. With 40 features 
 After a search that's stuck or full, the planner starts again one wider, unless:
 - **It's at `max_width`.**
 - **It plainly lost nothing.** Each state that it pruned has no more features than the width, or just the features of a kept state, or only some of those of the state before it.
-- **It gained nothing.** The planner had just widened, both searches got stuck, and this one kept no more states than the one before. So a coin that vanishes costs one wider search, and not one at each width. The first search for a goal isn't compared with any, and neither is one that's run again after a backtrack.
+- **It gained nothing, and no wider search would.** The planner had just widened, both searches got stuck, this one kept no more states than the one before, and each state that it pruned has only features that one earlier kept state has too. So a coin that vanishes costs one wider search, and not one at each width. The first search for a goal isn't compared with any, and neither is one that's run again after a backtrack.
 
 In the last two cases the reason is `:nothing_new`, even at `max_width`, unless a search for that goal was full.
 
-Counts alone can mislead, since two widths can keep the same states and a third find the plan. So a search that gained nothing still widens if a search up to `max_width` would keep a state that it pruned. The planner tells that from the features, with no calls of `step`, and also widens if that would take more than a few comparisons for each state. That work is wasted if the search goes on to gain something or runs out of steps. In a cave with half a million states and a very cheap step, stopping early made planning 35% faster. Running out of steps just before that made it about 15% slower, and either way the look took about 40 MB.
+Counts alone can mislead, since two widths can keep the same states and a third find the plan. So a search that gained nothing still widens, or gives `:width_limit` at `max_width`, if a search of any width would keep a state that it pruned. The planner tells that from the features, with no calls of `step`, and also widens if that would take more than a few comparisons for each state. That work is wasted if the search goes on to gain something or runs out of steps. In a cave with half a million states and a very cheap step, stopping early made planning 35% faster. Running out of steps just before that made it about 15% slower, and either way the look took about 40 MB.
 
 ## Backing out of dead ends
 By default a goal is never given back, so one careless goal can sink the plan, as when the hero takes the exit before the gem. `max_backtracks` lets the planner undo that, and tells you where it was trapped:
@@ -128,8 +128,8 @@ Each reason for giving up has a proved meaning too. A search is *stuck* if it ru
 
 | Reason | Always | If there were no dead ends, as by default |
 |-|-|-|
-| `:width_limit` | A search from the plan's end gets stuck at each width up to `max_width`. | If the last search was a widening, it kept more states than the one before. |
-| `:nothing_new` | The same. Every larger width gets stuck too, unless some search in the coverage is one wider than the one before it and kept no more states. | A wider search than the last, up to `max_width`, would keep the same states. So would any wider one, unless the last gained nothing. |
+| `:width_limit` | A search from the plan's end gets stuck at each width up to `max_width`. | The last search pruned a state. |
+| `:nothing_new` | A search from the plan's end gets stuck at every width, however large. | Any wider search than the last would keep the same states. |
 | `:step_limit` | The reported steps equal `max_steps`. | |
 | `:backtrack_limit` | The dead ends number `max_backtracks`, which isn't 0. | |
 | `:combination_limit` | | A search from the plan's end, at some width up to `max_width`, would be full if no goal ended it first. |

@@ -4,18 +4,19 @@ import ./model
 fn states(lists: List<List<Id>>) -> Set<List<Id>> { Set.of(lists) }
 
 test "a state that's part of a kept one would be pruned at any width" {
-  var lookahead = Lookahead.new(Int.max_value(), 2)
+  var lookahead = Lookahead.new(2)
   expect lookahead.would_prune(states([[0, 1, 2, 3, 4], [5], [0, 5]]), [0, 1, 2, 3])
 }
 
-test "a state whose triples have all been seen would be pruned at width 3, but not at 4" {
-  kept = states([[0, 1, 2], [0, 1, 3], [0, 2, 3], [1, 2, 3]])
-  var narrow = Lookahead.new(3, 3), wide = Lookahead.new(4, 3)
-  expect narrow.would_prune(kept, [0, 1, 2, 3]) and not wide.would_prune(kept, [0, 1, 2, 3])
+test "a state whose triples have all been seen, but in different states, would be kept" {
+  var lookahead = Lookahead.new(3)
+  expect not lookahead.would_prune(states([[0, 1, 2], [0, 1, 3], [0, 2, 3], [1, 2, 3]]), [
+    0, 1, 2, 3,
+  ])
 }
 
 test "it doesn't look once the search has kept more states than it was told" {
-  var lookahead = Lookahead.new(3, 1)
+  var lookahead = Lookahead.new(1)
   expect lookahead.would_prune(states([[0, 1], [2]]), [0])
   expect not lookahead.would_prune(states([[0, 1], [2], [3]]), [0])
 }
@@ -24,12 +25,11 @@ test "in a small search, it agrees with a plain set of combinations" {
   var answers = Map<Bool, Int>()
   for seed in 0..2000 {
     var rng = random.new(u64(seed)), kept = Set<List<Id>>(), shown = Set<List<Int>>()
-    width = 1 + rng.below(5)
-    var lookahead = Lookahead.new(width, 12)
+    var lookahead = Lookahead.new(12)
     for _ in 0..12 {
       features = List.filled_by(7, feature => feature).filter(_ => rng.below(3) > 0)
       ids = features.map(feature => Id(feature))
-      combinations = model.combinations(features, width)
+      combinations = model.combinations(features, features.size)
 
       // A search at any width keeps a state that has a new feature, and so never asks about it.
       if not kept.is_empty() and features.all(feature => shown.has([feature])) {
@@ -47,9 +47,9 @@ test "in a small search, it agrees with a plain set of combinations" {
 }
 
 // Each kept state lacks another two of the 80 ids, so there are 2^39 ways to lack something.
-test "it gives up on an answer that would take far longer than the search" {
+test "it doesn't try each combination of a state that has many" {
   ids = List.filled_by(80, id => Id(id))
   kept = states(List.filled_by(40, pair => ids.filter(id => Int(id) / 2 != pair)))
-  var narrow = Lookahead.new(5, 39), wide = Lookahead.new(39, 39)
-  expect narrow.would_prune(kept, ids) and not wide.would_prune(kept, ids)
+  var lookahead = Lookahead.new(39)
+  expect not lookahead.would_prune(kept, ids)
 }

@@ -194,9 +194,9 @@ pub fn plan<S: Simulation>(
     is_widest_needed(simulation, made.end, made.coverage)
   }
 
-  // A wider search is never advised straight after one that gained nothing.
+  // A wider search is never advised after one that pruned nothing.
   claim if result is :gave_up(:width_limit, _) and made.dead_ends.is_empty() {
-    not made.coverage.ends_in_no_gain()
+    made.coverage.ends_in_pruning()
   }
 
   // The limit on combinations is only blamed if it's really too small.
@@ -341,7 +341,7 @@ fn route_to_goal<S: Simulation>(
 
   claim if is_first_try and fails :nothing_new { is_widest_needed(simulation, start, coverage) }
 
-  claim if is_first_try and fails :width_limit { not coverage.ends_in_no_gain() }
+  claim if is_first_try and fails :width_limit { coverage.ends_in_pruning() }
 
   claim if is_first_try and fails :combination_limit { needs_more_room(simulation, start, options) }
   claim if succeeds {
@@ -369,13 +369,6 @@ fn route_to_goal<S: Simulation>(
     }
 
     invariant (old coverage.searches).is_prefix_of(coverage.searches)
-    invariant if kept_before is some(kept) {
-      coverage.searches.last() is some(last)
-        and last.kept == kept
-        and last.width + 1 == widening.width
-    } else {
-      not is_first_try or widening.width == 1 or widening.was_any_full
-    }
 
     // Either a narrower search outgrew the limit, or they all got stuck.
     invariant if is_first_try and widening.was_any_full {
@@ -390,13 +383,7 @@ fn route_to_goal<S: Simulation>(
 
     decreases options.max_width - widening.width
 
-    is_widest = widening.width >= options.max_width
-    lookahead = if is_widest {
-      none
-    } else {
-      kept_before.map(kept => Lookahead.new(options.max_width, kept))
-    }
-
+    lookahead = kept_before.map(kept => Lookahead.new(kept))
     var search = Search<S>.new(
       simulation, start, widening.width, options.max_combinations, lookahead,
     ) catch _ {
@@ -426,10 +413,9 @@ fn route_to_goal<S: Simulation>(
 
     // The counts aren't enough, since two widths can keep the same states and a third find a plan.
     has_gained_nothing = ending is :stuck and kept_before is some(kept) and counts.kept <= kept
-    is_futile =
-      has_gained_nothing and (is_widest or search.seen.is_settled_up_to(options.max_width))
+    is_futile = has_gained_nothing and search.seen.is_settled()
     should_widen = search.seen.could_widening_help and not is_futile
-    if not should_widen or is_widest {
+    if not should_widen or widening.width >= options.max_width {
       // The other reasons would say that each of these searches got stuck.
       if widening.was_any_full { fail Reason.combination_limit }
       fail if should_widen { Reason.width_limit } else { Reason.nothing_new }

@@ -33,6 +33,7 @@ pub type Search<S: Simulation> {
 }
   claim @states.size == @arrivals.size + 1 and @states.size == @seen.shown().size
   claim every at, arrival in @arrivals { arrival.parent <= at }
+  claim if @seen.could_widening_help { @pruned > 0 }
 
 // Fails if the start alone has too many combinations.
 pub fn Search.new(
@@ -198,6 +199,7 @@ pub fn Search.counts(self) -> SearchCounts {
   claim result.kept == @states.size - 1 and result.kept <= result.combinations
   claim result.combinations == @seen.combination_total()
   claim if @seen.limit() is some(limit) { result.combinations <= limit }
+  claim if @seen.could_widening_help { result.pruned > 0 }
 
   SearchCounts {
     width: @seen.width,
@@ -304,7 +306,7 @@ pub spec fn Search.is_of(self, simulation: S) -> Bool {
 // Whether a search at this width is known to have kept the same states so far.
 pub spec fn Search.stands_for(self, width: Int) -> Bool {
   width == @seen.width
-    or (width > @seen.width and (not @seen.could_widening_help or @seen.is_settled_up_to(width)))
+    or (width > @seen.width and (not @seen.could_widening_help or @seen.is_settled()))
 }
 
 // Whether it holds just the states that the method keeps, at each width that it stands for.

@@ -53,6 +53,7 @@ pub fn Seen.new(
   take lookahead: Lookahead? = none,
 ) -> Seen<Feature> fails Full {
   claim if succeeds { result.width == width and identical(result.shown(), [start]) }
+  claim if succeeds { not result.could_widening_help }
   claim if succeeds { result.limit() == limit } else { are_too_many([start], width, limit) }
 
   var features = Set<Feature>(), combinations = Trie.new(limit)
@@ -98,19 +99,14 @@ pub fn Seen.admit(edit self, features: [Feature], parent: Size = 0) -> Bool fail
     }
   }
 
-  // The same goes for each width that the lookahead is still sure of.
-  claim every wider: Width {
-    if @is_settled_up_to(wider) {
-      (old self).is_settled_up_to(wider)
-        and if wider > @width { is_pruned == has_seen_all(shown_before, features, wider) }
+  // The same goes for as long as the lookahead is sure.
+  claim if @is_settled() {
+    (old self).is_settled() and every wider: Width {
+      if wider > @width { is_pruned == has_seen_all(shown_before, features, wider) }
     }
   }
 
   ids = rising_ids(edit @features, features)
-  proof if @lookahead is some(ahead) {
-    narrower_agrees(@features.keys(), @kept.keys(), @shown(), ids, features, ahead.max_width)
-  }
-
   proof wider_agrees(@features.keys(), @shown(), ids, features, @width)
   proof ids_stand_for_features(@features.keys(), @kept.keys(), @shown(), ids, features, @width)
   proof wholes_agree(@features.keys(), @kept.keys(), @shown(), ids, features)
@@ -147,10 +143,8 @@ fn Seen.is_seen_whole(self, ids: [Id], parent: Size) -> Bool {
   ids.size <= @width or @kept.has(ids) or without(ids, @kept.key_at(parent)).is_empty()
 }
 
-// Whether the lookahead has found that no search up to this width would keep a pruned state.
-pub fn Seen.is_settled_up_to(self, width: Int) -> Bool {
-  @lookahead is some(lookahead) and width <= lookahead.max_width
-}
+// Whether the lookahead has found that no wider search would keep a pruned state.
+pub fn Seen.is_settled(self) -> Bool { @lookahead is not none }
 
 pub fn Seen.combination_count(self) -> Size {
   claim result >= @shown().size - 1 and result == @combination_total()

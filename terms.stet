@@ -329,14 +329,9 @@ pub spec fn is_widest_needed<S: Simulation>(
   }
 }
 
-// Whether the search at this position was one wider than the one before, and kept no more states.
-pub spec fn gained_nothing(searches: [SearchCounts], at: Int) -> Bool {
-  1 <= at < searches.size
-    and searches[at].width == searches[at - 1].width + 1
-    and searches[at].kept <= searches[at - 1].kept
+pub spec fn Coverage.ends_in_pruning(self) -> Bool {
+  @searches.last() is some(search) and search.pruned > 0
 }
-
-pub spec fn Coverage.ends_in_no_gain(self) -> Bool { gained_nothing(@searches, @searches.size - 1) }
 
 pub spec fn Coverage.step_total(self) -> Int { @searches.sum(search => search.steps) }
 

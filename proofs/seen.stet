@@ -182,28 +182,6 @@ proof fn wider_agrees<Feature: Key>(
   }
 }
 
-// If its ids have all been seen at one width, a state's features have been at each width up to it.
-proof fn narrower_agrees<Feature: Key>(
-  names: [Feature],
-  kept: [List<Id>],
-  shown: [List<Feature>],
-  ids: [Id],
-  features: [Feature],
-  width: Int,
-) {
-  require has_no_repeats(names), are_all_ids_of(names, kept, shown)
-  require is_rising(ids), ids.size <= 1 << 48, are_ids_of(names, ids, features)
-  claim if has_seen_all(kept, ids, width) {
-    every narrower: Width {
-      if narrower <= width { has_seen_all(shown, features, narrower) }
-    }
-  }
-
-  if has_seen_all(kept, ids, width) {
-    ids_stand_for_features(names, kept, shown, ids, features, width)
-  }
-}
-
 // Comparing a state's ids with a kept state's is the same as comparing their features. And what one
 // kept state has all together has been seen at every width.
 proof fn wholes_agree<Feature: Key>(
