@@ -34,6 +34,7 @@ None.
 - If a search's start alone has more combinations than the limit, that search isn't run or listed, and the planner gives up. This is decided before looking at the steps left.
 - The reason for giving up on a goal is `:step_limit` if a search ran out of steps. Otherwise it's `:combination_limit` if any search for that goal was full or couldn't be run. Otherwise it's `:nothing_new` if the last search had no reason to widen, and `:width_limit` if it had.
 - Kept states have no limit of their own, apart from never outnumbering the combinations.
+- Facts that are true in every state don't cost memory again for each kept state or dead end. They still count as features and in combinations, and still take time on each step.
 - A state with vastly more combinations than the limit, whether a start or a later one, costs no more time or memory than about the limit's worth.
 - Ties go to the earlier action in the list, and then to the earlier goal, so the same problem always gives the same plan.
 - A refused step counts toward `max_steps`.

@@ -71,13 +71,13 @@ A plan has its `actions`, the state at its `end`, the `milestones` at which goal
 
 A search holds its kept states and its combinations in memory. With 40 features to a state and a cheap step, width 2 ran about 700,000 steps a second, and a million kept states took 450 MB.
 
-**`max_combinations` counts combinations, not bytes.** A search may keep a state for each combination, and each holds your state and 4 bytes for each of its features. The plan's set of features also lasts from one search to the next. So if your states are large, set a lower limit. These were measured with the default:
+**`max_combinations` counts combinations, not bytes.** A search may keep a state for each combination, and each holds your state and 4 bytes for each of its features, apart from those that every state so far has had. The plan's set of features also lasts from one search to the next. So if your states are large, set a lower limit. These were measured with the default:
 
 | Problem | Kept states | Memory |
 |-|-|-|
 | 1,600 fixed facts | 4 | 150 MB |
-| A turn counter and 2 other features | 5 million | 950 MB |
-| A turn counter and 100 fixed facts | 5 million | 3 GB |
+| A turn counter and 2 other features | 5 million | 800 MB |
+| A turn counter and 1,600 fixed facts | 5 million | 750 MB |
 
 ## When widening stops
 After a search that's stuck or full, the planner starts again one wider, unless:
@@ -112,7 +112,7 @@ Where the planner would give up on a goal, except for lack of steps, the plan's 
 - **Features that hide a difference can make it skip a good state,** since it can't tell that state from a dead end. If each state has a feature of its own, and no limit gets in the way, a plan is found whenever there is one.
 - **With `none`, set `max_steps` too.** Each backtrack runs a search again, and there can be a vast number of them. With a feature such as a turn counter, the same trap is a new dead end on each turn.
 
-Only one search is in memory at a time, and a step costs the same however many dead ends there are. Each keeps its actions, its features and its searches' counts. A million small ones took a second and 420 MB.
+Only one search is in memory at a time, and a step costs the same however many dead ends there are. Each keeps its actions, its features and its searches' counts. A million small ones took a second and 400 MB.
 
 ## What's proved
 These hold for any simulation, with any types of state, action, feature and goal.
@@ -154,6 +154,7 @@ When you release a program that uses the package:
 - That a plan is found whenever there is one, if each state has a feature of its own and no limit gets in the way.
 - That planning ends when a feature has no end of values, and that a state with a vast number of combinations costs only about the limit's worth.
 - That telling whether to widen doesn't take far longer than widening would. test/scale.stet tries half a million states that are hard to tell.
+- That facts which are true in every state don't cost memory again for each kept state or dead end. test/memory.stet measures that.
 - That a million dead ends don't slow the steps down. test/traps.stet runs that many, and prints the time.
 - That no reason's text calls a goal impossible.
 - That a program which adds the package can be released. The scripts in test/ release programs made of numbers, texts, lists, pairs, optionals, sets, maps, records and variants, with no claims and with claims that rely on all of the package's. slow/release_shapes.sh tries about 50 types in each place.

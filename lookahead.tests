@@ -1,7 +1,11 @@
 import random
 import ./model
 
-fn states(lists: List<List<Id>>) -> Set<List<Id>> { Set.of(lists) }
+fn states(lists: List<List<Id>>) -> IdSets {
+  var kept = IdSets.new()
+  for ids in lists { kept.add(ids) }
+  kept
+}
 
 test "a state that's part of a kept one would be pruned at any width" {
   var lookahead = Lookahead.new(2)
@@ -24,7 +28,7 @@ test "it doesn't look once the search has kept more states than it was told" {
 test "in a small search, it agrees with a plain set of combinations" {
   var answers = Map<Bool, Int>()
   for seed in 0..2000 {
-    var rng = random.new(u64(seed)), kept = Set<List<Id>>(), shown = Set<List<Int>>()
+    var rng = random.new(u64(seed)), kept = IdSets.new(), shown = Set<List<Int>>()
     var lookahead = Lookahead.new(12)
     for _ in 0..12 {
       features = List.filled_by(7, feature => feature).filter(_ => rng.below(3) > 0)
@@ -32,13 +36,13 @@ test "in a small search, it agrees with a plain set of combinations" {
       combinations = model.combinations(features, features.size)
 
       // A search at any width keeps a state that has a new feature, and so never asks about it.
-      if not kept.is_empty() and features.all(feature => shown.has([feature])) {
+      if kept.size() > 0 and features.all(feature => shown.has([feature])) {
         is_seen = shown.has_all(Set.of(combinations))
         expect lookahead.would_prune(kept, ids) == is_seen
         answers.increment(is_seen)
       }
 
-      kept.put(ids)
+      kept.add(ids)
       shown.extend(combinations)
     }
   }

@@ -2,8 +2,9 @@
 
 part proofs/seen
 
+import ./id_sets { IdSets }
 import ./lookahead { Lookahead }
-import ./trie { Full, Id, Trie, extends, is_rising, without }
+import ./trie { Full, Id, Trie, avoids, extends, is_rising }
 
 // The most features that a combination may have.
 pub type Width = Int where it >= 1
@@ -21,7 +22,7 @@ pub type Seen<Feature: Key + Owned + Copy> {
   pub readonly kept_feature_count: Size,  // How many are in the start or an admitted state.
 
   // The features of the start, and then of each state that was admitted.
-  kept: Set<List<Id>>,
+  kept: IdSets,
   given: ProofOnly<FeatureLists<Feature>>,  // The same, as the caller gave them.
 
   // Whether a state was pruned that a wider search might keep.
@@ -31,9 +32,9 @@ pub type Seen<Feature: Key + Owned + Copy> {
   lookahead: Lookahead?,
 }
   // The states that were admitted never outnumber the combinations.
-  claim 0 <= @kept.size - 1 <= @combinations.size()
-  claim every ids in @kept.keys() { is_rising(ids) }
-  claim are_all_ids_of(@features.keys(), @kept.keys(), @given.lists)
+  claim 0 <= @kept.all().size - 1 <= @combinations.size()
+  claim every ids in @kept.all() { is_rising(ids) }
+  claim are_all_ids_of(@features.keys(), @kept.all(), @given.lists)
 
   // That's true of any Set, but the prover doesn't know it of one whose keys have a `()` in them.
   claim has_no_repeats(@features.keys())
@@ -41,7 +42,7 @@ pub type Seen<Feature: Key + Owned + Copy> {
   // The combinations are those of the kept states, and no others.
   claim every combination: List<Id> {
     @combinations.has(combination)
-      == any ids in @kept.keys() { extends(combination, [], ids, @width) }
+      == any ids in @kept.all() { extends(combination, [], ids, @width) }
   }
 
 // Begins with the features of the state that the search starts from, or fails if they alone have
@@ -56,16 +57,17 @@ pub fn Seen.new(
   claim if succeeds { not result.could_widening_help }
   claim if succeeds { result.limit() == limit } else { are_too_many([start], width, limit) }
 
-  var features = Set<Feature>(), combinations = Trie.new(limit)
+  var features = Set<Feature>(), combinations = Trie.new(limit), kept = IdSets.new()
   ids = rising_ids(edit features, start)
   proof too_many_ids(features.keys(), [], [], combinations, ids, start, width)
   combinations.add_combinations(ids, width)
+  kept.add(ids)
   Seen {
     width,
     combinations,
     kept_feature_count: features.size,
     features,
-    kept: Set.of([ids]),
+    kept,
     given: proof_only(FeatureLists { lists: [start] }),
     lookahead,
   }
@@ -75,7 +77,7 @@ pub fn Seen.new(
 // position of the kept state that it came from. It fails if the new ones would pass the limit, and
 // then the state is neither admitted nor pruned.
 pub fn Seen.admit(edit self, features: [Feature], parent: Size = 0) -> Bool fails Full {
-  require parent < @kept.size
+  require parent < @kept.size()
   spec shown_before = (old self).shown()
   spec is_admitted = succeeds and result
   spec is_pruned = succeeds and not result
@@ -108,13 +110,15 @@ pub fn Seen.admit(edit self, features: [Feature], parent: Size = 0) -> Bool fail
 
   ids = rising_ids(edit @features, features)
   proof wider_agrees(@features.keys(), @shown(), ids, features, @width)
-  proof ids_stand_for_features(@features.keys(), @kept.keys(), @shown(), ids, features, @width)
-  proof wholes_agree(@features.keys(), @kept.keys(), @shown(), ids, features)
-  proof too_many_ids(@features.keys(), @kept.keys(), @shown(), @combinations, ids, features, @width)
+  proof ids_stand_for_features(@features.keys(), @kept.all(), @shown(), ids, features, @width)
+  proof wholes_agree(@features.keys(), @kept.all(), @shown(), ids, features)
+  proof too_many_ids(@features.keys(), @kept.all(), @shown(), @combinations, ids, features, @width)
   before = @combinations.size()
-  @combinations.add_combinations_beyond(@kept.key_at(parent), ids, @width)
+  fresh = @kept.lacks(parent, ids)
+  proof only_fresh_are_missing(@combinations, @kept.all(), parent, ids, fresh, @width)
+  @combinations.add_fresh_combinations(ids, fresh, @width)
   if @combinations.size() == before {
-    if (not @could_widening_help or @lookahead is not none) and not @is_seen_whole(ids, parent) {
+    if (not @could_widening_help or @lookahead is not none) and not @is_seen_whole(ids, fresh) {
       @could_widening_help = true
       if edit @lookahead is some(lookahead) and not lookahead.would_prune(@kept, ids) {
         @lookahead = none
@@ -124,7 +128,7 @@ pub fn Seen.admit(edit self, features: [Feature], parent: Size = 0) -> Bool fail
     return false
   }
 
-  @kept.put(ids)
+  @kept.add(ids)
   @kept_feature_count = @features.size
   @given = proof_only(FeatureLists { lists: @given.lists + [features] })
   true
@@ -132,15 +136,15 @@ pub fn Seen.admit(edit self, features: [Feature], parent: Size = 0) -> Bool fail
 
 // Whether a pruned state's features are known to be all together in one kept state, so that it
 // would be pruned at any width. Looking through all the kept states would settle more cases, but
-// can take far longer than the search does.
-fn Seen.is_seen_whole(self, ids: [Id], parent: Size) -> Bool {
-  proved require is_rising(ids) and parent < @kept.size
-  claim result
-    == (ids.size <= @width
-      or @kept.keys().has(ids)
-      or every id in ids { @kept.keys()[parent].has(id) })
+// can take far longer than the search does. `fresh` has the ids that its parent lacks.
+fn Seen.is_seen_whole(edit self, ids: [Id], fresh: [Id]) -> Bool {
+  proved require is_rising(ids)
+  claim result == (ids.size <= @width or fresh.is_empty() or @kept.all().has(ids))
+  claim @kept.all() == (old @kept).all()
 
-  ids.size <= @width or @kept.has(ids) or without(ids, @kept.key_at(parent)).is_empty()
+  if ids.size <= @width or fresh.is_empty() { return true }
+  @kept.update_index()
+  @kept.has(ids)
 }
 
 // Whether the lookahead has found that no wider search would keep a pruned state.

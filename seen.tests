@@ -40,7 +40,7 @@ test "it agrees with a plain set of combinations" (
   for (state, pick) in states {
     features = state.map(Int)
     shown = model.combinations(features, width)
-    parent = Int(pick) % seen.kept.size
+    parent = Int(pick) % seen.kept.size()
     expect seen.admit(features, parent) == shown.any(combination => not expected.has(combination))
     expected.extend(shown)
     expect seen.combination_count() == expected.size
@@ -57,7 +57,7 @@ test "a state is refused just when it doesn't fit, and then adds no combinations
   for (state, pick) in states {
     features = state.map(Int)
     needed = expected.union(Set.of(model.combinations(features, width)))
-    parent = Int(pick) % seen.kept.size
+    parent = Int(pick) % seen.kept.size()
     if needed.size > limit {
       expect seen.admit(features, parent) fails Full {}
     } else {

@@ -2,42 +2,43 @@
 
 part proofs/skip_list
 
+import ./id_sets { IdSets }
 import ./novelty { Simulation, are_alike, features_of, satisfies }
 import ./seen { are_ids_of, has_no_repeats, ids_include, one_spelling, rising_ids }
 import ./trie { Id, is_rising }
 
-// All that's remembered of a state. Its features' ids are in rising order, with no repeats.
-data Signature { ids: List<Id>, goals_met: List<Bool> }
-
 pub type SkipList<S: Simulation> {
   features: Set<S.Feature>,  // Each feature of a dead end. Its id is its position.
-  signatures: Set<Signature>,
+  signatures: IdSets,
 }
   claim has_no_repeats(@features.keys())
-  claim every signature in @signatures.keys() {
-    is_rising(signature.ids) and every id in signature.ids { id < @features.size }
+  claim @signatures.is_indexed()
+  claim every signature in @signatures.all() {
+    every id in signature { id % 2 == 1 or id / 2 < @features.size }
   }
 
-pub fn SkipList.new() -> SkipList<S> { SkipList { features: Set(), signatures: Set() } }
+pub fn SkipList.new() -> SkipList<S> { SkipList { features: Set(), signatures: IdSets.new() } }
 
 pub fn SkipList.add(edit self, simulation: S, goals: [S.Goal], state: S.State) {
   claim @has_added(old self, simulation, goals, state)
 
   ids = rising_ids(edit @features, simulation.features(state))
-  signature = Signature { ids, goals_met: goals_met(simulation, goals, state) }
+  signature = signature_of(simulation, goals, state, ids)
   proof signature_is_shared(simulation, goals, @features.keys(), signature, state)
   proof more_names_change_nothing(simulation, goals, old self, @features.keys())
-  @signatures.put(signature)
+  @signatures.add(signature)
+  @signatures.update_index()
 }
 
 // Whether a state has just the same features, and meets just the same goals, as one that was added.
 pub fn SkipList.has(self, simulation: S, goals: [S.Goal], state: S.State) -> Bool {
   claim result == @covers(simulation, goals, state)
 
-  if @signatures.is_empty() { return false }  // This spares the calls of the user's functions.
+  if @signatures.size() == 0 { return false }  // This spares the calls of the user's functions.
   ids = @known_ids(simulation.features(state)) else return false
-  signature = Signature { ids, goals_met: goals_met(simulation, goals, state) }
-  prove every other in @signatures.keys() {
+  signature = signature_of(simulation, goals, state, ids)
+  prove describes(simulation, goals, @features.keys(), signature, state)
+  prove every other in @signatures.all() {
     if describes(simulation, goals, @features.keys(), other, state) { other == signature }
   } by {
     one_signature(simulation, goals, @features.keys(), other, signature, state)
@@ -49,7 +50,7 @@ pub fn SkipList.has(self, simulation: S, goals: [S.Goal], state: S.State) -> Boo
 // Returns none if one of the features isn't in any dead end.
 fn SkipList.known_ids(self, features: [S.Feature]) -> List<Id>? {
   claim if result is some(ids) {
-    is_rising(ids) and are_ids_of(@features.keys(), ids, features)
+    are_ids_of(@features.keys(), ids, features)
   } else {
     any feature in features { not @features.keys().has(feature) }
   }
@@ -64,23 +65,42 @@ fn SkipList.known_ids(self, features: [S.Feature]) -> List<Id>? {
     ids.push(Id(try @features.position(feature)))
   }
 
-  prove are_ids_of(@features.keys(), ids, features)
-  ids.sort()
-  ids.dedup()
   ids
 }
 
-fn goals_met<S: Simulation>(simulation: S, goals: [S.Goal], state: S.State) -> List<Bool> {
-  claim result.size == goals.size
-  claim every at, goal in goals { result[at] == satisfies(simulation, state, goal) }
+// All that's remembered of a state: an even number for each of its features' ids, and an odd one
+// for the position of each goal that it meets.
+fn signature_of<S: Simulation>(
+  simulation: S,
+  goals: [S.Goal],
+  state: S.State,
+  ids: [Id],
+) -> List<Id> {
+  claim is_signature_of(simulation, goals, state, ids, result) and is_rising(result)
 
-  goals.map(goal => simulation.meets(state, goal))
+  var signature = List<Id>()
+  signature.reserve(ids.size + goals.size)
+  for done, id in ids {
+    invariant is_signature_of(simulation, goals[..0], state, ids[..done], signature)
+
+    signature.push(2 * id)
+  }
+
+  for at, goal in goals {
+    invariant is_signature_of(simulation, goals[..at], state, ids, signature)
+
+    if simulation.meets(state, goal) { signature.push(Id(2 * at + 1)) }
+  }
+
+  signature.sort()
+  signature.dedup()
+  signature
 }
 
 // The claims above are written in terms of these definitions, which are never compiled.
 
 pub spec fn SkipList.covers(self, simulation: S, goals: [S.Goal], state: S.State) -> Bool {
-  any signature in @signatures.keys() {
+  any signature in @signatures.all() {
     describes(simulation, goals, @features.keys(), signature, state)
   }
 }

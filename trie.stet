@@ -70,13 +70,12 @@ pub fn Trie.add_combinations(edit self, ids: [Id], width: Int) fails Full {
   }
 }
 
-// Does the same, given that every combination of `known` is here already. A step usually changes
-// few features, so this skips most of the work.
-pub fn Trie.add_combinations_beyond(edit self, known: [Id], ids: [Id], width: Int) fails Full {
-  proved require is_rising(known) and is_rising(ids) and width >= 1
-  proved require every combination: List<Id> {
-    if extends(combination, [], known, width) { @has(combination) }
-  }
+// Does the same, given that only combinations with one of the `fresh` ids can be missing. A step
+// usually changes few features, so this skips most of the work.
+pub fn Trie.add_fresh_combinations(edit self, ids: [Id], fresh: [Id], width: Int) fails Full {
+  proved require is_rising(ids) and width >= 1
+  proved require is_rising(fresh) and every id in fresh { ids.has(id) }
+  proved require @lacks_only([], ids, fresh, width)
 
   claim if succeeds { @has_gained(old self, [], ids, width) }
   claim if fails {
@@ -89,7 +88,6 @@ pub fn Trie.add_combinations_beyond(edit self, known: [Id], ids: [Id], width: In
     if extends(combination, [], ids, width) { (old self).has(combination) }
   }
 
-  fresh = without(ids, known)
   before = @size()
   @add_fresh(root, ids, fresh, width) catch full {
     proof no_room_is_left(old self, self, ids, width)
@@ -207,25 +205,6 @@ fn Trie.truncate(edit self, size: Size) {
   }
 
   @spelled = proof_only(@spelled[..=size])
-}
-
-// Returns the ids that aren't among the others.
-pub fn without(ids: [Id], others: [Id]) -> List<Id> {
-  proved require is_rising(ids) and is_rising(others)
-  claim is_rising(result)
-  claim every id: Id { result.has(id) == (ids.has(id) and not others.has(id)) }
-
-  var rest = List<Id>(), at: Size = 0
-  for done, id in ids {
-    invariant every i in 0..at {
-      every j in done..ids.size { others[i] < ids[j] }
-    }
-
-    while at < others.size and others[at] < id { at += 1 }
-    if at == others.size or others[at] != id { rest.push(id) }
-  }
-
-  rest
 }
 
 // The claims above are written in terms of these definitions, which are never compiled.

@@ -204,8 +204,12 @@ proof fn wholes_agree<Feature: Key>(
     one_spelling(kept[at], ids)
   }
 
-  claim if shown.any(state => includes(state, features)) {
-    every width: Width { has_seen_all(shown, features, width) }
+  claim every at, each in kept {
+    if every id in ids { each.has(id) } {
+      every width: Width { has_seen_all(shown, features, width) }
+    }
+  } by {
+    ids_include(names, each, shown[at], ids, features)
   }
 }
 
@@ -227,6 +231,29 @@ pub proof fn one_spelling(a: [Id], b: [Id]) {
   claim a == b
 
   if a.size > 0 and b.size > 0 { one_spelling(a[..a.size - 1], b[..b.size - 1]) }
+}
+
+// Each combination of the ids that the parent has too was added with the parent.
+proof fn only_fresh_are_missing(
+  trie: Trie,
+  kept: [List<Id>],
+  parent: Size,
+  ids: [Id],
+  fresh: [Id],
+  width: Width,
+) {
+  require parent < kept.size, every id in ids { fresh.has(id) or kept[parent].has(id) }
+  require every combination: List<Id> {
+    if any each in kept { extends(combination, [], each, width) } { trie.has(combination) }
+  }
+
+  claim trie.lacks_only([], ids, fresh, width)
+
+  prove every combination: List<Id> {
+    if extends(combination, [], ids, width) and avoids(combination, 0, fresh) {
+      extends(combination, [], kept[parent], width)
+    }
+  }
 }
 
 spec fn is_among(kept: [List<Id>], combination: [Id], width: Int) -> Bool {

@@ -7,16 +7,51 @@ spec fn describes<S: Simulation>(
   simulation: S,
   goals: [S.Goal],
   names: [S.Feature],
-  signature: Signature,
+  signature: [Id],
   state: S.State,
 ) -> Bool {
   opaque
 
-  is_rising(signature.ids)
-    and are_ids_of(names, signature.ids, features_of(simulation, state))
-    and signature.goals_met.size == goals.size
+  features = features_of(simulation, state)
+  is_rising(signature)
+    and (every id in signature {
+      if id % 2 == 0 {
+        id / 2 < names.size and features.has(names[id / 2])
+      } else {
+        id / 2 < goals.size and satisfies(simulation, state, goals[id / 2])
+      }
+    })
+    and (every feature in features {
+      any id in signature { id % 2 == 0 and names[id / 2] == feature }
+    })
     and every at, goal in goals {
-      signature.goals_met[at] == satisfies(simulation, state, goal)
+      if satisfies(simulation, state, goal) {
+        any id in signature { id == 2 * at + 1 }
+      }
+    }
+}
+
+spec fn is_signature_of<S: Simulation>(
+  simulation: S,
+  goals: [S.Goal],
+  state: S.State,
+  ids: [Id],
+  signature: [Id],
+) -> Bool {
+  (every id in signature {
+    if id % 2 == 0 {
+      ids.has(id / 2)
+    } else {
+      id / 2 < goals.size and satisfies(simulation, state, goals[id / 2])
+    }
+  })
+    and (every feature in ids {
+      any id in signature { id == 2 * feature }
+    })
+    and every at, goal in goals {
+      if satisfies(simulation, state, goal) {
+        any id in signature { id == 2 * at + 1 }
+      }
     }
 }
 
@@ -24,8 +59,8 @@ proof fn one_signature<S: Simulation>(
   simulation: S,
   goals: [S.Goal],
   names: [S.Feature],
-  first: Signature,
-  second: Signature,
+  first: [Id],
+  second: [Id],
   state: S.State,
 ) {
   require has_no_repeats(names)
@@ -33,19 +68,15 @@ proof fn one_signature<S: Simulation>(
   require describes(simulation, goals, names, second, state)
   claim first == second
 
-  features = features_of(simulation, state)
-  ids_include(names, first.ids, features, second.ids, features)
-  ids_include(names, second.ids, features, first.ids, features)
-
   // Two rising lists with the same ids are the same list.
-  one_spelling(first.ids, second.ids)
+  one_spelling(first, second)
 }
 
 proof fn signature_is_shared<S: Simulation>(
   simulation: S,
   goals: [S.Goal],
   names: [S.Feature],
-  signature: Signature,
+  signature: [Id],
   state: S.State,
 ) {
   require describes(simulation, goals, names, signature, state)
@@ -63,7 +94,7 @@ proof fn more_names_change_nothing<S: Simulation>(
 ) {
   require list.features.keys().is_prefix_of(names)
   claim every state: S.State {
-    every signature in list.signatures.keys() {
+    every signature in list.signatures.all() {
       describes(simulation, goals, names, signature, state)
         == describes(simulation, goals, list.features.keys(), signature, state)
     }

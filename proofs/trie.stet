@@ -24,12 +24,12 @@ spec fn Trie.fell_short(self, first: Trie, start: [Id], ids: [Id], room: Int) ->
     and any missing: List<Id> { extends(missing, start, ids, room) and not @has(missing) }
 }
 
-spec fn avoids(combination: [Id], from: Size, fresh: [Id]) -> Bool {
+pub spec fn avoids(combination: [Id], from: Size, fresh: [Id]) -> Bool {
   every at in from..combination.size { not fresh.has(combination[at]) }
 }
 
 // Whether each extension of `start` that's missing has a fresh id.
-spec fn Trie.lacks_only(self, start: [Id], ids: [Id], fresh: [Id], room: Int) -> Bool {
+pub spec fn Trie.lacks_only(self, start: [Id], ids: [Id], fresh: [Id], room: Int) -> Bool {
   every combination: List<Id> {
     if extends(combination, start, ids, room) and avoids(combination, start.size, fresh) {
       @has(combination)

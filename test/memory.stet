@@ -6,13 +6,13 @@ import unix
 
 const fixed_facts = 1600
 
-type Fact = tile(Int) | turn(Int) | fixed(Int) | passing(Int)
+pub type Fact = tile(Int) | turn(Int) | fixed(Int) | passing(Int)
 
 // Tiles 0 to 6, with no way back from tile 0. The turn is a feature, so width 1 never gets stuck.
-data Corridor {}
-data Walker { tile: Int = 3, turn: Int = 0 }
+pub data Corridor {}
+pub data Walker { tile: Int = 3, turn: Int = 0 }
 
-Corridor is Simulation {
+pub Corridor is Simulation {
   fn actions(self, hero: Walker) -> List<Int> {
     if hero.tile == 0 { [] } else { [1, -1] }
   }
@@ -69,10 +69,10 @@ Forks is Simulation {
 }
 
 // The peak is that of the whole process, so it takes in the problems before this one.
-fn check_memory(name: Str) {
+pub fn check_memory(name: Str, megabytes: Int = 100) {
   :ok(_, _, peak) = Process.resource_usage() else panic("can't read the peak memory")
   Console.print("{name}: {peak / 1_000_000} MB")
-  if peak > 100_000_000 { panic("expected under 100 MB") }
+  if peak > megabytes * 1_000_000 { panic("expected under {megabytes} MB") }
 }
 
 fn walk_the_corridor() {

@@ -1,0 +1,237 @@
+// A list of sets of ids, such as the features of a search's kept states.
+//
+// An id isn't stored with a set if all the earlier sets have it too, so facts that are true in
+// every state take the same room however many states there are.
+
+part proofs/id_sets
+
+import ./seen { one_spelling }
+import ./trie { Id, is_rising }
+
+// What two sets have to share, if they're the same.
+data Summary { hash: u32, size: u32 }
+
+// `end` is where the set's ids end in `others`.
+data Entry { summary: Summary, end: Size }
+
+// The streak of an id that every set has, so far.
+const unbroken = Int.max_value()
+
+pub type IdSets {
+  pub readonly common: List<Id> = [],  // The ids that every set has, in rising order.
+  streaks: List<Int> = [],  // For each id, how many sets in a row have it, from the first on.
+  others: List<Id> = [],  // The ids that no streak accounts for, a set at a time.
+  entries: List<Entry> = [],
+
+  // For each set that has been indexed, its summary and how many sets before it have the same.
+  index: Set<(Summary, u32)> = Set(),
+
+  spelled: ProofOnly<List<List<Id>>>,  // Each set in full.
+}
+  claim @entries.size == @spelled.size and are_laid_out(@entries, @others.size)
+  claim every at, ids in @spelled {
+    is_stored(ids, at, @streaks, others_at(@entries, @others, at))
+  }
+
+  claim every at, ids in @spelled {
+    @entries[at].summary.size == ids.size and @entries[at].summary == summary_of(ids)
+  }
+  claim are_common(@common, @streaks, @entries.size)
+  claim is_index_of(@index.keys(), @entries)
+
+pub fn IdSets.new() -> IdSets {
+  claim result.all().size == 0 and result.is_indexed()
+
+  IdSets { spelled: proof_only([]) }
+}
+
+pub fn IdSets.size(self) -> Size {
+  claim result == @all().size
+
+  @entries.size
+}
+
+pub fn IdSets.add(edit self, ids: [Id]) {
+  proved require is_rising(ids)
+  claim @all() == (old self).all() + [ids]
+
+  at = @entries.size
+  if at == 0 {
+    @common = ids
+    @streaks = new_streaks(ids)
+  } else {
+    end_streaks(edit @common, edit @streaks, ids, at)
+  }
+
+  for done, id in ids {
+    invariant (old @others).is_prefix_of(@others)
+    invariant are_others_of(ids[..done], at, @streaks, @others[(old @others).size..])
+
+    if streak(@streaks, id) <= at { @others.push(id) }
+  }
+
+  @entries.push(Entry { summary: summary_of(ids), end: @others.size })
+  @spelled = proof_only(@spelled + [ids])
+  prove every earlier in 0..at {
+    others_at(@entries, @others, earlier) == others_at(old @entries, old @others, earlier)
+  }
+
+  prove is_stored(ids, at, @streaks, others_at(@entries, @others, at))
+}
+
+fn new_streaks(ids: [Id]) -> List<Int> {
+  proved require is_rising(ids)
+  claim every id: Id {
+    streak_in(result, id) == if ids.has(id) { unbroken } else { 0 }
+  }
+
+  last = ids.last() else return []
+  var streaks = List.filled(Int(last) + 1, 0)
+  for done, id in ids {
+    invariant every each: Id {
+      streak_in(streaks, each) == if ids[..done].has(each) { unbroken } else { 0 }
+    }
+
+    streaks[id] = unbroken
+  }
+
+  streaks
+}
+
+// Ends the streak of each common id that the set at this position lacks.
+fn end_streaks(edit common: List<Id>, edit streaks: List<Int>, ids: [Id], at: Size) {
+  proved require is_rising(common) and is_rising(ids)
+  claim is_rising(common)
+  claim every id: Id { common.has(id) == ((old common).has(id) and ids.has(id)) }
+  claim every id: Id {
+    streak_in(streaks, id)
+      == if (old common).has(id) and not ids.has(id) { at } else { streak_in(old streaks, id) }
+  }
+
+  lost = without(common, ids, _ => false)
+  if lost.is_empty() { return }
+  for done, id in lost {
+    invariant every each: Id {
+      streak_in(streaks, each)
+        == if lost[..done].has(each) { at } else { streak_in(old streaks, each) }
+    }
+
+    streaks[id] = at
+  }
+
+  common = without(common, lost, _ => false)
+}
+
+// Gets ready for `has`. This isn't part of `add`, since many searches never ask.
+pub fn IdSets.update_index(edit self) {
+  claim @is_indexed() and @all() == (old self).all()
+
+  for at in @index.size..@entries.size {
+    invariant @index.size == at and is_index_of(@index.keys(), @entries)
+
+    summary = @entries[at].summary
+    var earlier: u32 = 0
+    spec before = @index.keys()
+    while not @index.put((summary, earlier)) {
+      invariant @index.keys() == before and every count: u32 {
+        if count < earlier { before.has((summary, count)) }
+      }
+
+      earlier += 1
+    }
+  }
+}
+
+// Whether one of the sets has just these ids.
+pub fn IdSets.has(self, ids: [Id]) -> Bool {
+  proved require is_rising(ids) and @is_indexed()
+  claim result == @all().has(ids)
+
+  summary = summary_of(ids)
+  var earlier: u32 = 0
+  while @index.position((summary, earlier)) is some(at) {
+    invariant every before, key in @index.keys() {
+      if key.0 == summary and key.1 < earlier { @spelled[before] != ids }
+    }
+
+    proof same_size_same_ids(ids, @spelled[at])
+    if @lacks(at, ids).is_empty() { return true }
+    earlier += 1
+  }
+
+  // A set with these ids would have been indexed under their summary, with no gap before it.
+  prove every at, key in @index.keys() { @spelled[at] != ids } by {
+    if @spelled[at] == ids { prove key.0 == summary and key.1 < earlier }
+  }
+
+  false
+}
+
+// Returns those of the ids that the set at this position doesn't have.
+pub fn IdSets.lacks(self, at: Size, ids: [Id]) -> List<Id> {
+  proved require at < @all().size and is_rising(ids)
+  claim is_rising(result)
+  claim every id: Id { result.has(id) == (ids.has(id) and not @all()[at].has(id)) }
+  claim result.is_empty() == every id in ids { @all()[at].has(id) }
+
+  lacked = without(ids, @others_of(at), id => at < @streak(id))
+  prove if lacked.first() is some(id) { lacked.has(id) and ids.has(id) and not @all()[at].has(id) }
+  lacked
+}
+
+pub fn IdSets.holds(self, at: Size, id: Id) -> Bool {
+  require at < @size()
+  claim result == @all()[at].has(id)
+
+  others = @others_of(at)
+  at < @streak(id) or others.get(others.partition_point(each => each < id)) == id
+}
+
+pub fn IdSets.streak(self, id: Id) -> Int { streak(@streaks, id) }
+
+fn streak(streaks: [Int], id: Id) -> Int { streaks.get(id) else 0 }
+
+pub fn IdSets.others_of(self, at: Size) -> [Id] {
+  @others[(if at == 0 { 0 } else { @entries[at - 1].end })..@entries[at].end]
+}
+
+fn summary_of(ids: [Id]) -> Summary {
+  claim result.size == ids.size
+
+  var hash: u32 = 0
+  for id in ids {
+    spread = id *% 0x9e37_79b1
+    mixed = (spread ^ (spread >> 15)) *% 0x85eb_ca6b
+    hash = hash +% (mixed ^ (mixed >> 13))
+  }
+
+  Summary { hash, size: u32(ids.size) }
+}
+
+// Returns the ids that aren't among the others, and aren't ignored.
+fn without(ids: [Id], others: [Id], is_ignored: pure fn(Id) -> Bool) -> List<Id> {
+  proved require is_rising(ids) and is_rising(others)
+  claim is_rising(result)
+  claim every id: Id {
+    result.has(id) == (ids.has(id) and not others.has(id) and not is_ignored(id))
+  }
+
+  var rest = List<Id>(), at: Size = 0
+  for done, id in ids {
+    invariant at <= others.size and every i in 0..at {
+      every j in done..ids.size { others[i] < ids[j] }
+    }
+
+    if is_ignored(id) { continue }
+    while at < others.size and others[at] < id { at += 1 }
+    if at == others.size or others[at] != id { rest.push(id) }
+  }
+
+  rest
+}
+
+// The claims above are written in terms of these definitions, which are never compiled.
+
+pub spec fn IdSets.all(self) -> [List<Id>] { @spelled }
+
+pub spec fn IdSets.is_indexed(self) -> Bool { @index.size == @entries.size }
