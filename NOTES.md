@@ -1,7 +1,7 @@
 # Notes
 
 ## Open questions about the spec
-None.
+- **How long may finding out whether to widen take?** The ticket "Five faults" accepts a slowdown of about 15% for it, but only lets the planner give up where it would take "far longer than the search itself". On a problem that's hard to tell, both can't hold. I put the right reason first, and took "far longer" to be about three times as long. So such a search can be slowed by that much, and ordinary ones by up to about 25%.
 
 ## Rules that must always hold
 1. Replaying a plan that was found reaches all of my goals, and they all hold together at its end. A plan only uses actions that I offered, and each milestone's goal holds after its actions.
@@ -29,7 +29,7 @@ None.
 - A search doesn't widen if each state that it pruned has no more features than the width, or just the features of a kept state, or only some of those of the state before it. So a search that kept every reachable state is the last.
 - A search *gained nothing* if the planner had just widened to it, both searches got stuck, and it kept no more states than the one before. The first search for a goal has none before it, and neither has one that's run again after a backtrack.
 - A search that gained nothing has no reason to widen, unless a wider one, of any width, would keep a state that it pruned (rule 4). That's so at `max_width` too.
-- Telling whether a wider search would keep a state takes no steps, and at most 1,000 comparisons with kept states, plus 8 for each state that's kept or looked up. If that doesn't settle it, the search still widens, since going on could take far longer than the wider search.
+- Finding that out takes no steps. Only where it would take far longer than the search itself does the planner widen, or give `:width_limit`, without being sure. README.md gives that limit.
 - A search is full when a state that it would keep would take it past `max_combinations`. Reaching the limit exactly is fine. The search ends there. That step counts, and the state's features join the plan's set of features. The state is neither kept nor pruned, and adds nothing to the search's counts of features and combinations.
 - If a search's start alone has more combinations than the limit, that search isn't run or listed, and the planner gives up. This is decided before looking at the steps left.
 - The reason for giving up on a goal is `:step_limit` if a search ran out of steps. Otherwise it's `:combination_limit` if any search for that goal was full or couldn't be run. Otherwise it's `:nothing_new` if the last search had no reason to widen, and `:width_limit` if it had.

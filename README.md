@@ -87,7 +87,13 @@ After a search that's stuck or full, the planner starts again one wider, unless:
 
 In the last two cases the reason is `:nothing_new`, even at `max_width`, unless a search for that goal was full.
 
-Counts alone can mislead, since two widths can keep the same states and a third find the plan. So a search that gained nothing still widens, or gives `:width_limit` at `max_width`, if a search of any width would keep a state that it pruned. The planner tells that from the features, with no calls of `step`, and also widens if that would take more than a few comparisons for each state. That work is wasted if the search goes on to gain something or runs out of steps. In a cave with half a million states and a very cheap step, stopping early made planning 35% faster. Running out of steps just before that made it about 15% slower, and either way the look took about 40 MB.
+Counts alone can mislead, since two widths can keep the same states and a third find the plan. So a search that gained nothing still widens, or gives `:width_limit` at `max_width`, if a search of any width would keep a state that it pruned. The planner finds that out from the features, with no calls of `step`.
+
+**There's one limit on finding out.** The planner gives it 10 comparisons for each step that the search took and each feature or combination that it looked up, and 10,000 more. A comparison asks whether one kept state has one feature, so with a very cheap step, that's about three times as long as the search itself. If it's not enough, the planner widens, or gives `:width_limit`, without being sure. It never gives `:nothing_new` without being sure.
+
+Most searches come nowhere near that limit. In a cave with half a million states and a very cheap step, finding out took no time that could be measured. When the cave had no fixed facts, it made planning about 25% slower, and took 45 MB. Reaching the limit made it three times as slow. That took 200,000 rooms whose pruned states each matched just one room, far back, by ten common features.
+
+The work is wasted if a search goes on to gain something or runs out of steps, so only about 15% more time is spent on it while the search runs, and the other pruned states wait for its end. But if they come to outnumber the states that the search before it kept, they're looked into at once, within the limit for the search so far.
 
 ## Backing out of dead ends
 By default a goal is never given back, so one careless goal can sink the plan, as when the hero takes the exit before the gem. `max_backtracks` lets the planner undo that, and tells you where it was trapped:
@@ -153,7 +159,7 @@ When you release a program that uses the package:
 - That more backtracks never give fewer milestones, and leave a plan that was found as it is, counts and all.
 - That a plan is found whenever there is one, if each state has a feature of its own and no limit gets in the way.
 - That planning ends when a feature has no end of values, and that a state with a vast number of combinations costs only about the limit's worth.
-- That telling whether to widen doesn't take far longer than widening would. test/scale.stet tries half a million states that are hard to tell.
+- That a search which gained nothing is the last whenever no wider one would keep more, within the limit on finding out, and that the limit is kept. test/caves.stet tries 100 random caves, and test/scale.stet half a million states that are hard to tell.
 - That facts which are true in every state don't cost memory again for each kept state or dead end. test/memory.stet measures that.
 - That a million dead ends don't slow the steps down. test/traps.stet runs that many, and prints the time.
 - That no reason's text calls a goal impossible.

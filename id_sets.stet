@@ -18,9 +18,9 @@ data Entry { summary: Summary, end: Size }
 const unbroken = Int.max_value()
 
 pub type IdSets {
-  pub readonly common: List<Id> = [],  // The ids that every set has, in rising order.
+  common: List<Id> = [],    // The ids that every set has, in rising order.
   streaks: List<Int> = [],  // For each id, how many sets in a row have it, from the first on.
-  others: List<Id> = [],  // The ids that no streak accounts for, a set at a time.
+  others: List<Id> = [],    // The ids that no streak accounts for, a set at a time.
   entries: List<Entry> = [],
 
   // For each set that has been indexed, its summary and how many sets before it have the same.
@@ -177,6 +177,17 @@ pub fn IdSets.lacks(self, at: Size, ids: [Id]) -> List<Id> {
   lacked = without(ids, @others_of(at), id => at < @streak(id))
   prove if lacked.first() is some(id) { lacked.has(id) and ids.has(id) and not @all()[at].has(id) }
   lacked
+}
+
+// Returns those of the ids that aren't in every set.
+pub fn IdSets.uncommon(self, ids: [Id]) -> List<Id> {
+  proved require is_rising(ids)
+  claim is_rising(result) and every id in result { ids.has(id) }
+  claim every set in @all() {
+    every id in ids { result.has(id) or set.has(id) }
+  }
+
+  without(ids, [], id => @streak(id) == unbroken)
 }
 
 pub fn IdSets.holds(self, at: Size, id: Id) -> Bool {

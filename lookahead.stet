@@ -1,69 +1,142 @@
-// Tells whether wider searches would prune a state too, without running them.
+// Tells whether wider searches would prune a state too, without running them. They would just if
+// one state that was kept before it has all of its features.
+//
+// Finding that state can take far longer than the search, so the work is limited by the search's
+// own. That's counted in *lookups* of a feature or a combination, and this in *comparisons*, each
+// of which asks whether one kept state has one feature.
 
 import ./id_sets { IdSets }
 import ./seen { includes }
 import ./trie { Id }
 
-// Comparing each pruned state with all the kept ones can take far longer than a wider search. These
-// keep the work in proportion to the search's own, and leave a small search enough to be exact.
-const spare_comparisons = 1000
-const comparisons_per_state = 8
+const spare_comparisons = 10_000  // These let a small search be sure.
+
+// A search that goes on to gain something, or to run out of steps, has no use for the answers. So
+// while it runs, they get a small share of its time, and the rest wait for its end.
+const lookups_per_early_comparison = 4
+const max_comparisons_per_lookup = 10
+
+// A pruned state's ids, and how many states had been kept by then, counting the start.
+data Question { ids: List<Id>, kept: Size } where kept > 0
 
 pub type Lookahead {
-  most_kept: Size,  // The answers aren't needed once the search has kept more states than this.
+  pub readonly most_kept: Size,  // The answers aren't needed if the search keeps more states.
+  waiting: Deque<Question> = Deque(),
 
   // For each id, the positions of the first `indexed` kept states that have it after its streak.
+  // The one that was kept or found last is at the end, since it's the likeliest to be wanted next.
   holders: List<List<u32>> = [],
   indexed: Size = 0,
-  comparisons_left: Int = spare_comparisons,
+  comparisons: Int = 0,
 }
 
 pub fn Lookahead.new(most_kept: Size) -> Lookahead { Lookahead { most_kept } }
 
-// Whether a state that was pruned is sure to be pruned at every width, because one kept state has
-// all of its features. `kept` has the rising ids of the search's start and of each state that it
-// has kept so far.
-pub fn Lookahead.would_prune(edit self, kept: IdSets, ids: [Id]) -> Bool {
-  claim if result {
-    any state in kept.all() { includes(state, ids) }
+// Asks about a state that has just been pruned. `kept` has the ids of the search's start and of
+// each state that it has kept so far. Returns false if there's no point in going on, because a
+// wider search would keep a pruned state, or because finding out has taken too long.
+pub fn Lookahead.ask(edit self, kept: IdSets, take ids: List<Id>, lookups: Int) -> Bool {
+  claim if result and @is_hopeful(kept.all()) {
+    (old self).is_hopeful(kept.all()) and any state in kept.all() { includes(state, old ids) }
   }
 
-  if kept.size() - 1 > @most_kept { return false }
-  @catch_up(kept)
-  @comparisons_left += comparisons_per_state
-  @find_holder(kept, ids) is not none
+  claim if (old self).asks_about(kept.size()) { @asks_about(kept.size()) }
+
+  @waiting.push_back(Question { ids, kept: kept.size() })
+
+  // The questions mustn't take much more memory than the kept states do.
+  if @waiting.size > @most_kept { return @finish(kept, lookups) }
+  @answer(kept, lookups / lookups_per_early_comparison)
+}
+
+// Whether every state that was asked about is sure to be pruned at any width.
+pub fn Lookahead.finish(edit self, kept: IdSets, lookups: Int) -> Bool {
+  claim if result { (old self).is_hopeful(kept.all()) }
+  claim if (old self).asks_about(kept.size()) { @asks_about(kept.size()) }
+
+  @answer(kept, lookups * max_comparisons_per_lookup) and @waiting.is_empty()
+}
+
+// Answers questions until the comparisons run out. Returns false at the first state that a wider
+// search would keep.
+fn Lookahead.answer(edit self, kept: IdSets, allowed: Int) -> Bool {
+  claim if result and @is_hopeful(kept.all()) { (old self).is_hopeful(kept.all()) }
+  claim if (old self).asks_about(kept.size()) { @asks_about(kept.size()) }
+
+  while @comparisons < spare_comparisons + allowed {
+    invariant if @is_hopeful(kept.all()) { (old self).is_hopeful(kept.all()) }
+    invariant if (old self).asks_about(kept.size()) { @asks_about(kept.size()) }
+
+    question = @waiting.pop_front() else break
+    if not @finds_holder(kept, question) { return false }
+  }
+
+  true
+}
+
+// Whether one of the states that had been kept has all of the question's ids.
+fn Lookahead.finds_holder(edit self, kept: IdSets, question: Question) -> Bool {
+  claim if result { question.has_holder(kept.all()) }
+  claim identical(@waiting, old @waiting)
+
+  @catch_up(kept, question.kept)
+
+  if question.is_held_by(kept, 0, edit @comparisons) { return true }
+
+  // The start lacks an id, so that has no streak, and all of its holders are listed.
+  rarest = question.ids.min_by(id => (kept.streak(id), @holders.get(id)?.size else 0))
+    else panic("the start lacks one")
+  edit candidates = @holders[rarest]
+  for place in reverse 0..candidates.size {
+    if question.is_held_by(kept, candidates[place], edit @comparisons) {
+      candidates.push(candidates.remove(place))
+      return true
+    }
+  }
+
+  false
+}
+
+fn Question.is_held_by(self, kept: IdSets, at: Size, edit comparisons: Int) -> Bool {
+  require at < @kept and at < kept.size()
+  claim if result { @has_holder(kept.all()) }
+
+  // The higher ids are the newer features, which fewer states have.
+  lacked = @ids.find_last_where(id => not kept.holds(at, id))
+  comparisons += @ids.size - (lacked else 0)
+  lacked is none
 }
 
 // Indexing is left until now, since many searches never ask.
-fn Lookahead.catch_up(edit self, kept: IdSets) {
-  for at in @indexed..kept.size() {
+fn Lookahead.catch_up(edit self, kept: IdSets, count: Size) {
+  for at in @indexed..count {
     for id in kept.others_of(at) {
       @holders.grow_to(Int(id) + 1, [])
       @holders[id].push(u32(at))
     }
-
-    @comparisons_left += comparisons_per_state
   }
 
-  @indexed = kept.size()
+  @indexed = count
 }
 
-// Returns the position of a kept state that has all the ids, or none if there's no such state or
-// the comparisons run out.
-fn Lookahead.find_holder(edit self, kept: IdSets, ids: [Id]) -> Size? {
-  require kept.size() > 0
-  claim if result is some(at) { at < kept.size() and includes(kept.all()[at], ids) }
+// The claims above are written in terms of these definitions, which are never compiled.
 
-  // Only the ids that the start lacks have all of their holders listed.
-  later = ids.filter(id => not kept.holds(0, id))
-  rarest = later.min_by(id => @holders[id].size) else return 0
+spec fn Question.has_holder(self, kept: [List<Id>]) -> Bool {
+  any at, state in kept { at < @kept and includes(state, @ids) }
+}
 
-  // The latest come first, since in a breadth-first search they're the nearest.
-  for at in reverse @holders[rarest] {
-    if @comparisons_left == 0 { return none }
-    @comparisons_left -= 1
-    if ids.all(id => kept.holds(at, id)) { return at }
-  }
+// Whether each question that's waiting will be answered with a kept state, given enough
+// comparisons.
+pub spec fn Lookahead.is_hopeful(self, kept: [List<Id>]) -> Bool {
+  every question in @waiting { question.has_holder(kept) }
+}
 
-  none
+// Whether the questions are only about the first `count` kept states.
+pub spec fn Lookahead.asks_about(self, count: Int) -> Bool {
+  every question in @waiting { question.kept <= count }
+}
+
+pub proof fn later_states_answer_nothing(lookahead: Lookahead, kept: [List<Id>], ids: [Id]) {
+  require lookahead.asks_about(kept.size)
+  claim if lookahead.is_hopeful(kept + [ids]) { lookahead.is_hopeful(kept) }
 }

@@ -7,6 +7,10 @@ fn states(lists: List<List<Id>>) -> IdSets {
   kept
 }
 
+fn Lookahead.would_prune(edit self, kept: IdSets, ids: [Id]) -> Bool {
+  @ask(kept, ids, 0) and @finish(kept, 0)
+}
+
 test "a state that's part of a kept one would be pruned at any width" {
   var lookahead = Lookahead.new(2)
   expect lookahead.would_prune(states([[0, 1, 2, 3, 4], [5], [0, 5]]), [0, 1, 2, 3])
@@ -17,12 +21,6 @@ test "a state whose triples have all been seen, but in different states, would b
   expect not lookahead.would_prune(states([[0, 1, 2], [0, 1, 3], [0, 2, 3], [1, 2, 3]]), [
     0, 1, 2, 3,
   ])
-}
-
-test "it doesn't look once the search has kept more states than it was told" {
-  var lookahead = Lookahead.new(1)
-  expect lookahead.would_prune(states([[0, 1], [2]]), [0])
-  expect not lookahead.would_prune(states([[0, 1], [2], [3]]), [0])
 }
 
 test "in a small search, it agrees with a plain set of combinations" {
@@ -56,4 +54,37 @@ test "it doesn't try each combination of a state that has many" {
   kept = states(List.filled_by(40, pair => ids.filter(id => Int(id) / 2 != pair)))
   var lookahead = Lookahead.new(39)
   expect not lookahead.would_prune(kept, ids)
+}
+
+// With no lookups to go by, it has no comparisons left.
+fn spent(most_kept: Size) -> Lookahead { Lookahead { most_kept, comparisons: spare_comparisons } }
+
+test "a question waits until the search has done enough work" {
+  kept = states([[0], [1, 2, 3]])
+  var lookahead = spent(5)
+  expect lookahead.ask(kept, [1, 2], 0) and not lookahead.finish(kept, 0)
+  expect lookahead.finish(kept, 1)
+}
+
+test "a question that waits isn't answered with a state that was kept later" {
+  var kept = states([[0, 1], [1, 2], [0, 2]]), lookahead = spent(5)
+  expect lookahead.ask(kept, [0, 1, 2], 0)
+  kept.add([0, 1, 2, 3])
+  expect not lookahead.finish(kept, 1000)
+}
+
+test "once more questions wait than the search may keep states, they're answered or given up" {
+  kept = states([[0], [1, 2, 3]])
+  lookups = each(0, 1)
+  var lookahead = spent(1)
+  expect lookahead.ask(kept, [1, 2], lookups) and lookahead.waiting.size == 1
+  expect lookahead.ask(kept, [2, 3], lookups) == (lookups == 1)
+}
+
+test "a state that's wanted again is found at once, however long ago it was kept" {
+  kept = states([[0], [1, 2]] + List.filled_by(200, at => [1 + Id(at % 2), 3 + Id(at)]))
+  var lookahead = Lookahead.new(201)
+  expect lookahead.would_prune(kept, [1, 2])
+  before = lookahead.comparisons
+  expect lookahead.would_prune(kept, [1, 2]) and lookahead.comparisons - before <= 3
 }

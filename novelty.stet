@@ -9,7 +9,6 @@ import ./backtrack {
   Backtracker, advancing_is_sound, backtracker_facts, giving_back_is_sound,
   nothing_is_skipped_beyond,
 }
-import ./lookahead { Lookahead }
 import ./path { Path, target_is_progress }
 import ./search { Route, Search, skips_nothing }
 import ./seen
@@ -383,9 +382,8 @@ fn route_to_goal<S: Simulation>(
 
     decreases options.max_width - widening.width
 
-    lookahead = kept_before.map(kept => Lookahead.new(kept))
     var search = Search<S>.new(
-      simulation, start, widening.width, options.max_combinations, lookahead,
+      simulation, start, widening.width, options.max_combinations, kept_before,
     ) catch _ {
       fail Reason.combination_limit
     }
@@ -413,8 +411,7 @@ fn route_to_goal<S: Simulation>(
 
     // The counts aren't enough, since two widths can keep the same states and a third find a plan.
     has_gained_nothing = ending is :stuck and kept_before is some(kept) and counts.kept <= kept
-    is_futile = has_gained_nothing and search.seen.is_settled()
-    should_widen = search.seen.could_widening_help and not is_futile
+    should_widen = search.seen.could_widening_help and not (has_gained_nothing and search.settle())
     if not should_widen or widening.width >= options.max_width {
       // The other reasons would say that each of these searches got stuck.
       if widening.was_any_full { fail Reason.combination_limit }

@@ -2,7 +2,6 @@
 
 part proofs/search
 
-import ./lookahead { Lookahead }
 import ./novelty {
   SearchCounts, Simulation, after_trying, are_offered, explored, features_of, is_novel, leads_to,
   offered, offers, outgrows, shows, stepped,
@@ -35,13 +34,14 @@ pub type Search<S: Simulation> {
   claim every at, arrival in @arrivals { arrival.parent <= at }
   claim if @seen.could_widening_help { @pruned > 0 }
 
-// Fails if the start alone has too many combinations.
+// Fails if the start alone has too many combinations. It can only be settled if it keeps no more
+// states than `most_kept`.
 pub fn Search.new(
   simulation: S,
   start: S.State,
   width: Width,
   max_combinations: Size? = none,
-  take lookahead: Lookahead? = none,
+  most_kept: Size? = none,
 ) -> Search<S> fails Full {
   claim if succeeds {
     result.is_of(simulation) and identical(result.states, [start])
@@ -54,7 +54,7 @@ pub fn Search.new(
     outgrows(simulation, start, width, max_combinations)
   }
 
-  seen = Seen.new(width, simulation.features(start), max_combinations, lookahead)
+  seen = Seen.new(width, simulation.features(start), max_combinations, most_kept)
   Search { states: [start], arrivals: [], seen }
 }
 
@@ -192,6 +192,13 @@ pub fn Search.run(
   }
 
   :stuck
+}
+
+// Whether it's sure that no wider search would keep a state that this one pruned.
+pub fn Search.settle(edit self) -> Bool {
+  claim if result { (old @seen).is_settled() }
+
+  @seen.settle(@steps)
 }
 
 pub fn Search.counts(self) -> SearchCounts {

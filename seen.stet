@@ -3,7 +3,7 @@
 part proofs/seen
 
 import ./id_sets { IdSets }
-import ./lookahead { Lookahead }
+import ./lookahead { Lookahead, later_states_answer_nothing }
 import ./trie { Full, Id, Trie, avoids, extends, is_rising }
 
 // The most features that a combination may have.
@@ -30,11 +30,13 @@ pub type Seen<Feature: Key + Owned + Copy> {
 
   // This takes a closer look at each such state, and is dropped at the first that it isn't sure of.
   lookahead: Lookahead?,
+  feature_lookups: Int = 0,
 }
   // The states that were admitted never outnumber the combinations.
   claim 0 <= @kept.all().size - 1 <= @combinations.size()
   claim every ids in @kept.all() { is_rising(ids) }
   claim are_all_ids_of(@features.keys(), @kept.all(), @given.lists)
+  claim if @lookahead is some(lookahead) { lookahead.asks_about(@kept.all().size) }
 
   // That's true of any Set, but the prover doesn't know it of one whose keys have a `()` in them.
   claim has_no_repeats(@features.keys())
@@ -46,12 +48,12 @@ pub type Seen<Feature: Key + Owned + Copy> {
   }
 
 // Begins with the features of the state that the search starts from, or fails if they alone have
-// more combinations than the limit.
+// more combinations than the limit. It only looks ahead while it has kept no more than `most_kept`.
 pub fn Seen.new(
   width: Width,
   start: [Feature],
   limit: Size? = none,
-  take lookahead: Lookahead? = none,
+  most_kept: Size? = none,
 ) -> Seen<Feature> fails Full {
   claim if succeeds { result.width == width and identical(result.shown(), [start]) }
   claim if succeeds { not result.could_widening_help }
@@ -69,7 +71,7 @@ pub fn Seen.new(
     features,
     kept,
     given: proof_only(FeatureLists { lists: [start] }),
-    lookahead,
+    lookahead: most_kept.map(count => Lookahead.new(count)),
   }
 }
 
@@ -109,6 +111,7 @@ pub fn Seen.admit(edit self, features: [Feature], parent: Size = 0) -> Bool fail
   }
 
   ids = rising_ids(edit @features, features)
+  @feature_lookups += features.size
   proof wider_agrees(@features.keys(), @shown(), ids, features, @width)
   proof ids_stand_for_features(@features.keys(), @kept.all(), @shown(), ids, features, @width)
   proof wholes_agree(@features.keys(), @kept.all(), @shown(), ids, features)
@@ -118,14 +121,14 @@ pub fn Seen.admit(edit self, features: [Feature], parent: Size = 0) -> Bool fail
   proof only_fresh_are_missing(@combinations, @kept.all(), parent, ids, fresh, @width)
   @combinations.add_fresh_combinations(ids, fresh, @width)
   if @combinations.size() == before {
-    if (not @could_widening_help or @lookahead is not none) and not @is_seen_whole(ids, fresh) {
-      @could_widening_help = true
-      if edit @lookahead is some(lookahead) and not lookahead.would_prune(@kept, ids) {
-        @lookahead = none
-      }
-    }
-
+    if not @could_widening_help { @could_widening_help = not @is_seen_whole(ids, fresh) }
+    if @could_widening_help and @lookahead is not none { @look_ahead(ids, fresh) }
     return false
+  }
+
+  if @lookahead is some(lookahead) and @kept.size() > lookahead.most_kept { @lookahead = none }
+  proof if @lookahead is some(lookahead) {
+    later_states_answer_nothing(lookahead, @kept.all(), ids)
   }
 
   @kept.add(ids)
@@ -147,8 +150,39 @@ fn Seen.is_seen_whole(edit self, ids: [Id], fresh: [Id]) -> Bool {
   @kept.has(ids)
 }
 
-// Whether the lookahead has found that no wider search would keep a pruned state.
-pub fn Seen.is_settled(self) -> Bool { @lookahead is not none }
+// Has the lookahead ask about a state that has just been pruned, unless the answer is plain.
+fn Seen.look_ahead(edit self, ids: [Id], fresh: [Id]) {
+  proved require is_rising(ids)
+  claim if @is_settled() {
+    (old self).is_settled()
+      and (fresh.is_empty()
+        or not has_seen_all_ids(@kept.all(), ids, @width)
+        or any state in @kept.all() { includes(state, ids) })
+  }
+
+  claim @kept.all() == (old @kept).all()
+
+  // If these are one combination, a kept state has them, and it has the common ones too.
+  uncommon = @kept.uncommon(ids)
+  prove if uncommon.size <= @width { extends(uncommon, [], ids, @width) }
+  if uncommon.size <= @width or @is_seen_whole(ids, fresh) { return }
+  lookups = @lookups()
+  if edit @lookahead is some(lookahead) and not lookahead.ask(@kept, uncommon, lookups) {
+    @lookahead = none
+  }
+}
+
+// Whether the lookahead can make sure that no wider search would keep a pruned state. Each of the
+// search's steps is worth one more lookup.
+pub fn Seen.settle(edit self, steps: Size) -> Bool {
+  claim if result { (old self).is_settled() }
+
+  lookups = @lookups() + steps
+  edit lookahead = @lookahead else return false
+  lookahead.finish(@kept, lookups)
+}
+
+fn Seen.lookups(self) -> Int { @feature_lookups + @combinations.lookups }
 
 pub fn Seen.combination_count(self) -> Size {
   claim result >= @shown().size - 1 and result == @combination_total()
@@ -199,6 +233,11 @@ fn id_for<Feature: Key + Owned + Copy>(edit known: Set<Feature>, feature: Featur
 
 // The features of the start and of each admitted state, as the caller gave them.
 pub spec fn Seen.shown(self) -> [List<Feature>] { @given.lists }
+
+// Whether the lookahead has found a kept state for each pruned one, or can if it's given the time.
+pub spec fn Seen.is_settled(self) -> Bool {
+  @lookahead is some(lookahead) and lookahead.is_hopeful(@kept.all())
+}
 
 pub spec fn Seen.limit(self) -> Size? { @combinations.limit }
 

@@ -78,3 +78,10 @@ test "a vast state costs only the limit's worth, as the start or later" {
   expect seen.admit(vast) fails Full {}
   expect seen.combination_count() == 3 and seen.kept_feature_count == 2
 }
+
+test "it only looks ahead until it has kept more states than it was told" {
+  most_kept = each(1, 2)
+  var seen = Seen<Int>.new(1, [1, 2, 3], most_kept: Size(most_kept))
+  expect seen.admit([4]) and seen.admit([5]) and not seen.admit([1, 2], 1)
+  expect seen.could_widening_help and seen.settle(0) == (most_kept == 2)
+}

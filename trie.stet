@@ -20,6 +20,7 @@ pub data Full {}
 pub type Trie {
   pub readonly limit: Size?,  // The most combinations that it may hold, even for a moment.
   links: Set<Link>,
+  pub readonly lookups: Int = 0,       // How many times a combination has been found or added.
   spelled: ProofOnly<List<List<Id>>>,  // The ids in each node's combination.
 }
   claim if @limit is some(limit) { @links.size <= limit }
@@ -186,8 +187,10 @@ fn Trie.add(edit self, prefix: Node, last: Id) -> Node fails Full {
   claim @limit == old @limit
 
   link = Link { prefix, last }
-  if @links.position(link) is some(at) { return Node(at + 1) }
-  if @limit == @links.size { fail Full {} }
+  position = @links.position(link)
+  if position is none and @limit == @links.size { fail Full {} }
+  @lookups += 1
+  if position is some(at) { return Node(at + 1) }
   @links.add(link)
   @spelled = proof_only(@spelled + [combination])
   Node(@links.size)

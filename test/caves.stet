@@ -87,7 +87,7 @@ Warren is Simulation {
     features
   }
 
-  fn meets(self, _rabbit: Rabbit, _goal: Int) -> Bool { false }
+  fn meets(self, rabbit: Rabbit, column: Int) -> Bool { rabbit.at.x == column }
 }
 
 fn random_warren(seed: u64) -> Warren {
@@ -182,7 +182,7 @@ fn stop_in_any_warren() {
   for seed in 0..100 {
     warren = random_warren(u64(seed))
     start = Rabbit { coins_left: List.filled(warren.coins.size, true) }
-    (reason, rows) = explore(warren, start, [0], 20)
+    (reason, rows) = explore(warren, start, [-1], 20)
     kept = rows.map(each => each.3)
     most = kept_at_any_width(warren, start)
     times = kept.count(count => count == most)

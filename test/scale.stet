@@ -125,14 +125,42 @@ Hall is Simulation {
   fn meets(self, _at: Int, _goal: Int) -> Bool { false }
 }
 
+// A long gallery of rooms, each of which has a feature of its own and one for each of ten digits of
+// its number in base 4. Each also has a door to a closet with the digits of the room half as far
+// in.
+data Gallery { length: Int }
+
+Gallery is Simulation {
+  fn actions(self, at: Int) -> List<Int> {
+    if at < 0 or at == @length { [] } else { [at + 1, -1 - at / 2] }
+  }
+
+  fn step(self, _at: Int, to: Int) -> Int? { to }
+
+  fn features(self, at: Int) -> List<Int> {
+    room = if at < 0 { -1 - at } else { at }
+    digits = List.filled_by(10, place => -1 - 4 * place - (room >> (2 * place)) % 4)
+    if at < 0 { digits } else { digits + [at] }
+  }
+
+  fn meets(self, _at: Int, _goal: Int) -> Bool { false }
+}
+
 // Checks how many states each search keeps, on the way to a goal that's never met.
-fn widen_in_vain<S: Simulation>(name: Str, outcome: fn() -> Outcome<S>, expected: List<Int>) {
+fn widen_in_vain<S: Simulation>(
+  name: Str,
+  outcome: fn() -> Outcome<S>,
+  expected: List<Int>,
+  expected_reason: novelty.Reason = :nothing_new,
+) {
   began = Clock.monotonic()
   :gave_up(reason, so_far) = outcome() else panic("the goal is never met")
   kept = so_far.coverage.searches.map(search => Int(search.kept))
   Console.print("{name}: {reason.name} after keeping {kept} in {Clock.monotonic() - began}")
 
-  if reason != :nothing_new or kept != expected { panic("expected nothing new after {expected}") }
+  if reason != expected_reason or kept != expected {
+    panic("expected {expected_reason.name} after {expected}")
+  }
 }
 
 fn main() {
@@ -144,9 +172,21 @@ fn main() {
   walk_in_vain(Level { length: 1000, walls: 900 })
   cave = Cave { side: 700 }
   widen_in_vain("{cave}", () => novelty.plan(cave, Caver {}, [0]), [489_999, 489_999])
-
-  // Looking through a third of the rooms for each closet would take far longer than the third
-  // search.
   hall = Hall { length: 500_000 }
-  widen_in_vain("{hall}", () => novelty.plan(hall, 0, [0]), [500_000, 500_000, 500_000])
+  widen_in_vain("{hall}", () => novelty.plan(hall, 0, [0]), [500_000, 500_000])
+
+  // Finding the room for each closet takes about as long as the search, so it waits for the
+  // end.
+  short = Gallery { length: 3000 }
+  widen_in_vain("{short}", () => novelty.plan(short, 0, [0]), [3000, 3000])
+
+  // Here it would take far longer, so the planner isn't sure, and advises a wider search.
+  long = Gallery { length: 500_000 }
+  options = Options { max_width: 2, max_combinations: none }
+  widen_in_vain(
+    "{long}",
+    () => novelty.plan(long, 0, [0], options),
+    [500_000, 500_000],
+    :width_limit,
+  )
 }
