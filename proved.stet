@@ -44,6 +44,10 @@ pub fn plan_graph(simulation: Graph, start: Int, goals: [Int], options: Options)
   tested claim Graph.step.calls.size == made.coverage.steps()
   tested claim if options.max_steps is some(limit) { Graph.step.calls.size <= limit }
 
+  // Each goal is looked at once at the start, and at most twice for each step and each search.
+  tested claim Graph.meets.calls.size
+    <= goals.size * (1 + 2 * made.coverage.steps() + 2 * made.coverage.searches.size)
+
   novelty.plan(simulation, start, goals, options)
 }
 

@@ -1,6 +1,7 @@
 // Checks that goals which hold when their turn comes take no time to speak of, however many.
 
 import novelty { GoalOrder, Milestone, Options, Plan, SearchCounts, Simulation }
+import random
 
 const cells = 160_000
 
@@ -40,10 +41,26 @@ fn milestones(from: Size, to: Size, after: Size) -> List<Milestone> {
   List.filled_by(to - from, at => Milestone { goal: from + at, after })
 }
 
+// Whether they hold at the start or after some search, cells are painted a tile at a time, and in
+// the order of the list on each.
+fn paint_at_random(tiles: Int, order: GoalOrder) {
+  var rng = random.new(u64(tiles))
+  picture = Picture { painted_from: List.filled_by(cells, _ => Size(rng.below(tiles))) }
+  var expected = List<Milestone>(), latest: Size = 0
+  for goal, tile in picture.painted_from {
+    latest = max(latest, tile)
+    expected.push(Milestone { goal, after: if order == :as_listed { latest } else { tile } })
+  }
+
+  expected.sort_by(milestone => milestone.after)
+  if paint(picture, order).milestones != expected { panic("bad milestones") }
+}
+
 fn main() {
   last = cells - 1
   for order in GoalOrder.all {
     paint_one_cell(last, order, milestones(0, last, 0) + milestones(last, cells, 3))
+    for tiles in [1, 2, 10] { paint_at_random(tiles, order) }
   }
 
   paint_one_cell(0, :nearest_first, milestones(1, cells, 0) + milestones(0, 1, 3))
