@@ -56,6 +56,7 @@ fn SkipList.known_ids(self, features: [S.Feature]) -> List<Id>? {
   }
 
   var ids = List<Id>()
+  ids.reserve(features.size)
   for at, feature in features {
     invariant ids.size == at
     invariant every i, id in ids { id < @features.size and @features.keys()[id] == features[i] }
@@ -80,16 +81,16 @@ fn signature_of<S: Simulation>(
 
   var signature = List<Id>()
   signature.reserve(ids.size + goals.size)
-  for done, id in ids {
-    invariant is_signature_of(simulation, goals[..0], state, ids[..done], signature)
-
-    signature.push(2 * id)
-  }
-
   for at, goal in goals {
-    invariant is_signature_of(simulation, goals[..at], state, ids, signature)
+    invariant is_signature_of(simulation, goals[..at], state, ids[..0], signature)
 
     if simulation.meets(state, goal) { signature.push(Id(2 * at + 1)) }
+  }
+
+  for done, id in ids {
+    invariant is_signature_of(simulation, goals, state, ids[..done], signature)
+
+    signature.push(2 * id)
   }
 
   signature.sort()
