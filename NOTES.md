@@ -23,7 +23,7 @@
 - A "small combination" has up to three features, unless the caller sets another `max_width`.
 - A state is tested for the next goal before it can be pruned, so a goal is noticed even in a state that shows nothing new. That state counts as neither kept nor pruned, and never makes a search full.
 - A search may undo earlier goals on its way, but only ends where they all hold again.
-- A goal that already holds when its turn comes takes no search and no actions. With `:nearest_first`, that includes each goal that holds at the start.
+- A goal that already holds when its turn comes takes no search and no actions. With `:nearest_first`, that includes each goal that holds at the start. Such goals cost time in proportion to their number.
 - Each search, whether for a new goal or at a new width, starts with nothing seen but its own start. Each goal starts again at width 1, except that a search that's run again after a backtrack keeps its width.
 - A search widens only when it's stuck or full, and only if `max_width` allows.
 - A search doesn't widen if each state that it pruned has no more features than the width, or just the features of a kept state, or only some of those of the state before it. So a search that kept every reachable state is the last.

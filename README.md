@@ -152,6 +152,7 @@ When you release a program that uses the package:
 
 ## What's only tested
 - That a whole plan calls `step` exactly as often as it reports, and no more often than `max_steps`. The real calls are counted.
+- That goals which already hold cost time in proportion to their number. The real calls of `meets` are counted, and test/goals.stet times 160,000 goals.
 - The other counts (refused, pruned, features and skipped), the list of searches, and the set of features.
 - Which plan you get: that the narrowest search comes first, that it ends at the nearest goal, and how ties are broken. A plan needn't be the shortest one.
 - That a limit on combinations that's large enough changes nothing, that a full search widens as a stuck one does, and that `:combination_limit` is given just when a search for that goal was full or couldn't be run, and steps didn't run out.
@@ -165,4 +166,4 @@ When you release a program that uses the package:
 - That no reason's text calls a goal impossible.
 - That a program which adds the package can be released. The scripts in test/ release programs made of numbers, texts, lists, pairs, optionals, sets, maps, records and variants, with no claims and with claims that rely on all of the package's. slow/release_shapes.sh tries about 50 types in each place.
 
-The first seven are checked on thousands of random simulations, and plans, counts and dead ends are compared with a plain model's.
+The first eight are checked on thousands of random simulations, and plans, counts and dead ends are compared with a plain model's.

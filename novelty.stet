@@ -7,9 +7,9 @@ part terms, proofs/novelty
 
 import ./backtrack {
   Backtracker, advancing_is_sound, backtracker_facts, giving_back_is_sound,
-  nothing_is_skipped_beyond,
+  more_milestones_keep_legs, nothing_is_skipped_beyond,
 }
-import ./path { Path, target_is_progress }
+import ./path { Path, adding_goals_is_sound, target_is_progress }
 import ./search { Route, Search, skips_nothing }
 import ./seen
 import ./skip_list { SkipList }
@@ -204,6 +204,10 @@ pub fn plan<S: Simulation>(
   }
 
   var so_far = Path<S>.new(start, goals.size, options.order), widening = Widening {}
+  spec unmoved = so_far
+  so_far.add_goals_met(simulation, goals)
+  proof adding_goals_is_sound(simulation, start, goals, unmoved, so_far)
+
   var backtracker = Backtracker<S>.new(options.max_backtracks)
   var coverage = Coverage { features: Set.of(simulation.features(start)), searches: [] }
 
@@ -213,6 +217,7 @@ pub fn plan<S: Simulation>(
     invariant coverage.is_within(options) and coverage.leaves(steps_left, options)
     invariant so_far.is_of(simulation, start, goals) and so_far.order == options.order
     invariant backtracker.is_of(simulation, start, goals, so_far) and backtracker.is_within(options)
+    invariant not is_progress(simulation, so_far.end, goals, so_far.milestones, so_far.order)
     invariant widening.width <= options.max_width
     invariant if backtracker.is_behind(so_far) { widening == Widening {} }
     invariant has_fair_reasons(backtracker.dead_ends, coverage, options)
@@ -265,13 +270,17 @@ pub fn plan<S: Simulation>(
     }
 
     spec followed = route
-
-    // A goal that took no search belongs to the leg before it, if there is one.
-    if not route.actions.is_empty() { backtracker.begin_leg(so_far, widening) }
+    backtracker.begin_leg(so_far, widening)
     so_far.follow(route)
     proof advancing_is_sound(
       simulation, start, goals, backtracker_before, path_before, followed, backtracker, so_far,
     )
+
+    // The goals that take no search of their own belong to this leg.
+    spec arrived = so_far
+    so_far.add_goals_met(simulation, goals)
+    proof adding_goals_is_sound(simulation, start, goals, arrived, so_far)
+    proof more_milestones_keep_legs(simulation, start, goals, backtracker, arrived, so_far)
     widening = Widening {}
   }
 
@@ -300,7 +309,7 @@ pub fn replay<S: Simulation>(simulation: S, start: S.State, actions: [S.Action])
 internal data Widening { width: Width = 1, was_any_full: Bool = false }
 
 // Searches at the width so far, and starts again one wider each time that it gets stuck or is full,
-// for as long as there's a reason to.
+// for as long as there's a reason to. The start itself isn't tested for the target.
 fn route_to_goal<S: Simulation>(
   simulation: S,
   start: S.State,
@@ -316,7 +325,9 @@ fn route_to_goal<S: Simulation>(
     and old widening.width <= options.max_width
 
   // Only then are its searches the whole of the method, from width 1.
-  spec is_first_try = old widening == Widening {} and skips_nothing(simulation, target, skip_list)
+  spec is_first_try = old widening == Widening {}
+    and skips_nothing(simulation, target, skip_list)
+    and not target.is_met(simulation, start)
 
   claim if was_within {
     coverage.is_within(options)
@@ -325,10 +336,7 @@ fn route_to_goal<S: Simulation>(
   }
 
   claim (old coverage.searches).is_prefix_of(coverage.searches)
-  claim if fails reason {
-    reason != :backtrack_limit and not target.is_met(simulation, start)
-  }
-
+  claim if fails reason { reason != :backtrack_limit }
   claim if was_within and fails reason { coverage.bears_out(reason, options) }
   claim if is_first_try and fails reason {
     every width: Width {
@@ -349,14 +357,7 @@ fn route_to_goal<S: Simulation>(
       and target.is_reached(simulation, result.end, result.goal)
   }
 
-  claim if succeeds and not result.actions.is_empty() {
-    not target.is_met(simulation, start)
-      and not skip_list.covers(simulation, target.goals, result.end)
-  }
-
-  if target.goal_reached(simulation, start) is some(goal) {
-    return Route { actions: [], end: start, goal }
-  }
+  claim if succeeds { not skip_list.covers(simulation, target.goals, result.end) }
 
   // How many states the search before this one kept, if it got stuck. It's no part of `widening`,
   // since a search that's run again after a backtrack has none before it.

@@ -46,6 +46,52 @@ pub fn Path.follow(edit self, take route: Route<S>) {
   @pending.retain(each => each != goal)
 }
 
+// Adds a milestone for each goal that holds at the path's end when its turn comes. The earlier ones
+// hold there already, so one pass over the pending goals is enough.
+pub fn Path.add_goals_met(edit self, simulation: S, goals: [S.Goal]) {
+  spec was_sound = (old self).has_pending_goals(goals.size)
+
+  claim @has_same_route(old self)
+  claim if was_sound { @has_added_goals_met(old self, simulation, goals) }
+
+  var left = List<Size>()
+  left.reserve(@pending.size)
+  for done, goal in @pending {
+    invariant (old @milestones).is_prefix_of(@milestones)
+    invariant if was_sound {
+      is_split(@pending[..done], @milestones[(old @milestones).size..], left)
+    }
+
+    invariant every milestone in @milestones[(old @milestones).size..] {
+      milestone.after == @actions.size
+        and milestone.goal < goals.size
+        and satisfies(simulation, @end, goals[milestone.goal])
+    }
+
+    invariant if was_sound and @order == :as_listed {
+      every at, milestone in @milestones { milestone.goal == at }
+    }
+
+    invariant if was_sound {
+      every each in left {
+        not (@is_turn_of(each) and satisfies(simulation, @end, goals[each]))
+      }
+    }
+
+    if @is_turn_of(goal) and simulation.meets(@end, goals[goal]) {
+      @milestones.push(Milestone { goal, after: @actions.size })
+    } else {
+      left.push(goal)
+    }
+  }
+
+  @pending = left
+}
+
+fn Path.is_turn_of(self, goal: Size) -> Bool {
+  @order == :nearest_first or goal == @milestones.size
+}
+
 // Keeps just the first `count` milestones and the actions up to them, which lead to `end`.
 pub fn Path.go_back(edit self, count: Size, take end: S.State) {
   require count <= @milestones.size
@@ -100,7 +146,7 @@ spec fn Path.has_orderly_milestones(self) -> Bool {
 }
 
 // Whether the pending goals are just those with no milestone, in the order of the list.
-spec fn Path.has_pending_goals(self, goal_count: Int) -> Bool {
+pub spec fn Path.has_pending_goals(self, goal_count: Int) -> Bool {
   @pending.size + @milestones.size == goal_count
     and goal_count <= Size.max_items()
     and is_in_order(@pending)
@@ -147,6 +193,37 @@ pub spec fn Path.has_followed(self, before: Path<S>, route: Route<S>) -> Bool {
     and @milestones[before.milestones.size].goal == route.goal
     and @milestones[before.milestones.size].after == @actions.size
     and @pending == before.pending.filter(each => each != route.goal)
+}
+
+pub spec fn Path.has_same_route(self, before: Path<S>) -> Bool {
+  @order == before.order
+    and identical(@actions, before.actions)
+    and identical(@end, before.end)
+    and before.milestones.is_prefix_of(@milestones)
+}
+
+// Whether some pending goals that hold at the end got milestones, and none is left that could.
+pub spec fn Path.has_added_goals_met(
+  self,
+  before: Path<S>,
+  simulation: S,
+  goals: [S.Goal],
+) -> Bool {
+  opaque
+
+  if before.milestones.size > @milestones.size { return false }
+  added = @milestones[before.milestones.size..]
+  is_split(before.pending, added, @pending)
+    and holds_all(simulation, @end, goals, added)
+    and (every milestone in added { milestone.after == @actions.size })
+    and (if @order == :as_listed {
+      every at, milestone in @milestones { milestone.goal == at }
+    })
+    and every goal in @pending {
+      goal < goals.size
+        and not ((@order == :nearest_first or goal == @milestones.size)
+          and satisfies(simulation, @end, goals[goal]))
+    }
 }
 
 pub spec fn Path.has_gone_back(self, before: Path<S>, count: Size) -> Bool {

@@ -56,13 +56,9 @@ pub proof fn advancing_is_sound<S: Simulation>(
 ) {
   require short.is_of(simulation, start, goals), before.is_of(simulation, start, goals, short)
   require short.may_follow(simulation, goals, route), long.has_followed(short, route)
-  require if route.actions.size == 0 {
-    identical(after, before)
-  } else {
-    after.has_begun_leg(before, short)
-      and not is_progress(simulation, short.end, goals, short.milestones, short.order)
-      and not before.skip_list.covers(simulation, goals, route.end)
-  }
+  require after.has_begun_leg(before, short)
+  require not is_progress(simulation, short.end, goals, short.milestones, short.order)
+  require not before.skip_list.covers(simulation, goals, route.end)
 
   claim long.is_of(simulation, start, goals) and after.is_of(simulation, start, goals, long)
 
@@ -92,14 +88,36 @@ pub proof fn advancing_is_sound<S: Simulation>(
     same_state(simulation, goals, after.legs[before.legs.size].start, short.end)
   }
 
-  // The path now ends where the route does, which is no dead end if a search found it.
+  // The path now ends where the route does, which is no dead end.
   prove after.legs.size == 0 or not after.skip_list.covers(simulation, goals, long.end) by {
     same_state(simulation, goals, long.end, route.end)
-    if route.actions.size == 0 { same_state(simulation, goals, long.end, short.end) }
   }
 
   // So the legs are true of the longer path.
   prove after.has_true_legs(simulation, start, goals, long)
+}
+
+// Milestones that took no actions belong to the leg before them, if there is one.
+pub proof fn more_milestones_keep_legs<S: Simulation>(
+  simulation: S,
+  start: S.State,
+  goals: [S.Goal],
+  backtracker: Backtracker<S>,
+  short: Path<S>,
+  long: Path<S>,
+) {
+  require backtracker.is_of(simulation, start, goals, short), long.has_same_route(short)
+  claim backtracker.is_of(simulation, start, goals, long)
+
+  prove backtracker.has_true_legs(simulation, start, goals, short)
+  prove every count: Size {
+    if count <= short.milestones.size {
+      identical(long.actions_up_to(count), short.actions_up_to(count))
+    }
+  }
+
+  same_state(simulation, goals, long.end, short.end)
+  prove backtracker.has_true_legs(simulation, start, goals, long)
 }
 
 pub proof fn giving_back_is_sound<S: Simulation>(
@@ -115,6 +133,7 @@ pub proof fn giving_back_is_sound<S: Simulation>(
   require long.pending.size > 0, after.has_given_back(before, long, short, simulation, goals)
   require not is_progress(simulation, long.end, goals, long.milestones, long.order)
   claim short.is_of(simulation, start, goals) and after.is_of(simulation, start, goals, short)
+  claim not is_progress(simulation, short.end, goals, short.milestones, short.order)
 
   prove before.has_true_legs(simulation, start, goals, long)
   prove before.has_true_skip_list(simulation, start, goals)
@@ -136,6 +155,9 @@ pub proof fn giving_back_is_sound<S: Simulation>(
 
   // The path now ends where the leg started.
   same_state(simulation, goals, short.end, leg.start)
+
+  // No goal was owed there.
+  progress_goes_beyond(simulation, start, goals, short, short.end)
 
   // The dead end's actions replay to where it used to end.
   if replayed(simulation, start, long.actions) is some(end) {

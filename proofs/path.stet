@@ -56,6 +56,43 @@ pub proof fn following_is_sound<S: Simulation>(
   prove after.has_pending_goals(goals.size)
 }
 
+// Whether each of the goals either has a milestone or is left, and both lists are still in order.
+spec fn is_split(goals: [Size], reached: [Milestone], left: [Size]) -> Bool {
+  reached.size + left.size == goals.size
+    and (every milestone in reached { goals.has(milestone.goal) and not left.has(milestone.goal) })
+    and (every goal in left { goals.has(goal) })
+    and (every goal in goals {
+      left.has(goal) or any milestone in reached { milestone.goal == goal }
+    })
+    and is_in_order(left)
+    and every later in 0..reached.size {
+      every earlier in 0..later { reached[earlier].goal < reached[later].goal }
+    }
+}
+
+pub proof fn adding_goals_is_sound<S: Simulation>(
+  simulation: S,
+  start: S.State,
+  goals: [S.Goal],
+  before: Path<S>,
+  after: Path<S>,
+) {
+  require before.is_of(simulation, start, goals), after.has_same_route(before)
+  require if before.has_pending_goals(goals.size) {
+    after.has_added_goals_met(before, simulation, goals)
+  }
+
+  claim after.is_of(simulation, start, goals)
+  claim not is_progress(simulation, after.end, goals, after.milestones, after.order)
+
+  prove after.has_pending_goals(goals.size)
+  prove after.has_orderly_milestones()
+  prove holds_all(simulation, after.end, goals, after.milestones)
+  prove every at in 0..after.milestones.size { after.passes(simulation, start, goals, at) } by {
+    if at < before.milestones.size { prove before.passes(simulation, start, goals, at) }
+  }
+}
+
 pub proof fn going_back_is_sound<S: Simulation>(
   simulation: S,
   start: S.State,
