@@ -1,0 +1,51 @@
+#!/bin/sh
+# A program is released if its goals hold a function with a bound argument.
+
+. test/users/release.sh
+
+# corridor < SOLVE
+corridor() {
+  cat <<'END'
+import scope/novelty { Simulation }
+
+data Goal { test: fn(Int) -> Bool }
+data Corridor {}
+
+Corridor is Simulation {
+  fn actions(self, _at: Int) -> List<Int> { [0, 1, 2, 3] }
+  fn step(self, _at: Int, to: Int) -> Int? { to }
+  fn features(self, at: Int) -> List<Int> { [at] }
+  fn meets(self, at: Int, goal: Goal) -> Bool { goal.test(at) }
+}
+
+fn is_at(at: Int, tile: Int) -> Bool { at == tile }
+
+END
+  cat
+}
+
+corridor <<'END' | expect_release "a claim that the goals are met" 3
+fn solve(goals: [Goal]) -> Int? {
+  claim if result is some(end) {
+    every goal in goals { Corridor {}.meets(end, goal) }
+  }
+
+  :found(plan) = novelty.plan(Corridor {}, 0, goals) else return none
+  plan.end
+}
+
+fn main() { Console.print("{solve([Goal { test: is_at(_, 3) }]) else -1}") }
+END
+
+corridor <<'END' | expect_release "a claim that the plan replays" 3
+fn solve(goals: [Goal]) -> novelty.Plan<Corridor>? {
+  claim if result is some(plan) { novelty.replay(Corridor {}, 0, plan.actions) == plan.end }
+
+  :found(plan) = novelty.plan(Corridor {}, 0, goals) else return none
+  plan
+}
+
+fn main() { Console.print("{solve([Goal { test: is_at(_, 3) }])?.end else -1}") }
+END
+
+finish
