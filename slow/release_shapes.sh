@@ -8,7 +8,7 @@
 
 try_everywhere() {
   case $1 in
-    *float* | *set* | *map* | *with_function*) feature=text ;;  # A Set can't hold these.
+    *float* | *set* | *map* | *with_function* | *with_bound*) feature=text ;;  # A Set can't hold these.
     *) feature=$1 ;;
   esac
 
@@ -27,6 +27,15 @@ done
 # README.md says why a stored function has to be in a list, if reading the value could panic.
 for shape in with_function.int with_function.text list.with_function.list.text; do
   try_everywhere "$shape"
+done
+
+# A goal may hold a function in any way, with or without a bound argument.
+for outer in record array pair optional box frozen map tree list; do
+  expect_release_with int int int "$outer.with_bound.int"
+done
+
+for shape in with_bound.list.text with_bound.with_bound.int with_function.list.text; do
+  expect_release_with text text text "$shape"
 done
 
 finish

@@ -2,6 +2,7 @@
 # A program is released if its goals hold a function with a bound argument.
 
 . test/users/release.sh
+. test/users/shapes.sh
 
 # corridor < SOLVE
 corridor() {
@@ -47,5 +48,9 @@ fn solve(goals: [Goal]) -> novelty.Plan<Corridor>? {
 
 fn main() { Console.print("{solve([Goal { test: is_at(_, 3) }])?.end else -1}") }
 END
+
+# These rely on every claim. The shapes are for the state, the action, the feature and the goal.
+expect_release_with int int int with_bound.int
+expect_release_with text text text optional.with_bound.text
 
 finish

@@ -68,6 +68,10 @@ declare_shape() (
       as "data $T { part: $Part, read: fn($Part) -> Int }" "$T { part: $part, read: $read }" \
         'value.read(value.part)'
       ;;
+    with_bound)
+      echo "fn ${name}_plus(more: Int, part: $Part) -> Int { $read(part) + more }"
+      as "data $T { read: fn(Int) -> Int }" "$T { read: ${name}_plus(_, $part) }" 'value.read(0)'
+      ;;
     *) fail "there's no shape called $2" >&2 ;;
   esac
 )
