@@ -7,7 +7,7 @@ import ./novelty {
   goes_beyond, holds_all, is_progress, leads_to, replayed, satisfies,
 }
 import ./search { Route }
-import ./target { Target }
+import ./target { Target, meets }
 
 pub type Path<S: Simulation> {
   pub readonly order: GoalOrder,
@@ -78,7 +78,7 @@ pub fn Path.add_goals_met(edit self, simulation: S, goals: [S.Goal]) {
       }
     }
 
-    if @is_turn_of(goal) and simulation.meets(@end, goals[goal]) {
+    if @is_turn_of(goal) and meets(simulation, @end, goals[goal]) {
       @milestones.push(Milestone { goal, after: @actions.size })
     } else {
       left.push(goal)

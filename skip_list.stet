@@ -5,6 +5,7 @@ part proofs/skip_list
 import ./id_sets { IdSets }
 import ./novelty { Simulation, are_alike, features_of, satisfies }
 import ./seen { are_ids_of, has_no_repeats, ids_include, one_spelling, rising_ids }
+import ./target { meets }
 import ./trie { Id, is_rising }
 
 pub type SkipList<S: Simulation> {
@@ -84,7 +85,7 @@ fn signature_of<S: Simulation>(
   for at, goal in goals {
     invariant is_signature_of(simulation, goals[..at], state, ids[..0], signature)
 
-    if simulation.meets(state, goal) { signature.push(Id(2 * at + 1)) }
+    if meets(simulation, state, goal) { signature.push(Id(2 * at + 1)) }
   }
 
   for done, id in ids {

@@ -10,9 +10,17 @@ pub fn Target.goal_reached(self, simulation: S, state: S.State) -> Size? {
   claim if result is some(goal) { @is_reached(simulation, state, goal) }
   claim (result is none) == not @is_met(simulation, state)
 
-  goal = try @wanted.first_where(each => simulation.meets(state, @goals[each]))
-  keeps_earlier = @earlier.all(milestone => simulation.meets(state, @goals[milestone.goal]))
+  goal = try @wanted.first_where(each => meets(simulation, state, @goals[each]))
+  keeps_earlier = @earlier.all(milestone => meets(simulation, state, @goals[milestone.goal]))
   if keeps_earlier { goal } else { none }
+}
+
+// The planner always asks through this. If a goal holds a function with a bound argument, a user's
+// release can prove this claim, but can't find the same fact inside a loop or a closure.
+pub fn meets<S: Simulation>(simulation: S, state: S.State, goal: S.Goal) -> Bool {
+  claim result == satisfies(simulation, state, goal)
+
+  simulation.meets(state, goal)
 }
 
 // The claims above are written in terms of these definitions, which are never compiled.
