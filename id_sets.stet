@@ -233,8 +233,19 @@ fn without(ids: [Id], others: [Id], is_ignored: pure fn(Id) -> Bool) -> List<Id>
       every j in done..ids.size { others[i] < ids[j] }
     }
 
+    invariant is_rising(rest) and every each in rest {
+      ids[..done].has(each) and not others.has(each) and not is_ignored(each)
+    }
+
+    invariant every each in ids[..done] { rest.has(each) or others.has(each) or is_ignored(each) }
+
     if is_ignored(id) { continue }
-    while at < others.size and others[at] < id { at += 1 }
+    while at < others.size and others[at] < id {
+      invariant at <= others.size and every i in 0..at { others[i] < id }
+
+      at += 1
+    }
+
     if at == others.size or others[at] != id { rest.push(id) }
   }
 
