@@ -87,13 +87,7 @@ fn new_streaks(ids: [Id]) -> List<Int> {
 
   last = ids.last() else return []
   var streaks = List.filled(Int(last) + 1, 0)
-  for done, id in ids {
-    invariant every each: Id {
-      streak_in(streaks, each) == if ids[..done].has(each) { unbroken } else { 0 }
-    }
-
-    streaks[id] = unbroken
-  }
+  for id in ids { streaks[id] = unbroken }
 
   streaks
 }
@@ -175,7 +169,6 @@ pub fn IdSets.lacks(self, at: Size, ids: [Id]) -> List<Id> {
   claim result.is_empty() == every id in ids { @all()[at].has(id) }
 
   lacked = without(ids, @others_of(at), id => at < @streak(id))
-  prove if lacked.first() is some(id) { lacked.has(id) and ids.has(id) and not @all()[at].has(id) }
   lacked
 }
 
@@ -190,6 +183,7 @@ pub fn IdSets.uncommon(self, ids: [Id]) -> List<Id> {
   without(ids, [], id => @streak(id) == unbroken)
 }
 
+// Whether the set at this position has the id.
 pub fn IdSets.holds(self, at: Size, id: Id) -> Bool {
   require at < @size()
   claim result == @all()[at].has(id)
@@ -200,12 +194,15 @@ pub fn IdSets.holds(self, at: Size, id: Id) -> Bool {
 
 pub fn IdSets.streak(self, id: Id) -> Int { streak(@streaks, id) }
 
+// An id that the first set lacks has no streak, and may lie beyond the list.
 fn streak(streaks: [Int], id: Id) -> Int { streaks.get(id) else 0 }
 
+// Returns the ids that are stored with the set at this position. Streaks account for the rest.
 pub fn IdSets.others_of(self, at: Size) -> [Id] {
   @others[(if at == 0 { 0 } else { @entries[at - 1].end })..@entries[at].end]
 }
 
+// Each id is scrambled by itself and the results are added, so that the loop can use vectors.
 fn summary_of(ids: [Id]) -> Summary {
   claim result.size == ids.size
 

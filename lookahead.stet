@@ -1,5 +1,5 @@
-// Tells whether wider searches would prune a state too, without running them. They would just if
-// one state that was kept before it has all of its features.
+// Tells whether wider searches would prune a state too, without running them. They all would
+// exactly when one state that was kept before it has all of its features.
 //
 // Finding that state can take far longer than the search, so the work is limited by the search's
 // own. That's counted in *lookups* of a feature or a combination, and this in *comparisons*, each
@@ -64,9 +64,6 @@ fn Lookahead.answer(edit self, kept: IdSets, allowed: Int) -> Bool {
   claim if (old self).asks_about(kept.size()) { @asks_about(kept.size()) }
 
   while @comparisons < spare_comparisons + allowed {
-    invariant if @is_hopeful(kept.all()) { (old self).is_hopeful(kept.all()) }
-    invariant if (old self).asks_about(kept.size()) { @asks_about(kept.size()) }
-
     question = @waiting.pop_front() else break
     if not @finds_holder(kept, question) { return false }
   }
@@ -134,9 +131,4 @@ pub spec fn Lookahead.is_hopeful(self, kept: [List<Id>]) -> Bool {
 // Whether the questions are only about the first `count` kept states.
 pub spec fn Lookahead.asks_about(self, count: Int) -> Bool {
   every question in @waiting { question.kept <= count }
-}
-
-pub proof fn later_states_answer_nothing(lookahead: Lookahead, kept: [List<Id>], ids: [Id]) {
-  require lookahead.asks_about(kept.size)
-  claim if lookahead.is_hopeful(kept + [ids]) { lookahead.is_hopeful(kept) }
 }

@@ -57,7 +57,6 @@ pub fn Path.add_goals_met(edit self, simulation: S, goals: [S.Goal]) {
   var left = List<Size>()
   left.reserve(@pending.size)
   for done, goal in @pending {
-    invariant (old @milestones).is_prefix_of(@milestones)
     invariant if was_sound {
       is_split(@pending[..done], @milestones[(old @milestones).size..], left)
     }
@@ -66,10 +65,6 @@ pub fn Path.add_goals_met(edit self, simulation: S, goals: [S.Goal]) {
       milestone.after == @actions.size
         and milestone.goal < goals.size
         and satisfies(simulation, @end, goals[milestone.goal])
-    }
-
-    invariant if was_sound and @order == :as_listed {
-      every at, milestone in @milestones { milestone.goal == at }
     }
 
     invariant if was_sound {

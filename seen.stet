@@ -3,8 +3,8 @@
 part proofs/seen
 
 import ./id_sets { IdSets }
-import ./lookahead { Lookahead, later_states_answer_nothing }
-import ./trie { Full, Id, Trie, avoids, extends, is_rising }
+import ./lookahead { Lookahead }
+import ./trie { Full, Id, Trie, extends, is_rising }
 
 // The most features that a combination may have.
 pub type Width = Int where it >= 1
@@ -28,9 +28,9 @@ pub type Seen<Feature: Key + Owned + Copy> {
   // Whether a state was pruned that a wider search might keep.
   pub readonly could_widening_help: Bool = false,
 
-  // This takes a closer look at each such state, and is dropped at the first that it isn't sure of.
+  // This takes a closer look at each such state, and is dropped once it can't be sure of them all.
   lookahead: Lookahead?,
-  feature_lookups: Int = 0,
+  feature_lookups: Int = 0,  // With the lookups of combinations, this limits the lookahead.
 }
   // The states that were admitted never outnumber the combinations.
   claim 0 <= @kept.all().size - 1 <= @combinations.size()
@@ -103,7 +103,7 @@ pub fn Seen.admit(edit self, features: [Feature], parent: Size = 0) -> Bool fail
     }
   }
 
-  // The same goes for as long as the lookahead is sure.
+  // The same goes for as long as the lookahead may yet be sure.
   claim if @is_settled() {
     (old self).is_settled() and every wider: Width {
       if wider > @width { is_pruned == has_seen_all(shown_before, features, wider) }
@@ -127,10 +127,6 @@ pub fn Seen.admit(edit self, features: [Feature], parent: Size = 0) -> Bool fail
   }
 
   if @lookahead is some(lookahead) and @kept.size() > lookahead.most_kept { @lookahead = none }
-  proof if @lookahead is some(lookahead) {
-    later_states_answer_nothing(lookahead, @kept.all(), ids)
-  }
-
   @kept.add(ids)
   @kept_feature_count = @features.size
   @given = proof_only(FeatureLists { lists: @given.lists + [features] })

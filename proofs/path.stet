@@ -84,13 +84,6 @@ pub proof fn adding_goals_is_sound<S: Simulation>(
 
   claim after.is_of(simulation, start, goals)
   claim not is_progress(simulation, after.end, goals, after.milestones, after.order)
-
-  prove after.has_pending_goals(goals.size)
-  prove after.has_orderly_milestones()
-  prove holds_all(simulation, after.end, goals, after.milestones)
-  prove every at in 0..after.milestones.size { after.passes(simulation, start, goals, at) } by {
-    if at < before.milestones.size { prove before.passes(simulation, start, goals, at) }
-  }
 }
 
 pub proof fn going_back_is_sound<S: Simulation>(

@@ -248,12 +248,6 @@ proof fn only_fresh_are_missing(
   }
 
   claim trie.lacks_only([], ids, fresh, width)
-
-  prove every combination: List<Id> {
-    if extends(combination, [], ids, width) and avoids(combination, 0, fresh) {
-      extends(combination, [], kept[parent], width)
-    }
-  }
 }
 
 spec fn is_among(kept: [List<Id>], combination: [Id], width: Int) -> Bool {

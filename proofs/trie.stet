@@ -24,7 +24,7 @@ spec fn Trie.fell_short(self, first: Trie, start: [Id], ids: [Id], room: Int) ->
     and any missing: List<Id> { extends(missing, start, ids, room) and not @has(missing) }
 }
 
-pub spec fn avoids(combination: [Id], from: Size, fresh: [Id]) -> Bool {
+spec fn avoids(combination: [Id], from: Size, fresh: [Id]) -> Bool {
   every at in from..combination.size { not fresh.has(combination[at]) }
 }
 
