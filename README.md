@@ -164,6 +164,6 @@ When you release a program that uses the package:
 - That facts which are true in every state don't cost memory again for each kept state or dead end. test/memory.stet measures that.
 - That a million dead ends don't slow the steps down. test/traps.stet runs that many, and prints the time.
 - That no reason's text calls a goal impossible.
-- That a program which adds the package can be released. The scripts in test/ release programs made of numbers, texts, lists, pairs, optionals, sets, maps, records and variants, with no claims and with claims that rely on all of the package's. slow/release_shapes.sh tries about 50 types in each place.
+- That a program which adds the package can be released. The scripts in test/ release programs made of numbers, texts, lists, pairs, optionals, sets, maps, records and variants, and goals that hold a function with a bound argument, with no claims and with claims that rely on all of the package's. slow/release_shapes.sh tries about 50 types in each place.
 
 The first eight are checked on thousands of random simulations, and plans, counts and dead ends are compared with a plain model's.

@@ -481,9 +481,10 @@ test "a limit on combinations changes nothing if it's enough, and is never passe
 }
 
 test "when widening stops early, no wider search would have gone further" {
+  max_width = each(2, 3, 6)
   for seed in 0..1000 {
     graph = random_problem(u64(seed)).graph
-    :gave_up(:nothing_new, so_far) = plan(graph, 0, [-1], Options { max_width: 6 }) else continue
+    :gave_up(:nothing_new, so_far) = plan(graph, 0, [-1], Options { max_width }) else continue
     last = so_far.coverage.searches.last() else panic("it searched before it gave up")
     var widest = Search<Graph>.new(graph, 0, 6)
     expect widest.run(graph, Target { goals: [], wanted: [] }, none) is :stuck
