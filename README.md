@@ -91,7 +91,7 @@ Counts alone can mislead, since two widths can keep the same states and a third 
 
 **There's one limit on finding out.** The planner gives it 10 comparisons for each step that the search took and each feature or combination that it looked up, and 10,000 more. A comparison asks whether one kept state has one feature, so with a very cheap step, that's about three times as long as the search itself. If it's not enough, the planner widens, or gives `:width_limit`, without being sure. It never gives `:nothing_new` without being sure.
 
-Most searches come nowhere near that limit. In a cave with half a million states and a very cheap step, finding out took no time that could be measured. When the cave had no fixed facts, it made planning about 25% slower, and took 45 MB. Reaching the limit made it three times as slow. That took 200,000 rooms whose pruned states each matched just one room, far back, by ten common features.
+Most searches come nowhere near that limit. In a cave with half a million states and a very cheap step, finding out took no time that could be measured. When its fixed facts were false on one tile, it made planning about 25% slower, and took 45 MB. Reaching the limit made it three times as slow. That took 200,000 rooms whose pruned states each matched just one room, far back, by ten common features.
 
 The work is wasted if a search goes on to gain something or runs out of steps, so only about 15% more time is spent on it while the search runs, and the other pruned states wait for its end. But if they come to outnumber the states that the search before it kept, they're looked into at once, within the limit for the search so far.
 
