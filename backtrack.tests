@@ -1,5 +1,5 @@
 import ./novelty { Milestone, Options, Plan }
-import ./worlds { Rooms, explore, rows, spelled }
+import ./worlds { Rooms, explore, milestones, rows, spelled }
 
 // Tiles 0 to 3. There's no way back from the exit on tile 0, and the gem is on tile 3.
 data Vault {}
@@ -68,11 +68,6 @@ fn dead_ends(plan: Plan<Rooms>) -> List<Text> {
     way = spelled(each.actions)
     if each.reason == :nothing_new { way } else { "{way} {each.reason.name}" }
   })
-}
-
-// Each milestone's goal, and the number of actions before it.
-fn milestones(plan: Plan<Rooms>) -> List<(Int, Int)> {
-  plan.milestones.map(each => (Int(each.goal), Int(each.after)))
 }
 
 const two_traps = "S > AD; A[p] > BC; B[pq]; C[pq]; D[q] > BE; E[pq] > F; F[pqr]"
@@ -169,4 +164,31 @@ test "a listed goal that held at the start goes back with the leg that its turn 
   options = Options { max_backtracks: 1, order: :as_listed }
   :found(plan) = explore("S[q] > AB; A[pq]; B[p] > C; C[pqr]", "pqr", options) else panic("no plan")
   expect spelled(plan.actions) == "BC" and milestones(plan) == [(0, 1), (1, 2), (2, 2)]
+}
+
+test "a state isn't skipped if it lacks a fact that all the dead ends share" {
+  map = "S > ABC; A[p](kx); B[p](ky); C[p](x) > G; G[pq]"
+  :found(plan) = explore(map, "pq", Options { max_backtracks: none }) else panic("expected a plan")
+  expect spelled(plan.actions) == "CG" and dead_ends(plan) == ["A", "B"]
+  expect rows(plan) == [
+    (1, 1, 0, 0, 0, 1, 1, 0),
+    (1, 0, 0, 0, 0, 2, 2, 0),
+    (1, 2, 0, 0, 0, 1, 1, 1),
+    (1, 0, 0, 0, 0, 2, 2, 0),
+    (1, 3, 0, 0, 0, 1, 1, 2),
+    (1, 1, 0, 0, 0, 1, 1, 0),
+  ]
+}
+
+test "a place where no search can be run is a dead end too" {
+  map = "S > AB; A[p](abc) > G; B[p] > G; G[pq]"
+  options = Options { max_combinations: 2 }
+  expect explore(map, "pq", options) is :gave_up(:combination_limit, so_far)
+    and spelled(so_far.actions) == "A"
+    and rows(so_far) == [(1, 1, 0, 0, 0, 1, 1, 0)]
+
+  :found(plan) = explore(map, "pq", Options { ..options, max_backtracks: 1 }) else panic("no plan")
+  expect spelled(plan.actions) == "BG" and dead_ends(plan) == ["A combination_limit"]
+  expect rows(plan)
+    == [(1, 1, 0, 0, 0, 1, 1, 0), (1, 2, 0, 0, 0, 1, 1, 1), (1, 1, 0, 0, 0, 1, 1, 0)]
 }

@@ -2,7 +2,7 @@ import random
 import ./graph { Graph, Place }
 import ./model
 import ./proved { plan_graph }
-import ./worlds { Dials }
+import ./worlds { Dials, explore, milestones, rows, spelled }
 
 fn Plan.widths(self) -> List<Int> { @coverage.searches.map(search => Int(search.width)) }
 fn Plan.goal_order(self) -> List<Size> { @milestones.map(milestone => milestone.goal) }
@@ -146,6 +146,17 @@ test "no goals, or goals that already hold, take no search" {
   expect found.coverage == Coverage { features: Set.of([7]), searches: [] }
 }
 
+test "a goal that's listed twice gets two milestones, also after a search" {
+  map = "S[q] > A; A[p] > B; B[pq]"
+  :found(nearest) = explore(map, "pqp", Options {}) else panic("expected a plan")
+  expect spelled(nearest.actions) == "AB" and milestones(nearest) == [(1, 0), (0, 2), (2, 2)]
+  expect rows(nearest) == [(1, 2, 0, 1, 0, 2, 2, 0)]
+
+  :found(listed) = explore(map, "pqp", Options { order: :as_listed }) else panic("expected a plan")
+  expect spelled(listed.actions) == "AB" and milestones(listed) == [(0, 1), (1, 2), (2, 2)]
+  expect rows(listed) == [(1, 1, 0, 0, 0, 1, 1, 0), (1, 1, 0, 0, 0, 1, 1, 0)]
+}
+
 // A line of places, each of which has its own feature and the given flags.
 fn corridor(flags: List<List<Int>>) -> Graph {
   Graph {
@@ -184,6 +195,14 @@ test "the step limit covers all the goals together, and may be used up exactly" 
   :gave_up(reason, so_far) =
     plan_graph(graph, 0, [0, 1], Options { max_steps: limit }) else panic("expected no plan")
   expect reason == :step_limit and so_far.coverage.steps() == limit
+}
+
+test "the step limit is only blamed if there's another step to take" {
+  (map, expected) =
+    each(("S > A; A[p]", Reason.nothing_new), ("S > A; A[p] > S", Reason.step_limit))
+  :gave_up(reason, so_far) = explore(map, "pq", Options { max_steps: 1 }) else panic("a plan")
+  expect reason == expected and spelled(so_far.actions) == "A"
+  expect rows(so_far) == [(1, 1, 0, 0, 0, 1, 1, 0), (1, 0, 0, 0, 0, 1, 1, 0)]
 }
 
 test "a full search is blamed even if a wider one then gets stuck" {

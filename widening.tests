@@ -101,3 +101,24 @@ test "a dead end that a wider search would get out of is blamed on the width" {
     (1, 1, 0, 0, 0, 1, 1, 1),
   ]
 }
+
+test "widening can gain nothing, go on, gain, and then stop" {
+  map = "S(ab) > A; A(bcx) > B; B(acy) > C; C(abc) > D; D(abcde) > E; E(f) > F; F(abcd)"
+  :gave_up(reason, so_far) = explore(map, "p", Options { max_width: 9 }) else panic("a plan")
+  expect reason == :nothing_new
+  expect rows(so_far) == [
+    (1, 3, 0, 2, 1, 5, 5, 0),
+    (2, 3, 0, 2, 1, 5, 12, 0),
+    (3, 6, 0, 5, 1, 8, 34, 0),
+    (4, 6, 0, 5, 1, 8, 39, 0),
+  ]
+}
+
+test "a fact that seemed fixed is a reason to widen when it fails and comes back" {
+  map = "S(ka) > A; A(kb) > B; B(c) > C; C(kc) > G; G[p]"
+  :found(plan) = explore(map, "p", Options {}) else panic("expected a plan")
+  expect spelled(plan.actions) == "ABCG"
+  expect rows(plan) == [(1, 3, 0, 2, 1, 4, 4, 0), (2, 4, 0, 3, 0, 4, 7, 0)]
+  expect explore(map, "p", Options { max_width: 1 }) is :gave_up(:width_limit, narrow)
+    and rows(narrow) == rows(plan)[..1]
+}

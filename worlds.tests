@@ -56,6 +56,11 @@ fn letters_between(line: Str, open: u8, close: u8) -> List<Char>? {
 
 pub fn spelled(actions: [Char]) -> Text { actions.map(room => "{room}").join("") }
 
+// Each milestone's goal, and the number of actions before it.
+pub fn milestones(plan: Plan<Rooms>) -> List<(Int, Int)> {
+  plan.milestones.map(each => (Int(each.goal), Int(each.after)))
+}
+
 // A search's width, steps, refused, kept, pruned, features, combinations and skipped.
 pub type Row = (Int, Int, Int, Int, Int, Int, Int, Int)
 
