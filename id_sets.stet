@@ -5,8 +5,7 @@
 
 part proofs/id_sets
 
-import ./seen { one_spelling }
-import ./trie { Id, is_rising }
+import ./ids { Id, is_rising, same_size_same_ids }
 
 // What two sets have to share, if they're the same.
 data Summary { hash: u32, size: u32 }

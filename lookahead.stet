@@ -6,8 +6,7 @@
 // of which asks whether one kept state has one feature.
 
 import ./id_sets { IdSets }
-import ./seen { includes }
-import ./trie { Id }
+import ./ids { Id, includes }
 
 const spare_comparisons = 10_000  // These let a small search be sure.
 

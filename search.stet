@@ -2,11 +2,12 @@
 
 part proofs/search
 
+import ./ids { includes }
 import ./novelty {
   SearchCounts, Simulation, after_trying, are_offered, explored, features_of, is_novel, leads_to,
   offered, offers, outgrows, shows, stepped,
 }
-import ./seen { Seen, Width, are_too_many, has_seen_all, includes }
+import ./seen { Seen, Width, are_too_many, has_seen_all }
 import ./skip_list { SkipList }
 import ./target { Target }
 import ./trie { Full }

@@ -3,8 +3,11 @@
 part proofs/seen
 
 import ./id_sets { IdSets }
+import ./ids {
+  Id, are_ids_of, has_no_repeats, ids_include, includes, is_rising, one_spelling, rising_ids,
+}
 import ./lookahead { Lookahead }
-import ./trie { Full, Id, Trie, extends, is_rising }
+import ./trie { Full, Trie, extends }
 
 // The most features that a combination may have.
 pub type Width = Int where it >= 1
@@ -187,44 +190,6 @@ pub fn Seen.combination_count(self) -> Size {
   @combinations.size()
 }
 
-// Returns the features' ids with no repeats, so that a combination has only one spelling. A feature
-// that isn't known yet gets the next id.
-pub fn rising_ids<Feature: Key + Owned + Copy>(
-  edit known: Set<Feature>,
-  features: [Feature],
-) -> List<Id> {
-  claim is_rising(result) and are_ids_of(known.keys(), result, features)
-  claim (old known).keys().is_prefix_of(known.keys())
-  claim if has_no_repeats((old known).keys()) { has_no_repeats(known.keys()) }
-
-  var ids = List<Id>()
-  ids.reserve(features.size)
-  for at, feature in features {
-    invariant (old known).keys().is_prefix_of(known.keys()) and ids.size == at
-    invariant every i, id in ids { id < known.size and known.keys()[id] == features[i] }
-
-    // The prover only needs this if a feature has a `()` in it.
-    invariant if has_no_repeats((old known).keys()) { has_no_repeats(known.keys()) }
-
-    ids.push(id_for(edit known, feature))
-  }
-
-  prove are_ids_of(known.keys(), ids, features)
-  ids.sort()
-  ids.dedup()
-  ids
-}
-
-fn id_for<Feature: Key + Owned + Copy>(edit known: Set<Feature>, feature: Feature) -> Id {
-  claim result < known.size and known.keys()[result] == feature
-  claim (old known).keys().is_prefix_of(known.keys())
-  claim if has_no_repeats((old known).keys()) { has_no_repeats(known.keys()) }
-
-  if known.position(feature) is some(at) { return Id(at) }
-  known.add(feature)
-  Id(known.size - 1)
-}
-
 // The claims above are written in terms of these definitions, which are never compiled.
 
 // The features of the start and of each admitted state, as the caller gave them.
@@ -282,8 +247,4 @@ pub spec fn are_over<Feature: Key>(
         and includes(combination, combinations[earlier]))
     }
   }
-}
-
-pub spec fn includes<Feature: Key>(features: [Feature], combination: [Feature]) -> Bool {
-  every feature in combination { features.has(feature) }
 }

@@ -3,10 +3,9 @@
 part proofs/skip_list
 
 import ./id_sets { IdSets }
+import ./ids { Id, has_no_repeats, is_rising, known_ids, one_spelling, rising_ids }
 import ./novelty { Simulation, are_alike, features_of, satisfies }
-import ./seen { are_ids_of, has_no_repeats, ids_include, one_spelling, rising_ids }
 import ./target { meets }
-import ./trie { Id, is_rising }
 
 pub type SkipList<S: Simulation> {
   features: Set<S.Feature>,  // Each feature of a dead end. Its id is its position.
@@ -36,7 +35,7 @@ pub fn SkipList.has(self, simulation: S, goals: [S.Goal], state: S.State) -> Boo
   claim result == @covers(simulation, goals, state)
 
   if @signatures.size() == 0 { return false }  // This spares the calls of the user's functions.
-  ids = @known_ids(simulation.features(state)) else return false
+  ids = known_ids(@features, simulation.features(state)) else return false
   signature = signature_of(simulation, goals, state, ids)
   prove describes(simulation, goals, @features.keys(), signature, state)
   prove every other in @signatures.all() {
@@ -46,28 +45,6 @@ pub fn SkipList.has(self, simulation: S, goals: [S.Goal], state: S.State) -> Boo
   }
 
   @signatures.has(signature)
-}
-
-// Returns none if one of the features isn't in any dead end.
-fn SkipList.known_ids(self, features: [S.Feature]) -> List<Id>? {
-  claim if result is some(ids) {
-    are_ids_of(@features.keys(), ids, features)
-  } else {
-    any feature in features { not @features.keys().has(feature) }
-  }
-
-  var ids = List<Id>()
-  ids.reserve(features.size)
-  for at, feature in features {
-    invariant ids.size == at
-    invariant every i, id in ids { id < @features.size and @features.keys()[id] == features[i] }
-
-    // The prover only needs this if a feature has a `()` in it.
-    proof no_position_means_absent(@features, feature)
-    ids.push(Id(try @features.position(feature)))
-  }
-
-  ids
 }
 
 // All that's remembered of a state: an even number for each of its features' ids, and an odd one

@@ -5,7 +5,7 @@
 
 part proofs/trie
 
-pub type Id = u32
+import ./ids { Id, is_rising }
 
 // Stands for one combination: the empty one is the root, and node n is the link at position n - 1.
 type Node = u32
@@ -211,12 +211,6 @@ fn Trie.truncate(edit self, size: Size) {
 }
 
 // The claims above are written in terms of these definitions, which are never compiled.
-
-pub spec fn is_rising(ids: [Id]) -> Bool {
-  every later in 0..ids.size {
-    every earlier in 0..later { ids[earlier] < ids[later] }
-  }
-}
 
 // Whether a combination is `start` followed by up to `room` of the ids, in rising order.
 pub spec fn extends(combination: [Id], start: [Id], ids: [Id], room: Int) -> Bool {

@@ -53,13 +53,3 @@ spec fn is_index_of(keys: [(Summary, u32)], entries: [Entry]) -> Bool {
     }
   }
 }
-
-proof fn same_size_same_ids(some_ids: [Id], all_ids: [Id]) {
-  require is_rising(some_ids), is_rising(all_ids), some_ids.size == all_ids.size
-  claim if every id in some_ids { all_ids.has(id) } { some_ids == all_ids }
-
-  if every id in some_ids { all_ids.has(id) } {
-    pigeonhole(some_ids, id => id, all_ids)
-    one_spelling(some_ids, all_ids)
-  }
-}

@@ -3,21 +3,8 @@
 
 part of seen
 
-// Whether the ids stand for just these features. `names` lists the known features by their ids.
-pub spec fn are_ids_of<Feature: Key>(names: [Feature], ids: [Id], features: [Feature]) -> Bool {
-  (every id in ids { id < names.size and features.has(names[id]) }) and every feature in features {
-    any id in ids { names[id] == feature }
-  }
-}
-
-// This and the next two do without `all_distinct` and `map`. The prover can't follow a closure that
-// returns a feature if that's `()`, or tell that what `map` returns fits if a feature is a list.
-pub spec fn has_no_repeats<Feature: Key>(names: [Feature]) -> Bool {
-  every later in 0..names.size {
-    every earlier in 0..later { names[earlier] != names[later] }
-  }
-}
-
+// This and the next do without `map`. The prover can't follow a closure that returns a feature if
+// that's `()`, or tell that what `map` returns fits if a feature is a list.
 spec fn names_of<Feature: Key>(names: [Feature], ids: [Id]) -> [Feature] {
   require every id in ids { id < names.size }
   claim result.size == ids.size and every at, id in ids { result[at] == names[id] }
@@ -211,26 +198,6 @@ proof fn wholes_agree<Feature: Key>(
   } by {
     ids_include(names, each, shown[at], ids, features)
   }
-}
-
-pub proof fn ids_include<Feature: Key>(
-  names: [Feature],
-  all_ids: [Id],
-  all: [Feature],
-  ids: [Id],
-  features: [Feature],
-) {
-  require has_no_repeats(names)
-  require are_ids_of(names, all_ids, all), are_ids_of(names, ids, features)
-  claim includes(all, features) == every id in ids { all_ids.has(id) }
-}
-
-pub proof fn one_spelling(a: [Id], b: [Id]) {
-  require is_rising(a), is_rising(b)
-  require (every id in a { b.has(id) }), every id in b { a.has(id) }
-  claim a == b
-
-  if a.size > 0 and b.size > 0 { one_spelling(a[..a.size - 1], b[..b.size - 1]) }
 }
 
 // Each combination of the ids that the parent has too was added with the parent.

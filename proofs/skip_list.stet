@@ -100,10 +100,3 @@ proof fn more_names_change_nothing<S: Simulation>(
     }
   }
 }
-
-proof fn no_position_means_absent<Feature: Key + Owned + Copy>(
-  known: Set<Feature>,
-  feature: Feature,
-) {
-  claim if known.position(feature) is none { not known.keys().has(feature) }
-}
