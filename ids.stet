@@ -44,8 +44,9 @@ fn id_for<Feature: Key + Owned + Copy>(edit known: Set<Feature>, feature: Featur
   Id(known.size - 1)
 }
 
-// Returns the features' ids in the order given, or none if one of them isn't known.
-pub fn known_ids<Feature: Key + Owned + Copy>(
+// Returns the features' ids in the order given, or none if one of them isn't known. It's
+// inline so that a short list of features needn't be allocated.
+pub inline fn known_ids<Feature: Key + Owned + Copy>(
   known: Set<Feature>,
   features: [Feature],
 ) -> List<Id>? {
@@ -95,4 +96,9 @@ pub spec fn has_no_repeats<Feature: Key>(names: [Feature]) -> Bool {
 // Whether each of the combination's items is among the features. It serves for ids too.
 pub spec fn includes<Feature: Key>(features: [Feature], combination: [Feature]) -> Bool {
   every feature in combination { features.has(feature) }
+}
+
+// Whether one of the sets has all of the ids.
+pub spec fn is_covered(sets: [List<Id>], ids: [Id]) -> Bool {
+  any set in sets { includes(set, ids) }
 }

@@ -1,12 +1,12 @@
-// Tells whether wider searches would prune a state too, without running them. They all would
-// exactly when one state that was kept before it has all of its features.
+// Finds out whether a pruned state is covered: whether one state that was kept before it has all of
+// its features. widening.stet decides when to ask, and what to do with the answer.
 //
 // Finding that state can take far longer than the search, so the work is limited by the search's
 // own. That's counted in *lookups* of a feature or a combination, and this in *comparisons*, each
 // of which asks whether one kept state has one feature.
 
 import ./id_sets { IdSets }
-import ./ids { Id, includes }
+import ./ids { Id, includes, is_covered }
 
 const spare_comparisons = 10_000  // These let a small search be sure.
 
@@ -19,8 +19,8 @@ const max_comparisons_per_lookup = 10
 data Question { ids: List<Id>, kept: Size } where kept > 0
 
 pub type Lookahead {
-  pub readonly most_kept: Size,  // The answers aren't needed if the search keeps more states.
   waiting: Deque<Question> = Deque(),
+  max_waiting: Size,  // Any more are answered at once, or not at all.
 
   // For each id, the positions of the first `indexed` kept states that have it after its streak.
   // The one that was kept or found last is at the end, since it's the likeliest to be wanted next.
@@ -29,28 +29,28 @@ pub type Lookahead {
   comparisons: Int = 0,
 }
 
-pub fn Lookahead.new(most_kept: Size) -> Lookahead { Lookahead { most_kept } }
+pub fn Lookahead.new(max_waiting: Size) -> Lookahead { Lookahead { max_waiting } }
 
 // Asks about a state that has just been pruned. `kept` has the ids of the search's start and of
 // each state that it has kept so far. Returns false if there's no point in going on, because a
 // wider search would keep a pruned state, or because finding out has taken too long.
 pub fn Lookahead.ask(edit self, kept: IdSets, take ids: List<Id>, lookups: Int) -> Bool {
-  claim if result and @is_hopeful(kept.all()) {
-    (old self).is_hopeful(kept.all()) and any state in kept.all() { includes(state, old ids) }
+  claim if result and @are_waiting_covered(kept.all()) {
+    (old self).are_waiting_covered(kept.all()) and is_covered(kept.all(), old ids)
   }
 
   claim if (old self).asks_about(kept.size()) { @asks_about(kept.size()) }
 
   @waiting.push_back(Question { ids, kept: kept.size() })
 
-  // The questions mustn't take much more memory than the kept states do.
-  if @waiting.size > @most_kept { return @finish(kept, lookups) }
+  if @waiting.size > @max_waiting { return @finish(kept, lookups) }
   @answer(kept, lookups / lookups_per_early_comparison)
 }
 
-// Whether every state that was asked about is sure to be pruned at any width.
+// Answers as many of the waiting questions as the limit allows. Returns whether that was all of
+// them, and each state was covered.
 pub fn Lookahead.finish(edit self, kept: IdSets, lookups: Int) -> Bool {
-  claim if result { (old self).is_hopeful(kept.all()) }
+  claim if result { (old self).are_waiting_covered(kept.all()) }
   claim if (old self).asks_about(kept.size()) { @asks_about(kept.size()) }
 
   @answer(kept, lookups * max_comparisons_per_lookup) and @waiting.is_empty()
@@ -59,7 +59,10 @@ pub fn Lookahead.finish(edit self, kept: IdSets, lookups: Int) -> Bool {
 // Answers questions until the comparisons run out. Returns false at the first state that a wider
 // search would keep.
 fn Lookahead.answer(edit self, kept: IdSets, allowed: Int) -> Bool {
-  claim if result and @is_hopeful(kept.all()) { (old self).is_hopeful(kept.all()) }
+  claim if result and @are_waiting_covered(kept.all()) {
+    (old self).are_waiting_covered(kept.all())
+  }
+
   claim if (old self).asks_about(kept.size()) { @asks_about(kept.size()) }
 
   while @comparisons < spare_comparisons + allowed {
@@ -123,7 +126,7 @@ spec fn Question.has_holder(self, kept: [List<Id>]) -> Bool {
 
 // Whether each question that's waiting will be answered with a kept state, given enough
 // comparisons.
-pub spec fn Lookahead.is_hopeful(self, kept: [List<Id>]) -> Bool {
+pub spec fn Lookahead.are_waiting_covered(self, kept: [List<Id>]) -> Bool {
   every question in @waiting { question.has_holder(kept) }
 }
 

@@ -57,7 +57,9 @@ test "it doesn't try each combination of a state that has many" {
 }
 
 // With no lookups to go by, it has no comparisons left.
-fn spent(most_kept: Size) -> Lookahead { Lookahead { most_kept, comparisons: spare_comparisons } }
+fn spent(max_waiting: Size) -> Lookahead {
+  Lookahead { max_waiting, comparisons: spare_comparisons }
+}
 
 test "a question waits until the search has done enough work" {
   kept = states([[0], [1, 2, 3]])
@@ -73,7 +75,7 @@ test "a question that waits isn't answered with a state that was kept later" {
   expect not lookahead.finish(kept, 1000)
 }
 
-test "once more questions wait than the search may keep states, they're answered or given up" {
+test "once too many questions wait, they're answered or given up" {
   kept = states([[0], [1, 2, 3]])
   lookups = each(0, 1)
   var lookahead = spent(1)

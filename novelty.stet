@@ -410,9 +410,7 @@ fn route_to_goal<S: Simulation>(
       no_wider_search_is_needed(simulation, start, search, coverage)
     }
 
-    // The counts aren't enough, since two widths can keep the same states and a third find a plan.
-    has_gained_nothing = ending is :stuck and kept_before is some(kept) and counts.kept <= kept
-    should_widen = search.seen.could_widening_help and not (has_gained_nothing and search.settle())
+    should_widen = search.losses.could_widening_help
     if not should_widen or widening.width >= options.max_width {
       // The other reasons would say that each of these searches got stuck.
       if widening.was_any_full { fail Reason.combination_limit }

@@ -11,6 +11,7 @@ import ./seen { Seen, Width, are_too_many, has_seen_all }
 import ./skip_list { SkipList }
 import ./target { Target }
 import ./trie { Full }
+import ./widening { Losses }
 
 // The actions that lead to a state, and the position of the goal that's reached there.
 pub data Route<S: Simulation> { actions: List<S.Action>, end: S.State, goal: Size }
@@ -26,6 +27,7 @@ pub type Search<S: Simulation> {
   pub readonly states: List<S.State>,
   arrivals: List<Arrival<S.Action>>,  // The arrival at position n is for the state at n + 1.
   pub readonly seen: Seen<S.Feature>,
+  pub readonly losses: Losses,
   pub readonly steps: Size = 0,
   refused: Size = 0,
   pruned: Size = 0,
@@ -33,16 +35,17 @@ pub type Search<S: Simulation> {
 }
   claim @states.size == @arrivals.size + 1 and @states.size == @seen.shown().size
   claim every at, arrival in @arrivals { arrival.parent <= at }
-  claim if @seen.could_widening_help { @pruned > 0 }
+  claim if @losses.could_widening_help { @pruned > 0 }
+  claim @losses.asks_about(@states.size)
 
-// Fails if the start alone has too many combinations. It can only be settled if it keeps no more
-// states than `most_kept`.
+// Fails if the start alone has too many combinations. `kept_before` is how many states the search
+// before it kept, if that got stuck.
 pub fn Search.new(
   simulation: S,
   start: S.State,
   width: Width,
   max_combinations: Size? = none,
-  most_kept: Size? = none,
+  kept_before: Size? = none,
 ) -> Search<S> fails Full {
   claim if succeeds {
     result.is_of(simulation) and identical(result.states, [start])
@@ -55,8 +58,8 @@ pub fn Search.new(
     outgrows(simulation, start, width, max_combinations)
   }
 
-  seen = Seen.new(width, simulation.features(start), max_combinations, most_kept)
-  Search { states: [start], arrivals: [], seen }
+  seen = Seen.new(width, simulation.features(start), max_combinations)
+  Search { states: [start], arrivals: [], seen, losses: Losses.new(kept_before) }
 }
 
 // Explores until a step leads to a state that meets the target, and isn't on the skip list.
@@ -192,14 +195,8 @@ pub fn Search.run(
     parent += 1
   }
 
+  @losses.note_stuck(@seen, @steps)
   :stuck
-}
-
-// Whether it's sure that no wider search would keep a state that this one pruned.
-pub fn Search.settle(edit self) -> Bool {
-  claim if result { (old @seen).is_settled() }
-
-  @seen.settle(@steps)
 }
 
 pub fn Search.counts(self) -> SearchCounts {
@@ -207,7 +204,7 @@ pub fn Search.counts(self) -> SearchCounts {
   claim result.kept == @states.size - 1 and result.kept <= result.combinations
   claim result.combinations == @seen.combination_total()
   claim if @seen.limit() is some(limit) { result.combinations <= limit }
-  claim if @seen.could_widening_help { result.pruned > 0 }
+  claim if @losses.could_widening_help { result.pruned > 0 }
 
   SearchCounts {
     width: @seen.width,
@@ -257,8 +254,20 @@ fn Search.keep_if_new(
     if (old self).has_seen(other) { @has_seen(other) }
   }
 
+  // Coming back to a kept state, or only losing features, is never a reason to widen.
+  claim if @losses.could_widening_help and not old @losses.could_widening_help {
+    is_pruned
+      and not includes((old @seen).shown()[old arrival.parent], features)
+      and every other in (old @seen).shown() {
+        not (includes(other, features) and includes(features, other))
+      }
+  }
+
   proof if @is_of(simulation) { novel_means_unseen(simulation, self, state) }
-  if @seen.admit(simulation.features(state), arrival.parent) {
+  listed = simulation.features(state)
+  verdict = @seen.admit(listed, arrival.parent)
+  @losses.note(edit @seen, verdict, listed.size)
+  if verdict is :kept {
     @states.push(state)
     @arrivals.push(arrival)
   } else {
@@ -313,8 +322,7 @@ pub spec fn Search.is_of(self, simulation: S) -> Bool {
 
 // Whether a search at this width is known to have kept the same states so far.
 pub spec fn Search.stands_for(self, width: Int) -> Bool {
-  width == @seen.width
-    or (width > @seen.width and (not @seen.could_widening_help or @seen.is_settled()))
+  width == @seen.width or (width > @seen.width and @losses.are_all_covered(@seen.kept.all()))
 }
 
 // Whether it holds just the states that the method keeps, at each width that it stands for.

@@ -58,7 +58,7 @@ fn run_past_dead_end(wanted: Size) -> (Ending<Graph>, Search<Graph>) {
 
 test "a skipped state takes a step, but isn't explored, seen or a reason to widen" {
   (ending, search) = run_past_dead_end(0)
-  expect ending is :stuck and search.states == [0, 2] and not search.seen.could_widening_help
+  expect ending is :stuck and search.states == [0, 2] and not search.losses.could_widening_help
   expect search.counts()
     == SearchCounts { width: 1, steps: 2, kept: 1, features: 3, combinations: 3, skipped: 1 }
 }

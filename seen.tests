@@ -1,28 +1,32 @@
 import ./model
 
+fn Seen.keeps(edit self, features: [Feature], parent: Size = 0) -> Bool fails Full {
+  @admit(features, parent) is :kept
+}
+
 test "at width 1, only a new feature is new" {
   var seen = Seen<Text>.new(1, ["hall", "lamp"])
-  expect seen.admit(["cellar"])
-  expect not seen.admit(["cellar", "lamp"])
+  expect seen.keeps(["cellar"])
+  expect not seen.keeps(["cellar", "lamp"])
   expect seen.combination_count() == 3
 }
 
 test "at width 2, a new pair of old features is new, but a new triple isn't" {
   var seen = Seen<Int>.new(2, [1, 2])
-  expect seen.admit([2, 3]) and seen.admit([1, 3])
-  expect not seen.admit([1, 2, 3])
+  expect seen.keeps([2, 3]) and seen.keeps([1, 3])
+  expect not seen.keeps([1, 2, 3])
   expect seen.features.size == 3 and seen.combination_count() == 6
 }
 
 test "a state with fewer features than the width can still be new" {
   var seen = Seen<Int>.new(3, [])
-  expect seen.admit([7])
-  expect not seen.admit([7]) and not seen.admit([])
+  expect seen.keeps([7])
+  expect not seen.keeps([7]) and not seen.keeps([])
 }
 
 test "order and repeats don't make a combination new" {
   var seen = Seen<Int>.new(2, [1, 2])
-  expect not seen.admit([2, 1]) and not seen.admit([2, 2, 1, 1])
+  expect not seen.keeps([2, 1]) and not seen.keeps([2, 2, 1, 1])
 }
 
 // There are few features, so that states overlap.
@@ -41,7 +45,7 @@ test "it agrees with a plain set of combinations" (
     features = state.map(Int)
     shown = model.combinations(features, width)
     parent = Int(pick) % seen.kept.size()
-    expect seen.admit(features, parent) == shown.any(combination => not expected.has(combination))
+    expect seen.keeps(features, parent) == shown.any(combination => not expected.has(combination))
     expected.extend(shown)
     expect seen.combination_count() == expected.size
     expect seen.features.size == expected.count(combination => combination.size == 1)
@@ -59,9 +63,9 @@ test "a state is refused just when it doesn't fit, and then adds no combinations
     needed = expected.union(Set.of(model.combinations(features, width)))
     parent = Int(pick) % seen.kept.size()
     if needed.size > limit {
-      expect seen.admit(features, parent) fails Full {}
+      expect seen.keeps(features, parent) fails Full {}
     } else {
-      expect seen.admit(features, parent) == (needed.size > expected.size)
+      expect seen.keeps(features, parent) == (needed.size > expected.size)
       expected = needed
     }
 
@@ -75,13 +79,6 @@ test "a vast state costs only the limit's worth, as the start or later" {
   expect Seen<Int>.new(5, vast, 1000) fails Full {}
 
   var seen = Seen<Int>.new(5, [0, 1], 1000)
-  expect seen.admit(vast) fails Full {}
+  expect seen.keeps(vast) fails Full {}
   expect seen.combination_count() == 3 and seen.kept_feature_count == 2
-}
-
-test "it only looks ahead until it has kept more states than it was told" {
-  most_kept = each(1, 2)
-  var seen = Seen<Int>.new(1, [1, 2, 3], most_kept: Size(most_kept))
-  expect seen.admit([4]) and seen.admit([5]) and not seen.admit([1, 2], 1)
-  expect seen.could_widening_help and seen.settle(0) == (most_kept == 2)
 }

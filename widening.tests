@@ -122,3 +122,18 @@ test "a fact that seemed fixed is a reason to widen when it fails and comes back
   expect explore(map, "p", Options { max_width: 1 }) is :gave_up(:width_limit, narrow)
     and rows(narrow) == rows(plan)[..1]
 }
+
+test "the lookahead is only heeded if the search kept no more states than the one before" {
+  kept_before = each(1, 2)
+  var seen = Seen<Int>.new(1, [1, 2, 3]), losses = Losses.new(Size(kept_before))
+  states: List<(List<Int>, Size, Bool)> = [([4], 0, true), ([5], 0, true), ([1, 2], 1, false)]
+  for (features, parent, is_new) in states {
+    verdict = seen.admit(features, parent)
+    expect (verdict is :kept) == is_new
+    losses.note(edit seen, verdict, features.size)
+  }
+
+  expect losses.could_widening_help
+  losses.note_stuck(seen, 0)
+  expect losses.could_widening_help == (kept_before == 1)
+}

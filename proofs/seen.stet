@@ -141,30 +141,11 @@ proof fn ids_were_seen<Feature: Key>(
   }
 }
 
-// What's new stays new at a larger width. What's been seen stays seen if it has so few features
-// that they were judged all together.
-proof fn wider_agrees<Feature: Key>(
-  names: [Feature],
-  shown: [List<Feature>],
-  ids: [Id],
-  features: [Feature],
-  width: Int,
-) {
-  require ids.size <= 1 << 48, are_ids_of(names, ids, features)
-  claim if ids.size <= width or not has_seen_all(shown, features, width) {
-    every wider: Width {
-      if wider > width {
-        has_seen_all(shown, features, wider) == has_seen_all(shown, features, width)
-      }
-    }
-  }
-
-  if ids.size <= width and has_seen_all(shown, features, width) {
-    all = names_of(names, ids)
-    prove includes(features, all) and includes(all, features)
-    prove any state in shown { includes(state, all) }
-    if shown.find_where(state => includes(state, all)) is some(at) {
-      prove includes(shown[at], features)
+// What's new stays new at a larger width.
+proof fn new_stays_new<Feature: Key>(shown: [List<Feature>], features: [Feature], width: Int) {
+  claim every wider: Width {
+    if wider > width and has_seen_all(shown, features, wider) {
+      has_seen_all(shown, features, width)
     }
   }
 }
