@@ -3,13 +3,14 @@
 part proofs/backtrack
 
 import ./novelty {
-  Coverage, DeadEnd, GoalOrder, Options, Outcome, Reason, Simulation, Widening, are_alike,
+  Coverage, DeadEnd, GoalOrder, Options, Outcome, Reason, Simulation, are_alike,
   are_different_places, could_be_reached, features_of, goes_beyond, is_progress, leads_to, replayed,
   satisfies,
 }
 import ./path { Path, following_is_sound, going_back_is_sound, progress_goes_beyond }
 import ./search { Route }
 import ./skip_list { SkipList }
+import ./widening { Widening }
 
 // What it takes to give back one search's actions and their milestones, and to run it again.
 data Leg<State> { start: State, milestones_before: Size, widening: Widening }
@@ -79,7 +80,7 @@ pub fn Backtracker.give_back(
   @dead_ends.push(DeadEnd { actions: path.actions, reason })
   @skip_list.add(simulation, goals, path.end)
   path.go_back(leg.milestones_before, leg.start)
-  leg.widening
+  leg.widening.for_rerun()
 }
 
 // Ends planning with the first path that had the most milestones.

@@ -2,6 +2,7 @@ import random
 import ./graph { Graph, Place }
 import ./model
 import ./proved { plan_graph }
+import ./search { Search }
 import ./worlds { Dials, explore, milestones, rows, spelled }
 
 fn Plan.widths(self) -> List<Int> { @coverage.searches.map(search => Int(search.width)) }

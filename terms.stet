@@ -349,7 +349,7 @@ pub spec fn Coverage.has_width(self, width: Int) -> Bool {
 }
 
 // Whether this is what remains of `max_steps`.
-spec fn Coverage.leaves(self, steps_left: Int?, options: Options) -> Bool {
+internal spec fn Coverage.leaves(self, steps_left: Int?, options: Options) -> Bool {
   limit = options.max_steps else return steps_left is none
   steps_left is some(left) and left == limit - @step_total()
 }

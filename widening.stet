@@ -9,15 +9,46 @@
 
 import ./ids { Id, is_covered }
 import ./lookahead { Lookahead }
-import ./seen { Pruned, Seen, Verdict }
+import ./novelty { Reason }
+import ./seen { Pruned, Seen, Verdict, Width }
 import ./trie { extends }
+
+// How far the searches from one state have got. A leg keeps this, in case it's given back.
+pub data Widening {
+  width: Width = 1,
+  was_any_full: Bool = false,
+  kept_before: Size? = none,  // How many states the search before the next kept, if it got stuck.
+}
+
+pub fn Widening.note_stuck(edit self, kept: Size) { @kept_before = kept }
+
+pub fn Widening.note_full(edit self) {
+  @was_any_full = true
+  @kept_before = none
+}
+
+// Moves on to the next width, after a search that was stuck or full, or fails with the reason to
+// give up.
+pub fn Widening.widen(edit self, losses: Losses, max_width: Width) fails Reason {
+  if losses.could_widening_help and @width < max_width {
+    @width += 1
+    return
+  }
+
+  // The other reasons would say that each of these searches got stuck.
+  if @was_any_full { fail Reason.combination_limit }
+  fail if losses.could_widening_help { Reason.width_limit } else { Reason.nothing_new }
+}
+
+// A search that's run again after a backtrack keeps its width, but has none before it.
+pub fn Widening.for_rerun(self) -> Widening { Widening { ..self, kept_before: none } }
 
 // What one search may have lost by pruning. The search tells it about each state as it goes.
 pub type Losses {
   // Whether a state was pruned that isn't known to be covered.
   pub readonly could_widening_help: Bool = false,
 
-  kept_before: Size?,  // How many states the search before this one kept, if that got stuck.
+  kept_before: Size?,
 
   // This is only there while the search may yet gain nothing, and have all its states covered.
   lookahead: Lookahead?,
