@@ -1,7 +1,10 @@
 // A list of sets of ids, such as the features of a search's kept states.
 //
-// An id isn't stored with a set if all the earlier sets have it too, so facts that are true in
-// every state take the same room however many states there are.
+// Facts that are true in every state should take the same room however many states there are, but
+// nothing says in advance which those are. So each id has a *streak*, which is how many sets in a
+// row have it, from the first on. A set has the ids whose streaks reach it, and only its *other*
+// ids are stored with it. For [0, 1], [0, 1, 2], [0] and [0, 1], the streak of 0 is unbroken, that
+// of 1 is two and that of 2 is zero, so the sets' other ids are [], [2], [] and [1].
 
 part proofs/id_sets
 
@@ -18,11 +21,12 @@ const unbroken = Int.max_value()
 
 pub type IdSets {
   common: List<Id> = [],    // The ids that every set has, in rising order.
-  streaks: List<Int> = [],  // For each id, how many sets in a row have it, from the first on.
-  others: List<Id> = [],    // The ids that no streak accounts for, a set at a time.
+  streaks: List<Int> = [],  // Each id's streak, up to the first set's last id.
+  others: List<Id> = [],    // Each set's other ids, a set at a time.
   entries: List<Entry> = [],
 
-  // For each set that has been indexed, its summary and how many sets before it have the same.
+  // For each set that has been indexed, its summary and how many sets before it have the same. The
+  // count keeps the keys apart, so that a key's position is its set's, and no ids are stored again.
   index: Set<(Summary, u32)> = Set(),
 
   spelled: ProofOnly<List<List<Id>>>,  // Each set in full.
@@ -93,7 +97,7 @@ fn new_streaks(ids: [Id]) -> List<Int> {
 
 // Ends the streak of each common id that the set at this position lacks.
 fn end_streaks(edit common: List<Id>, edit streaks: List<Int>, ids: [Id], at: Size) {
-  proved require is_rising(common) and is_rising(ids)
+  proved require is_rising(ids) and are_common(common, streaks, at)
   claim is_rising(common)
   claim every id: Id { common.has(id) == ((old common).has(id) and ids.has(id)) }
   claim every id: Id {
@@ -101,18 +105,26 @@ fn end_streaks(edit common: List<Id>, edit streaks: List<Int>, ids: [Id], at: Si
       == if (old common).has(id) and not ids.has(id) { at } else { streak_in(old streaks, id) }
   }
 
-  lost = without(common, ids, _ => false)
-  if lost.is_empty() { return }
-  for done, id in lost {
+  var passed: Size = 0, has_any_ended = false
+  for done, id in common {
+    invariant every each in common[done..] { are_below(ids, passed, each) }
+    invariant has_any_ended or every each in common[..done] { ids.has(each) }
     invariant every each: Id {
       streak_in(streaks, each)
-        == if lost[..done].has(each) { at } else { streak_in(old streaks, each) }
+        == if common[..done].has(each) and not ids.has(each) {
+          at
+        } else {
+          streak_in(old streaks, each)
+        }
     }
 
-    streaks[id] = at
+    if not has_next(ids, edit passed, id) {
+      streaks[id] = at
+      has_any_ended = true
+    }
   }
 
-  common = without(common, lost, _ => false)
+  if has_any_ended { common.retain(id => streaks[id] == unbroken) }
 }
 
 // Gets ready for `has`. This isn't part of `add`, since many searches never ask.
@@ -167,7 +179,19 @@ pub fn IdSets.lacks(self, at: Size, ids: [Id]) -> List<Id> {
   claim every id: Id { result.has(id) == (ids.has(id) and not @all()[at].has(id)) }
   claim result.is_empty() == every id in ids { @all()[at].has(id) }
 
-  lacked = without(ids, @others_of(at), id => at < @streak(id))
+  // This runs on each step of a search, so it's one pass, and builds no list but the result.
+  others = @others_of(at)
+  var lacked = List<Id>(), passed: Size = 0
+  for done, id in ids {
+    invariant every each in ids[done..] { are_below(others, passed, each) }
+    invariant is_rising(lacked)
+      and every each in lacked { ids[..done].has(each) and not @all()[at].has(each) }
+
+    invariant every each in ids[..done] { lacked.has(each) or @all()[at].has(each) }
+
+    if @streak(id) <= at and not has_next(others, edit passed, id) { lacked.push(id) }
+  }
+
   lacked
 }
 
@@ -179,7 +203,7 @@ pub fn IdSets.uncommon(self, ids: [Id]) -> List<Id> {
     every id in ids { result.has(id) or set.has(id) }
   }
 
-  without(ids, [], id => @streak(id) == unbroken)
+  ids.filter(id => @streak(id) != unbroken)
 }
 
 // Whether the set at this position has the id.
@@ -196,7 +220,7 @@ pub fn IdSets.streak(self, id: Id) -> Int { streak(@streaks, id) }
 // An id that the first set lacks has no streak, and may lie beyond the list.
 fn streak(streaks: [Int], id: Id) -> Int { streaks.get(id) else 0 }
 
-// Returns the ids that are stored with the set at this position. Streaks account for the rest.
+// Returns the other ids of the set at this position. Streaks account for the rest.
 pub fn IdSets.others_of(self, at: Size) -> [Id] {
   @others[(if at == 0 { 0 } else { @entries[at - 1].end })..@entries[at].end]
 }
@@ -215,37 +239,20 @@ fn summary_of(ids: [Id]) -> Summary {
   Summary { hash, size: u32(ids.size) }
 }
 
-// Returns the ids that aren't among the others, and aren't ignored.
-fn without(ids: [Id], others: [Id], is_ignored: pure fn(Id) -> Bool) -> List<Id> {
-  proved require is_rising(ids) and is_rising(others)
-  claim is_rising(result)
-  claim every id: Id {
-    result.has(id) == (ids.has(id) and not others.has(id) and not is_ignored(id))
+// Whether the ids have this one, for a caller that asks about a higher id each time. `passed`
+// counts those that needn't be looked at again, so all the questions take one pass over the list.
+fn has_next(ids: [Id], edit passed: Size, id: Id) -> Bool {
+  proved require is_rising(ids) and are_below(ids, passed, id)
+  claim result == ids.has(id) and are_below(ids, passed, id + 1)
+
+  while passed < ids.size and ids[passed] <= id {
+    invariant are_below(ids, passed, id)
+
+    passed += 1
+    if ids[passed - 1] == id { return true }
   }
 
-  var rest = List<Id>(), at: Size = 0
-  for done, id in ids {
-    invariant at <= others.size and every i in 0..at {
-      every j in done..ids.size { others[i] < ids[j] }
-    }
-
-    invariant is_rising(rest) and every each in rest {
-      ids[..done].has(each) and not others.has(each) and not is_ignored(each)
-    }
-
-    invariant every each in ids[..done] { rest.has(each) or others.has(each) or is_ignored(each) }
-
-    if is_ignored(id) { continue }
-    while at < others.size and others[at] < id {
-      invariant at <= others.size and every i in 0..at { others[i] < id }
-
-      at += 1
-    }
-
-    if at == others.size or others[at] != id { rest.push(id) }
-  }
-
-  rest
+  false
 }
 
 // The claims above are written in terms of these definitions, which are never compiled.

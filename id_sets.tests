@@ -11,6 +11,7 @@ test "it agrees with a plain list of sets" (lists: List<List<FewIds>>, asked: Li
     sets.update_index()
     expect sets.has(ids) == plain.has(ids) and plain.all(each => sets.has(each))
     expect sets.common == plain[0].filter(id => plain.all(each => each.has(id)))
+    expect sets.uncommon(ids) == ids.filter(id => not plain.all(each => each.has(id)))
     for at, each in plain {
       expect sets.lacks(at, ids) == ids.filter(id => not each.has(id))
     }

@@ -22,8 +22,9 @@ pub type Lookahead {
   waiting: Deque<Question> = Deque(),
   max_waiting: Size,  // Any more are answered at once, or not at all.
 
-  // For each id, the positions of the first `indexed` kept states that have it after its streak.
-  // The one that was kept or found last is at the end, since it's the likeliest to be wanted next.
+  // For each id, the positions of the first `indexed` kept states that have it after its streak,
+  // which id_sets.stet explains. The one that was kept or found last is at the end, since it's the
+  // likeliest to be wanted next.
   holders: List<List<u32>> = [],
   indexed: Size = 0,
   comparisons: Int = 0,

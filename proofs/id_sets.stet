@@ -18,6 +18,11 @@ spec fn others_at(entries: [Entry], others: [Id], at: Int) -> [Id] {
   if start <= entry.end <= others.size { others[start..entry.end] } else { [] }
 }
 
+// Whether the first `count` of the ids are below this one.
+spec fn are_below(ids: [Id], count: Size, id: Int) -> Bool {
+  count <= ids.size and every at in 0..count { ids[at] < id }
+}
+
 spec fn streak_in(streaks: [Int], id: Id) -> Int { streaks.get(id) else 0 }
 
 // Whether the set at this position has just the ids whose streaks reach it, and the others.
