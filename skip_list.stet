@@ -1,4 +1,8 @@
 // The dead ends that were given back, so that a search can tell one when it gets there again.
+//
+// All that's remembered of a dead end is its *signature*, which has a *mark* for each of its
+// features and for each goal that it meets. They're in one list so that recognizing a dead end
+// takes one lookup, however many others share its features or its goals.
 
 part proofs/skip_list
 
@@ -14,7 +18,7 @@ pub type SkipList<S: Simulation> {
   claim has_no_repeats(@features.keys())
   claim @signatures.is_indexed()
   claim every signature in @signatures.all() {
-    every id in signature { id % 2 == 1 or id / 2 < @features.size }
+    every mark in signature { is_goal(mark) or number_in(mark) < @features.size }
   }
 
 pub fn SkipList.new() -> SkipList<S> { SkipList { features: Set(), signatures: IdSets.new() } }
@@ -47,8 +51,7 @@ pub fn SkipList.has(self, simulation: S, goals: [S.Goal], state: S.State) -> Boo
   @signatures.has(signature)
 }
 
-// All that's remembered of a state: an even number for each of its features' ids, and an odd one
-// for the position of each goal that it meets.
+// Returns the signature of a state whose features have these ids.
 fn signature_of<S: Simulation>(
   simulation: S,
   goals: [S.Goal],
@@ -59,16 +62,19 @@ fn signature_of<S: Simulation>(
 
   var signature = List<Id>()
   signature.reserve(ids.size + goals.size)
+
+  // The goals go first only for speed. Once there are many dead ends, their marks are usually the
+  // lower ones, so there's less to sort.
   for at, goal in goals {
     invariant is_signature_of(simulation, goals[..at], state, ids[..0], signature)
 
-    if meets(simulation, state, goal) { signature.push(Id(2 * at + 1)) }
+    if meets(simulation, state, goal) { signature.push(goal_mark(at)) }
   }
 
   for done, id in ids {
     invariant is_signature_of(simulation, goals, state, ids[..done], signature)
 
-    signature.push(2 * id)
+    signature.push(feature_mark(id))
   }
 
   signature.sort()
@@ -76,7 +82,34 @@ fn signature_of<S: Simulation>(
   signature
 }
 
+// A feature's id and a goal's position both count from 0, so even and odd marks keep them apart.
+fn feature_mark(id: Id) -> Id {
+  claim not is_goal(result) and number_in(result) == id
+
+  2 * id
+}
+
+fn goal_mark(position: Size) -> Id {
+  claim is_goal(result) and number_in(result) == position
+
+  Id(2 * position + 1)
+}
+
 // The claims above are written in terms of these definitions, which are never compiled.
+
+// These read a mark back: which kind it is, and its feature's id or its goal's position.
+// They're opaque to keep the arithmetic out of the proofs about whole signatures.
+spec fn is_goal(mark: Id) -> Bool {
+  opaque
+
+  mark % 2 == 1
+}
+
+spec fn number_in(mark: Id) -> Id {
+  opaque
+
+  mark / 2
+}
 
 pub spec fn SkipList.covers(self, simulation: S, goals: [S.Goal], state: S.State) -> Bool {
   any signature in @signatures.all() {

@@ -14,23 +14,16 @@ spec fn describes<S: Simulation>(
 
   features = features_of(simulation, state)
   is_rising(signature)
-    and (every id in signature {
-      if id % 2 == 0 {
-        id / 2 < names.size and features.has(names[id / 2])
-      } else {
-        id / 2 < goals.size and satisfies(simulation, state, goals[id / 2])
-      }
+    and has_goal_marks(simulation, goals, state, signature)
+    and (every mark in signature {
+      is_goal(mark) or (number_in(mark) < names.size and features.has(names[number_in(mark)]))
     })
-    and (every feature in features {
-      any id in signature { id % 2 == 0 and names[id / 2] == feature }
-    })
-    and every at, goal in goals {
-      if satisfies(simulation, state, goal) {
-        any id in signature { id == 2 * at + 1 }
-      }
+    and every feature in features {
+      any mark in signature { not is_goal(mark) and names[number_in(mark)] == feature }
     }
 }
 
+// The same for a state whose features have these ids, though the marks may be in any order.
 spec fn is_signature_of<S: Simulation>(
   simulation: S,
   goals: [S.Goal],
@@ -38,19 +31,28 @@ spec fn is_signature_of<S: Simulation>(
   ids: [Id],
   signature: [Id],
 ) -> Bool {
-  (every id in signature {
-    if id % 2 == 0 {
-      ids.has(id / 2)
-    } else {
-      id / 2 < goals.size and satisfies(simulation, state, goals[id / 2])
+  has_goal_marks(simulation, goals, state, signature)
+    and (every mark in signature { is_goal(mark) or ids.has(number_in(mark)) })
+    and every id in ids {
+      any mark in signature { not is_goal(mark) and number_in(mark) == id }
+    }
+}
+
+// Whether the signature marks just the goals that the state meets.
+spec fn has_goal_marks<S: Simulation>(
+  simulation: S,
+  goals: [S.Goal],
+  state: S.State,
+  signature: [Id],
+) -> Bool {
+  (every mark in signature {
+    if is_goal(mark) {
+      number_in(mark) < goals.size and satisfies(simulation, state, goals[number_in(mark)])
     }
   })
-    and (every feature in ids {
-      any id in signature { id == 2 * feature }
-    })
     and every at, goal in goals {
       if satisfies(simulation, state, goal) {
-        any id in signature { id == 2 * at + 1 }
+        any mark in signature { is_goal(mark) and number_in(mark) == at }
       }
     }
 }
