@@ -57,7 +57,7 @@ pub fn Seen.new(width: Width, start: [Feature], limit: Size? = none) -> Seen<Fea
   var features = Set<Feature>(), combinations = Trie.new(limit), kept = IdSets.new()
   ids = rising_ids(edit features, start)
   proof too_many_ids(features.keys(), [], [], combinations, ids, start, width)
-  combinations.add_combinations(ids, width)
+  combinations.add_combinations(ids, ids, width)  // All of the first ids are fresh.
   kept.add(ids)
   Seen {
     width,
@@ -108,7 +108,7 @@ pub fn Seen.admit(edit self, features: [Feature], parent: Size = 0) -> Verdict f
   before = @combinations.size()
   fresh = @kept.lacks(parent, ids)
   proof only_fresh_are_missing(@combinations, @kept.all(), parent, ids, fresh, @width)
-  @combinations.add_fresh_combinations(ids, fresh, @width)
+  @combinations.add_combinations(ids, fresh, @width)
   if @combinations.size() == before {
     return :pruned(Pruned { ids, is_part_of_parent: fresh.is_empty() })
   }

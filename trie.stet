@@ -54,26 +54,10 @@ pub fn Trie.size(self) -> Size {
 
 // Adds every combination of up to `width` of the ids, or none of them if they don't all fit. It
 // fails at the first that doesn't, so the limit bounds its work too.
-pub fn Trie.add_combinations(edit self, ids: [Id], width: Int) fails Full {
-  proved require is_rising(ids) and width >= 1
-  claim if succeeds { @has_gained(old self, [], ids, width) }
-  claim if fails {
-    @all() == (old self).all() and (old self).has_no_room_for(ids, width)
-  }
-
-  claim @limit == old @limit
-
-  before = @size()
-  @add_all(root, ids, width) catch full {
-    proof no_room_is_left(old self, self, ids, width)
-    @truncate(before)
-    fail full
-  }
-}
-
-// Does the same, given that only combinations with one of the `fresh` ids can be missing. A step
-// usually changes few features, so this skips most of the work.
-pub fn Trie.add_fresh_combinations(edit self, ids: [Id], fresh: [Id], width: Int) fails Full {
+//
+// Only the combinations with one of the `fresh` ids may be missing. A step usually changes few
+// features, so that skips most of the work.
+pub fn Trie.add_combinations(edit self, ids: [Id], fresh: [Id], width: Int) fails Full {
   proved require is_rising(ids) and width >= 1
   proved require is_rising(fresh) and every id in fresh { ids.has(id) }
   proved require @lacks_only([], ids, fresh, width)
@@ -127,7 +111,8 @@ fn Trie.add_all(edit self, prefix: Node, ids: [Id], room: Int) fails Full {
   proof all_ids_done(old self, self, start, ids, room)
 }
 
-// Like `add_all`, where only the combinations that have one of the `fresh` ids can be missing.
+// Like `add_all`, where only the combinations that have one of the `fresh` ids can be missing. It's
+// a walk of its own so that `add_all`, where most of the time goes, has nothing more to test.
 // allow(deep-input): It's no deeper than `add_all`.
 fn Trie.add_fresh(edit self, prefix: Node, ids: [Id], fresh: [Id], room: Int) fails Full {
   proved require prefix < @spelled.size and is_rising(ids) and room >= 1
