@@ -3,8 +3,9 @@
 part proofs/path
 
 import ./novelty {
-  Coverage, DeadEnd, GoalOrder, Milestone, Plan, Simulation, are_offered, could_be_reached,
-  goes_beyond, holds_all, is_progress, leads_to, replayed, satisfies,
+  Coverage, DeadEnd, GoalOrder, Milestone, Plan, Simulation, are_offered, are_orderly,
+  could_be_reached, goes_beyond, holds_all, is_progress, leads_to, passes_milestone, replayed,
+  satisfies,
 }
 import ./search { Route }
 import ./target { Target, meets }
@@ -117,27 +118,11 @@ pub spec fn Path.is_of(self, simulation: S, start: S.State, goals: [S.Goal]) -> 
   leads_to(simulation, start, @actions, @end)
     and are_offered(simulation, start, @actions)
     and holds_all(simulation, @end, goals, @milestones)
-    and (every at in 0..@milestones.size { @passes(simulation, start, goals, at) })
-    and @has_orderly_milestones()
+    and (every at in 0..@milestones.size {
+      passes_milestone(simulation, start, goals, @actions, @milestones, at)
+    })
+    and are_orderly(@milestones, @actions.size)
     and @has_pending_goals(goals.size)
-}
-
-// This and the next are as for a Plan, in terms.stet.
-spec fn Path.passes(self, simulation: S, start: S.State, goals: [S.Goal], at: Int) -> Bool {
-  0 <= at < @milestones.size
-    and @milestones[at].after <= @actions.size
-    and replayed(simulation, start, @actions[..@milestones[at].after]) is some(state)
-    and holds_all(simulation, state, goals, @milestones[..=at])
-}
-
-spec fn Path.has_orderly_milestones(self) -> Bool {
-  @actions.size == (if @milestones.last() is some(last) { last.after } else { 0 })
-    and every later in 0..@milestones.size {
-      every earlier in 0..later {
-        @milestones[earlier].goal != @milestones[later].goal
-          and @milestones[earlier].after <= @milestones[later].after
-      }
-    }
 }
 
 // Whether the pending goals are just those with no milestone, in the order of the list.

@@ -138,22 +138,36 @@ pub spec fn are_alike<S: Simulation>(
     }
 }
 
-// Whether the milestone's share of the actions leads to a state that meets its goal, and the goal
-// of each milestone before it.
+// Whether the milestone at this position is true of the plan's actions.
 pub spec fn Plan.passes(self, simulation: S, start: S.State, goals: [S.Goal], at: Int) -> Bool {
-  0 <= at < @milestones.size
-    and @milestones[at].after <= @actions.size
-    and replayed(simulation, start, @actions[..@milestones[at].after]) is some(state)
-    and holds_all(simulation, state, goals, @milestones[..=at])
+  passes_milestone(simulation, start, goals, @actions, @milestones, at)
 }
 
+// Whether the milestone's share of the actions leads to a state that meets its goal, and the goal
+// of each milestone before it.
+internal spec fn passes_milestone<S: Simulation>(
+  simulation: S,
+  start: S.State,
+  goals: [S.Goal],
+  actions: [S.Action],
+  milestones: [Milestone],
+  at: Int,
+) -> Bool {
+  0 <= at < milestones.size
+    and milestones[at].after <= actions.size
+    and replayed(simulation, start, actions[..milestones[at].after]) is some(state)
+    and holds_all(simulation, state, goals, milestones[..=at])
+}
+
+pub spec fn Plan.has_orderly_milestones(self) -> Bool { are_orderly(@milestones, @actions.size) }
+
 // Whether the milestones are for different goals, are in order, and have no actions after them.
-pub spec fn Plan.has_orderly_milestones(self) -> Bool {
-  @actions.size == (if @milestones.last() is some(last) { last.after } else { 0 })
-    and every later in 0..@milestones.size {
+internal spec fn are_orderly(milestones: [Milestone], action_count: Int) -> Bool {
+  action_count == (if milestones.last() is some(last) { last.after } else { 0 })
+    and every later in 0..milestones.size {
       every earlier in 0..later {
-        @milestones[earlier].goal != @milestones[later].goal
-          and @milestones[earlier].after <= @milestones[later].after
+        milestones[earlier].goal != milestones[later].goal
+          and milestones[earlier].after <= milestones[later].after
       }
     }
 }
