@@ -64,8 +64,9 @@ pub fn Losses.new(kept_before: Size?) -> Losses {
   Losses { kept_before, lookahead }
 }
 
-// Notes what `seen` has just done with a state, which listed this many features.
-pub fn Losses.note<Feature: Key + Owned + Copy>(
+// Notes what `seen` has just done with a state, which listed this many features. This and its
+// helpers are inline, since they run on each step of a search.
+pub inline fn Losses.note<Feature: Key + Owned + Copy>(
   edit self,
   edit seen: Seen<Feature>,
   verdict: Verdict,
@@ -109,7 +110,7 @@ pub fn Losses.note_stuck<Feature: Key + Owned + Copy>(edit self, seen: Seen<Feat
 fn Losses.has_gained(self, kept: Int) -> Bool { @kept_before is some(before) and kept > before }
 
 // Notes whether a pruned state is a reason to widen, and if it is, asks any lookahead about it.
-fn Losses.look_into<Feature: Key + Owned + Copy>(
+inline fn Losses.look_into<Feature: Key + Owned + Copy>(
   edit self,
   edit seen: Seen<Feature>,
   state: Pruned,
@@ -139,7 +140,7 @@ fn Losses.look_into<Feature: Key + Owned + Copy>(
 }
 
 // Whether a pruned state is covered in one of the ways that take no looking through the kept ones.
-fn is_plainly_covered<Feature: Key + Owned + Copy>(
+inline fn is_plainly_covered<Feature: Key + Owned + Copy>(
   edit seen: Seen<Feature>,
   state: Pruned,
 ) -> Bool {
