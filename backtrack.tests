@@ -1,5 +1,6 @@
 import ./novelty { Milestone, Options, Plan }
-import ./worlds { Rooms, explore, milestones, rows, spelled }
+import ./test/common/rows { rows }
+import ./worlds { Rooms, explore, milestones, spelled }
 
 // Tiles 0 to 3. There's no way back from the exit on tile 0, and the gem is on tile 3.
 data Vault {}

@@ -3,13 +3,16 @@ import ./graph { Graph, Place }
 import ./model
 import ./proved { plan_graph }
 import ./search { Search }
-import ./worlds { Dials, explore, milestones, rows, spelled }
+import ./test/common/dials { DialGoal, Dials }
+import ./test/common/rows { rows }
+import ./worlds { explore, milestones, spelled }
 
 fn Plan.widths(self) -> List<Int> { @coverage.searches.map(search => Int(search.width)) }
 fn Plan.goal_order(self) -> List<Size> { @milestones.map(milestone => milestone.goal) }
 
 test "the search widens until it reaches the goal" {
-  :found(found) = plan(Dials { top: 2 }, [0, 0, 0], [[2, 2, 2]]) else panic("expected a plan")
+  :found(found) =
+    plan(Dials { top: 2 }, [0, 0, 0], [:setting([2, 2, 2])]) else panic("expected a plan")
   expect found.actions == [0, 0, 1, 1, 2, 2] and found.end == [2, 2, 2]
   expect found.widths() == [1, 2, 3]
   expect found.coverage.features.size == 9
@@ -17,7 +20,7 @@ test "the search widens until it reaches the goal" {
 
 test "a goal that needs more width isn't called impossible" {
   dials = Dials { top: 2 }
-  goals: List<List<Int>> = [[2, 2, 2, 2]]
+  goals: List<DialGoal> = [:setting([2, 2, 2, 2])]
   :gave_up(reason, so_far) = plan(dials, [0, 0, 0, 0], goals) else panic("expected no plan")
   expect reason == :width_limit and so_far.widths() == [1, 2, 3] and so_far.actions.is_empty()
   expect plan(dials, [0, 0, 0, 0], goals, Options { max_width: 4 }) is :found(_)
@@ -26,7 +29,7 @@ test "a goal that needs more width isn't called impossible" {
 test "widening stops once it can't change anything" {
   options = Options { max_width: Int.max_value() }
   :gave_up(reason, so_far) =
-    plan(Dials { top: 2 }, [0, 0], [[9, 9]], options) else panic("expected no plan")
+    plan(Dials { top: 2 }, [0, 0], [:setting([9, 9])], options) else panic("expected no plan")
   expect reason == :nothing_new and so_far.widths() == [1, 2]
 }
 
@@ -184,8 +187,8 @@ test "giving up returns the plan to the last goal that was reached" {
 
 test "the step limit ends a search that would go on and on" {
   options = Options { max_steps: 500 }
-  :gave_up(reason, so_far) =
-    plan(Dials { top: Int.max_value() }, [0], [[-1]], options) else panic("expected no plan")
+  :gave_up(reason, so_far) = plan(Dials { top: Int.max_value() }, [0], [:setting([-1])], options)
+    else panic("expected no plan")
   expect reason == :step_limit and so_far.coverage.steps() == 500
 }
 

@@ -1,10 +1,10 @@
 import ./graph { Graph, Place }
 import ./novelty
-import ./worlds { Dials }
+import ./test/common/dials { DialGoal, Dials }
 
 fn run(dials: Dials, goal: List<Int>, width: Width) -> (Ending<Dials>, SearchCounts) {
   var search = Search<Dials>.new(dials, List.filled(goal.size, 0), width)
-  goals = [goal]
+  goals = [DialGoal.setting(goal)]
   ending = search.run(dials, Target { goals, wanted: [0] }, none)
   (ending, search.counts())
 }

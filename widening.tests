@@ -1,7 +1,8 @@
 // When widening stops. The cases that use the corridor with a coin are in test/limit.tests.
 
 import ./novelty { DeadEnd, Options, Plan }
-import ./worlds { Rooms, explore, rows, spelled }
+import ./test/common/rows { rows }
+import ./worlds { Rooms, explore, spelled }
 
 test "widening goes on while it gains, and stops at the first search that doesn't" {
   map = "S(abcde) > A; A(f) > B; B(af) > C; C(abcd)"

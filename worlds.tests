@@ -1,27 +1,6 @@
 // Simulations for the tests, and short ways to write their results.
 
-import ./novelty { Options, Outcome, Plan, SearchCounts, Simulation }
-
-// Dials that each turn up from 0 to `top`. An action is the position of a dial, and a goal is a
-// setting of all of them. The more dials a goal has off 0, the wider the search that it needs.
-pub data Dials { top: Int }
-
-pub Dials is Simulation {
-  fn actions(self, dials: List<Int>) -> List<Int> { List.filled_by(dials.size, at => at) }
-
-  fn step(self, dials: List<Int>, at: Int) -> List<Int>? {
-    if dials[at] == @top { return none }
-    var next = copy dials
-    next[at] += 1
-    next
-  }
-
-  fn features(self, dials: List<Int>) -> List<(Int, Int)> {
-    List.filled_by(dials.size, at => (at, dials[at]))
-  }
-
-  fn meets(self, dials: List<Int>, goal: List<Int>) -> Bool { dials == goal }
-}
+import ./novelty { Options, Outcome, Plan, Simulation }
 
 // Rooms that are named by letters. An action is the room to go to, and a goal is a letter too.
 pub data Rooms { by_name: Map<Char, Room> }
@@ -59,14 +38,4 @@ pub fn spelled(actions: [Char]) -> Text { actions.map(room => "{room}").join("")
 // Each milestone's goal, and the number of actions before it.
 pub fn milestones(plan: Plan<Rooms>) -> List<(Int, Int)> {
   plan.milestones.map(each => (Int(each.goal), Int(each.after)))
-}
-
-// A search's width, steps, refused, kept, pruned, features, combinations and skipped.
-pub type Row = (Int, Int, Int, Int, Int, Int, Int, Int)
-
-pub fn rows<S: Simulation>(plan: Plan<S>) -> List<Row> { plan.coverage.searches.map(row) }
-
-fn row(counts: SearchCounts) -> Row {
-  SearchCounts { width, steps, refused, kept, pruned, features, combinations, skipped } = counts
-  (width, steps, refused, kept, pruned, features, combinations, skipped)
 }

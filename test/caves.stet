@@ -1,7 +1,8 @@
 // Checks that widening stops as soon as it should, in caves that have a coin and shortcuts.
 
-import novelty { Options, SearchCounts, Simulation }
+import novelty { Options, Simulation }
 import random
+import ./common/rows { Row, rows }
 
 data Tile { x: Int, y: Int }
 
@@ -132,15 +133,7 @@ fn kept_at_any_width(warren: Warren, start: Rabbit) -> Int {
 
 fn bits_of(features: [Int]) -> i128 { features.sum(feature => i128(1) << feature) }
 
-// A search's width, steps, refused, kept, pruned, features, combinations and skipped.
-type Row = (Int, Int, Int, Int, Int, Int, Int, Int)
-
-fn row(counts: SearchCounts) -> Row {
-  SearchCounts { width, steps, refused, kept, pruned, features, combinations, skipped } = counts
-  (width, steps, refused, kept, pruned, features, combinations, skipped)
-}
-
-fn explore<S: Simulation>(
+fn search_in_vain<S: Simulation>(
   simulation: S,
   start: S.State,
   goals: [S.Goal],
@@ -148,12 +141,12 @@ fn explore<S: Simulation>(
 ) -> (novelty.Reason, List<Row>) {
   outcome = novelty.plan(simulation, start, goals, Options { max_width })
   :gave_up(reason, so_far) = outcome else panic("the goal is never met")
-  (reason, so_far.coverage.searches.map(row))
+  (reason, rows(so_far))
 }
 
 fn go_back_to_the_start() {
   cave = Cave { side: 50, fixed_facts: 20, entrance: Tile { x: 0, y: 0 } }
-  searches: List<Row> = [
+  all_searches: List<Row> = [
     (1, 495, 102, 98, 295, 121, 121, 0),
     (2, 12_745, 201, 2548, 9996, 121, 4931, 0),
     (3, 24_745, 347, 4948, 19_450, 121, 79_760, 0),
@@ -161,18 +154,18 @@ fn go_back_to_the_start() {
   ]
 
   for max_width in [3, 4, 6, 8] {
-    (reason, rows) = explore(cave, Hero {}, [0], max_width)
+    (reason, searches) = search_in_vain(cave, Hero {}, [0], max_width)
     expected: novelty.Reason = if max_width == 3 { :width_limit } else { :nothing_new }
-    if reason != expected or rows != searches.first_items(max_width) {
-      panic("up to width {max_width}, got {reason.name} after {rows}")
+    if reason != expected or searches != all_searches.first_items(max_width) {
+      panic("up to width {max_width}, got {reason.name} after {searches}")
     }
   }
 }
 
 fn go_back_to_another_tile() {
   cave = Cave { side: 50, fixed_facts: 20, entrance: Tile { x: 0, y: 1 } }
-  (reason, rows) = explore(cave, Hero {}, [0], 6)
-  if reason != :nothing_new or rows.size != 4 { panic("got {reason.name} after {rows}") }
+  (reason, searches) = search_in_vain(cave, Hero {}, [0], 6)
+  if reason != :nothing_new or searches.size != 4 { panic("got {reason.name} after {searches}") }
 }
 
 // The last search has to keep what any wider one would, and be no more than one past the first that
@@ -182,8 +175,8 @@ fn stop_in_any_warren() {
   for seed in 0..100 {
     warren = random_warren(u64(seed))
     start = Rabbit { coins_left: List.filled(warren.coins.size, true) }
-    (reason, rows) = explore(warren, start, [-1], 20)
-    kept = rows.map(each => each.3)
+    (reason, searches) = search_in_vain(warren, start, [-1], 20)
+    kept = searches.map(each => each.3)
     most = kept_at_any_width(warren, start)
     times = kept.count(count => count == most)
     if reason != :nothing_new or kept.last() != most or times > 2 {

@@ -1,7 +1,8 @@
 // Plans tiny problems whose combinations would fill the memory, with the default limit on those.
 // limit.tests tries the same problems with small limits.
 
-import novelty { Options, Plan, SearchCounts, Simulation }
+import novelty { Options, Plan, Simulation }
+import ./common/rows { Row, rows }
 
 // Tiles 0 to 4, with a coin on tile 2 that vanishes when the hero steps there.
 data Corridor { fixed_facts: Size }
@@ -62,16 +63,6 @@ KeyWalk is Simulation {
   fn meets(self, hero: Seeker, goal: Int) -> Bool { hero.has_key and hero.tile == goal }
 }
 
-// A search's width, steps, refused, kept, pruned, features and combinations.
-type Row = (Int, Int, Int, Int, Int, Int, Int)
-
-fn rows<S: Simulation>(plan: Plan<S>) -> List<Row> { plan.coverage.searches.map(row) }
-
-fn row(counts: SearchCounts) -> Row {
-  SearchCounts { width, steps, refused, kept, pruned, features, combinations, .. } = counts
-  (width, steps, refused, kept, pruned, features, combinations)
-}
-
 fn check_searches<S: Simulation>(plan: Plan<S>, expected: List<Row>) {
   if rows(plan) != expected {
     panic("expected the searches {expected}, but got {rows(plan)}")
@@ -83,22 +74,22 @@ fn walk_the_corridor() {
   corridor = Corridor { fixed_facts: 1600 }
   outcome = novelty.plan(corridor, Walker {}, [9], Options { max_steps: 1000 })
   :gave_up(:nothing_new, so_far) = outcome else panic("expected nothing new")
-  check_searches(so_far, [(1, 10, 2, 4, 4, 1606, 1606), (2, 10, 2, 4, 4, 1606, 1_290_408)])
+  check_searches(so_far, [(1, 10, 2, 4, 4, 1606, 1606, 0), (2, 10, 2, 4, 4, 1606, 1_290_408, 0)])
 }
 
 // There's a reason to widen again, but the start alone has too many triples for a third search.
 fn light_the_lamps() {
   outcome = novelty.plan(Lamps { fixed_facts: 1600 }, [], [9])
   :gave_up(:combination_limit, so_far) = outcome else panic("expected the limit")
-  check_searches(so_far, [(1, 9, 0, 3, 6, 1603, 1603), (2, 12, 0, 6, 6, 1603, 1_285_606)])
+  check_searches(so_far, [(1, 9, 0, 3, 6, 1603, 1603, 0), (2, 12, 0, 6, 6, 1603, 1_285_606, 0)])
 }
 
 fn fetch_the_key() {
   :found(plan) = novelty.plan(KeyWalk {}, Seeker {}, [6]) else panic("expected a plan")
   if plan.actions != [-1, -1, -1, 1, 1, 1, 1, 1, 1] { panic("a bad plan: {plan.actions}") }
   check_searches(plan, [
-    (1, 9_999_987, 2_499_995, 4_999_993, 2_499_998, 5_000_000, 5_000_000),
-    (2, 67, 6, 37, 23, 19, 79),
+    (1, 9_999_987, 2_499_995, 4_999_993, 2_499_998, 5_000_000, 5_000_000, 0),
+    (2, 67, 6, 37, 23, 19, 79, 0),
   ])
 }
 

@@ -2,26 +2,7 @@
 // be.
 
 import novelty { Options, Outcome, Simulation }
-
-// Dials that each turn up from 0 to `top`. A goal is one dial at the top, or else is never met.
-data Dials { top: u32 }
-
-Dials is Simulation {
-  fn actions(self, dials: List<u32>) -> List<Int> { List.filled_by(dials.size, at => at) }
-
-  fn step(self, dials: List<u32>, at: Int) -> List<u32>? {
-    if dials[at] == @top { return none }
-    var next = copy dials
-    next[at] += 1
-    next
-  }
-
-  fn features(self, dials: List<u32>) -> List<(u32, u32)> {
-    List.filled_by(dials.size, at => (u32(at), dials[at]))
-  }
-
-  fn meets(self, dials: List<u32>, goal: Int?) -> Bool { goal is some(at) and dials[at] == @top }
-}
+import ./common/dials { DialGoal, Dials }
 
 fn choose(n: Int, k: Int) -> Int {
   var ways = 1
@@ -30,10 +11,10 @@ fn choose(n: Int, k: Int) -> Int {
 }
 
 // With no goal to stop it, a search keeps just the settings that have up to `width` dials off 0.
-fn exhaust(count: Size, top: u32, width: novelty.Width) {
+fn exhaust(count: Size, top: Int, width: novelty.Width) {
   began = Clock.monotonic()
-  goals: List<Int?> = [none]
-  start = List.filled(count, u32(0))
+  goals = [DialGoal.setting(List.filled(count, top + 1))]
+  start = List.filled(count, 0)
   outcome = novelty.plan(Dials { top }, start, goals, Options { max_width: width })
   :gave_up(_, so_far) = outcome else panic("the goal is never met")
   last = so_far.coverage.searches[width - 1]
@@ -41,19 +22,19 @@ fn exhaust(count: Size, top: u32, width: novelty.Width) {
 
   var kept = 0, combinations = 0
   for size in 1..=width {
-    kept += choose(count, size) * Int(top).pow(size)
-    combinations += choose(count, size) * Int(top + 1).pow(size)
+    kept += choose(count, size) * top.pow(size)
+    combinations += choose(count, size) * (top + 1).pow(size)
   }
 
   if last.kept != kept { panic("expected {kept} kept states") }
   if last.combinations != combinations { panic("expected {combinations} combinations") }
 }
 
-fn turn_all(count: Size, top: u32) {
+fn turn_all(count: Size, top: Int) {
   began = Clock.monotonic()
   dials = Dials { top }
-  start = List.filled(count, u32(0))
-  goals = List.filled_by(count, at => some(Int(at)))
+  start = List.filled(count, 0)
+  goals = List.filled_by(count, at => DialGoal.at_top(at))
   :found(plan) = novelty.plan(dials, start, goals) else panic("expected a plan")
   Console.print("{count} goals: {plan.actions.size} actions in {Clock.monotonic() - began}")
 
