@@ -1,4 +1,4 @@
-// When widening stops. The cases that use the corridor with a coin are in test/limit.tests.
+// When widening stops. The cases that use the walk with a coin are in test/limit.tests.
 
 import ./novelty { DeadEnd, Options, Plan }
 import ./test/common/rows { rows }

@@ -3,30 +3,7 @@
 
 import novelty { Options, Plan, Simulation }
 import ./common/rows { Row, rows }
-
-// Tiles 0 to 4, with a coin on tile 2 that vanishes when the hero steps there.
-data Corridor { fixed_facts: Size }
-data Walker { tile: Int = 0, is_coin_there: Bool = true }
-type CorridorFact = tile(Int) | coin | fixed(Int)
-
-Corridor is Simulation {
-  fn actions(self, _hero: Walker) -> List<Int> { [1, -1] }
-
-  fn step(self, hero: Walker, by: Int) -> Walker? {
-    tile = hero.tile + by
-    if not (0 <= tile <= 4) { return none }
-    Walker { tile, is_coin_there: hero.is_coin_there and tile != 2 }
-  }
-
-  fn features(self, hero: Walker) -> List<CorridorFact> {
-    var facts = List.filled_by(@fixed_facts, fact => CorridorFact.fixed(fact))
-    facts.push(:tile(hero.tile))
-    if hero.is_coin_there { facts.push(:coin) }
-    facts
-  }
-
-  fn meets(self, hero: Walker, goal: Int) -> Bool { hero.tile == goal }
-}
+import ./common/walks { CoinWalk, Collector, KeyWalk, Seeker }
 
 // Lamps 0 to 2, which can be lit but not put out. Each width keeps the states with one more lit.
 data Lamps { fixed_facts: Size }
@@ -42,27 +19,6 @@ Lamps is Simulation {
   fn meets(self, lit: List<Int>, goal: Int) -> Bool { lit.has(goal) }
 }
 
-// Tiles 0 to 6, with a key on tile 0. The turn is a feature, so width 1 never gets stuck.
-data KeyWalk {}
-data Seeker { tile: Int = 3, has_key: Bool = false, turn: Int = 0 }
-type KeyFact = tile(Int) | has_key(Bool) | turn(Int)
-
-KeyWalk is Simulation {
-  fn actions(self, _hero: Seeker) -> List<Int> { [1, -1] }
-
-  fn step(self, hero: Seeker, by: Int) -> Seeker? {
-    tile = hero.tile + by
-    if not (0 <= tile <= 6) { return none }
-    Seeker { tile, has_key: hero.has_key or tile == 0, turn: hero.turn + 1 }
-  }
-
-  fn features(self, hero: Seeker) -> List<KeyFact> {
-    [:tile(hero.tile), :has_key(hero.has_key), :turn(hero.turn)]
-  }
-
-  fn meets(self, hero: Seeker, goal: Int) -> Bool { hero.has_key and hero.tile == goal }
-}
-
 fn check_searches<S: Simulation>(plan: Plan<S>, expected: List<Row>) {
   if rows(plan) != expected {
     panic("expected the searches {expected}, but got {rows(plan)}")
@@ -70,9 +26,9 @@ fn check_searches<S: Simulation>(plan: Plan<S>, expected: List<Row>) {
 }
 
 // The second search gains nothing, so there's no third, whose start has 685 million triples.
-fn walk_the_corridor() {
-  corridor = Corridor { fixed_facts: 1600 }
-  outcome = novelty.plan(corridor, Walker {}, [9], Options { max_steps: 1000 })
+fn pass_the_coin() {
+  walk = CoinWalk { fixed_facts: 1600 }
+  outcome = novelty.plan(walk, Collector {}, [9], Options { max_steps: 1000 })
   :gave_up(:nothing_new, so_far) = outcome else panic("expected nothing new")
   check_searches(so_far, [(1, 10, 2, 4, 4, 1606, 1606, 0), (2, 10, 2, 4, 4, 1606, 1_290_408, 0)])
 }
@@ -94,7 +50,7 @@ fn fetch_the_key() {
 }
 
 fn main() {
-  walk_the_corridor()
+  pass_the_coin()
   light_the_lamps()
   fetch_the_key()
 }

@@ -1,7 +1,7 @@
 import novelty { DeadEnd, Milestone, Outcome }
 
-fn walk(fixed_facts: Size, goals: [Int], options: Options) -> Outcome<Corridor> {
-  novelty.plan(Corridor { fixed_facts }, Walker {}, goals, options)
+fn walk(fixed_facts: Size, goals: [Int], options: Options) -> Outcome<CoinWalk> {
+  novelty.plan(CoinWalk { fixed_facts }, Collector {}, goals, options)
 }
 
 fn seek(goal: Int, options: Options) -> Outcome<KeyWalk> {
@@ -14,7 +14,7 @@ test "a search with a turn counter widens once it's full" {
   expect rows(plan) == [(1, 187, 45, 93, 48, 100, 100, 0), (2, 67, 6, 37, 23, 19, 79, 0)]
 }
 
-// The corridor's first two searches, when it has 100 fixed facts and no limit gets in the way.
+// The coin walk's first two searches, when it has 100 fixed facts and no limit gets in the way.
 const two_searches: List<Row> = [(1, 10, 2, 4, 4, 106, 106, 0), (2, 10, 2, 4, 4, 106, 5658, 0)]
 
 test "a coin that vanishes only makes it widen once" {

@@ -4,15 +4,15 @@
 . test/users/release.sh
 . test/users/shapes.sh
 
-# corridor < SOLVE
-corridor() {
+# tiles < SOLVE
+tiles() {
   cat <<'END'
 import scope/novelty { Simulation }
 
 data Goal { test: fn(Int) -> Bool }
-data Corridor {}
+data Tiles {}
 
-Corridor is Simulation {
+Tiles is Simulation {
   fn actions(self, _at: Int) -> List<Int> { [0, 1, 2, 3] }
   fn step(self, _at: Int, to: Int) -> Int? { to }
   fn features(self, at: Int) -> List<Int> { [at] }
@@ -25,24 +25,24 @@ END
   cat
 }
 
-corridor <<'END' | expect_release "a claim that the goals are met" 3
+tiles <<'END' | expect_release "a claim that the goals are met" 3
 fn solve(goals: [Goal]) -> Int? {
   claim if result is some(end) {
-    every goal in goals { Corridor {}.meets(end, goal) }
+    every goal in goals { Tiles {}.meets(end, goal) }
   }
 
-  :found(plan) = novelty.plan(Corridor {}, 0, goals) else return none
+  :found(plan) = novelty.plan(Tiles {}, 0, goals) else return none
   plan.end
 }
 
 fn main() { Console.print("{solve([Goal { test: is_at(_, 3) }]) else -1}") }
 END
 
-corridor <<'END' | expect_release "a claim that the plan replays" 3
-fn solve(goals: [Goal]) -> novelty.Plan<Corridor>? {
-  claim if result is some(plan) { novelty.replay(Corridor {}, 0, plan.actions) == plan.end }
+tiles <<'END' | expect_release "a claim that the plan replays" 3
+fn solve(goals: [Goal]) -> novelty.Plan<Tiles>? {
+  claim if result is some(plan) { novelty.replay(Tiles {}, 0, plan.actions) == plan.end }
 
-  :found(plan) = novelty.plan(Corridor {}, 0, goals) else return none
+  :found(plan) = novelty.plan(Tiles {}, 0, goals) else return none
   plan
 }
 
