@@ -1,20 +1,21 @@
-import random
 import ./graph { Graph, Place }
 import ./model
+import ./problems {
+  Problem, parts, random_problem, reachable_places, stalling_problem, treacherous_problem,
+}
 import ./proved { plan_graph }
 import ./search { Search }
 import ./test/common/dials { DialGoal, Dials }
-import ./test/common/rows { rows }
+import ./test/common/rows { rows, widths }
 import ./worlds { explore, milestones, spelled }
 
-fn Plan.widths(self) -> List<Int> { @coverage.searches.map(search => Int(search.width)) }
 fn Plan.goal_order(self) -> List<Size> { @milestones.map(milestone => milestone.goal) }
 
 test "the search widens until it reaches the goal" {
   :found(found) =
     plan(Dials { top: 2 }, [0, 0, 0], [:setting([2, 2, 2])]) else panic("expected a plan")
   expect found.actions == [0, 0, 1, 1, 2, 2] and found.end == [2, 2, 2]
-  expect found.widths() == [1, 2, 3]
+  expect widths(found) == [1, 2, 3]
   expect found.coverage.features.size == 9
 }
 
@@ -22,7 +23,7 @@ test "a goal that needs more width isn't called impossible" {
   dials = Dials { top: 2 }
   goals: List<DialGoal> = [:setting([2, 2, 2, 2])]
   :gave_up(reason, so_far) = plan(dials, [0, 0, 0, 0], goals) else panic("expected no plan")
-  expect reason == :width_limit and so_far.widths() == [1, 2, 3] and so_far.actions.is_empty()
+  expect reason == :width_limit and widths(so_far) == [1, 2, 3] and so_far.actions.is_empty()
   expect plan(dials, [0, 0, 0, 0], goals, Options { max_width: 4 }) is :found(_)
 }
 
@@ -30,7 +31,7 @@ test "widening stops once it can't change anything" {
   options = Options { max_width: Int.max_value() }
   :gave_up(reason, so_far) =
     plan(Dials { top: 2 }, [0, 0], [:setting([9, 9])], options) else panic("expected no plan")
-  expect reason == :nothing_new and so_far.widths() == [1, 2]
+  expect reason == :nothing_new and widths(so_far) == [1, 2]
 }
 
 test "a search that saw every state doesn't widen, however many features they have" {
@@ -43,7 +44,7 @@ test "a search that saw every state doesn't widen, however many features they ha
   }
 
   :gave_up(reason, so_far) = plan(graph, 0, [0]) else panic("expected no plan")
-  expect reason == :nothing_new and so_far.widths() == [1]
+  expect reason == :nothing_new and widths(so_far) == [1]
 }
 
 test "a step that only takes features away doesn't cause widening" {
@@ -56,7 +57,7 @@ test "a step that only takes features away doesn't cause widening" {
   }
 
   :gave_up(reason, so_far) = plan(graph, 0, [0]) else panic("expected no plan")
-  expect reason == :nothing_new and so_far.widths() == [1]
+  expect reason == :nothing_new and widths(so_far) == [1]
 }
 
 test "features that hide a difference lose a plan, which isn't called impossible" {
@@ -176,7 +177,7 @@ test "the nearest goal comes first, and may be undone on the way to the next" {
   :found(found) =
     plan(corridor([[], [1], [], [0], [0, 1]]), 0, [0, 1]) else panic("expected a plan")
   expect found.milestones == [Milestone { goal: 1, after: 1 }, Milestone { goal: 0, after: 4 }]
-  expect found.end == 4 and found.widths() == [1, 1]
+  expect found.end == 4 and widths(found) == [1, 1]
 }
 
 test "giving up returns the plan to the last goal that was reached" {
@@ -227,7 +228,7 @@ test "a full search is blamed even if a wider one then gets stuck" {
 
   :gave_up(reason, so_far) =
     plan(graph, 0, [0], Options { max_combinations: 5 }) else panic("expected no plan")
-  expect reason == :combination_limit and so_far.widths() == [1, 2]
+  expect reason == :combination_limit and widths(so_far) == [1, 2]
   expect not so_far.coverage.searches.any(search => search.features > 4)
   expect plan(graph, 0, [0], Options { max_combinations: 6 }) is :found(_)
 }
@@ -248,7 +249,7 @@ test "a full search isn't blamed for a later goal" {
 
   :gave_up(reason, so_far) =
     plan(graph, 0, [0, 1], Options { max_combinations: 4 }) else panic("expected no plan")
-  expect reason == :nothing_new and so_far.widths() == [1, 2, 1]
+  expect reason == :nothing_new and widths(so_far) == [1, 2, 1]
 }
 
 // The random problems' plans are only a few actions long.
@@ -291,133 +292,11 @@ test "a plan only uses the actions that were offered, though a replay takes othe
   expect replay(Doubling {}, 1, [11]) == 11
 }
 
-// Has few features and rare flags, so that searches often prune, widen and get stuck.
-fn random_graph(edit rng: random.Rng) -> Graph {
-  size = 1 + rng.below(40)
-  var places = List<Place>()
-  for _ in 0..size {
-    var place = Place {}
-    for _ in 0..rng.below(7) {
-      place.exits.push(if rng.below(8) == 0 { none } else { rng.below(size) })
-    }
-
-    for _ in 0..rng.below(7) { place.features.push(rng.below(6)) }
-    for _ in 0..rng.below(4) { place.flags.push(rng.below(5)) }
-    places.push(place)
-  }
-
-  Graph { places }
-}
-
-data Problem { graph: Graph, goals: List<Int>, options: Options }
-
-fn random_problem(seed: u64) -> Problem {
-  var rng = random.new(seed), goals = List<Int>()
-  for _ in 0..1 + rng.below(3) { goals.push(rng.below(5)) }
-  options = Options {
-    max_width: 1 + rng.below(4),
-    max_steps: if rng.below(3) == 0 { rng.below(60) } else { none },
-    order: GoalOrder.all[rng.below(2)],
-  }
-
-  Problem { graph: random_graph(edit rng), goals, options }
-}
-
-// The same problem, with a limit on combinations that's often too small for it.
-fn cramped_problem(seed: u64) -> Problem {
-  var problem = random_problem(seed), rng = random.new(~seed)
-  problem.options.max_combinations = Size(rng.below(if rng.below(2) == 0 { 8 } else { 40 }))
-  problem
-}
-
-// A problem with more goals and many places that have no way out, where backtracking is allowed.
-fn treacherous_problem(seed: u64) -> Problem {
-  var problem = if seed % 3 == 0 { cramped_problem(seed) } else { random_problem(seed) }
-  var rng = random.new(seed ^ 0xdead)
-  problem.goals.push(rng.below(5))
-  problem.options.max_backtracks = if rng.below(2) == 0 { 1 + rng.below(6) } else { none }
-  for edit place in problem.graph.places[1..] {
-    if rng.below(2) == 0 { place.exits.clear() }
-    place.flags.push(rng.below(5))
-  }
-
-  problem
-}
-
-// A problem in which most places are kept at width 1, for a feature of their own, and the way on is
-// often through one that isn't. So a wider search often keeps no more, though a still wider one
-// may.
-fn stalling_problem(seed: u64) -> Problem {
-  var problem = if seed % 2 == 0 { random_problem(seed) } else { treacherous_problem(seed) }
-  var rng = random.new(seed ^ 0xc014)
-  problem.options.max_width = 2 + rng.below(4)
-  size = problem.graph.places.size
-  for at, edit place in problem.graph.places {
-    place.features = List.filled_by(6, feature => feature).filter(_ => rng.below(3) > 0)
-    if at < 4 or rng.below(4) > 0 { place.features.push(100 + at) }
-    if at < 6 { place.flags.clear() }
-    place.exits = place.exits.filter(exit => (exit else 0) <= at + 2)
-    if at + 1 < size { place.exits.push(at + 1) }
-  }
-
-  problem
-}
-
-fn Outcome.parts(self) -> (Reason?, Plan<S>) {
-  match self {
-    :found(found) => (none, found)
-    :gave_up(reason, so_far) => (reason, so_far)
-  }
-}
-
-test "plans and counts agree with the model's, however planning ends" {
-  var endings = Map<Text, Int>()
-  for seed in 0..12_000 {
-    problem = if seed < 6000 { random_problem(u64(seed)) } else { cramped_problem(u64(seed)) }
-    (reason, actual) = plan_like_model(problem)
-    endings.increment(reason?.name else if actual.widths().has(2) { "widened" } else { "found" })
-  }
-
-  expect endings.size == 6 and endings.all((_, count) => count >= 50)
-}
-
-test "so do those that backtrack, and their dead ends" {
-  var endings = Map<Text, Int>()
-  for seed in 0..12_000 {
-    (reason, actual) = plan_like_model(treacherous_problem(u64(seed)))
-    if actual.dead_ends.size >= 2 { endings.increment(reason?.name else "found") }
-  }
-
-  expect endings.size == 6 and endings.all((_, count) => count >= 50)
-}
-
-test "so do those in which a wider search gains nothing" {
-  var sequels = Map<Text, Int>()
-  for seed in 0..6000 {
-    problem = stalling_problem(u64(seed))
-    (reason, actual) = plan_like_model(problem)
-    searches = actual.coverage.searches
-    for at in 1..searches.size {
-      (before, wider) = (searches[at - 1], searches[at])
-      if wider.width <= before.width or wider.kept > before.kept { continue }
-      if searches.get(at + 1)?.width == wider.width + 1 {
-        sequels.increment("widened")
-      } else if at == searches.size - 1 and reason == :nothing_new {
-        sequels.increment(
-          if wider.width == problem.options.max_width { "widest" } else { "stopped" }
-        )
-      }
-    }
-  }
-
-  expect sequels.size == 3 and sequels.all((_, count) => count >= 100)
-}
-
 test "it never gives up on a goal that a search at an allowed width reaches" {
   var rescued = 0
   for seed in 0..12_000 {
     Problem { graph, goals, options } = stalling_problem(u64(seed))
-    (reason, actual) = plan(graph, 0, goals[..1], Options { max_width: options.max_width }).parts()
+    (reason, actual) = parts(plan(graph, 0, goals[..1], Options { max_width: options.max_width }))
     if reason is none {
       searches = actual.coverage.searches
       if searches.size > 2 and searches[1].kept <= searches[0].kept { rescued += 1 }
@@ -446,36 +325,9 @@ test "after :nothing_new, no larger max_width would have got further" {
   expect told >= 1000
 }
 
-// Plans, and checks that the model's answer is the same.
-fn plan_like_model(problem: Problem) -> (Reason?, Plan<Graph>) {
-  Problem { graph, goals, options } = problem
-  (reason, actual) = plan_graph(graph, 0, goals, options).parts()
-  expected = model.plan(graph, goals, model.Rules {
-    max_width: options.max_width,
-    max_steps: options.max_steps,
-    max_combinations: options.max_combinations,
-    max_backtracks: options.max_backtracks,
-    is_in_order: options.order == :as_listed,
-  })
-
-  expect reason?.name == expected.stop?.name
-  expect actual.actions == expected.actions and actual.end == expected.end
-  expect actual.milestones.map(each => (Int(each.goal), Int(each.after))) == expected.milestones
-  expect actual.coverage.features == expected.features
-  expect actual.coverage.searches.map(as_model_counts) == expected.searches
-  expect actual.dead_ends.map(each => (each.actions, each.reason.name))
-    == expected.dead_ends.map(each => (each.actions, each.reason.name))
-  (reason, actual)
-}
-
-fn as_model_counts(counts: SearchCounts) -> model.Counts {
-  SearchCounts { width, steps, refused, kept, pruned, features, combinations, skipped } = counts
-  model.Counts { width, steps, refused, kept, pruned, features, combinations, skipped }
-}
-
 test "a plan replays to its goals, and no search keeps more states than combinations" (seed: u64) {
   Problem { graph, goals, options } = random_problem(seed)
-  (reason, actual) = plan_graph(graph, 0, goals, options).parts()
+  (reason, actual) = parts(plan_graph(graph, 0, goals, options))
   expect replay(graph, 0, actual.actions) == actual.end
   expect reason is not none or goals.all(goal => graph.places[actual.end].flags.has(goal))
   expect actual.coverage.searches.all(search => search.kept <= search.combinations)
@@ -490,12 +342,12 @@ test "a limit on combinations changes nothing if it's enough, and is never passe
   for seed in 0..2000 {
     Problem { graph, goals, options } = random_problem(u64(seed))
     unlimited = plan(graph, 0, goals, Options { ..options, max_combinations: none })
-    needed = unlimited.parts().1.coverage.searches.map(search => search.combinations).max() else 0
+    needed = parts(unlimited).1.coverage.searches.map(search => search.combinations).max() else 0
     expect plan(graph, 0, goals, Options { ..options, max_combinations: needed }) == unlimited
     if needed == 0 { continue }
 
     (reason, limited) =
-      plan(graph, 0, goals, Options { ..options, max_combinations: needed - 1 }).parts()
+      parts(plan(graph, 0, goals, Options { ..options, max_combinations: needed - 1 }))
     expect limited.coverage.searches.all(search => search.combinations < needed)
     if reason == :combination_limit { cut_short += 1 }
   }
@@ -513,17 +365,6 @@ test "when widening stops early, no wider search would have gone further" {
     expect widest.run(graph, Target { goals: [], wanted: [] }, none) is :stuck
     expect widest.counts().kept == last.kept and widest.counts().steps == last.steps
   }
-}
-
-fn reachable_places(graph: Graph) -> Set<Int> {
-  var reachable: Set<Int> = Set.of([0])
-  for _ in graph.places {
-    reachable.extend(
-      reachable.keys().flat_map(at => graph.places[at].exits.filter_map(exit => exit))
-    )
-  }
-
-  reachable
 }
 
 test "once a search has kept every state there is, it doesn't widen or advise that" {
@@ -551,14 +392,14 @@ test "if every state has its own feature, the plan is a shortest one" (seed: u64
     within.extend(within.keys().flat_map(at => graph.places[at].exits.filter_map(exit => exit)))
   }
 
-  (reason, actual) = plan(graph, 0, [0], Options { max_width: 1 }).parts()
+  (reason, actual) = parts(plan(graph, 0, [0], Options { max_width: 1 }))
   expect distance == if reason is none { actual.actions.size } else { none }
 }
 
 test "no dead end is given back twice, and there are no more than were allowed" {
   for seed in 0..3000 {
     Problem { graph, goals, options } = treacherous_problem(u64(seed))
-    dead_ends = plan(graph, 0, goals, options).parts().1.dead_ends
+    dead_ends = parts(plan(graph, 0, goals, options)).1.dead_ends
     if options.max_backtracks is some(limit) { expect dead_ends.size <= limit }
     places = dead_ends.map(each => replay(graph, 0, each.actions) else panic("a refused action"))
     for later, place in places {
@@ -576,7 +417,7 @@ test "more backtracks never give fewer milestones, or change a plan that was fou
       limits.map(max_backtracks => plan(graph, 0, goals, Options { ..options, max_backtracks }))
     for at in 1..outcomes.size {
       (fewer, more) = (outcomes[at - 1], outcomes[at])
-      gain = more.parts().1.milestones.size - fewer.parts().1.milestones.size
+      gain = parts(more).1.milestones.size - parts(fewer).1.milestones.size
       expect gain >= 0 and (fewer is not :found(_) or more == fewer)
       if gain > 0 { gains += 1 }
     }
@@ -593,7 +434,7 @@ test "if every state has its own feature, backtracking finds a plan whenever the
     for at, edit place in graph.places { place.features.push(100 + at) }
 
     unlimited = Options { max_width: options.max_width, order: options.order, max_backtracks: none }
-    (reason, actual) = plan(graph, 0, goals, unlimited).parts()
+    (reason, actual) = parts(plan(graph, 0, goals, unlimited))
     has_plan =
       reachable_places(graph).any(at => goals.all(flag => graph.places[at].flags.has(flag)))
     expect reason == if has_plan { none } else { :nothing_new }

@@ -1,4 +1,4 @@
-// A short way to write a plan's searches, for the tests and the scripts.
+// Short ways to write a plan's searches, for the tests and the scripts.
 
 import novelty { Plan, SearchCounts, Simulation }
 
@@ -6,6 +6,10 @@ import novelty { Plan, SearchCounts, Simulation }
 pub type Row = (Int, Int, Int, Int, Int, Int, Int, Int)
 
 pub fn rows<S: Simulation>(plan: Plan<S>) -> List<Row> { plan.coverage.searches.map(row) }
+
+pub fn widths<S: Simulation>(plan: Plan<S>) -> List<Int> {
+  plan.coverage.searches.map(search => Int(search.width))
+}
 
 fn row(counts: SearchCounts) -> Row {
   SearchCounts { width, steps, refused, kept, pruned, features, combinations, skipped } = counts
