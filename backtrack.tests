@@ -1,6 +1,6 @@
 import ./novelty { Milestone, Options, Plan }
 import ./test/common/rows { rows }
-import ./worlds { Rooms, explore, milestones, spelled }
+import ./rooms { Rooms, explore, milestones, spelled }
 
 // Tiles 0 to 3. There's no way back from the exit on tile 0, and the gem is on tile 3.
 data Vault {}

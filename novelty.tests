@@ -4,20 +4,11 @@ import ./problems {
   Problem, parts, random_problem, reachable_places, stalling_problem, treacherous_problem,
 }
 import ./proved { plan_graph }
-import ./search { Search }
 import ./test/common/dials { DialGoal, Dials }
 import ./test/common/rows { rows, widths }
-import ./worlds { explore, milestones, spelled }
+import ./rooms { explore, milestones, spelled }
 
 fn Plan.goal_order(self) -> List<Size> { @milestones.map(milestone => milestone.goal) }
-
-test "the search widens until it reaches the goal" {
-  :found(found) =
-    plan(Dials { top: 2 }, [0, 0, 0], [:setting([2, 2, 2])]) else panic("expected a plan")
-  expect found.actions == [0, 0, 1, 1, 2, 2] and found.end == [2, 2, 2]
-  expect widths(found) == [1, 2, 3]
-  expect found.coverage.features.size == 9
-}
 
 test "a goal that needs more width isn't called impossible" {
   dials = Dials { top: 2 }
@@ -25,39 +16,6 @@ test "a goal that needs more width isn't called impossible" {
   :gave_up(reason, so_far) = plan(dials, [0, 0, 0, 0], goals) else panic("expected no plan")
   expect reason == :width_limit and widths(so_far) == [1, 2, 3] and so_far.actions.is_empty()
   expect plan(dials, [0, 0, 0, 0], goals, Options { max_width: 4 }) is :found(_)
-}
-
-test "widening stops once it can't change anything" {
-  options = Options { max_width: Int.max_value() }
-  :gave_up(reason, so_far) =
-    plan(Dials { top: 2 }, [0, 0], [:setting([9, 9])], options) else panic("expected no plan")
-  expect reason == :nothing_new and widths(so_far) == [1, 2]
-}
-
-test "a search that saw every state doesn't widen, however many features they have" {
-  walls = List.filled_by(30, wall => 100 + wall)
-  graph = Graph {
-    places: [
-      Place { exits: [1], features: walls + [0] },
-      Place { exits: [0], features: walls + [1] },
-    ],
-  }
-
-  :gave_up(reason, so_far) = plan(graph, 0, [0]) else panic("expected no plan")
-  expect reason == :nothing_new and widths(so_far) == [1]
-}
-
-test "a step that only takes features away doesn't cause widening" {
-  graph = Graph {
-    places: [
-      Place { exits: [1], features: [0] },
-      Place { exits: [2], features: [1, 2, 3, 4, 5] },
-      Place { features: [1, 2, 3, 4] },
-    ],
-  }
-
-  :gave_up(reason, so_far) = plan(graph, 0, [0]) else panic("expected no plan")
-  expect reason == :nothing_new and widths(so_far) == [1]
 }
 
 test "features that hide a difference lose a plan, which isn't called impossible" {
@@ -292,39 +250,6 @@ test "a plan only uses the actions that were offered, though a replay takes othe
   expect replay(Doubling {}, 1, [11]) == 11
 }
 
-test "it never gives up on a goal that a search at an allowed width reaches" {
-  var rescued = 0
-  for seed in 0..12_000 {
-    Problem { graph, goals, options } = stalling_problem(u64(seed))
-    (reason, actual) = parts(plan(graph, 0, goals[..1], Options { max_width: options.max_width }))
-    if reason is none {
-      searches = actual.coverage.searches
-      if searches.size > 2 and searches[1].kept <= searches[0].kept { rescued += 1 }
-      continue
-    }
-
-    for width in 1..=options.max_width {
-      var search = Search<Graph>.new(graph, 0, width)
-      expect search.run(graph, Target { goals, wanted: [0] }, none) is :stuck
-    }
-  }
-
-  expect rescued >= 100
-}
-
-test "after :nothing_new, no larger max_width would have got further" {
-  var told = 0
-  for seed in 0..6000 {
-    Problem { graph, goals, options } = stalling_problem(u64(seed))
-    outcome = plan(graph, 0, goals, options)
-    if outcome is not :gave_up(:nothing_new, _) { continue }
-    expect plan(graph, 0, goals, Options { ..options, max_width: Int.max_value() }) == outcome
-    told += 1
-  }
-
-  expect told >= 1000
-}
-
 test "a plan replays to its goals, and no search keeps more states than combinations" (seed: u64) {
   Problem { graph, goals, options } = random_problem(seed)
   (reason, actual) = parts(plan_graph(graph, 0, goals, options))
@@ -353,33 +278,6 @@ test "a limit on combinations changes nothing if it's enough, and is never passe
   }
 
   expect cut_short >= 500
-}
-
-test "when widening stops early, no wider search would have gone further" {
-  max_width = each(2, 3, 6)
-  for seed in 0..1000 {
-    graph = random_problem(u64(seed)).graph
-    :gave_up(:nothing_new, so_far) = plan(graph, 0, [-1], Options { max_width }) else continue
-    last = so_far.coverage.searches.last() else panic("it searched before it gave up")
-    var widest = Search<Graph>.new(graph, 0, 6)
-    expect widest.run(graph, Target { goals: [], wanted: [] }, none) is :stuck
-    expect widest.counts().kept == last.kept and widest.counts().steps == last.steps
-  }
-}
-
-test "once a search has kept every state there is, it doesn't widen or advise that" {
-  var complete = 0
-  for seed in 0..3000 {
-    graph = random_problem(u64(seed)).graph
-    reachable = reachable_places(graph)
-    :gave_up(reason, so_far) = plan(graph, 0, [-1]) else panic("no place has that flag")
-    searches = so_far.coverage.searches
-    at = searches.find_where(search => search.kept + 1 == reachable.size) else continue
-    expect at == searches.size - 1 and reason == :nothing_new
-    if searches[at].pruned > 0 { complete += 1 }
-  }
-
-  expect complete >= 100
 }
 
 test "if every state has its own feature, the plan is a shortest one" (seed: u64) {

@@ -1,47 +1,10 @@
-import novelty { DeadEnd, Milestone, Outcome }
-
-fn walk(fixed_facts: Size, goals: [Int], options: Options) -> Outcome<CoinWalk> {
-  novelty.plan(CoinWalk { fixed_facts }, Collector {}, goals, options)
-}
-
-fn seek(goal: Int, options: Options) -> Outcome<KeyWalk> {
-  novelty.plan(KeyWalk {}, Seeker {}, [goal], options)
-}
+import novelty { Milestone }
+import ./common/walks { seek, two_searches, walk }
 
 test "a search with a turn counter widens once it's full" {
   :found(plan) = seek(6, Options { max_combinations: 100 }) else panic("expected a plan")
   expect plan.actions == [-1, -1, -1, 1, 1, 1, 1, 1, 1]
   expect rows(plan) == [(1, 187, 45, 93, 48, 100, 100, 0), (2, 67, 6, 37, 23, 19, 79, 0)]
-}
-
-// The coin walk's first two searches, when it has 100 fixed facts and no limit gets in the way.
-const two_searches: List<Row> = [(1, 10, 2, 4, 4, 106, 106, 0), (2, 10, 2, 4, 4, 106, 5658, 0)]
-
-test "a coin that vanishes only makes it widen once" {
-  options = Options { max_width: each(2, 3, Int.max_value()) }
-  expect walk(100, [9], options) is :gave_up(:nothing_new, so_far) and rows(so_far) == two_searches
-  expect walk(100, [9], Options { max_width: 1 }) is :gave_up(:width_limit, narrow)
-    and rows(narrow) == two_searches[..1]
-}
-
-test "a search that ran out of steps isn't compared with the one before it" {
-  expect walk(100, [9], Options { max_steps: 20 }) is :gave_up(:nothing_new, stuck)
-    and rows(stuck) == two_searches
-  expect walk(100, [9], Options { max_steps: 19 }) is :gave_up(:step_limit, short)
-    and rows(short) == [two_searches[0], (2, 9, 2, 4, 3, 106, 5658, 0)]
-}
-
-test "a search that gained nothing makes a dead end like any other" {
-  options = Options { max_width: 8, max_backtracks: none }
-  :gave_up(reason, so_far) = walk(10, [1, 9], options) else panic("no tile 9")
-  expect reason == :nothing_new and so_far.actions == [1]
-  expect so_far.dead_ends == [DeadEnd { actions: [1], reason: :nothing_new }]
-  expect rows(so_far) == [
-    (1, 1, 0, 0, 0, 12, 12, 0),
-    (1, 10, 2, 4, 4, 16, 16, 0),
-    (2, 10, 2, 4, 4, 16, 123, 0),
-    (1, 2, 1, 0, 0, 12, 12, 1),
-  ]
 }
 
 test "a search may reach the limit exactly" {

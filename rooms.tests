@@ -1,4 +1,4 @@
-// Simulations for the tests, and short ways to write their results.
+// Small problems that are written as maps of rooms, and short ways to write their plans.
 
 import ./novelty { Options, Outcome, Plan, Simulation }
 
