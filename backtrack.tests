@@ -1,6 +1,8 @@
+import ./model
 import ./novelty { Milestone, Options, Plan }
-import ./test/common/rows { rows }
+import ./problems { Problem, parts, reachable_places, treacherous_problem }
 import ./rooms { Rooms, explore, milestones, spelled }
+import ./test/common/rows { rows }
 
 // Tiles 0 to 3. There's no way back from the exit on tile 0, and the gem is on tile 3.
 data Vault {}
@@ -192,4 +194,56 @@ test "a place where no search can be run is a dead end too" {
   expect spelled(plan.actions) == "BG" and dead_ends(plan) == ["A combination_limit"]
   expect rows(plan)
     == [(1, 1, 0, 0, 0, 1, 1, 0), (1, 2, 0, 0, 0, 1, 1, 1), (1, 1, 0, 0, 0, 1, 1, 0)]
+}
+
+test "no dead end is given back twice, and there are no more than were allowed" {
+  for seed in 0..3000 {
+    Problem { graph, goals, options } = treacherous_problem(u64(seed))
+    dead_ends = parts(novelty.plan(graph, 0, goals, options)).1.dead_ends
+    if options.max_backtracks is some(limit) { expect dead_ends.size <= limit }
+    places =
+      dead_ends.map(each => novelty.replay(graph, 0, each.actions) else panic("a refused action"))
+    for later, place in places {
+      expect not places[..later].any(earlier => model.are_alike(graph, goals, earlier, place))
+    }
+  }
+}
+
+test "more backtracks never give fewer milestones, or change a plan that was found" {
+  var gains = 0
+  for seed in 0..2000 {
+    Problem { graph, goals, options } = treacherous_problem(u64(seed))
+    limits: List<Size?> = [0, 1, 2, 3, 5, 8, none]
+    outcomes = limits.map(max_backtracks => novelty.plan(graph, 0, goals, Options {
+      ..options,
+      max_backtracks,
+    }))
+
+    for at in 1..outcomes.size {
+      (fewer, more) = (outcomes[at - 1], outcomes[at])
+      gain = parts(more).1.milestones.size - parts(fewer).1.milestones.size
+      expect gain >= 0 and (fewer is not :found(_) or more == fewer)
+      if gain > 0 { gains += 1 }
+    }
+  }
+
+  expect gains >= 100
+}
+
+test "if every state has its own feature, backtracking finds a plan whenever there is one" {
+  var rescued = 0
+  for seed in 0..6000 {
+    Problem { graph: blurred, goals, options } = treacherous_problem(u64(seed))
+    var graph = copy blurred
+    for at, edit place in graph.places { place.features.push(100 + at) }
+
+    unlimited = Options { max_width: options.max_width, order: options.order, max_backtracks: none }
+    (reason, actual) = parts(novelty.plan(graph, 0, goals, unlimited))
+    has_plan =
+      reachable_places(graph).any(at => goals.all(flag => graph.places[at].flags.has(flag)))
+    expect reason == if has_plan { none } else { :nothing_new }
+    if has_plan and not actual.dead_ends.is_empty() { rescued += 1 }
+  }
+
+  expect rescued >= 200
 }

@@ -2,7 +2,7 @@ type FewIds = Int where 0 <= it < 6
 
 fn rising(ids: [FewIds]) -> List<Id> { Set.of(ids.map(id => Id(id))).keys().sorted() }
 
-test "it agrees with a plain list of sets" (lists: List<List<FewIds>>, asked: List<FewIds>) {
+test "IdSets agrees with a plain list of sets" (lists: List<List<FewIds>>, asked: List<FewIds>) {
   var sets = IdSets.new(), plain = List<List<Id>>()
   ids = rising(asked)
   for list in lists {

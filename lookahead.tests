@@ -23,7 +23,7 @@ test "a state whose triples have all been seen, but in different states, would b
   ])
 }
 
-test "in a small search, it agrees with a plain set of combinations" {
+test "in a small search, the lookahead agrees with a plain set of combinations" {
   var answers = Map<Bool, Int>()
   for seed in 0..2000 {
     var rng = random.new(u64(seed)), kept = IdSets.new(), shown = Set<List<Int>>()
@@ -49,7 +49,7 @@ test "in a small search, it agrees with a plain set of combinations" {
 }
 
 // Each kept state lacks another two of the 80 ids, so there are 2^39 ways to lack something.
-test "it doesn't try each combination of a state that has many" {
+test "the lookahead doesn't try each combination of a state that has many" {
   ids = List.filled_by(80, id => Id(id))
   kept = states(List.filled_by(40, pair => ids.filter(id => Int(id) / 2 != pair)))
   var lookahead = Lookahead.new(39)

@@ -1,12 +1,12 @@
-import ./graph { Graph, Place }
-import ./model
-import ./problems {
-  Problem, parts, random_problem, reachable_places, stalling_problem, treacherous_problem,
-}
+// What a user sees of goals, plans and reasons. Widening, limits and backtracking have files of
+// their own.
+
+import ./graph { Graph, Place, line_of_places }
+import ./problems { Problem, parts, random_problem }
 import ./proved { plan_graph }
+import ./rooms { explore, milestones, spelled }
 import ./test/common/dials { DialGoal, Dials }
 import ./test/common/rows { rows, widths }
-import ./rooms { explore, milestones, spelled }
 
 fn Plan.goal_order(self) -> List<Size> { @milestones.map(milestone => milestone.goal) }
 
@@ -120,103 +120,18 @@ test "a goal that's listed twice gets two milestones, also after a search" {
   expect rows(listed) == [(1, 1, 0, 0, 0, 1, 1, 0), (1, 1, 0, 0, 0, 1, 1, 0)]
 }
 
-// A line of places, each of which has its own feature and the given flags.
-fn corridor(flags: List<List<Int>>) -> Graph {
-  Graph {
-    places: List.filled_by(flags.size, at => Place {
-      exits: if at + 1 < flags.size { [at + 1] } else { [] },
-      features: [at],
-      flags: flags[at],
-    }),
-  }
-}
-
 test "the nearest goal comes first, and may be undone on the way to the next" {
   :found(found) =
-    plan(corridor([[], [1], [], [0], [0, 1]]), 0, [0, 1]) else panic("expected a plan")
+    plan(line_of_places([[], [1], [], [0], [0, 1]]), 0, [0, 1]) else panic("expected a plan")
   expect found.milestones == [Milestone { goal: 1, after: 1 }, Milestone { goal: 0, after: 4 }]
   expect found.end == 4 and widths(found) == [1, 1]
 }
 
 test "giving up returns the plan to the last goal that was reached" {
-  :gave_up(_, so_far) = plan(corridor([[], [], [0], [1]]), 0, [0, 1]) else panic("expected no plan")
+  :gave_up(_, so_far) =
+    plan(line_of_places([[], [], [0], [1]]), 0, [0, 1]) else panic("expected no plan")
   expect so_far.actions == [0, 0] and so_far.end == 2 and so_far.goal_order() == [0]
   expect so_far.coverage.features == Set.of([0, 1, 2, 3])
-}
-
-test "the step limit ends a search that would go on and on" {
-  options = Options { max_steps: 500 }
-  :gave_up(reason, so_far) = plan(Dials { top: Int.max_value() }, [0], [:setting([-1])], options)
-    else panic("expected no plan")
-  expect reason == :step_limit and so_far.coverage.steps() == 500
-}
-
-test "the step limit covers all the goals together, and may be used up exactly" {
-  graph = corridor([[], [], [0], [0], [0, 1]])
-  expect plan_graph(graph, 0, [0, 1], Options { max_steps: 4 }) is :found(_)
-  limit = Size(each(0..4))
-  :gave_up(reason, so_far) =
-    plan_graph(graph, 0, [0, 1], Options { max_steps: limit }) else panic("expected no plan")
-  expect reason == :step_limit and so_far.coverage.steps() == limit
-}
-
-test "the step limit is only blamed if there's another step to take" {
-  (map, expected) =
-    each(("S > A; A[p]", Reason.nothing_new), ("S > A; A[p] > S", Reason.step_limit))
-  :gave_up(reason, so_far) = explore(map, "pq", Options { max_steps: 1 }) else panic("a plan")
-  expect reason == expected and spelled(so_far.actions) == "A"
-  expect rows(so_far) == [(1, 1, 0, 0, 0, 1, 1, 0), (1, 0, 0, 0, 0, 1, 1, 0)]
-}
-
-test "a full search is blamed even if a wider one then gets stuck" {
-  // Width 1 prunes place 3, and so gets to place 7. Width 2 keeps it, and so prunes place 6.
-  graph = Graph {
-    places: [
-      Place { exits: [1, 2] },
-      Place { exits: [3, 4], features: [1] },
-      Place { features: [2] },
-      Place { exits: [5], features: [1, 2] },
-      Place { exits: [6], features: [4] },
-      Place { features: [3] },
-      Place { exits: [7], features: [3] },
-      Place { exits: [8], features: [5, 6] },
-      Place { flags: [0] },
-    ],
-  }
-
-  :gave_up(reason, so_far) =
-    plan(graph, 0, [0], Options { max_combinations: 5 }) else panic("expected no plan")
-  expect reason == :combination_limit and widths(so_far) == [1, 2]
-  expect not so_far.coverage.searches.any(search => search.features > 4)
-  expect plan(graph, 0, [0], Options { max_combinations: 6 }) is :found(_)
-}
-
-test "a full search isn't blamed for a later goal" {
-  // Width 1 prunes place 3, and is full at place 5. Width 2 reaches the first goal before that.
-  graph = Graph {
-    places: [
-      Place { exits: [1, 2] },
-      Place { exits: [3, 4], features: [1] },
-      Place { features: [2] },
-      Place { exits: [6], features: [1, 2] },
-      Place { exits: [5], features: [4] },
-      Place { features: [5, 6] },
-      Place { flags: [0] },
-    ],
-  }
-
-  :gave_up(reason, so_far) =
-    plan(graph, 0, [0, 1], Options { max_combinations: 4 }) else panic("expected no plan")
-  expect reason == :nothing_new and widths(so_far) == [1, 2, 1]
-}
-
-// The random problems' plans are only a few actions long.
-test "a long plan calls step no more often than it has to" {
-  // Each hundredth place meets one more goal.
-  graph = corridor(List.filled_by(501, at => List.filled_by(at / 100, goal => goal)))
-  :found(found) =
-    plan_graph(graph, 0, [0, 1, 2, 3, 4], Options { max_steps: 500 }) else panic("expected a plan")
-  expect found.actions.size == 500 and found.coverage.steps() == 500
 }
 
 test "listing the goals avoids a dead end that the nearest one leads into" {
@@ -262,24 +177,6 @@ test "a plan replays to its goals, and no search keeps more states than combinat
   }
 }
 
-test "a limit on combinations changes nothing if it's enough, and is never passed if it isn't" {
-  var cut_short = 0
-  for seed in 0..2000 {
-    Problem { graph, goals, options } = random_problem(u64(seed))
-    unlimited = plan(graph, 0, goals, Options { ..options, max_combinations: none })
-    needed = parts(unlimited).1.coverage.searches.map(search => search.combinations).max() else 0
-    expect plan(graph, 0, goals, Options { ..options, max_combinations: needed }) == unlimited
-    if needed == 0 { continue }
-
-    (reason, limited) =
-      parts(plan(graph, 0, goals, Options { ..options, max_combinations: needed - 1 }))
-    expect limited.coverage.searches.all(search => search.combinations < needed)
-    if reason == :combination_limit { cut_short += 1 }
-  }
-
-  expect cut_short >= 500
-}
-
 test "if every state has its own feature, the plan is a shortest one" (seed: u64) {
   var graph = random_problem(seed).graph
   for at, edit place in graph.places { place.features.push(100 + at) }
@@ -292,52 +189,4 @@ test "if every state has its own feature, the plan is a shortest one" (seed: u64
 
   (reason, actual) = parts(plan(graph, 0, [0], Options { max_width: 1 }))
   expect distance == if reason is none { actual.actions.size } else { none }
-}
-
-test "no dead end is given back twice, and there are no more than were allowed" {
-  for seed in 0..3000 {
-    Problem { graph, goals, options } = treacherous_problem(u64(seed))
-    dead_ends = parts(plan(graph, 0, goals, options)).1.dead_ends
-    if options.max_backtracks is some(limit) { expect dead_ends.size <= limit }
-    places = dead_ends.map(each => replay(graph, 0, each.actions) else panic("a refused action"))
-    for later, place in places {
-      expect not places[..later].any(earlier => model.are_alike(graph, goals, earlier, place))
-    }
-  }
-}
-
-test "more backtracks never give fewer milestones, or change a plan that was found" {
-  var gains = 0
-  for seed in 0..2000 {
-    Problem { graph, goals, options } = treacherous_problem(u64(seed))
-    limits: List<Size?> = [0, 1, 2, 3, 5, 8, none]
-    outcomes =
-      limits.map(max_backtracks => plan(graph, 0, goals, Options { ..options, max_backtracks }))
-    for at in 1..outcomes.size {
-      (fewer, more) = (outcomes[at - 1], outcomes[at])
-      gain = parts(more).1.milestones.size - parts(fewer).1.milestones.size
-      expect gain >= 0 and (fewer is not :found(_) or more == fewer)
-      if gain > 0 { gains += 1 }
-    }
-  }
-
-  expect gains >= 100
-}
-
-test "if every state has its own feature, backtracking finds a plan whenever there is one" {
-  var rescued = 0
-  for seed in 0..6000 {
-    Problem { graph: blurred, goals, options } = treacherous_problem(u64(seed))
-    var graph = copy blurred
-    for at, edit place in graph.places { place.features.push(100 + at) }
-
-    unlimited = Options { max_width: options.max_width, order: options.order, max_backtracks: none }
-    (reason, actual) = parts(plan(graph, 0, goals, unlimited))
-    has_plan =
-      reachable_places(graph).any(at => goals.all(flag => graph.places[at].flags.has(flag)))
-    expect reason == if has_plan { none } else { :nothing_new }
-    if has_plan and not actual.dead_ends.is_empty() { rescued += 1 }
-  }
-
-  expect rescued >= 200
 }

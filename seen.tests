@@ -34,7 +34,7 @@ type FewFeatures = Int where 0 <= it < 7
 type SmallWidth = Int where 1 <= it <= 5
 type SmallLimit = Int where 0 <= it <= 40
 
-test "it agrees with a plain set of combinations" (
+test "Seen agrees with a plain set of combinations" (
   width: SmallWidth,
   start: List<FewFeatures>,
   states: List<(List<FewFeatures>, u8)>,

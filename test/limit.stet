@@ -1,5 +1,5 @@
 // Plans tiny problems whose combinations would fill the memory, with the default limit on those.
-// limit.tests tries the same problems with small limits.
+// limits.tests tries the same problems with small limits.
 
 import novelty { Options, Plan, Simulation }
 import ./common/rows { Row, rows }
