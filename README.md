@@ -1,8 +1,10 @@
 # novelty
-A Stet package that finds action sequences in a black-box simulation, for when you have a step function and a goal but no way to measure progress. It explores breadth first, and keeps a state only if it shows a feature that the search hasn't seen. When it gets stuck, or has no room for more, it starts again with pairs of features, and then triples. That number is the *width*. Goals are tackled one at a time, each from where the last was reached, and if you allow it, the planner backs out when one leads into a dead end. (The method is known as serialized iterated width.)
+This Stet package finds a sequence of actions that reaches your goals in a game or another simulation. It's for when you have a step function and a goal, but no way to measure how far away the goal is.
 
-## Using it
-Add it with `stet add DIR scope/novelty`, where DIR is this folder. This program measures 4 liters with jugs of 3 and 5:
+You list the *features* of a state, which are facts such as "jug 1 holds 5 liters". The planner searches breadth first. It keeps a state only if it shows a feature that the search hasn't seen, and *prunes* the rest. When it gets stuck, it starts again and looks for new pairs of features, and then triples. That number is the search's *width*. It tackles your goals one at a time, each from where the last was reached. The method is known as serialized iterated width.
+
+## Making a plan
+Add the package with `stet add DIR scope/novelty`, where DIR is this folder. Then describe your simulation with four functions, and call `plan` with a start and a list of goals. This program measures 4 liters with jugs of 3 and 5:
 
 ```stet
 import scope/novelty { Options, Simulation }
@@ -43,127 +45,144 @@ fn main() {
 }
 ```
 
-States, actions, features and goals are your own types. A feature is one fact about a state, such as "jug 1 holds 5 liters", and can be anything that a Set can hold. Give many small facts rather than one that sums up the state, and include whatever a goal depends on. Leave out two kinds:
-- **Facts that never change,** such as the walls. They don't help, and their combinations still cost: about 310 features use up the default `max_combinations` at width 3, however few states there are.
-- **Facts with no end of values,** such as a turn counter. Each new value looks like progress, so the search doesn't get stuck, and only widens once it's full. `max_steps` has to leave room for that: a walk that width 2 solves in 67 steps first takes ten million at width 1.
+It prints:
 
-The four functions can't use ports, so keep any random generator in the state. demo/main.stet plays a dungeon with several goals.
+```text
+[fill(1), pour_from(1), empty(0), pour_from(1), fill(1), pour_from(1)], after 102 steps
+```
 
+States, actions, features and goals are your own types, and a feature can be anything that a Set can hold. The four functions can't use ports, so keep any random generator in the state. demo/main.stet is a larger example, which plays a dungeon with several goals.
+
+A plan has its `actions`, the state at its `end`, and the `milestones` at which its goals were reached. Its `coverage` has the set of features that were seen, and each search's counts, such as its steps and its kept and pruned states. `novelty.replay(simulation, start, actions)` runs the actions again. A plan needn't be the shortest one.
+
+### Choosing features
+Give many small facts rather than one that sums up the state, and include whatever a goal depends on. Leave out two kinds of fact:
+- **Fixed facts, such as the walls, don't help, and cost much time** even well within `max_combinations`. An open cave of 50 by 50 tiles, with one coin and no way to the goal, takes under a tenth of a second with none, and several seconds with 100. About 310 features use up the default `max_combinations` at width 3, however few states there are.
+- **Facts with no end of values, such as a turn counter, always look like progress.** The search never gets stuck, so it only widens once it has used up `max_combinations`. One walk that width 2 solves in 67 steps first takes ten million at width 1.
+
+### Options
 | Option | Default | What it does |
 |-|-|-|
-| `max_width` | 3 | The most features in a combination. Each state with n features has about n^width of them. |
-| `max_steps` | none | The most calls of `step`, in all. |
-| `max_combinations` | 5,000,000 | The most combinations that one search may hold. A search that needs more is *full*, and widens as a stuck one does. If its start alone has more, it isn't run. With `none`, a feature that has no end of values can make planning run until memory is full. |
-| `order` | `:nearest_first` | Takes whichever goal is reached first. `:as_listed` follows your list, which can avoid a dead end. |
-| `max_backtracks` | 0 | The most times, in all, that the planner may back out of a dead end. `none` lifts the limit. |
+| `max_width` | 3 | It limits the features in a combination. A state with n features has about n^width combinations. |
+| `max_steps` | `none` | It limits the calls of `step`, over all the searches. |
+| `max_combinations` | 5,000,000 | It limits the combinations that one search may hold. A search that needs more is *full*, and widens as a stuck one does. With `none`, planning can run until memory is full. |
+| `order` | `:nearest_first` | The planner takes whichever goal it reaches first. With `:as_listed` it follows your list, which can avoid a dead end. |
+| `max_backtracks` | 0 | It limits how often the planner may back out of a dead end. `none` lifts the limit. |
 
-A plan has its `actions`, the state at its `end`, the `milestones` at which goals were reached, its `dead_ends` and its `coverage`. That's the set of features that were seen, and for each search, its width and its counts of steps, refused steps, kept and pruned states, features, combinations and skipped states. `novelty.replay(simulation, start, actions)` runs the actions again.
-
+## When the planner gives up
 **Giving up doesn't mean that there's no plan.** Pruning can discard the only way to a goal, and an early goal can lead into a dead end. You get the first plan that had the most milestones, and a reason:
 
 | Reason | What to try |
 |-|-|
-| `:width_limit` | A larger `max_width`. |
-| `:step_limit` | A larger `max_steps`, or leaving out a feature that has no end of values. |
-| `:combination_limit` | A larger `max_combinations`, or fewer features. A search for a goal that it gave up on was full, or couldn't be run. |
-| `:nothing_new` | Finer features, the goals in another order, or backtracking. No larger `max_width` would get further. |
-| `:backtrack_limit` | A larger `max_backtracks`. It's never given when that's 0. |
+| `:width_limit` | Raise `max_width`. |
+| `:step_limit` | Raise `max_steps`, or leave out a feature that has no end of values. |
+| `:combination_limit` | Raise `max_combinations`, or use fewer features. |
+| `:backtrack_limit` | Raise `max_backtracks`. |
+| `:nothing_new` | Use finer features, list the goals in another order, or allow backtracking. No larger `max_width` would get further. |
 
-A search holds its kept states and its combinations in memory. With 40 features to a state and a cheap step, width 2 ran about 700,000 steps a second, and a million kept states took 450 MB.
-
-**`max_combinations` counts combinations, not bytes.** A search may keep a state for each combination, and each holds your state and 4 bytes for each of its features, apart from those that every state so far has had. The plan's set of features also lasts from one search to the next. So if your states are large, set a lower limit. These were measured with the default:
-
-| Problem | Kept states | Memory |
-|-|-|-|
-| 1,600 fixed facts | 4 | 150 MB |
-| A turn counter and 2 other features | 5 million | 800 MB |
-| A turn counter and 1,600 fixed facts | 5 million | 750 MB |
-
-## When widening stops
-After a search that's stuck or full, the planner starts again one wider, unless:
-- **It's at `max_width`.**
-- **It plainly lost nothing.** Each state that it pruned has no more features than the width, or just the features of a kept state, or only some of those of the state before it.
-- **It gained nothing, and no wider search would.** The planner had just widened, both searches got stuck, this one kept no more states than the one before, and each state that it pruned has only features that one earlier kept state has too. So a coin that vanishes costs one wider search, and not one at each width. The first search for a goal isn't compared with any, and neither is one that's run again after a backtrack.
-
-In the last two cases the reason is `:nothing_new`, even at `max_width`, unless a search for that goal was full.
-
-Counts alone can mislead, since two widths can keep the same states and a third find the plan. So a search that gained nothing still widens, or gives `:width_limit` at `max_width`, if a search of any width would keep a state that it pruned. The planner finds that out from the features, with no calls of `step`.
-
-**There's one limit on finding out.** The planner gives it 10 comparisons for each step that the search took and each feature or combination that it looked up, and 10,000 more. A comparison asks whether one kept state has one feature, so with a very cheap step, that's about three times as long as the search itself. If it's not enough, the planner widens, or gives `:width_limit`, without being sure. It never gives `:nothing_new` without being sure.
-
-Most searches come nowhere near that limit. In a cave with half a million states and a very cheap step, finding out took no time that could be measured. When its fixed facts were false on one tile, it made planning about 25% slower, and took 45 MB. Reaching the limit made it three times as slow. That took 200,000 rooms whose pruned states each matched just one room, far back, by ten common features.
-
-The work is wasted if a search goes on to gain something or runs out of steps, so only about 15% more time is spent on it while the search runs, and the other pruned states wait for its end. But if they come to outnumber the states that the search before it kept, they're looked into at once, within the limit for the search so far.
+The planner stops widening early when it's sure that no wider search would help. Where finding that out would take far longer than the search itself, it widens or gives `:width_limit` instead. So a reason that names a limit doesn't promise that a larger one would get further. NOTES.md has the exact rules.
 
 ## Backing out of dead ends
-By default a goal is never given back, so one careless goal can sink the plan, as when the hero takes the exit before the gem. `max_backtracks` lets the planner undo that, and tells you where it was trapped:
+By default a goal is never given back, so one careless goal can sink the plan. In this vault, the exit is nearer than the gem, and there's no way back from it. `max_backtracks` lets the planner undo that:
 
 ```stet
-options = Options { max_backtracks: 100, max_steps: 1_000_000 }
-plan = match novelty.plan(vault, start, [Goal.exit, Goal.gem], options) {
-  :found(found) => found
-  :gave_up(_, best) => best
+import scope/novelty { Options, Simulation }
+
+// The tiles are 0 to 3. The exit is on tile 0, and the gem is on tile 3.
+data Vault {}
+data Hero { tile: Int = 1, has_gem: Bool = false }
+type Fact = tile(Int) | has_gem
+type Goal = exit | gem
+
+Vault is Simulation {
+  fn actions(self, hero: Hero) -> List<Int> {
+    if hero.tile == 0 { [] } else { [1, -1] }
+  }
+
+  fn step(self, hero: Hero, by: Int) -> Hero? {
+    tile = hero.tile + by
+    if tile > 3 { return none }
+    Hero { tile, has_gem: hero.has_gem or tile == 3 }
+  }
+
+  fn features(self, hero: Hero) -> List<Fact> {
+    if hero.has_gem { [:tile(hero.tile), :has_gem] } else { [:tile(hero.tile)] }
+  }
+
+  fn meets(self, hero: Hero, goal: Goal) -> Bool {
+    match goal {
+      :exit => hero.tile == 0
+      :gem => hero.has_gem
+    }
+  }
 }
 
-for dead_end in plan.dead_ends {
-  Console.print("no way on after {dead_end.actions}: {dead_end.reason}")
+fn main() {
+  options = Options { max_backtracks: 100, max_steps: 1_000_000 }
+  match novelty.plan(Vault {}, Hero {}, [Goal.exit, Goal.gem], options) {
+    :found(plan) => {
+      for dead_end in plan.dead_ends { Console.print("no way on after {dead_end.actions}") }
+      Console.print("the plan is {plan.actions}")
+    }
+    :gave_up(reason, _) => Console.print("{reason}")
+  }
 }
 ```
 
-Where the planner would give up on a goal, except for lack of steps, the plan's end is a *dead end*. One backtrack gives back the last *leg*, which is the last search's actions and the milestones reached with them, and runs that search again. From then on, a search *skips* a state that reaches a next goal, if it has just the same features and meets just the same goals as a dead end that was given back. If the search finds nothing else, its start is a dead end in turn.
+It prints:
 
-`dead_ends` has one entry for each backtrack, with the actions that lead there from the start and the reason that the planner would have given up. Coverage and `max_steps` take in the work that was given back. With no leg left to give back, the reason is `:combination_limit` if that failure or any dead end had it, then `:width_limit` likewise, and otherwise `:nothing_new`.
+```text
+no way on after [-1]
+the plan is [1, 1, -1, -1, -1]
+```
 
-- **A dead end is only a place where the planner found no way on.** There may be one, so replay it before you call it a trap.
-- **Features that hide a difference can make it skip a good state,** since it can't tell that state from a dead end. If each state has a feature of its own, and no limit gets in the way, a plan is found whenever there is one.
-- **With `none`, set `max_steps` too.** Each backtrack runs a search again, and there can be a vast number of them. With a feature such as a turn counter, the same trap is a new dead end on each turn.
+Where the planner would give up on a goal, except for lack of steps, the plan's end is a *dead end*. One backtrack gives back the last *leg*, which is the last search's actions and the milestones reached with them, and runs that search again. From then on, a search *skips* a state that reaches a next goal if it has just the same features, and meets just the same goals, as a dead end. If the search finds nothing else, its start is a dead end in turn.
 
-Only one search is in memory at a time, and a step costs the same however many dead ends there are. Each keeps its actions, its features and its searches' counts. A million small ones took a second and 400 MB.
+`dead_ends` has an entry for each backtrack, in order, with the actions that lead there and the reason that the planner would have given up. The coverage and `max_steps` take in the work that was given back.
+
+- A dead end is only a place where the planner found no way on, so replay it before you call it a trap.
+- If your features hide a difference between a good state and a dead end, the planner can skip the good one.
+- If `max_backtracks` is `none`, set `max_steps` too. With a feature such as a turn counter, the same trap is a new dead end on each turn.
+
+## Limits
+- **`max_combinations` counts combinations, and not bytes.** Only one search is in memory at a time, but it may keep a state for each combination, so set a lower limit if your states are large. At the default, five million small states took about 800 MB. The plan's set of features and its dead ends last from one search to the next.
+- **A `step` that calls `plan` on its own type of simulation doesn't compile.** It can plan in a simulation of another type.
+- **A state or an action that holds a stored function can stop a release.** That only happens if a claim of yours relies on the package's, and your four functions could panic. In place of a field such as `apply: fn(Int) -> Int`, hold a variant's case and `match` on it, or keep the value that has the function in a List.
 
 ## What's proved
 These hold for any simulation, with any types of state, action, feature and goal.
-- **The plan.** Replaying its actions from the start gives its end state, and each action is one that you offered in the state where it's taken. If the plan was found, its end meets every goal.
-- **The milestones.** After a milestone's `after` actions, its goal holds, and so do those of the milestones before it. No goal has two, every goal has one exactly when the plan was found, and no action comes after the last. With `:as_listed`, they follow your list.
-- **Pruning.** A state that doesn't reach a next goal is pruned exactly when each combination of its features, up to the current width, has appeared in that search's start or in a state that it kept. No search reports more kept states than combinations. It counts each combination in its start and its kept states once.
-- **The limits.** The reported widths, steps and combinations stay within `max_width`, `max_steps` and `max_combinations`. No search holds more combinations than that, even for a moment, and it's only full if the next state to keep wouldn't fit.
-- **Dead ends.** There are no more than `max_backtracks`. Each one's actions were offered, and replay to the state that was given back. No two have the same features and meet the same goals. A search skips a state that reaches a next goal exactly when it's like one of them in both ways.
-- **Giving up after a backtrack.** No dead end meets enough goals for more milestones than the plan that you get. The reason is only `:nothing_new` if every dead end had that, and only `:width_limit` if none had `:combination_limit`.
-- **Widening.** A search doesn't count a pruned state as a reason to widen if it has just the features of a kept state, or only some of those of the state before it.
+- **The plan replays.** Its actions lead from the start to its end state, and you offered each one in the state where it's taken. If the plan was found, its end meets every goal.
+- **The milestones are true.** After a milestone's `after` actions, its goal holds, and so do the earlier ones. No goal has two, every goal has one exactly when the plan was found, and no action comes after the last. With `:as_listed`, they follow your list.
+- **Pruning is exact.** A state that doesn't reach a next goal is pruned just when each combination of its features, up to the width, has appeared in that search's start or in a kept state. A search counts each of those combinations once, and never reports more kept states than combinations. Coming back to a kept state, or only losing features, doesn't give it a reason to widen.
+- **The limits are kept.** The reported widths, steps, combinations and dead ends stay within your options. No search holds too many combinations even for a moment, and it's only full if the next state to keep wouldn't fit.
+- **Dead ends are real and different.** Each one's actions were offered, and replay to the state that was given back. No two have the same features and meet the same goals, and a search skips just the states that it should by the rule above. None meets enough goals for more milestones than the plan that you get.
 
-Each reason for giving up has a proved meaning too. A search is *stuck* if it runs out of states, and none of its steps reached a next goal while the earlier ones held. terms.stet defines that search.
+Each reason for giving up has a proved meaning too. A search is *stuck* if it runs out of states before any step reaches a next goal. terms.stet defines that search.
 
-| Reason | Always | If there were no dead ends, as by default |
+| Reason | What always holds | What also holds if there were no dead ends |
 |-|-|-|
-| `:width_limit` | A search from the plan's end gets stuck at each width up to `max_width`. | The last search pruned a state. |
-| `:nothing_new` | A search from the plan's end gets stuck at every width, however large. | Any wider search than the last would keep the same states. |
+| `:width_limit` | A search from the plan's end gets stuck at each width up to `max_width`. No dead end had `:combination_limit`. | The last search pruned a state. |
+| `:nothing_new` | A search from the plan's end gets stuck at every width, however large. Every dead end had this reason too. | Any wider search than the last would keep the same states. |
 | `:step_limit` | The reported steps equal `max_steps`. | |
 | `:backtrack_limit` | The dead ends number `max_backtracks`, which isn't 0. | |
 | `:combination_limit` | | A search from the plan's end, at some width up to `max_width`, would be full if no goal ended it first. |
 
-Where the proofs stop:
-- They're about calls that return. Nothing proves that planning ends, or doesn't panic. Indexes and sums that aren't proved safe are checked at run time.
-- **They don't say that the planner tried all that it could.** That it only gives `:combination_limit` after a search that really was full, or couldn't be run, is only tested. So is that it backtracks whenever it's allowed to.
-- **They don't say that widening stops when it should.** That's only tested, and the planner can still widen needlessly. So `:width_limit` and `:combination_limit` don't promise that a larger limit would get further.
-- **They're about the counts that are reported.** That the steps are the real calls of your `step` is only tested. (It's proved just for one search of the sample simulation in graph.stet.) That the plan's coverage passes each search's counts on unchanged is only tested too.
+The proofs are about calls that return, so they don't show that planning ends or doesn't panic. Indexes and sums that aren't proved safe are checked at run time.
 
-When you release a program that uses the package:
-- Your release proves some of these again with your own types, even if you have no claims. If a claim of your own relies on one of them, it proves that one again with your simulation. If your claim calls `replay`, and your `step` could panic, put it inside `if novelty.replay(…) returns end { … }`.
-- **A state or an action that holds a stored function,** such as a field `apply: fn(Int) -> Int`, can stop a release if a claim of yours relies on these and your four functions could panic. The prover can't tell that they treat two copies of such a value alike. Hold a variant's case instead and `match` on it, or keep the value that has the function in a List. A program with no such claim isn't affected.
+Your own claims can rely on these, and your release proves what it needs again with your types. If a claim of yours calls `replay`, and your `step` could panic, put it inside `if novelty.replay(…) returns end { … }`.
 
 ## What's only tested
-- That a whole plan calls `step` exactly as often as it reports, and no more often than `max_steps`. The real calls are counted.
-- That goals which already hold cost time in proportion to their number. The real calls of `meets` are counted, and test/goals.stet times 160,000 goals.
-- The other counts (refused, pruned, features and skipped), the list of searches, and the set of features.
-- Which plan you get: that the narrowest search comes first, that it ends at the nearest goal, and how ties are broken. A plan needn't be the shortest one.
-- That a limit on combinations that's large enough changes nothing, that a full search widens as a stuck one does, and that `:combination_limit` is given just when a search for that goal was full or couldn't be run, and steps didn't run out.
-- The course of backtracking: that it goes on while it's allowed to, which leg is given back, the width at which its search is run again, each dead end's reason, and that the earliest of the best plans is returned.
-- That more backtracks never give fewer milestones, and leave a plan that was found as it is, counts and all.
-- That a plan is found whenever there is one, if each state has a feature of its own and no limit gets in the way.
-- That planning ends when a feature has no end of values, and that a state with a vast number of combinations costs only about the limit's worth.
-- That a search which gained nothing is the last whenever no wider one would keep more, within the limit on finding out, and that the limit is kept. test/caves.stet tries 100 random caves, and test/scale.stet half a million states that are hard to tell.
-- That facts which are true in every state don't cost memory again for each kept state or dead end. test/memory.stet measures that.
-- That a million dead ends don't slow the steps down. test/traps.stet runs that many, and prints the time.
-- That no reason's text calls a goal impossible.
-- That a program which adds the package can be released. The scripts in test/ release programs made of numbers, texts, lists, pairs, optionals, sets, maps, records and variants, and goals that hold a function with a bound argument, with no claims and with claims that rely on all of the package's. slow/release_shapes.sh tries about 50 types in each place.
+These are checked on thousands of random simulations, whose plans, counts and dead ends are also compared with a plain model's:
+- The plan reports its searches' counts and features truly, and its steps are the real calls of `step`.
+- The narrowest search comes first and ends at the nearest goal, and ties are always broken in the same way.
+- Widening stops when it should, and `:combination_limit` is given just when a search was full or couldn't be run, and no other limit ended planning. A limit on combinations that's large enough changes nothing.
+- The planner backtracks whenever it's allowed to, in the way described above. More backtracks never give fewer milestones, or change a plan that was found.
+- If each state has a feature of its own, and no limit gets in the way, a plan is found whenever there is one.
 
-The first eight are checked on thousands of random simulations, and plans, counts and dead ends are compared with a plain model's.
+These are checked by examples, and by the scripts in test/:
+- With a limit on combinations, planning ends even if a feature has no end of values. A state with a vast number of combinations costs only about the limit's worth of time and memory.
+- Goals that already hold cost time in proportion to their number, and a step costs the same however many dead ends there are.
+- Facts that are true in every state don't cost memory again for each kept state or dead end.
+- Finding out whether to widen stays within its limit.
+- No reason's text calls a goal impossible.
+- Programs with many kinds of type can be released, with and without claims. The two on this page print what's shown.
