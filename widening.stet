@@ -17,7 +17,7 @@ import ./trie { extends }
 pub data Widening {
   width: Width = 1,
   was_any_full: Bool = false,
-  kept_before: Size? = none,  // How many states the search before the next kept, if it got stuck.
+  kept_before: Size? = none,  // How many states the latest search kept, if it got stuck.
 }
 
 pub fn Widening.note_stuck(edit self, kept: Size) { @kept_before = kept }
@@ -48,7 +48,7 @@ pub type Losses {
   // Whether a state was pruned that isn't known to be covered.
   pub readonly could_widening_help: Bool = false,
 
-  kept_before: Size?,
+  kept_before: Size?,  // The search has gained something once it keeps more states than this.
 
   // This is only there while the search may yet gain nothing, and have all its states covered.
   lookahead: Lookahead?,
@@ -122,7 +122,8 @@ inline fn Losses.look_into<Feature: Key + Owned + Copy>(
       and if (old seen).has_pruned(state) { is_covered(kept, state.ids) }
   }
 
-  // Once there's a reason to widen, only the lookahead has a use for this test.
+  // Telling that it's plainly covered can take an index of the kept states. So once there's a
+  // reason to widen, that test is put off until the lookahead would otherwise be asked.
   had_reason = @could_widening_help
   if not had_reason and is_plainly_covered(edit seen, state) { return }
   @could_widening_help = true
@@ -130,8 +131,7 @@ inline fn Losses.look_into<Feature: Key + Owned + Copy>(
   lookups = @lookups(seen)
   edit lookahead = @lookahead else return
 
-  // If these are one combination, a kept state has them, and it has the common ones too. This comes
-  // before the other test, since it needs no index of the kept states.
+  // If its uncommon ids are one combination, a kept state has them, and the common ones too.
   uncommon = seen.kept.uncommon(state.ids)
   prove if uncommon.size <= seen.width { extends(uncommon, [], state.ids, seen.width) }
   if uncommon.size <= seen.width { return }
