@@ -108,7 +108,8 @@ fn end_streaks(edit common: List<Id>, edit streaks: List<Int>, ids: [Id], at: Si
   var passed: Size = 0, has_any_ended = false
   for done, id in common {
     invariant every each in common[done..] { are_below(ids, passed, each) }
-    invariant has_any_ended or every each in common[..done] { ids.has(each) }
+
+    // So far, just the streaks of those that the set lacks have ended.
     invariant every each: Id {
       streak_in(streaks, each)
         == if common[..done].has(each) and not ids.has(each) {
@@ -246,8 +247,6 @@ fn has_next(ids: [Id], edit passed: Size, id: Id) -> Bool {
   claim result == ids.has(id) and are_below(ids, passed, id + 1)
 
   while passed < ids.size and ids[passed] <= id {
-    invariant are_below(ids, passed, id)
-
     passed += 1
     if ids[passed - 1] == id { return true }
   }

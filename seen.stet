@@ -101,7 +101,6 @@ pub fn Seen.admit(edit self, features: [Feature], parent: Size = 0) -> Verdict f
   }
 
   ids = rising_ids(edit @features, features)
-  proof new_stays_new(@shown(), features, @width)
   proof ids_stand_for_features(@features.keys(), @kept.all(), @shown(), ids, features, @width)
   proof wholes_agree(@features.keys(), @kept.all(), @shown(), ids, features)
   proof too_many_ids(@features.keys(), @kept.all(), @shown(), @combinations, ids, features, @width)

@@ -149,7 +149,6 @@ inline fn is_plainly_covered<Feature: Key + Owned + Copy>(
     == (state.ids.size <= seen.width or state.is_part_of_parent or seen.kept.all().has(state.ids))
   claim if result and seen.has_pruned(state) { is_covered(seen.kept.all(), state.ids) }
 
-  prove if state.ids.size <= seen.width { extends(state.ids, [], state.ids, seen.width) }
   state.ids.size <= seen.width or state.is_part_of_parent or seen.has_kept(state.ids)
 }
 

@@ -141,15 +141,6 @@ proof fn ids_were_seen<Feature: Key>(
   }
 }
 
-// What's new stays new at a larger width.
-proof fn new_stays_new<Feature: Key>(shown: [List<Feature>], features: [Feature], width: Int) {
-  claim every wider: Width {
-    if wider > width and has_seen_all(shown, features, wider) {
-      has_seen_all(shown, features, width)
-    }
-  }
-}
-
 // Comparing a state's ids with a kept state's is the same as comparing their features. And what one
 // kept state has all together has been seen at every width.
 proof fn wholes_agree<Feature: Key>(
