@@ -80,7 +80,7 @@ pub fn Backtracker.give_back(
   @dead_ends.push(DeadEnd { actions: path.actions, reason })
   @skip_list.add(simulation, goals, path.end)
   path.go_back(leg.milestones_before, leg.start)
-  leg.widening.for_rerun()
+  leg.widening
 }
 
 // Ends planning with the first path that had the most milestones.

@@ -62,6 +62,10 @@ pub fn route_to_goal<S: Simulation>(
 
   claim if succeeds { not skip_list.covers(simulation, target.goals, result.end) }
 
+  // How many states the search before this one kept, if it got stuck. It's no part of `widening`,
+  // since a search that's run again after a backtrack has none before it. Keeping it there also
+  // doubles the time that some users' releases take to prove.
+  var kept_before: Size? = none
   loop {
     invariant if was_within or is_first_try { widening.width <= options.max_width }
     invariant if was_within {
@@ -84,7 +88,7 @@ pub fn route_to_goal<S: Simulation>(
     decreases options.max_width - widening.width
 
     var search = Search<S>.new(
-      simulation, start, widening.width, options.max_combinations, widening.kept_before,
+      simulation, start, widening.width, options.max_combinations, kept_before,
     ) catch _ {
       fail Reason.combination_limit
     }
@@ -100,8 +104,8 @@ pub fn route_to_goal<S: Simulation>(
         return route
       }
       :out_of_steps => fail Reason.step_limit
-      :full => widening.note_full()
-      :stuck => widening.note_stuck(counts.kept)
+      :full => widening.was_any_full = true
+      :stuck => {}
     }
 
     // For some of a user's types, finding these unaided takes too long a search.
@@ -111,5 +115,6 @@ pub fn route_to_goal<S: Simulation>(
     }
 
     widening.widen(search.losses, options.max_width)
+    kept_before = if ending is :stuck { counts.kept } else { none }
   }
 }

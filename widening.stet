@@ -14,18 +14,7 @@ import ./seen { Pruned, Seen, Verdict, Width }
 import ./trie { extends }
 
 // How far the searches from one state have got. A leg keeps this, in case it's given back.
-pub data Widening {
-  width: Width = 1,
-  was_any_full: Bool = false,
-  kept_before: Size? = none,  // How many states the latest search kept, if it got stuck.
-}
-
-pub fn Widening.note_stuck(edit self, kept: Size) { @kept_before = kept }
-
-pub fn Widening.note_full(edit self) {
-  @was_any_full = true
-  @kept_before = none
-}
+pub data Widening { width: Width = 1, was_any_full: Bool = false }
 
 // Moves on to the next width, after a search that was stuck or full, or fails with the reason to
 // give up.
@@ -40,9 +29,6 @@ pub fn Widening.widen(edit self, losses: Losses, max_width: Width) fails Reason 
   fail if losses.could_widening_help { Reason.width_limit } else { Reason.nothing_new }
 }
 
-// A search that's run again after a backtrack keeps its width, but has none before it.
-pub fn Widening.for_rerun(self) -> Widening { Widening { ..self, kept_before: none } }
-
 // What one search may have lost by pruning. The search tells it about each state as it goes.
 pub type Losses {
   // Whether a state was pruned that isn't known to be covered.
@@ -55,6 +41,7 @@ pub type Losses {
   feature_lookups: Int = 0,
 }
 
+// `kept_before` is how many states the search before this one kept, if that got stuck.
 pub fn Losses.new(kept_before: Size?) -> Losses {
   claim not result.could_widening_help and result.asks_about(0)
 
